@@ -1,0 +1,138 @@
+// Sets of positions along a row. They're kept as ranges, so the work depends on how many joints
+// there are, and hardly at all on how fine the caller's unit of measure is.
+
+import random { Rng }
+
+// The positions from first to last, including both. It's empty if last is less than first.
+pub data Range { first: Int, last: Int }
+
+pub fn Range.has(self, position: Int) -> Bool { @first <= position <= @last }
+
+fn Range.count(self) -> Int { @last - @first + 1 }
+
+// The ranges are in order. None is empty, and no two touch.
+pub type Positions { pub readonly ranges: List<Range> = [] }
+
+// The ranges may be in any order, and may be empty or overlap.
+pub fn Positions.of(ranges: [Range]) -> Positions {
+  var set = Positions {}
+  for range in ranges.sorted_by(range => range.first) { set.push(range) }
+  set
+}
+
+// Adds a range that doesn't start before the last one does.
+fn Positions.push(edit self, range: Range) {
+  if range.last < range.first { return }
+
+  if @ranges.last() is some(top) and range.first <= top.last + 1 {
+    @ranges[@ranges.size - 1].last = max(top.last, range.last)
+  } else {
+    @ranges.push(range)
+  }
+}
+
+pub fn Positions.is_empty(self) -> Bool { @ranges.is_empty() }
+
+pub fn Positions.last(self) -> Int? { @ranges.last()?.last }
+
+pub fn Positions.has(self, position: Int) -> Bool {
+  @ranges.get(@index_from(position)) is some(range) and range.has(position)
+}
+
+// Finds the first range that doesn't end before this position.
+fn Positions.index_from(self, position: Int) -> Int {
+  @ranges.partition_point(range => range.last < position)
+}
+
+pub fn Positions.without(self, other: Positions) -> Positions {
+  var rest = Positions {}
+  for range in @ranges {
+    var first = range.first
+    for hole in other.ranges[other.index_from(first)..] {
+      if hole.first > range.last { break }
+      rest.push(Range { first, last: hole.first - 1 })
+      first = hole.last + 1
+    }
+
+    rest.push(Range { first, last: range.last })
+  }
+
+  rest
+}
+
+pub fn Positions.intersection(self, other: Positions) -> Positions {
+  var both = Positions {}
+  for range in @ranges { both.push_shared(range, other) }
+  both
+}
+
+// Adds the positions that are in both range and other.
+fn Positions.push_shared(edit self, range: Range, other: Positions) {
+  for part in other.ranges[other.index_from(range.first)..] {
+    if part.first > range.last { break }
+    @push(Range { first: max(range.first, part.first), last: min(range.last, part.last) })
+  }
+}
+
+pub fn Positions.shifted(self, distance: Int) -> Positions {
+  Positions {
+    ranges: @ranges.map(range => Range {
+      first: range.first + distance,
+      last: range.last + distance,
+    }),
+  }
+}
+
+pub fn Positions.negated(self) -> Positions {
+  var ranges = @ranges.map(range => Range { first: -range.last, last: -range.first })
+  ranges.reverse()
+  Positions { ranges }
+}
+
+// Each position is equally likely.
+pub fn Positions.pick(self, edit rng: Rng) -> Int {
+  require not @is_empty()
+
+  var skipped = rng.below(@ranges.sum(range => range.count()))
+  for range in @ranges {
+    if skipped < range.count() { return range.first + skipped }
+    skipped -= range.count()
+  }
+
+  panic("the number drawn is less than the count of positions")
+}
+
+// Returns the positions that a walk can visit if it begins at one of starts, moves forward any
+// number of times by a distance in steps, and never lands outside this set.
+pub fn Positions.reachable(self, starts: Positions, steps: Positions) -> Positions {
+  require steps.ranges.all(step => step.first > 0)
+
+  // This merges several streams of ranges by where they begin: the starts, and for each step, the
+  // answer so far moved along by that step. Each stream has a cursor.
+  var reached = Positions {}, decided = Int.min_value()
+  var start_cursor = 0, cursors = List.filled(steps.ranges.size, 0)
+  loop {
+    var earliest: Range? = starts.ranges.get(start_cursor), stream: Int? = none
+    for index, step in steps.ranges {
+      origin = reached.ranges.get(cursors[index]) else continue
+      landing = Range { first: origin.first + step.first, last: origin.last + step.last }
+      if earliest is some(best) and best.first <= landing.first { continue }
+      earliest = landing
+      stream = index
+    }
+
+    next = earliest else return reached
+    if stream is some(index) { cursors[index] += 1 } else { start_cursor += 1 }
+    if next.last <= decided { continue }
+
+    top = reached.ranges.size - 1
+    top_before = reached.last()
+    reached.push_shared(Range { first: max(next.first, decided + 1), last: next.last }, self)
+    decided = next.last
+
+    // If a range grew after a stream had passed it, that stream has to see it again.
+    if top >= 0 and top_before != reached.ranges[top].last {
+      for edit cursor in cursors { cursor = min(cursor, top) }
+    }
+  }
+}
