@@ -1,0 +1,64 @@
+// Divides part of a row into pieces. It first finds the joints from which the far end can still be
+// reached, so no choice among them leads to a dead end.
+//
+// A joint's position is that of its left side, where the piece before it ends.
+
+import ./positions { Positions, Range }
+
+// The distances allowed from one joint to the next, for a stretch's first and last pieces, and for
+// those between them.
+pub data Steps { outer: Positions, inner: Positions }
+
+// The part of a row between two joints that can't move. At the end of a span, that's an imaginary
+// joint just outside it. New joints may only go at the open positions.
+pub type Stretch { pub readonly from: Int, pub readonly to: Int, open: Positions }
+
+pub fn Stretch.new(from: Int, to: Int) -> Stretch {
+  Stretch { from, to, open: Positions.of([Range { first: from + 1, last: to - 1 }]) }
+}
+
+pub fn Stretch.avoiding(self, blocked: Positions) -> Stretch {
+  Stretch { from: @from, to: @to, open: @open.without(blocked) }
+}
+
+// Returns joints that divide the stretch, or none if there are none that do. It keeps the leading
+// joints of an earlier attempt for as long as they still work.
+//
+// choose is given the latest joint and the options for the next, and returns one of those. The
+// options include the stretch's end if a single piece can reach it.
+pub fn Stretch.divide(
+  self,
+  steps: Steps,
+  earlier: [Int],
+  choose: fn(Int, Positions) -> Int,
+) -> List<Int>? {
+  finishing = @finishing(steps)
+  var joints = List<Int>(), at = @from, kept = earlier
+  loop {
+    options = @options_after(at, steps, finishing)
+    if options.is_empty() { return none }
+
+    if kept.first() is some(joint) and options.has(joint) {
+      at = joint
+      kept = kept[1..]
+    } else {
+      at = choose(at, options)
+      kept = kept[..0]
+    }
+
+    if at == @to { return joints }
+    joints.push(at)
+  }
+}
+
+// The joints from which the end can be reached, found by walking back from it.
+fn Stretch.finishing(self, steps: Steps) -> Positions {
+  @open.negated().reachable(steps.outer.shifted(-@to), steps.inner).negated()
+}
+
+fn Stretch.options_after(self, at: Int, steps: Steps, finishing: Positions) -> Positions {
+  landings = if at == @from { steps.outer.shifted(at) } else { steps.inner.shifted(at) }
+  joints = landings.intersection(finishing)
+  if not steps.outer.has(@to - at) { return joints }
+  Positions.of(joints.ranges + [Range { first: @to, last: @to }])
+}

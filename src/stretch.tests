@@ -1,0 +1,65 @@
+import random
+import ./stock { Stock }
+
+type Small = Int where 1 <= it <= 9
+type Width = Int where 1 <= it <= 30
+type Gap = Int where 0 <= it <= 2
+
+fn steps_of(stock: Stock) -> Steps {
+  Steps { outer: stock.whole_or_cut_steps(), inner: stock.whole_steps() }
+}
+
+fn may_lay(stock: Stock, left: Int, right: Int, width: Int) -> Bool {
+  length = right - left
+  may_cut = (left == 0 or right == width) and length >= stock.min_cut
+  stock.lengths.any(unit => length == unit or (may_cut and length < unit))
+}
+
+fn can_fill(stock: Stock, width: Int, blocked: [Width]) -> Bool {
+  var lefts: List<Int> = [0]
+  for x in 1..width {
+    if not blocked.any(each => each == x) and lefts.any(left => may_lay(stock, left, x, width)) {
+      lefts.push(x + stock.joint)
+    }
+  }
+
+  lefts.any(left => may_lay(stock, left, width, width))
+}
+
+test "a stretch is divided whenever it can be, whichever options are chosen" (
+  lengths: (Small, Small),
+  joint: Gap,
+  min_cut: Small,
+  width: Width,
+  blocked: List<Width>,
+  earlier: List<Width>,
+  seed: u8,
+) {
+  stock = Stock { lengths: [lengths.0, lengths.1], joint, min_cut }
+  stretch =
+    Stretch(-joint, width).avoiding(Positions.of(blocked.map(x => Range { first: x, last: x })))
+  var rng = random.new(seed)
+  found = stretch.divide(
+    steps_of(stock),
+    earlier.map(x => Int(x)),
+    (_, options) => options.pick(edit rng),
+  )
+  expect (found is not none) == can_fill(stock, width, blocked)
+
+  joints = found else return
+  var left = 0
+  for x in joints {
+    expect may_lay(stock, left, x, width) and not blocked.any(each => each == x)
+    left = x + joint
+  }
+
+  expect may_lay(stock, left, width, width)
+}
+
+test "earlier joints are kept up to the first that no longer works" {
+  steps = steps_of(Stock { lengths: [3, 5], joint: 0, min_cut: 1 })
+  stretch = Stretch(0, 15).avoiding(Positions.of([Range { first: 8, last: 8 }]))
+  joints =
+    stretch.divide(steps, [2, 5, 8, 13], (_, options) => options.last() else panic("no options"))
+  expect joints == [2, 5, 10]
+}
