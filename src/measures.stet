@@ -8,3 +8,17 @@ const limit = 1_000_000_000
 pub type Coordinate = Int where -limit <= it <= limit
 pub type Length = Int where 1 <= it <= limit
 pub type Distance = Int where 0 <= it <= limit
+
+pub data Point { x: Coordinate, y: Coordinate }
+pub data Line { from: Point, to: Point }
+pub data Rect { left: Coordinate, bottom: Coordinate, right: Coordinate, top: Coordinate }
+
+// The corners go counterclockwise from the bottom left, and can be used as an outline.
+pub fn Rect.corners(self) -> List<Point> {
+  [
+    Point { x: @left, y: @bottom },
+    Point { x: @right, y: @bottom },
+    Point { x: @right, y: @top },
+    Point { x: @left, y: @top },
+  ]
+}

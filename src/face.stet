@@ -1,0 +1,58 @@
+// Faces are the convex patches that rows and pieces are made of.
+
+import ./measures { Coordinate, Point, Rect }
+
+// The extent of a level side of a face. It may be a single point.
+pub data Side { left: Coordinate, right: Coordinate }
+
+// A trapezoid with a level top and bottom, less whatever lies to the left or right of its bounds.
+pub type Face { pub readonly bounds: Rect, lower: Side, upper: Side }
+
+pub Face is Equal
+
+internal fn Face.trapezoid(bottom: Coordinate, lower: Side, top: Coordinate, upper: Side) -> Face {
+  left = min(lower.left, upper.left)
+  right = max(lower.right, upper.right)
+  Face { bounds: Rect { left, bottom, right, top }, lower, upper }
+}
+
+// Returns the part between two upright lines, or none if that has no area.
+internal fn Face.between(self, left: Coordinate, right: Coordinate) -> Face? {
+  bounds = Rect { ..@bounds, left: max(left, @bounds.left), right: min(right, @bounds.right) }
+  if bounds.left < bounds.right { Face { ..self, bounds } } else { none }
+}
+
+// Returns the corners of a convex polygon, counterclockwise.
+pub fn Face.corners(self) -> List<Point> {
+  Rect { left, bottom, right, top } = @bounds
+  var corners: List<Point> = [@lowest_at(left)]
+  for x in [@lower.left, @lower.right] {
+    if left < x < right { corners.push(Point { x, y: bottom }) }
+  }
+
+  corners.push(@lowest_at(right))
+  corners.push(@highest_at(right))
+  for x in [@upper.right, @upper.left] {
+    if left < x < right { corners.push(Point { x, y: top }) }
+  }
+
+  if @highest_at(left) != corners[0] { corners.push(@highest_at(left)) }
+  corners.dedup()
+  corners
+}
+
+fn Face.lowest_at(self, x: Coordinate) -> Point {
+  Point { x, y: @bounds.bottom + inset(@lower, @upper, @bounds.top - @bounds.bottom, x) }
+}
+
+fn Face.highest_at(self, x: Coordinate) -> Point {
+  Point { x, y: @bounds.top - inset(@upper, @lower, @bounds.top - @bounds.bottom, x) }
+}
+
+// How far a trapezoid is from the level of its near side, at x. This rounds down, so that the tip
+// of a shallow wedge keeps some area.
+fn inset(near: Side, far: Side, height: Int, x: Coordinate) -> Int {
+  if x < near.left { return height * (near.left - x) / (near.left - far.left) }
+  if x > near.right { return height * (x - near.right) / (far.right - near.right) }
+  0
+}
