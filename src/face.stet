@@ -22,6 +22,15 @@ internal fn Face.between(self, left: Coordinate, right: Coordinate) -> Face? {
   if bounds.left < bounds.right { Face { ..self, bounds } } else { none }
 }
 
+// Returns where this face's top meets the bottom of another, or none if they share at most a point.
+internal fn Face.seam_with(self, above: Face) -> Side? {
+  if @bounds.top != above.bounds.bottom { return none }
+
+  left = max(max(@bounds.left, @upper.left), max(above.bounds.left, above.lower.left))
+  right = min(min(@bounds.right, @upper.right), min(above.bounds.right, above.lower.right))
+  if left < right { Side { left, right } } else { none }
+}
+
 // Returns the corners of a convex polygon, counterclockwise.
 pub fn Face.corners(self) -> List<Point> {
   Rect { left, bottom, right, top } = @bounds

@@ -1,10 +1,25 @@
 // The polygon around a surface, and its level slices.
 
 import ./face { Face, Side }
-import ./measures { Coordinate, Line, Point }
+import ./measures { Coordinate, Line, Point, Rect }
 
 pub fn edges(corners: [Point]) -> List<Line> {
   List.filled_by(corners.size, i => Line { from: corners[i], to: corners[(i + 1) % corners.size] })
+}
+
+pub fn bounds(corners: [Point]) -> Rect {
+  require not corners.is_empty()
+
+  Point { x, y } = corners[0]
+  var box = Rect { left: x, bottom: y, right: x, top: y }
+  for corner in corners {
+    box.left = min(box.left, corner.x)
+    box.bottom = min(box.bottom, corner.y)
+    box.right = max(box.right, corner.x)
+    box.top = max(box.top, corner.y)
+  }
+
+  box
 }
 
 // Says whether two edges pass through each other. Edges that only touch don't count.

@@ -1,0 +1,87 @@
+// Works out what each row has to cover.
+
+import graph { UnionFind }
+import ./face { Face }
+import ./job { Job }
+import ./measures { Coordinate, Line, Rect }
+import ./outline
+
+// The strip of the surface that one row covers. Its areas are in order of their left ends.
+pub data Band { bottom: Int, top: Int, areas: List<Area> }
+
+// A connected part of a band, which becomes a span once it's filled with pieces.
+pub data Area { left: Coordinate, right: Coordinate, faces: List<Face> }
+
+pub fn bands(job: Job) -> List<Band> {
+  bounds = outline.bounds(job.outline)
+  edges = outline.edges(job.outline)
+  var found = List<Band>(), bottom: Int = bounds.bottom - job.first_row_rip
+  while bottom < bounds.top {
+    top = bottom + job.row_height
+    faces = faces_between(edges, job.openings, max(bottom, bounds.bottom), min(top, bounds.top))
+    found.push(Band { bottom, top, areas: connected_areas(faces) })
+    bottom = top + (job.bed_joint else job.joint)
+  }
+
+  found
+}
+
+// The strip is sliced at each corner's level, so an opening takes all of a slice's height or none.
+fn faces_between(
+  all_edges: [Line],
+  all_openings: [Rect],
+  bottom: Coordinate,
+  top: Coordinate,
+) -> List<Face> {
+  edges = all_edges.filter(edge => outline.passes_between(edge, bottom, top))
+  var openings = all_openings.filter(opening => opening.bottom < top and bottom < opening.top)
+  openings.sort_by(opening => opening.left)
+
+  var levels: List<Coordinate> = [bottom, top]
+  for edge in edges { levels.extend([edge.from.y, edge.to.y]) }
+  for opening in openings { levels.extend([opening.bottom, opening.top]) }
+  levels.retain(level => bottom <= level <= top)
+  levels.sort()
+  levels.dedup()
+
+  var faces = List<Face>()
+  for index in 1..levels.size {
+    (low, high) = (levels[index - 1], levels[index])
+    gaps = openings.filter(opening => opening.bottom < high and low < opening.top)
+    for face in outline.slice(edges, low, high) { faces.append(parts_beside(face, gaps)) }
+  }
+
+  faces
+}
+
+// The openings have to be in order of their left sides.
+fn parts_beside(face: Face, openings: [Rect]) -> List<Face> {
+  var parts = List<Face>(), left = face.bounds.left
+  for opening in openings {
+    if face.between(left, opening.left) is some(part) { parts.push(part) }
+    left = max(left, opening.right)
+  }
+
+  if face.between(left, face.bounds.right) is some(part) { parts.push(part) }
+  parts
+}
+
+fn connected_areas(faces: [Face]) -> List<Area> {
+  var groups = UnionFind.new()
+  for upper, above in faces {
+    for lower, below in faces[..upper] {
+      if below.seam_with(above) is not none { _ = groups.union(lower, upper) }
+    }
+  }
+
+  var areas = Map<Int, Area>()
+  for index, face in faces {
+    Rect { left, right, .. } = face.bounds
+    edit area = areas.get_or_insert(groups.find(index), Area { left, right, faces: [] })
+    area.left = min(area.left, left)
+    area.right = max(area.right, right)
+    area.faces.push(face)
+  }
+
+  areas.values().sorted_by(area => area.left)
+}
