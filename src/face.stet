@@ -31,6 +31,21 @@ internal fn Face.seam_with(self, above: Face) -> Side? {
   if left < right { Side { left, right } } else { none }
 }
 
+// Returns the rectangle that this face and one on top of it make together, if they make one.
+internal fn Face.joined_to(self, above: Face) -> Face? {
+  bounds = Rect { ..@bounds, top: above.bounds.top }
+  is_stacked = above.bounds == Rect { ..bounds, bottom: @bounds.top }
+  if is_stacked and @is_rectangle() and above.is_rectangle() {
+    Face { ..self, bounds }
+  } else {
+    none
+  }
+}
+
+internal fn Face.is_rectangle(self) -> Bool {
+  max(@lower.left, @upper.left) <= @bounds.left and @bounds.right <= min(@lower.right, @upper.right)
+}
+
 // Returns the corners of a convex polygon, counterclockwise.
 pub fn Face.corners(self) -> List<Point> {
   Rect { left, bottom, right, top } = @bounds

@@ -1,6 +1,13 @@
 // What a caller asks for.
 
 import ./measures { Distance, Length, Point, Rect }
+import ./outline
+
+// A unit of a mix. Among the units that fit, its chance of being chosen follows its weight, and one
+// of weight 0 is never used.
+pub data Unit { length: Length, weight: u32 = 1 }
+
+pub type Pattern = mix(List<Unit>)
 
 pub data Job {
   // The corners of a polygon, in either direction.
@@ -9,10 +16,54 @@ pub data Job {
   openings: List<Rect> = [],
   // The height of a unit. For shingles, it's the part that shows.
   row_height: Length,
+  pattern: Pattern,
+  // The least distance along the rows between joints in adjoining rows, from centre to centre.
+  min_stagger: Distance,
+  // The least length to which a unit may be cut.
+  min_cut: Length,
   // The gap between two pieces of a row.
   joint: Distance = 0,
   // The gap between two rows, if it isn't the same as joint.
   bed_joint: Distance? = none,
   // How far below the outline's lowest point the first row begins. It's ripped by this much.
   first_row_rip: Distance = 0,
+}
+
+// A job that makes no sense. Each number is a position in one of the job's lists.
+pub type Invalid = flat_outline | crossed_outline | empty_opening(Size) | no_units
+
+Invalid is Shown {
+  fn text(self) -> Text {
+    match self {
+      :flat_outline => "the outline needs three corners that aren't in a line"
+      :crossed_outline => "the outline crosses itself"
+      :empty_opening(index) => "opening {index} needs left < right and bottom < top"
+      :no_units => "the pattern has no units to lay"
+    }
+  }
+}
+
+internal fn Job.validate(self) fails Invalid {
+  if outline.is_flat(@outline) { fail :flat_outline }
+
+  // Corners that were listed out of order would otherwise leave part of the surface bare.
+  if outline.crosses_itself(@outline) { fail :crossed_outline }
+
+  // A width given in place of right would otherwise get a window bricked up.
+  for index, opening in @openings {
+    if opening.left >= opening.right or opening.bottom >= opening.top { fail :empty_opening(index) }
+  }
+
+  if @pattern.lengths().is_empty() { fail :no_units }
+}
+
+// Returns the lengths of the units that the pattern uses, shortest first, and each once.
+internal fn Pattern.lengths(self) -> List<Length> {
+  var lengths = match self {
+    :mix(units) => units.filter(unit => unit.weight > 0).map(unit => unit.length)
+  }
+
+  lengths.sort()
+  lengths.dedup()
+  lengths
 }

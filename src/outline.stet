@@ -22,6 +22,11 @@ pub fn bounds(corners: [Point]) -> Rect {
   box
 }
 
+pub fn is_flat(corners: [Point]) -> Bool {
+  other = corners.first_where(corner => corner != corners[0]) else return true
+  corners.all(corner => turn(Line { from: corners[0], to: other }, corner) == 0)
+}
+
 // Says whether two edges pass through each other. Edges that only touch don't count.
 pub fn crosses_itself(corners: [Point]) -> Bool {
   lines = edges(corners)

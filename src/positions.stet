@@ -20,6 +20,11 @@ pub fn Positions.of(ranges: [Range]) -> Positions {
   set
 }
 
+// Returns the positions that are less than this distance from one of the centres.
+pub fn Positions.closer_than(distance: Int, centres: [Int]) -> Positions {
+  Positions.of(centres.map(x => Range { first: x - distance + 1, last: x + distance - 1 }))
+}
+
 // Adds a range that doesn't start before the last one does.
 fn Positions.push(edit self, range: Range) {
   if range.last < range.first { return }

@@ -15,3 +15,20 @@ pub fn Stock.whole_or_cut_steps(self) -> Positions {
   pieces = @lengths.map(length => Range { first: min(@min_cut, length), last: length })
   Positions.of(pieces).shifted(@joint)
 }
+
+// A piece comes from the shortest unit that's long enough.
+pub fn Stock.unit_for(self, length: Int) -> Length? {
+  claim (result is none) == every unit in @lengths { unit < length }
+  claim if result is some(chosen) {
+    @lengths.has(chosen)
+      and chosen >= length
+      and every unit in @lengths { unit < length or chosen <= unit }
+  }
+
+  var best: Length? = none
+  for unit in @lengths {
+    if unit >= length and unit <= (best else unit) { best = unit }
+  }
+
+  best
+}

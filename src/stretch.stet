@@ -21,6 +21,10 @@ pub fn Stretch.avoiding(self, blocked: Positions) -> Stretch {
   Stretch { from: @from, to: @to, open: @open.without(blocked) }
 }
 
+pub fn Stretch.can_divide(self, steps: Steps) -> Bool {
+  not @options_after(@from, steps, @finishing(steps)).is_empty()
+}
+
 // Returns joints that divide the stretch, or none if there are none that do. It keeps the leading
 // joints of an earlier attempt for as long as they still work.
 //

@@ -1,0 +1,30 @@
+// Takes a job through each stage, from its outline to its pieces.
+
+import random { Rng }
+import ./job { Invalid, Job }
+import ./layout { Defeat, Layout, Row }
+import ./mix
+import ./pieces
+import ./search
+import ./stock { Stock }
+import ./surface
+
+pub fn lay(job: Job, edit rng: Rng) -> Layout fails Invalid | Defeat {
+  job.validate()
+  stock = Stock { lengths: job.pattern.lengths(), joint: job.joint, min_cut: job.min_cut }
+  bands = surface.bands(job)
+
+  var drafts = mix.drafts(bands, stock)
+  search.choose_joints(edit drafts, job, mix.steps(stock), edit rng)
+
+  var rows = List<Row>()
+  for row, band in bands {
+    spans = List.filled_by(band.areas.size, index => {
+      pieces.fill(band.areas[index], drafts[row][index].joints(), stock)
+    })
+
+    rows.push(Row { bottom: band.bottom, top: band.top, spans })
+  }
+
+  Layout { rows }
+}

@@ -1,0 +1,45 @@
+// What a caller gets back.
+
+import ./face { Face }
+import ./measures { Coordinate, Length }
+
+// The rows go from the lowest up.
+pub data Layout { rows: List<Row> }
+
+// bottom and top are those of a whole unit, even where the outline rips the row. The spans are in
+// order of their left ends.
+pub data Row { bottom: Int, top: Int, spans: List<Span> }
+
+// An unbroken part of a row. Its pieces go from left to right, with a joint between each two.
+pub data Span { left: Coordinate, right: Coordinate, pieces: List<Piece> }
+
+pub data Piece {
+  left: Coordinate,
+  right: Coordinate,
+  // The length of the unit that it's made from.
+  unit: Length,
+  // Together these make its shape. It takes several to go around a notch or a hole.
+  faces: List<Face>,
+}
+
+pub fn Piece.length(self) -> Int { @right - @left }
+
+// The row that couldn't be laid, counting from 0, and the part of it that was the trouble.
+pub data Defeat { row: Size, left: Int, right: Int, reason: Reason }
+
+pub type Reason =
+  // No pieces that the pattern allows fit there, so other random numbers won't help.
+  | nothing_fits
+  // Pieces fit there, but the search found none that were clear of the joints below.
+  | gave_up
+
+Defeat is Shown {
+  fn text(self) -> Text {
+    why = match @reason {
+      :nothing_fits => "no pieces that the pattern allows fit within the limits"
+      :gave_up => "no joints were found that keep min_stagger"
+    }
+
+    "couldn't lay row {@row} between x = {@left} and {@right}: {why}"
+  }
+}

@@ -1,0 +1,46 @@
+// A random mix has whole units all along each span, apart from the pieces at its two ends.
+
+import random { Rng }
+import ./draft { Draft, Run }
+import ./job { Unit }
+import ./positions { Positions }
+import ./stock { Stock }
+import ./stretch { Steps, Stretch }
+import ./surface { Band }
+
+pub fn steps(stock: Stock) -> Steps {
+  Steps { outer: stock.whole_or_cut_steps(), inner: stock.whole_steps() }
+}
+
+pub fn drafts(bands: [Band], stock: Stock) -> List<List<Draft>> {
+  bands.map(band => band.areas.map(area => {
+    Draft { runs: [Run { stretch: Stretch(area.left - stock.joint, area.right) }] }
+  }))
+}
+
+// Chooses the joint that follows the one at `at`.
+pub fn choose(
+  units: [Unit],
+  joint: Int,
+  stretch: Stretch,
+  at: Int,
+  options: Positions,
+  edit rng: Rng,
+) -> Int {
+  // If rows began with a whole unit wherever they could, every second row of planks would match.
+  if at == stretch.from {
+    return if options.has(stretch.to) { stretch.to } else { options.pick(edit rng) }
+  }
+
+  // Each unit that fits takes over with its share of the weight so far. One that would run past the
+  // end is cut there.
+  var chosen: Int? = none, total = 0
+  for unit in units {
+    next = min(at + joint + unit.length, stretch.to)
+    if unit.weight == 0 or not options.has(next) { continue }
+    total += unit.weight
+    if rng.below(total) < unit.weight { chosen = next }
+  }
+
+  chosen else panic("every option after the first joint is reached by some unit")
+}

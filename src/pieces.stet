@@ -1,0 +1,38 @@
+// Turns an area and its joints into pieces.
+
+import ./face { Face }
+import ./layout { Piece, Span }
+import ./measures { Coordinate }
+import ./stock { Stock }
+import ./surface { Area }
+
+pub fn fill(area: Area, joints: [Int], stock: Stock) -> Span {
+  var pieces = List<Piece>(), left = area.left
+  for joint in joints {
+    pieces.push(piece_between(area, left, joint, stock))
+    left = joint + stock.joint
+  }
+
+  pieces.push(piece_between(area, left, area.right, stock))
+  Span { left: area.left, right: area.right, pieces }
+}
+
+fn piece_between(area: Area, left: Coordinate, right: Coordinate, stock: Stock) -> Piece {
+  unit = stock.unit_for(right - left) else panic("no step is longer than the longest unit")
+  Piece { left, right, unit, faces: faces_between(area, left, right) }
+}
+
+// A sill slices its row from end to end, so this rejoins the slices of the pieces that it misses.
+fn faces_between(area: Area, left: Coordinate, right: Coordinate) -> List<Face> {
+  var faces = List<Face>()
+  for face in area.faces {
+    part = face.between(left, right) else continue
+    if faces.last()?.joined_to(part) is some(joined) {
+      faces[faces.size - 1] = joined
+    } else {
+      faces.push(part)
+    }
+  }
+
+  faces
+}

@@ -1,0 +1,39 @@
+// Jobs that several tests start from, and ways to read a layout.
+
+import courses { Job, Layout, Piece, Row, Unit }
+import random
+import ../src/shapes { rect }
+
+pub fn floor(width: Int, height: Int) -> Job {
+  Job {
+    outline: rect(0, 0, width, height).corners(),
+    row_height: 200,
+    pattern: :mix([Unit { length: 1200 }]),
+    min_stagger: 300,
+    min_cut: 250,
+  }
+}
+
+pub fn stone_wall(width: Int, height: Int) -> Job {
+  Job {
+    outline: rect(0, 0, width, height).corners(),
+    row_height: 90,
+    pattern: :mix([Unit { length: 150 }, Unit { length: 260 }, Unit { length: 395 }]),
+    min_stagger: 60,
+    min_cut: 80,
+    joint: 10,
+  }
+}
+
+pub fn lay(job: Job, seed: Int = 1) -> Layout {
+  var rng = random.new(seed)
+  courses.lay(job, edit rng)
+}
+
+pub fn pieces(layout: Layout) -> List<Piece> {
+  layout.rows.flat_map(row => row.spans.flat_map(span => span.pieces))
+}
+
+pub fn lengths(row: Row) -> List<Int> {
+  row.spans.flat_map(span => span.pieces.map(piece => piece.length()))
+}

@@ -1,0 +1,61 @@
+import courses { Defeat, Invalid, Job, Unit }
+import ./jobs { floor, lay, lengths, pieces, stone_wall }
+import ../src/shapes { points, rect }
+
+test "only the planks at the ends of a row are cut" {
+  for row in lay(floor(5000, 3000), each(0..5)).rows {
+    planks = lengths(row)
+    expect planks.sum() == 5000
+    expect planks[1..planks.size - 1].all(length => length == 1200)
+  }
+}
+
+test "a span that one unit covers has no joint" {
+  expect lay(floor(900, 400)).rows.map(lengths) == [[900], [900]]
+}
+
+test "the same seed gives the same layout, and another seed another" {
+  job = stone_wall(3000, 1000)
+  expect lay(job, 7) == lay(job, 7) and lay(job, 7) != lay(job, 8)
+}
+
+test "units are chosen by their weights" {
+  pattern: courses.Pattern =
+    :mix([Unit { length: 200, weight: 3 }, Unit { length: 300 }, Unit { length: 250, weight: 0 }])
+  laid = pieces(lay(Job { ..stone_wall(50_000, 2000), pattern, min_stagger: 0 }))
+  expect 72 <= 100 * laid.count(piece => piece.unit == 200) / laid.size <= 78
+  expect not laid.any(piece => piece.unit == 250)
+}
+
+test "a pier that's narrower than the minimum cut defeats its first row" {
+  job = Job { ..stone_wall(3000, 1000), openings: [rect(79, 300, 900, 800)] }
+  expect lay(job) fails Defeat { row: 3, left: 0, right: 79, reason: :nothing_fits }
+  expect lengths(lay(Job { ..job, openings: [rect(80, 300, 900, 800)] }).rows[3])[0] == 80
+}
+
+test "a joint that has only one place to go defeats the second row" {
+  job = Job { ..floor(2400, 600), min_cut: 1200 }
+  expect lay(job) fails Defeat { row: 1, left: 0, right: 2400, reason: :gave_up }
+}
+
+test "a job that makes no sense is refused" {
+  job = floor(5000, 3000)
+  expect lay(Job { ..job, outline: [] }) fails Invalid.flat_outline
+  expect lay(Job {
+    ..job,
+    outline: points([(0, 0), (0, 0), (2, 2), (5, 5)]),
+  }) fails Invalid.flat_outline
+
+  expect lay(Job {
+    ..job,
+    outline: points([(0, 0), (9, 0), (0, 9), (9, 9)]),
+  }) fails Invalid.crossed_outline
+
+  expect lay(Job {
+    ..job,
+    openings: [rect(0, 0, 9, 9), rect(900, 0, 600, 9)],
+  }) fails Invalid.empty_opening(1)
+
+  expect lay(Job { ..job, pattern: :mix([]) }) fails Invalid.no_units
+  expect lay(Job { ..job, pattern: :mix([Unit { length: 9, weight: 0 }]) }) fails Invalid.no_units
+}
