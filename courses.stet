@@ -9,6 +9,7 @@ import ./src/job as input
 import ./src/laying
 import ./src/layout
 import ./src/measures
+import ./src/rules
 
 pub type Coordinate = measures.Coordinate
 pub type Distance = measures.Distance
@@ -31,5 +32,22 @@ pub type Reason = layout.Reason
 
 // Lays every row within the job's limits, or fails with the row that it couldn't lay.
 pub fn lay(job: Job, edit rng: Rng) -> Layout fails Invalid | Defeat uses nothing {
+  claim if succeeds {
+    every row in result.rows {
+      every span in row.spans {
+        rules.is_filled(span, job.joint)
+          and rules.avoids_openings(span, job.openings)
+          and rules.is_made_from(span, job.pattern)
+          and rules.has_fair_lengths(span, job.min_cut)
+      }
+    }
+  }
+
+  claim if succeeds {
+    every i in 1..result.rows.size {
+      rules.is_staggered(result.rows[i - 1], result.rows[i], job.min_stagger)
+    }
+  }
+
   laying.lay(job, edit rng)
 }

@@ -7,10 +7,15 @@ pub data Side { left: Coordinate, right: Coordinate }
 
 // A trapezoid with a level top and bottom, less whatever lies to the left or right of its bounds.
 pub type Face { pub readonly bounds: Rect, lower: Side, upper: Side }
+  claim @bounds.bottom < @bounds.top and @bounds.left <= @bounds.right
+  claim min(@lower.left, @upper.left) <= @bounds.left
+  claim @bounds.right <= max(@lower.right, @upper.right)
 
 pub Face is Equal
 
 internal fn Face.trapezoid(bottom: Coordinate, lower: Side, top: Coordinate, upper: Side) -> Face {
+  require bottom < top, lower.left <= lower.right, upper.left <= upper.right
+
   left = min(lower.left, upper.left)
   right = max(lower.right, upper.right)
   Face { bounds: Rect { left, bottom, right, top }, lower, upper }
@@ -48,6 +53,10 @@ internal fn Face.is_rectangle(self) -> Bool {
 
 // Returns the corners of a convex polygon, counterclockwise.
 pub fn Face.corners(self) -> List<Point> {
+  claim every corner in result {
+    @bounds.left <= corner.x <= @bounds.right and @bounds.bottom <= corner.y <= @bounds.top
+  }
+
   Rect { left, bottom, right, top } = @bounds
   var corners: List<Point> = [@lowest_at(left)]
   for x in [@lower.left, @lower.right] {
@@ -76,6 +85,10 @@ fn Face.highest_at(self, x: Coordinate) -> Point {
 // How far a trapezoid is from the level of its near side, at x. This rounds down, so that the tip
 // of a shallow wedge keeps some area.
 fn inset(near: Side, far: Side, height: Int, x: Coordinate) -> Int {
+  claim if height > 0 and min(near.left, far.left) <= x <= max(near.right, far.right) {
+    0 <= result <= height
+  }
+
   if x < near.left { return height * (near.left - x) / (near.left - far.left) }
   if x > near.right { return height * (x - near.right) / (far.right - near.right) }
   0

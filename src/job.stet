@@ -57,8 +57,16 @@ internal fn Job.validate(self) fails Invalid {
   if @pattern.lengths().is_empty() { fail :no_units }
 }
 
+pub spec fn Pattern.offers(self, length: Int) -> Bool {
+  match self {
+    :mix(units) => any unit in units { unit.length == length and unit.weight > 0 }
+  }
+}
+
 // Returns the lengths of the units that the pattern uses, shortest first, and each once.
 internal fn Pattern.lengths(self) -> List<Length> {
+  claim every length in result { @offers(length) }
+
   var lengths = match self {
     :mix(units) => units.filter(unit => unit.weight > 0).map(unit => unit.length)
   }

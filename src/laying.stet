@@ -1,6 +1,7 @@
 // Takes a job through each stage, from its outline to its pieces.
 
 import random { Rng }
+import ./check
 import ./job { Invalid, Job }
 import ./layout { Defeat, Layout, Row }
 import ./mix
@@ -26,5 +27,7 @@ pub fn lay(job: Job, edit rng: Rng) -> Layout fails Invalid | Defeat {
     rows.push(Row { bottom: band.bottom, top: band.top, spans })
   }
 
+  if not check.lengths_are_fair(rows, job.min_cut) { panic("the search broke min_cut") }
+  if not check.joints_are_staggered(rows, job.min_stagger) { panic("the search broke min_stagger") }
   Layout { rows }
 }

@@ -52,6 +52,8 @@ pub fn passes_between(edge: Line, bottom: Coordinate, top: Coordinate) -> Bool {
 // Returns what the edges enclose between two levels, from left to right. No corner may lie strictly
 // between those levels.
 pub fn slice(lines: [Line], bottom: Coordinate, top: Coordinate) -> List<Face> {
+  claim every face in result { face.bounds.bottom == bottom and face.bounds.top == top }
+
   var crossings = lines
     .filter(edge => passes_between(edge, bottom, top))
     .map(edge => (x_at(edge, bottom), x_at(edge, top)))

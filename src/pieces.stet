@@ -2,11 +2,18 @@
 
 import ./face { Face }
 import ./layout { Piece, Span }
-import ./measures { Coordinate }
+import ./measures { Coordinate, Rect }
+import ./rules
 import ./stock { Stock }
 import ./surface { Area }
 
 pub fn fill(area: Area, joints: [Int], stock: Stock) -> Span {
+  claim rules.is_filled(result, stock.joint)
+  claim every piece in result.pieces { stock.lengths.has(piece.unit) }
+  claim every openings: List<Rect> {
+    if rules.are_outside(area.faces, openings) { rules.avoids_openings(result, openings) }
+  }
+
   var pieces = List<Piece>(), left = area.left
   for joint in joints {
     pieces.push(piece_between(area, left, joint, stock))
@@ -24,6 +31,11 @@ fn piece_between(area: Area, left: Coordinate, right: Coordinate, stock: Stock) 
 
 // A sill slices its row from end to end, so this rejoins the slices of the pieces that it misses.
 fn faces_between(area: Area, left: Coordinate, right: Coordinate) -> List<Face> {
+  claim every face in result { left <= face.bounds.left and face.bounds.right <= right }
+  claim every openings: List<Rect> {
+    if rules.are_outside(area.faces, openings) { rules.are_outside(result, openings) }
+  }
+
   var faces = List<Face>()
   for face in area.faces {
     part = face.between(left, right) else continue

@@ -5,6 +5,7 @@ import ./face { Face }
 import ./job { Job }
 import ./measures { Coordinate, Line, Rect }
 import ./outline
+import ./rules
 
 // The strip of the surface that one row covers. Its areas are in order of their left ends.
 pub data Band { bottom: Int, top: Int, areas: List<Area> }
@@ -13,6 +14,10 @@ pub data Band { bottom: Int, top: Int, areas: List<Area> }
 pub data Area { left: Coordinate, right: Coordinate, faces: List<Face> }
 
 pub fn bands(job: Job) -> List<Band> {
+  claim every band in result {
+    every area in band.areas { rules.are_outside(area.faces, job.openings) }
+  }
+
   bounds = outline.bounds(job.outline)
   edges = outline.edges(job.outline)
   var found = List<Band>(), bottom: Int = bounds.bottom - job.first_row_rip
@@ -33,6 +38,8 @@ fn faces_between(
   bottom: Coordinate,
   top: Coordinate,
 ) -> List<Face> {
+  claim rules.are_outside(result, all_openings)
+
   edges = all_edges.filter(edge => outline.passes_between(edge, bottom, top))
   var openings = all_openings.filter(opening => opening.bottom < top and bottom < opening.top)
   openings.sort_by(opening => opening.left)
@@ -46,16 +53,36 @@ fn faces_between(
 
   var faces = List<Face>()
   for index in 1..levels.size {
+    invariant rules.are_outside(faces, all_openings)
+
     (low, high) = (levels[index - 1], levels[index])
     gaps = openings.filter(opening => opening.bottom < high and low < opening.top)
-    for face in outline.slice(edges, low, high) { faces.append(parts_beside(face, gaps)) }
+    prove bottom <= low and high <= top
+    prove every opening in all_openings {
+      opening.bottom >= high or low >= opening.top or gaps.has(opening)
+    }
+
+    for face in outline.slice(edges, low, high) {
+      invariant rules.are_outside(faces, all_openings)
+
+      faces.append(parts_beside(face, gaps))
+    }
   }
 
   faces
 }
 
-// The openings have to be in order of their left sides.
 fn parts_beside(face: Face, openings: [Rect]) -> List<Face> {
+  proved require every j in 0..openings.size {
+    every i in 0..j { openings[i].left <= openings[j].left }
+  }
+
+  claim every part in result {
+    part.bounds.bottom == face.bounds.bottom and part.bounds.top == face.bounds.top
+  }
+
+  claim rules.are_outside(result, openings)
+
   var parts = List<Face>(), left = face.bounds.left
   for opening in openings {
     if face.between(left, opening.left) is some(part) { parts.push(part) }
@@ -67,6 +94,10 @@ fn parts_beside(face: Face, openings: [Rect]) -> List<Face> {
 }
 
 fn connected_areas(faces: [Face]) -> List<Area> {
+  claim every area in result {
+    every face in area.faces { faces.has(face) }
+  }
+
   var groups = UnionFind.new()
   for upper, above in faces {
     for lower, below in faces[..upper] {
@@ -76,6 +107,10 @@ fn connected_areas(faces: [Face]) -> List<Area> {
 
   var areas = Map<Int, Area>()
   for index, face in faces {
+    invariant every _, each in areas {
+      every member in each.faces { faces.has(member) }
+    }
+
     Rect { left, right, .. } = face.bounds
     edit area = areas.get_or_insert(groups.find(index), Area { left, right, faces: [] })
     area.left = min(area.left, left)

@@ -1,0 +1,63 @@
+// What has to be true of a layout. The claims on lay are written in these terms.
+
+import ./face { Face }
+import ./job { Pattern }
+import ./layout { Piece, Row, Span }
+import ./measures { Rect }
+
+pub spec fn is_filled(span: Span, joint: Int) -> Bool {
+  pieces = span.pieces
+  pieces.size > 0
+    and pieces[0].left == span.left
+    and pieces[pieces.size - 1].right == span.right
+    and (every i in 1..pieces.size { pieces[i].left == pieces[i - 1].right + joint })
+    and every piece in pieces { stays_between_its_ends(piece) }
+}
+
+spec fn stays_between_its_ends(piece: Piece) -> Bool {
+  every face in piece.faces {
+    piece.left <= face.bounds.left and face.bounds.right <= piece.right
+  }
+}
+
+pub spec fn is_made_from(span: Span, pattern: Pattern) -> Bool {
+  every piece in span.pieces { pattern.offers(piece.unit) }
+}
+
+pub spec fn are_outside(faces: [Face], openings: [Rect]) -> Bool {
+  every face in faces { is_outside(face.bounds, openings) }
+}
+
+pub spec fn is_outside(rect: Rect, openings: [Rect]) -> Bool {
+  every opening in openings {
+    min(rect.right, opening.right) <= max(rect.left, opening.left)
+      or min(rect.top, opening.top) <= max(rect.bottom, opening.bottom)
+  }
+}
+
+pub spec fn avoids_openings(span: Span, openings: [Rect]) -> Bool {
+  every piece in span.pieces { are_outside(piece.faces, openings) }
+}
+
+pub spec fn has_fair_lengths(span: Span, min_cut: Int) -> Bool {
+  every piece in span.pieces {
+    piece.right - piece.left == piece.unit or min_cut <= piece.right - piece.left < piece.unit
+  }
+}
+
+// Every piece of a span but the last has a joint at its right.
+pub spec fn is_staggered(below: Row, above: Row, distance: Int) -> Bool {
+  every lower in below.spans {
+    every upper in above.spans {
+      every i in 0..lower.pieces.size - 1 {
+        every j in 0..upper.pieces.size - 1 {
+          are_apart(lower.pieces[i].right, upper.pieces[j].right, distance)
+        }
+      }
+    }
+  }
+}
+
+pub spec fn are_apart(a: Int, b: Int, distance: Int) -> Bool {
+  a - b >= distance or b - a >= distance
+}
