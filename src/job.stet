@@ -27,6 +27,8 @@ pub data Job {
   bed_joint: Distance? = none,
   // How far below the outline's lowest point the first row begins. It's ripped by this much.
   first_row_rip: Distance = 0,
+  // How often the search may back up without getting any further, before it gives up.
+  max_backups: Size = 1000,
 }
 
 // A job that makes no sense. Each number is a position in one of the job's lists.

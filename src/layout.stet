@@ -37,7 +37,7 @@ Defeat is Shown {
   fn text(self) -> Text {
     why = match @reason {
       :nothing_fits => "no pieces that the pattern allows fit within the limits"
-      :gave_up => "no joints were found that keep min_stagger"
+      :gave_up => "no joints were found that keep min_stagger, within max_backups"
     }
 
     "couldn't lay row {@row} between x = {@left} and {@right}: {why}"

@@ -25,12 +25,16 @@ pub fn choose(
   stretch: Stretch,
   at: Int,
   options: Positions,
+  is_flexible: Bool,
   edit rng: Rng,
 ) -> Int {
   // If rows began with a whole unit wherever they could, every second row of planks would match.
   if at == stretch.from {
     return if options.has(stretch.to) { stretch.to } else { options.pick(edit rng) }
   }
+
+  // The longest unit leaves the most room for the joints of the next row.
+  if is_flexible and options.last() is some(furthest) { return furthest }
 
   // Each unit that fits takes over with its share of the weight so far. One that would run past the
   // end is cut there.

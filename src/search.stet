@@ -1,4 +1,4 @@
-// Chooses the joints of every run, from the lowest row up.
+// Chooses the joints of every run, from the lowest row up, and backs up when a run can't be laid.
 
 import random { Rng }
 import ./draft { Draft }
@@ -6,6 +6,7 @@ import ./job { Job }
 import ./layout { Defeat }
 import ./mix
 import ./positions { Positions }
+import ./retreat { Patch, Place, Retreat }
 import ./stretch { Steps }
 
 pub fn choose_joints(edit rows: List<List<Draft>>, job: Job, steps: Steps, edit rng: Rng)
@@ -14,36 +15,69 @@ pub fn choose_joints(edit rows: List<List<Draft>>, job: Job, steps: Steps, edit 
   for row, drafts in rows {
     for draft in drafts {
       if draft.runs.first_where(run => not run.stretch.can_divide(steps)) is some(run) {
-        fail run.defeat(row, job.joint, :nothing_fits)
+        fail Defeat {
+          row,
+          left: run.stretch.from + job.joint,
+          right: run.stretch.to,
+          reason: :nothing_fits,
+        }
       }
     }
   }
 
-  for row in 0..rows.size {
-    if lay_row(edit rows, row, job, steps, edit rng) is some(defeat) { fail defeat }
+  longest_step = steps.outer.last() else panic("a valid job has a unit")
+  var retreat = Retreat(job.max_backups, longest_step + job.min_stagger), row = 0
+  var latest_patch: Patch? = none
+  while row < rows.size {
+    stuck = lay_row(edit rows, row, job, steps, latest_patch, edit rng) else {
+      row += 1
+      continue
+    }
+
+    patch = retreat.back_up(stuck, edit rng)
+    latest_patch = patch
+    for edit drafts in rows[patch.first_row..=row] { take_up(edit drafts, patch) }
+    row = patch.first_row
   }
 }
 
-// Returns none if the whole row was laid.
+// Returns where it got stuck, or none if the whole row was laid.
 fn lay_row(
   edit rows: List<List<Draft>>,
   row: Size,
   job: Job,
   steps: Steps,
+  patch: Patch?,
   edit rng: Rng,
-) -> Defeat? {
+) -> Place? {
   below = if row == 0 { List<Int>() } else { rows[row - 1].flat_map(draft => draft.joints()) }
   blocked = Positions.closer_than(job.min_stagger, below)
   for edit draft in rows[row] {
     for edit run in draft.runs {
       stretch = run.stretch.avoiding(blocked)
-      joints = stretch.divide(steps, run.joints, (at, options) => match job.pattern {
-        :mix(units) => mix.choose(units, job.joint, stretch, at, options, edit rng)
+      ends = stretch.divide(steps, run.ends, (at, options) => {
+        is_flexible = patch?.is_flexible_at(row, at) == true
+        match job.pattern {
+          :mix(units) => mix.choose(units, job.joint, stretch, at, options, is_flexible, edit rng)
+        }
       })
 
-      run.joints = joints else return run.defeat(row, job.joint, :gave_up)
+      run.ends = ends else return Place {
+        row,
+        left: stretch.furthest_joint(steps) + job.joint,
+        right: stretch.to,
+      }
     }
   }
 
   none
+}
+
+// A run keeps its pieces to the left of the patch, so that a long row gets further each time.
+fn take_up(edit drafts: List<Draft>, patch: Patch) {
+  for edit draft in drafts {
+    for edit run in draft.runs {
+      if run.stretch.from < patch.right { run.ends.retain(end => end < patch.left) }
+    }
+  }
 }

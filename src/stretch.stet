@@ -25,8 +25,8 @@ pub fn Stretch.can_divide(self, steps: Steps) -> Bool {
   not @options_after(@from, steps, @finishing(steps)).is_empty()
 }
 
-// Returns joints that divide the stretch, or none if there are none that do. It keeps the leading
-// joints of an earlier attempt for as long as they still work.
+// Returns the right ends of pieces that fill the stretch, or none if no pieces do. It keeps the
+// leading ends of an earlier attempt for as long as they still work.
 //
 // choose is given the latest joint and the options for the next, and returns one of those. The
 // options include the stretch's end if a single piece can reach it.
@@ -37,7 +37,7 @@ pub fn Stretch.divide(
   choose: fn(Int, Positions) -> Int,
 ) -> List<Int>? {
   finishing = @finishing(steps)
-  var joints = List<Int>(), at = @from, kept = earlier
+  var ends = List<Int>(), at = @from, kept = earlier
   loop {
     options = @options_after(at, steps, finishing)
     if options.is_empty() { return none }
@@ -50,9 +50,14 @@ pub fn Stretch.divide(
       kept = kept[..0]
     }
 
-    if at == @to { return joints }
-    joints.push(at)
+    ends.push(at)
+    if at == @to { return ends }
   }
+}
+
+// How far pieces can get from the start, whether or not they can finish.
+pub fn Stretch.furthest_joint(self, steps: Steps) -> Int {
+  @open.reachable(steps.outer.shifted(@from), steps.inner).last() else @from
 }
 
 // The joints from which the end can be reached, found by walking back from it.

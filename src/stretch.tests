@@ -46,9 +46,10 @@ test "a stretch is divided whenever it can be, whichever options are chosen" (
   )
   expect (found is not none) == can_fill(stock, width, blocked)
 
-  joints = found else return
+  ends = found else return
+  expect ends.last() == Int(width)
   var left = 0
-  for x in joints {
+  for x in ends[..ends.size - 1] {
     expect may_lay(stock, left, x, width) and not blocked.any(each => each == x)
     left = x + joint
   }
@@ -59,7 +60,7 @@ test "a stretch is divided whenever it can be, whichever options are chosen" (
 test "earlier joints are kept up to the first that no longer works" {
   steps = steps_of(Stock { lengths: [3, 5], joint: 0, min_cut: 1 })
   stretch = Stretch(0, 15).avoiding(Positions.of([Range { first: 8, last: 8 }]))
-  joints =
+  ends =
     stretch.divide(steps, [2, 5, 8, 13], (_, options) => options.last() else panic("no options"))
-  expect joints == [2, 5, 10]
+  expect ends == [2, 5, 10, 15]
 }
