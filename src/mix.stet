@@ -2,6 +2,7 @@
 
 import random { Rng }
 import ./draft { Draft, Run }
+import ./forks
 import ./job { Unit }
 import ./positions { Positions }
 import ./stock { Stock }
@@ -14,7 +15,8 @@ pub fn steps(stock: Stock) -> Steps {
 
 pub fn drafts(bands: [Band], stock: Stock) -> List<List<Draft>> {
   bands.map(band => band.areas.map(area => {
-    Draft { runs: [Run { stretch: Stretch(area.left - stock.joint, area.right) }] }
+    stretch = Stretch(area.left - stock.joint, area.right)
+    Draft { runs: [Run { stretch: stretch.avoiding(forks.sliver_joints(area, stock)) }] }
   }))
 }
 

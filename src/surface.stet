@@ -1,7 +1,7 @@
 // Works out what each row has to cover.
 
 import graph { UnionFind }
-import ./face { Face }
+import ./face { Face, Side }
 import ./job { Job }
 import ./measures { Coordinate, Line, Rect }
 import ./outline
@@ -12,6 +12,9 @@ pub data Band { bottom: Int, top: Int, areas: List<Area> }
 
 // A connected part of a band, which becomes a span once it's filled with pieces.
 pub data Area { left: Coordinate, right: Coordinate, faces: List<Face> }
+
+// Where one face sits on another. They're named by their positions in a list.
+pub data Seam { lower: Size, upper: Size, side: Side }
 
 pub fn bands(job: Job) -> List<Band> {
   claim every band in result {
@@ -99,11 +102,7 @@ fn connected_areas(faces: [Face]) -> List<Area> {
   }
 
   var groups = UnionFind.new()
-  for upper, above in faces {
-    for lower, below in faces[..upper] {
-      if below.seam_with(above) is not none { _ = groups.union(lower, upper) }
-    }
-  }
+  for seam in seams(faces) { _ = groups.union(seam.lower, seam.upper) }
 
   var areas = Map<Int, Area>()
   for index, face in faces {
@@ -119,4 +118,16 @@ fn connected_areas(faces: [Face]) -> List<Area> {
   }
 
   areas.values().sorted_by(area => area.left)
+}
+
+// The faces have to be listed from the lowest up, as an area's are.
+pub fn seams(faces: [Face]) -> List<Seam> {
+  var found = List<Seam>()
+  for upper, above in faces {
+    for lower, below in faces[..upper] {
+      if below.seam_with(above) is some(side) { found.push(Seam { lower, upper, side }) }
+    }
+  }
+
+  found
 }
