@@ -19,6 +19,7 @@ pub type Rect = measures.Rect
 
 pub type Job = input.Job
 pub type Pattern = input.Pattern
+pub type BondRow = input.BondRow
 pub type Unit = input.Unit
 pub type Invalid = input.Invalid
 
@@ -50,4 +51,31 @@ pub fn lay(job: Job, edit rng: Rng) -> Layout fails Invalid | Defeat uses nothin
   }
 
   laying.lay(job, edit rng)
+}
+
+// A bond of one unit, in which each row is moved along so that the joints line up again after this
+// many rows. 2 is the usual half lap, 3 is a third lap, and 1 is a stack bond. Pass the job's
+// joint.
+pub fn running_bond(length: Length, joint: Distance, rows: u8 = 2) -> Pattern {
+  :bond(List.filled_by(rows, row => BondRow {
+    lengths: [length],
+    offset: row * (length + joint) / rows,
+  }))
+}
+
+// Stretchers and headers alternate in each row, with each header centred on a stretcher below.
+pub fn flemish_bond(stretcher: Length, header: Length) -> Pattern {
+  :bond([
+    BondRow { lengths: [stretcher, header] },
+    BondRow { lengths: [header, stretcher], offset: (stretcher - header) / 2 },
+  ])
+}
+
+// Rows of stretchers alternate with rows of headers. Their joints drift together along the wall
+// unless two headers and a joint are exactly as long as a stretcher.
+pub fn english_bond(stretcher: Length, header: Length) -> Pattern {
+  :bond([
+    BondRow { lengths: [stretcher] },
+    BondRow { lengths: [header], offset: (stretcher - header) / 2 },
+  ])
 }

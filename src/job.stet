@@ -7,7 +7,12 @@ import ./outline
 // of weight 0 is never used.
 pub data Unit { length: Length, weight: u32 = 1 }
 
-pub type Pattern = mix(List<Unit>)
+// A row of a bond, whose units repeat in both directions. One repeat begins offset to the right of
+// the outline's leftmost point.
+pub data BondRow { lengths: List<Length>, offset: Int = 0 }
+
+// A bond's rows repeat from the lowest up.
+pub type Pattern = bond(List<BondRow>) | mix(List<Unit>)
 
 pub data Job {
   // The corners of a polygon, in either direction.
@@ -32,7 +37,12 @@ pub data Job {
 }
 
 // A job that makes no sense. Each number is a position in one of the job's lists.
-pub type Invalid = flat_outline | crossed_outline | empty_opening(Size) | no_units
+pub type Invalid =
+  | flat_outline
+  | crossed_outline
+  | empty_opening(Size)
+  | empty_bond_row(Size)
+  | no_units
 
 Invalid is Shown {
   fn text(self) -> Text {
@@ -40,6 +50,7 @@ Invalid is Shown {
       :flat_outline => "the outline needs three corners that aren't in a line"
       :crossed_outline => "the outline crosses itself"
       :empty_opening(index) => "opening {index} needs left < right and bottom < top"
+      :empty_bond_row(index) => "row {index} of the bond has no units"
       :no_units => "the pattern has no units to lay"
     }
   }
@@ -56,11 +67,18 @@ internal fn Job.validate(self) fails Invalid {
     if opening.left >= opening.right or opening.bottom >= opening.top { fail :empty_opening(index) }
   }
 
+  if @pattern is :bond(rows) and rows.find_where(row => row.lengths.is_empty()) is some(index) {
+    fail :empty_bond_row(index)
+  }
+
   if @pattern.lengths().is_empty() { fail :no_units }
 }
 
 pub spec fn Pattern.offers(self, length: Int) -> Bool {
   match self {
+    :bond(rows) => any row in rows {
+      any unit in row.lengths { unit == length }
+    }
     :mix(units) => any unit in units { unit.length == length and unit.weight > 0 }
   }
 }
@@ -70,6 +88,7 @@ internal fn Pattern.lengths(self) -> List<Length> {
   claim every length in result { @offers(length) }
 
   var lengths = match self {
+    :bond(rows) => rows.flat_map(row => row.lengths)
     :mix(units) => units.filter(unit => unit.weight > 0).map(unit => unit.length)
   }
 

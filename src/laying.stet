@@ -1,10 +1,12 @@
 // Takes a job through each stage, from its outline to its pieces.
 
 import random { Rng }
+import ./bond
 import ./check
 import ./job { Invalid, Job }
 import ./layout { Defeat, Layout, Row }
 import ./mix
+import ./outline
 import ./pieces
 import ./search
 import ./stock { Stock }
@@ -15,8 +17,15 @@ pub fn lay(job: Job, edit rng: Rng) -> Layout fails Invalid | Defeat {
   stock = Stock { lengths: job.pattern.lengths(), joint: job.joint, min_cut: job.min_cut }
   bands = surface.bands(job)
 
-  var drafts = mix.drafts(bands, stock)
-  search.choose_joints(edit drafts, job, mix.steps(stock), edit rng)
+  var (drafts, steps) = match job.pattern {
+    :bond(bond_rows) => {
+      origin = outline.bounds(job.outline).left
+      (bond.drafts(bands, bond_rows, origin, stock, job.min_stagger), bond.steps(stock))
+    }
+    :mix(_) => (mix.drafts(bands, stock), mix.steps(stock))
+  }
+
+  search.choose_joints(edit drafts, job, steps, edit rng)
 
   var rows = List<Row>()
   for row, band in bands {

@@ -30,6 +30,8 @@ pub data Defeat { row: Size, left: Int, right: Int, reason: Reason }
 pub type Reason =
   // No pieces that the pattern allows fit there, so other random numbers won't help.
   | nothing_fits
+  // The bond itself puts this joint too close to one in the row below.
+  | bond_too_close
   // Pieces fit there, but the search found none that were clear of the joints below.
   | gave_up
 
@@ -37,6 +39,7 @@ Defeat is Shown {
   fn text(self) -> Text {
     why = match @reason {
       :nothing_fits => "no pieces that the pattern allows fit within the limits"
+      :bond_too_close => "the bond's own joints are closer than min_stagger"
       :gave_up => "no joints were found that keep min_stagger, within max_backups"
     }
 

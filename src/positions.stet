@@ -2,6 +2,7 @@
 // there are, and hardly at all on how fine the caller's unit of measure is.
 
 import random { Rng }
+import ./measures { Coordinate }
 
 // The positions from first to last, including both. It's empty if last is less than first.
 pub data Range { first: Int, last: Int }
@@ -21,7 +22,7 @@ pub fn Positions.of(ranges: [Range]) -> Positions {
 }
 
 // Returns the positions that are less than this distance from one of the centres.
-pub fn Positions.closer_than(distance: Int, centres: [Int]) -> Positions {
+pub fn Positions.closer_than(distance: Int, centres: [Coordinate]) -> Positions {
   Positions.of(centres.map(x => Range { first: x - distance + 1, last: x + distance - 1 }))
 }
 
@@ -92,6 +93,12 @@ pub fn Positions.negated(self) -> Positions {
   var ranges = @ranges.map(range => Range { first: -range.last, last: -range.first })
   ranges.reverse()
   Positions { ranges }
+}
+
+pub fn Positions.nearest(self, target: Int) -> Int {
+  closest = @ranges.map(range => target.clamp(range.first, range.last))
+  closest.min_by(position => (position - target).abs())
+    else panic("an empty set has no nearest position")
 }
 
 // Each position is equally likely.

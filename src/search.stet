@@ -1,9 +1,11 @@
 // Chooses the joints of every run, from the lowest row up, and backs up when a run can't be laid.
 
 import random { Rng }
+import ./bond
 import ./draft { Draft }
 import ./job { Job }
 import ./layout { Defeat }
+import ./measures { Coordinate }
 import ./mix
 import ./positions { Positions }
 import ./retreat { Patch, Place, Retreat }
@@ -50,7 +52,12 @@ fn lay_row(
   patch: Patch?,
   edit rng: Rng,
 ) -> Place? {
-  below = if row == 0 { List<Int>() } else { rows[row - 1].flat_map(draft => draft.joints()) }
+  below = if row == 0 {
+    List<Coordinate>()
+  } else {
+    rows[row - 1].flat_map(draft => draft.joints())
+  }
+
   blocked = Positions.closer_than(job.min_stagger, below)
   for edit draft in rows[row] {
     for edit run in draft.runs {
@@ -58,6 +65,7 @@ fn lay_row(
       ends = stretch.divide(steps, run.ends, (at, options) => {
         is_flexible = patch?.is_flexible_at(row, at) == true
         match job.pattern {
+          :bond(_) => bond.choose(run, at, options, is_flexible, edit rng)
           :mix(units) => mix.choose(units, job.joint, stretch, at, options, is_flexible, edit rng)
         }
       })

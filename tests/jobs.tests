@@ -25,6 +25,17 @@ pub fn stone_wall(width: Int, height: Int) -> Job {
   }
 }
 
+pub fn brick_wall(width: Int, height: Int) -> Job {
+  Job {
+    outline: rect(0, 0, width, height).corners(),
+    row_height: 65,
+    pattern: courses.running_bond(215, joint: 10),
+    min_stagger: 50,
+    min_cut: 50,
+    joint: 10,
+  }
+}
+
 pub fn lay(job: Job, seed: Int = 1) -> Layout {
   var rng = random.new(seed)
   courses.lay(job, edit rng)

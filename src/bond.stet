@@ -1,0 +1,105 @@
+// A bond fixes nearly every joint. Only those near a piece that it can't supply, such as a sliver
+// beside a door, are left for the search to move, drop or add to.
+
+import random { Rng }
+import ./check
+import ./draft { Draft, Run }
+import ./forks
+import ./job { BondRow }
+import ./layout { Defeat }
+import ./measures { Coordinate, Distance }
+import ./positions { Positions }
+import ./stock { Stock }
+import ./stretch { Steps, Stretch }
+import ./surface { Area, Band }
+
+// Any piece of a run may be cut, as when a mason shares out a sliver between two bricks.
+pub fn steps(stock: Stock) -> Steps {
+  Steps { outer: stock.whole_or_cut_steps(), inner: stock.whole_or_cut_steps() }
+}
+
+// The offsets of the bond's rows are measured from origin.
+pub fn drafts(
+  bands: [Band],
+  bond: [BondRow],
+  origin: Coordinate,
+  stock: Stock,
+  min_stagger: Distance,
+) -> List<List<Draft>> fails Defeat {
+  var rows = List.filled_by(bands.size, row => bands[row].areas.map(area => {
+    draft_of(area, joints_in(area, bond[row % bond.size], origin, stock.joint), stock)
+  }))
+
+  // Runs avoid the fixed joints above them as well as below, since those can't give way.
+  fixed = rows.map(row => row.flat_map(draft => draft.fixed))
+  for row in 1..rows.size {
+    if check.first_clash(fixed[row - 1], fixed[row], min_stagger) is some(joint) {
+      fail Defeat { row, left: joint, right: joint + stock.joint, reason: :bond_too_close }
+    }
+
+    keep_clear(edit rows[row], Positions.closer_than(min_stagger, fixed[row - 1]))
+    keep_clear(edit rows[row - 1], Positions.closer_than(min_stagger, fixed[row]))
+  }
+
+  rows
+}
+
+fn keep_clear(edit row: List<Draft>, blocked: Positions) {
+  for edit draft in row {
+    for edit run in draft.runs { run.stretch = run.stretch.avoiding(blocked) }
+  }
+}
+
+// Returns the bond's joints that have some of the area on each side.
+fn joints_in(area: Area, row: BondRow, origin: Coordinate, joint: Distance) -> List<Int> {
+  period = row.lengths.sum(length => length + joint)
+  var left: Int = area.left - (area.left - origin - row.offset.floor_mod(period)).floor_mod(period)
+  var joints = List<Int>()
+  loop {
+    for length in row.lengths {
+      right = left + length
+      left = right + joint
+      if left >= area.right { return joints }
+      if right > area.left { joints.push(right) }
+    }
+  }
+}
+
+fn draft_of(area: Area, joints: [Int], stock: Stock) -> Draft {
+  stops: List<Int> = [area.left - stock.joint] + joints + [Int(area.right)]
+  allowed = stock.whole_or_cut_steps()
+  slivers = forks.sliver_joints(area, stock)
+
+  // A joint that leaves a bad piece is freed, and so is the joint on each side of it.
+  var is_free = List.filled(stops.size, false)
+  for i in 1..stops.size - 1 {
+    fits = allowed.has(stops[i] - stops[i - 1]) and allowed.has(stops[i + 1] - stops[i])
+    if not fits or slivers.has(stops[i]) { is_free[i - 1..=i + 1].fill(true) }
+  }
+
+  var draft = Draft {}, from = 0
+  for to in 1..stops.size {
+    if to < stops.size - 1 {
+      if is_free[to] { continue }
+      draft.fixed.push(stops[to])
+    }
+
+    if to > from + 1 or not allowed.has(stops[to] - stops[from]) {
+      stretch = Stretch(stops[from], stops[to]).avoiding(slivers)
+      draft.runs.push(Run { stretch, preferred: stops[from + 1..to] })
+    }
+
+    from = to
+  }
+
+  draft
+}
+
+// Chooses the joint that follows the one at `at`. It keeps to the bond if it can, and otherwise
+// would rather drop a joint than move one.
+pub fn choose(run: Run, at: Int, options: Positions, is_flexible: Bool, edit rng: Rng) -> Int {
+  if is_flexible and not options.has(run.stretch.to) { return options.pick(edit rng) }
+
+  wanted = run.preferred.filter(joint => joint > at) + [run.stretch.to]
+  wanted.first_where(joint => options.has(joint)) else options.nearest(wanted[0])
+}

@@ -1,0 +1,75 @@
+import courses { BondRow, Defeat, Invalid, Job }
+import ./jobs { brick_wall, lay, lengths }
+import ../src/shapes { rect }
+
+test "a running bond that fits is laid exactly, wherever the wall stands" {
+  left = each(0, -1234, 77)
+  job = Job { ..brick_wall(1, 1), outline: rect(left, 0, left + 665, 215).corners() }
+  expect lay(job).rows.map(lengths) == [[215, 215, 215], [102, 215, 215, 103], [215, 215, 215]]
+}
+
+test "a third lap repeats after three rows" {
+  job = Job { ..brick_wall(665, 290), pattern: courses.running_bond(215, joint: 10, rows: 3) }
+  expect lay(job).rows.map(row => lengths(row)[0]) == [215, 65, 140, 215]
+}
+
+test "a Flemish bond starts with a closer, or a three-quarter brick if that's too short" {
+  job = Job { ..brick_wall(552, 140), pattern: courses.flemish_bond(215, 102), min_cut: 46 }
+  expect lay(job).rows.map(lengths) == [[215, 102, 215], [46, 102, 215, 102, 47]]
+  expect lengths(lay(Job { ..job, min_cut: 50 }).rows[1]) == [158, 215, 159]
+}
+
+test "a sliver takes what it lacks from the brick beside it" {
+  expect lay(brick_wall(695, 140)).rows.map(lengths) == [[215, 215, 185, 50], [102, 215, 215, 133]]
+}
+
+test "a wall that ends inside a joint of the bond doesn't get a stretched brick" {
+  expect lay(brick_wall(670, 65)).rows.map(lengths) == [[215, 215, 160, 50]]
+  expect lay(brick_wall(220, 65)).rows.map(lengths) == [[160, 50]]
+}
+
+test "the bond carries on across a door" {
+  job = Job { ..brick_wall(1565, 65), openings: [rect(300, 0, 1000, 65)] }
+  expect lay(job).rows.map(lengths) == [[215, 75, 115, 215, 215]]
+}
+
+test "the usual bonds can be laid to any width, and only change near its ends" {
+  pattern = each(
+    courses.running_bond(214, 10),
+    courses.flemish_bond(214, 102),
+    courses.english_bond(214, 102),
+  )
+  for width in 1500..1850 {
+    for row in lay(Job { ..brick_wall(width, 440), pattern, min_stagger: 40 }).rows {
+      bricks = lengths(row)
+      expect bricks[1..bricks.size - 3].all(length => length is 214 | 102)
+    }
+  }
+}
+
+test "a stack bond is only laid if no stagger is asked for" {
+  job = Job { ..brick_wall(665, 140), pattern: courses.running_bond(215, joint: 10, rows: 1) }
+  expect lay(job) fails Defeat { row: 1, left: 215, right: 225, reason: :bond_too_close }
+  expect lay(Job { ..job, min_stagger: 0 }).rows.map(lengths) == [[215, 215, 215], [215, 215, 215]]
+}
+
+test "a bond whose rows drift is laid for as far as it keeps the stagger" {
+  pattern = courses.english_bond(215, 102)
+  expect lay(Job { ..brick_wall(1565, 140), pattern, min_stagger: 40 }).rows.size == 2
+  expect lay(Job { ..brick_wall(8990, 140), pattern, min_stagger: 40 }) fails Defeat {
+    reason: :bond_too_close,
+    ..,
+  }
+}
+
+test "a sliver that can't be shared out within the stagger defeats its row" {
+  job = Job { ..brick_wall(1145, 140), min_stagger: 110, min_cut: 100 }
+  expect lay(job) fails Defeat { row: 0, left: 675, right: 1145, reason: :nothing_fits }
+}
+
+test "a bond needs units in every row" {
+  job = brick_wall(665, 140)
+  expect lay(Job { ..job, pattern: :bond([]) }) fails Invalid.no_units
+  pattern: courses.Pattern = :bond([BondRow { lengths: [215] }, BondRow { lengths: [] }])
+  expect lay(Job { ..job, pattern }) fails Invalid.empty_bond_row(1)
+}
