@@ -15,6 +15,7 @@ pub type Coordinate = measures.Coordinate
 pub type Distance = measures.Distance
 pub type Length = measures.Length
 pub type Point = measures.Point
+pub type Line = measures.Line
 pub type Rect = measures.Rect
 
 pub type Job = input.Job

@@ -7,6 +7,7 @@ fn row_of(stops: [Int]) -> Row {
     right: stops[i + 1],
     unit: 10,
     faces: [],
+    marks: [],
   })
 
   Row { bottom: 0, top: 1, spans: [Span { left: stops[0], right: stops[stops.size - 1], pieces }] }

@@ -30,7 +30,7 @@ pub fn lay(job: Job, edit rng: Rng) -> Layout fails Invalid | Defeat {
   var rows = List<Row>()
   for row, band in bands {
     spans = List.filled_by(band.areas.size, index => {
-      pieces.fill(band.areas[index], drafts[row][index].joints(), stock)
+      pieces.fill(band, band.areas[index], drafts[row][index].joints(), stock)
     })
 
     rows.push(Row { bottom: band.bottom, top: band.top, spans })

@@ -1,7 +1,7 @@
 // What a caller gets back.
 
 import ./face { Face }
-import ./measures { Coordinate, Length }
+import ./measures { Coordinate, Length, Line }
 
 // The rows go from the lowest up.
 pub data Layout { rows: List<Row> }
@@ -20,9 +20,13 @@ pub data Piece {
   unit: Length,
   // Together these make its shape. It takes several to go around a notch or a hole.
   faces: List<Face>,
+  // Where to saw the unit. The piece is on the left of each line, and the waste on the right.
+  marks: List<Line>,
 }
 
 pub fn Piece.length(self) -> Int { @right - @left }
+
+pub fn Piece.is_cut(self) -> Bool { not @marks.is_empty() }
 
 // The row that couldn't be laid, counting from 0, and the part of it that was the trouble.
 pub data Defeat { row: Size, left: Int, right: Int, reason: Reason }

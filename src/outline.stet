@@ -40,7 +40,7 @@ pub fn crosses_itself(corners: [Point]) -> Bool {
 fn straddles(edge: Line, line: Line) -> Bool { turn(line, edge.from) * turn(line, edge.to) < 0 }
 
 // Returns 1 if the point is to the left of the line, -1 if it's to the right, and otherwise 0.
-fn turn(line: Line, point: Point) -> Int {
+pub fn turn(line: Line, point: Point) -> Int {
   Line { from, to } = line
   ((to.x - from.x) * (point.y - from.y) - (to.y - from.y) * (point.x - from.x)).sign()
 }

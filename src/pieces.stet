@@ -2,12 +2,13 @@
 
 import ./face { Face }
 import ./layout { Piece, Span }
+import ./marks { Blank }
 import ./measures { Coordinate, Rect }
 import ./rules
 import ./stock { Stock }
-import ./surface { Area }
+import ./surface { Area, Band }
 
-pub fn fill(area: Area, joints: [Int], stock: Stock) -> Span {
+pub fn fill(band: Band, area: Area, joints: [Int], stock: Stock) -> Span {
   claim rules.is_filled(result, stock.joint)
   claim every piece in result.pieces { stock.lengths.has(piece.unit) }
   claim every openings: List<Rect> {
@@ -16,17 +17,28 @@ pub fn fill(area: Area, joints: [Int], stock: Stock) -> Span {
 
   var pieces = List<Piece>(), left = area.left
   for joint in joints {
-    pieces.push(piece_between(area, left, joint, stock))
+    pieces.push(piece_between(band, area, left, joint, stock))
     left = joint + stock.joint
   }
 
-  pieces.push(piece_between(area, left, area.right, stock))
+  pieces.push(piece_between(band, area, left, area.right, stock))
   Span { left: area.left, right: area.right, pieces }
 }
 
-fn piece_between(area: Area, left: Coordinate, right: Coordinate, stock: Stock) -> Piece {
+fn piece_between(
+  band: Band,
+  area: Area,
+  left: Coordinate,
+  right: Coordinate,
+  stock: Stock,
+) -> Piece {
   unit = stock.unit_for(right - left) else panic("no step is longer than the longest unit")
-  Piece { left, right, unit, faces: faces_between(area, left, right) }
+  faces = faces_between(area, left, right)
+
+  // The sawn end goes against the end of the span, so that the unit's own end meets the joint.
+  start: Int = if left == area.left and right < area.right { right - unit } else { left }
+  blank = Blank { left: start, bottom: band.bottom, right: start + unit, top: band.top }
+  Piece { left, right, unit, faces, marks: marks.find(faces, blank) }
 }
 
 // A sill slices its row from end to end, so this rejoins the slices of the pieces that it misses.

@@ -1,0 +1,36 @@
+import courses { Job, Piece }
+import ./jobs { brick_wall, floor, lay, pieces }
+import ../src/shapes { points, rect }
+
+fn marks(piece: Piece) -> List<Text> {
+  piece.marks.map(mark => "{mark.from.x},{mark.from.y} {mark.to.x},{mark.to.y}").sorted()
+}
+
+test "a brick is sawn at the end of its span, and a whole one has no marks" {
+  laid = pieces(lay(brick_wall(440, 140)))
+  expect laid.map(marks) == [[], [], ["0,140 0,75"], [], ["440,75 440,140"]]
+  expect laid.map(piece => piece.is_cut()) == [false, false, true, false, true]
+}
+
+test "the first and last rows are ripped" {
+  laid = pieces(lay(Job { ..floor(1200, 300), first_row_rip: 50 }))
+  expect laid.map(marks) == [["0,0 1200,0"], ["1200,300 0,300"]]
+}
+
+test "a sill notches one brick, rips the next and leaves the others whole" {
+  laid = pieces(lay(Job { ..brick_wall(665, 65), openings: [rect(300, 40, 700, 99)] }))
+  expect laid.map(marks) == [[], ["300,40 300,65", "440,40 300,40"], ["665,40 450,40"]]
+  expect laid[0].faces.map(face => face.corners()) == [rect(0, 0, 215, 65).corners()]
+}
+
+test "a vent is a hole in one plank, whose end is still a single cut" {
+  laid = pieces(lay(Job { ..floor(900, 200), openings: [rect(300, 50, 400, 150)] }))
+  expect laid.map(marks)
+    == [["300,150 400,150", "300,50 300,150", "400,150 400,50", "400,50 300,50", "900,0 900,200"]]
+}
+
+test "a gable rakes the bricks at each end" {
+  outline = points([(0, 0), (440, 0), (375, 65), (65, 65)])
+  laid = pieces(lay(Job { ..brick_wall(1, 1), outline }))
+  expect laid.map(marks) == [["65,65 0,0"], ["440,0 375,65"]]
+}
