@@ -29,6 +29,7 @@ pub type Row = layout.Row
 pub type Span = layout.Span
 pub type Piece = layout.Piece
 pub type Face = face.Face
+pub type Count = layout.Count
 pub type Defeat = layout.Defeat
 pub type Reason = layout.Reason
 

@@ -6,6 +6,18 @@ import ./measures { Coordinate, Length, Line }
 // The rows go from the lowest up.
 pub data Layout { rows: List<Row> }
 
+// Borrows every piece, row by row.
+pub fn Layout.pieces(self) -> List<read Piece> {
+  var pieces = List<read Piece>()
+  for row in @rows {
+    for span in row.spans {
+      for piece in span.pieces { pieces.push(piece) }
+    }
+  }
+
+  pieces
+}
+
 // bottom and top are those of a whole unit, even where the outline rips the row. The spans are in
 // order of their left ends.
 pub data Row { bottom: Int, top: Int, spans: List<Span> }
@@ -27,6 +39,22 @@ pub data Piece {
 pub fn Piece.length(self) -> Int { @right - @left }
 
 pub fn Piece.is_cut(self) -> Bool { not @marks.is_empty() }
+
+// How many units of one length are laid whole, and how many are cut. Offcuts aren't used again.
+pub data Count { unit: Length, whole: Size, cut: Size }
+
+pub fn Count.total(self) -> Int { @whole + @cut }
+
+// Returns a count for each length of unit that's used, shortest first.
+pub fn Layout.counts(self) -> List<Count> {
+  pieces = @pieces()
+  units = Set.of(pieces.map(piece => piece.unit)).keys().sorted()
+  units.map(unit => Count {
+    unit,
+    whole: pieces.count(piece => piece.unit == unit and not piece.is_cut()),
+    cut: pieces.count(piece => piece.unit == unit and piece.is_cut()),
+  })
+}
 
 // The row that couldn't be laid, counting from 0, and the part of it that was the trouble.
 pub data Defeat { row: Size, left: Int, right: Int, reason: Reason }

@@ -1,6 +1,6 @@
 // Jobs that several tests start from, and ways to read a layout.
 
-import courses { Job, Layout, Piece, Row, Unit }
+import courses { Job, Layout, Row, Unit }
 import random
 import ../src/shapes { rect }
 
@@ -39,10 +39,6 @@ pub fn brick_wall(width: Int, height: Int) -> Job {
 pub fn lay(job: Job, seed: Int = 1) -> Layout {
   var rng = random.new(seed)
   courses.lay(job, edit rng)
-}
-
-pub fn pieces(layout: Layout) -> List<Piece> {
-  layout.rows.flat_map(row => row.spans.flat_map(span => span.pieces))
 }
 
 pub fn lengths(row: Row) -> List<Int> {

@@ -1,5 +1,5 @@
 import courses { Job, Piece }
-import ./jobs { brick_wall, floor, lay, pieces }
+import ./jobs { brick_wall, floor, lay }
 import ../src/shapes { points, rect }
 
 fn marks(piece: Piece) -> List<Text> {
@@ -7,30 +7,35 @@ fn marks(piece: Piece) -> List<Text> {
 }
 
 test "a brick is sawn at the end of its span, and a whole one has no marks" {
-  laid = pieces(lay(brick_wall(440, 140)))
+  layout = lay(brick_wall(440, 140))
+  laid = layout.pieces()
   expect laid.map(marks) == [[], [], ["0,140 0,75"], [], ["440,75 440,140"]]
   expect laid.map(piece => piece.is_cut()) == [false, false, true, false, true]
 }
 
 test "the first and last rows are ripped" {
-  laid = pieces(lay(Job { ..floor(1200, 300), first_row_rip: 50 }))
+  layout = lay(Job { ..floor(1200, 300), first_row_rip: 50 })
+  laid = layout.pieces()
   expect laid.map(marks) == [["0,0 1200,0"], ["1200,300 0,300"]]
 }
 
 test "a sill notches one brick, rips the next and leaves the others whole" {
-  laid = pieces(lay(Job { ..brick_wall(665, 65), openings: [rect(300, 40, 700, 99)] }))
+  layout = lay(Job { ..brick_wall(665, 65), openings: [rect(300, 40, 700, 99)] })
+  laid = layout.pieces()
   expect laid.map(marks) == [[], ["300,40 300,65", "440,40 300,40"], ["665,40 450,40"]]
   expect laid[0].faces.map(face => face.corners()) == [rect(0, 0, 215, 65).corners()]
 }
 
 test "a vent is a hole in one plank, whose end is still a single cut" {
-  laid = pieces(lay(Job { ..floor(900, 200), openings: [rect(300, 50, 400, 150)] }))
+  layout = lay(Job { ..floor(900, 200), openings: [rect(300, 50, 400, 150)] })
+  laid = layout.pieces()
   expect laid.map(marks)
     == [["300,150 400,150", "300,50 300,150", "400,150 400,50", "400,50 300,50", "900,0 900,200"]]
 }
 
 test "a gable rakes the bricks at each end" {
   outline = points([(0, 0), (440, 0), (375, 65), (65, 65)])
-  laid = pieces(lay(Job { ..brick_wall(1, 1), outline }))
+  layout = lay(Job { ..brick_wall(1, 1), outline })
+  laid = layout.pieces()
   expect laid.map(marks) == [["65,65 0,0"], ["440,0 375,65"]]
 }

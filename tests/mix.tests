@@ -1,5 +1,5 @@
 import courses { Defeat, Invalid, Job, Unit }
-import ./jobs { floor, lay, lengths, pieces, stone_wall }
+import ./jobs { floor, lay, lengths, stone_wall }
 import ../src/shapes { points, rect }
 
 test "only the planks at the ends of a row are cut" {
@@ -22,7 +22,8 @@ test "the same seed gives the same layout, and another seed another" {
 test "units are chosen by their weights" {
   pattern: courses.Pattern =
     :mix([Unit { length: 200, weight: 3 }, Unit { length: 300 }, Unit { length: 250, weight: 0 }])
-  laid = pieces(lay(Job { ..stone_wall(50_000, 2000), pattern, min_stagger: 0 }))
+  layout = lay(Job { ..stone_wall(50_000, 2000), pattern, min_stagger: 0 })
+  laid = layout.pieces()
   expect 72 <= 100 * laid.count(piece => piece.unit == 200) / laid.size <= 78
   expect not laid.any(piece => piece.unit == 250)
 }
