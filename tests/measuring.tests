@@ -1,0 +1,150 @@
+// Lays irregular jobs, and measures the shapes that a caller would draw. It's written from SPEC.md,
+// and uses none of the package's geometry.
+
+import courses { BondRow, Defeat, Job, Layout, Pattern, Piece, Point, Row, Unit }
+import random { Rng }
+import ./jobs { lay }
+import ../src/shapes { rect }
+
+test "irregular jobs keep every rule" {
+  set_time_limit(120s)
+  var laid = 0
+  for seed in 0..300 { laid += Int(measure(seed)) }
+  expect laid > 100
+}
+
+test "a job from any seed keeps every rule" (seed: u32) { _ = measure(seed) }
+
+// Returns false if the job couldn't be laid.
+fn measure(seed: Int) -> Bool {
+  var rng = random.new(seed)
+  job = random_job(edit rng)
+  layout = lay(job, seed) catch Defeat(_) { return false }
+
+  for index in 1..layout.rows.size {
+    (below, above) = (joints(layout.rows[index - 1]), joints(layout.rows[index]))
+    expect below.all(a => above.all(b => (a - b).abs() >= job.min_stagger))
+  }
+
+  for piece in layout.pieces() {
+    expect part_lengths(piece).all(length => length >= job.min_cut or length == piece.unit)
+    is_whole =
+      piece.faces.sum(face => twice_area(face.corners())) == 2 * piece.unit * job.row_height
+    expect piece.is_cut() != is_whole
+  }
+
+  for _ in 0..200 {
+    probe(job, layout, 130.0 * rng.float() - 65.0, 70.0 * rng.float() - 35.0)
+  }
+
+  expect layout.counts().sum(count => count.total()) == layout.pieces().size
+  true
+}
+
+// The outline is a star with a corner in each of these directions, so it can't cross itself.
+const directions = [(2, 0), (2, 1), (0, 1), (-2, 1), (-2, 0), (-2, -1), (0, -1), (2, -1)]
+
+fn random_job(edit rng: Rng) -> Job {
+  outline = directions.map(((x, y)) => {
+    radius = rng.between(8, 30)
+    Point { x: x * radius, y: y * radius }
+  })
+
+  openings = List.filled_by(rng.below(9), _ => {
+    (left, bottom) = (rng.between(-50, 30), rng.between(-25, 20))
+    rect(left, bottom, left + rng.between(1, 30), bottom + rng.between(1, 9))
+  })
+
+  pattern: Pattern = if rng.chance(0.5) {
+    :mix(List.filled_by(rng.between(1, 3), _ => Unit { length: rng.between(4, 20) }))
+  } else {
+    lengths: List<courses.Length> = [rng.between(12, 20), rng.between(8, 20)]
+    :bond([BondRow { lengths }, BondRow { lengths, offset: rng.between(3, 5) }])
+  }
+
+  Job {
+    outline,
+    openings,
+    pattern,
+    row_height: rng.between(5, 20),
+    first_row_rip: rng.below(4),
+    joint: rng.below(3),
+    min_stagger: rng.below(4),
+    min_cut: rng.between(1, 5),
+    max_backups: 50,
+  }
+}
+
+fn joints(row: Row) -> List<Int> {
+  row.spans.flat_map(span => span.pieces[1..].map(piece => Int(piece.left)))
+}
+
+// A point of the surface is in one piece or in a joint, and no piece has any other point.
+fn probe(job: Job, layout: Layout, x: F64, y: F64) {
+  row = layout.rows.first_where(each => F64(each.bottom) < y < F64(each.top + job.joint)) else {
+    expect not encloses(job.outline, x, y)
+    return
+  }
+
+  covering = row.spans.sum(span => span.pieces.sum(piece => {
+    piece.faces.count(face => encloses(face.corners(), x, y))
+  }))
+
+  in_joint = y > F64(row.top) or joints(row).any(right => F64(right - job.joint) < x < F64(right))
+
+  expect covering <= 1
+  if job.openings.any(opening => encloses(opening.corners(), x, y)) {
+    expect covering == 0
+  } else if sides(job.outline).all(((a, b)) => distance(a, b, x, y) > rounding) {
+    expect if encloses(job.outline, x, y) { covering == 1 or in_joint } else { covering == 0 }
+  }
+}
+
+// A sloping edge is rounded by up to half a unit along the row, and by up to one across it.
+const rounding = (0.5 * 0.5 + 1.0).sqrt()
+
+fn distance(a: Point, b: Point, x: F64, y: F64) -> F64 {
+  (run, rise) = (F64(b.x - a.x), F64(b.y - a.y))
+  (dx, dy) = (x - F64(a.x), y - F64(a.y))
+  along = ((dx * run + dy * rise) / (run * run + rise * rise)).clamp(0.0, 1.0)
+  (dx - along * run).hypot(dy - along * rise)
+}
+
+fn sides(polygon: [Point]) -> List<(Point, Point)> {
+  List.filled_by(polygon.size, i => (polygon[i], polygon[(i + 1) % polygon.size]))
+}
+
+fn encloses(polygon: [Point], x: F64, y: F64) -> Bool {
+  crossings = sides(polygon).count(((a, b)) => {
+    (F64(a.y) < y) != (F64(b.y) < y)
+      and x < F64(a.x) + F64(b.x - a.x) * (y - F64(a.y)) / F64(b.y - a.y)
+  })
+
+  crossings % 2 == 1
+}
+
+fn twice_area(polygon: [Point]) -> Int { sides(polygon).sum(((a, b)) => a.x * b.y - b.x * a.y) }
+
+// Returns, for each face, the length of the connected part of the piece that it's in.
+fn part_lengths(piece: Piece) -> List<Int> {
+  polygons = piece.faces.map(face => face.corners())
+  expect polygons.size > 0 and polygons.all(polygon => twice_area(polygon) > 0)
+  polygons.map(start => {
+    var part: List<List<Point>> = [start]
+    for _ in polygons {
+      part = polygons.filter(other => part.any(member => member == other or touch(member, other)))
+    }
+
+    xs = part.flat_map(polygon => polygon.map(corner => corner.x)).sorted()
+    xs[xs.size - 1] - xs[0]
+  })
+}
+
+fn touch(first: [Point], second: [Point]) -> Bool {
+  sides(first).any(((a, b)) => sides(second).any(((c, d)) => {
+    a.y == b.y
+      and b.y == c.y
+      and c.y == d.y
+      and max(min(a.x, b.x), min(c.x, d.x)) < min(max(a.x, b.x), max(c.x, d.x))
+  }))
+}
