@@ -43,6 +43,7 @@ pub type Invalid =
   | empty_opening(Size)
   | empty_bond_row(Size)
   | no_units
+  | rip_too_deep
 
 Invalid is Shown {
   fn text(self) -> Text {
@@ -52,6 +53,7 @@ Invalid is Shown {
       :empty_opening(index) => "opening {index} needs left < right and bottom < top"
       :empty_bond_row(index) => "row {index} of the bond has no units"
       :no_units => "the pattern has no units to lay"
+      :rip_too_deep => "first_row_rip has to be less than row_height"
     }
   }
 }
@@ -72,6 +74,7 @@ internal fn Job.validate(self) fails Invalid {
   }
 
   if @pattern.lengths().is_empty() { fail :no_units }
+  if @first_row_rip >= @row_height { fail :rip_too_deep }
 }
 
 pub spec fn Pattern.offers(self, length: Int) -> Bool {

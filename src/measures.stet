@@ -3,7 +3,7 @@
 
 // With this limit, the product of two distances fits in an Int, and so does the sum of two
 // products.
-const limit = 1_000_000_000
+pub const limit = 1_000_000_000
 
 pub type Coordinate = Int where -limit <= it <= limit
 pub type Length = Int where 1 <= it <= limit

@@ -5,6 +5,10 @@
 
 import random { Rng }
 import ./layout { Defeat }
+import ./measures
+
+// A wider margin than this would take up nothing more.
+const longest_run = 3 * measures.limit
 
 // A row, and the part of a run that the search couldn't get through.
 pub data Place { row: Size, left: Int, right: Int }
@@ -57,7 +61,7 @@ pub fn Retreat.back_up(edit self, stuck: Place, edit rng: Rng) -> Patch fails De
 
   // The width grows faster than the depth, since with one length of unit, a joint can only move if
   // its row is taken up all the way to the first piece.
-  margin = depth * depth * @reach
+  margin = Int(min(i128(depth) * depth * @reach, longest_run))
   Patch {
     is_flexible: backups > 1 and rng.chance(0.5),
     first_row: max(stuck.row - depth, 0),

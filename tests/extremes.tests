@@ -1,0 +1,56 @@
+import courses { BondRow, Defeat, Distance, Invalid, Job, Length, Pattern, Point, Rect, Unit }
+import ./jobs { floor, lay }
+import ../src/shapes { rect }
+
+const far = 1_000_000_000
+
+// Units this large keep the number of pieces small, however large the outline is.
+type Huge = Int where far / 10 <= it <= far
+
+test "a job with extreme numbers is laid or refused, and never panics" (
+  outline: [Point; 4],
+  opening: Rect?,
+  sizes: (Huge, Huge, Huge),
+  gaps: (Distance, Distance, Distance),
+  min_cut: Length,
+  offset: Int?,
+) {
+  pattern: Pattern = if offset is some(shift) {
+    :bond([BondRow { lengths: [sizes.0] }, BondRow { lengths: [sizes.1], offset: shift }])
+  } else {
+    :mix([Unit { length: sizes.0, weight: u32.max_value() }, Unit { length: sizes.1 }])
+  }
+
+  job = Job {
+    outline,
+    openings: if opening is some(only) { [only] } else { [] },
+    pattern,
+    row_height: sizes.2,
+    joint: gaps.0,
+    min_stagger: gaps.1,
+    first_row_rip: gaps.2,
+    min_cut,
+    max_backups: 20,
+  }
+
+  _ = lay(job) catch _ {}
+}
+
+test "the first row can't be ripped away altogether" {
+  job = Job { ..floor(1, 1), outline: rect(0, -far, 900, 100 - far).corners() }
+  expect lay(Job { ..job, first_row_rip: each(200, 300) }) fails Invalid.rip_too_deep
+  expect lay(Job { ..job, first_row_rip: 199 }).rows.size == 2
+}
+
+test "a very patient search with the longest unit still gives up properly" {
+  set_time_limit(120s)
+  job = Job {
+    ..floor(1, 1),
+    outline: rect(-far, 0, far, 400).corners(),
+    pattern: :mix([Unit { length: far }]),
+    min_stagger: far,
+    max_backups: 270_000,
+  }
+
+  expect lay(job) fails Defeat { row: 1, reason: :gave_up, .. }
+}
