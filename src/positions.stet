@@ -1,5 +1,5 @@
 // Sets of positions along a row. They're kept as ranges, so the work depends on how many joints
-// there are, and hardly at all on how fine the caller's unit of measure is.
+// there are, and seldom on how fine the caller's unit of measure is.
 
 import random { Rng }
 import ./measures { Coordinate }
@@ -10,6 +10,9 @@ pub data Range { first: Int, last: Int }
 pub fn Range.has(self, position: Int) -> Bool { @first <= position <= @last }
 
 fn Range.count(self) -> Int { @last - @first + 1 }
+
+// Of two ranges that start together, the longer goes first, since that leaves nothing of the other.
+fn Range.goes_before(self, other: Range) -> Bool { (@first, other.last) < (other.first, @last) }
 
 // The ranges are in order. None is empty, and no two touch.
 pub type Positions { pub readonly ranges: List<Range> = [] }
@@ -120,23 +123,27 @@ pub fn Positions.reachable(self, starts: Positions, steps: Positions) -> Positio
   require steps.ranges.all(step => step.first > 0)
 
   // This merges several streams of ranges by where they begin: the starts, and for each step, the
-  // answer so far moved along by that step. Each stream has a cursor.
-  var reached = Positions {}, decided = Int.min_value()
-  var start_cursor = 0, cursors = List.filled(steps.ranges.size, 0)
+  // answer so far moved along by that step. Each step has a cursor into the answer.
+  var reached = Positions {}, decided = Int.min_value(), cursors = List.filled(steps.ranges.size, 0)
   loop {
-    var earliest: Range? = starts.ranges.get(start_cursor), stream: Int? = none
+    var best: Range? = starts.ranges.get(starts.index_from(decided + 1))
     for index, step in steps.ranges {
-      origin = reached.ranges.get(cursors[index]) else continue
-      landing = Range { first: origin.first + step.first, last: origin.last + step.last }
-      if earliest is some(best) and best.first <= landing.first { continue }
-      earliest = landing
-      stream = index
+      edit cursor = cursors[index]
+      while reached.ranges.get(cursor) is some(spent) and spent.last + step.last <= decided {
+        cursor += 1
+      }
+
+      origin = reached.ranges.get(cursor) else continue
+      landing = Range {
+        first: max(origin.first + step.first, decided + 1),
+        last: origin.last + step.last,
+      }
+
+      if best is some(other) and other.goes_before(landing) { continue }
+      best = landing
     }
 
-    next = earliest else return reached
-    if stream is some(index) { cursors[index] += 1 } else { start_cursor += 1 }
-    if next.last <= decided { continue }
-
+    next = best else return reached
     top = reached.ranges.size - 1
     top_before = reached.last()
     reached.push_shared(Range { first: max(next.first, decided + 1), last: next.last }, self)
