@@ -13,21 +13,27 @@ import ./stock { Stock }
 import ./stretch { Steps, Stretch }
 import ./surface { Area, Band }
 
+// In trials on random gables, freeing more joints than this at each end laid almost no more of
+// them.
+pub const most_freed = 3
+
 // Any piece of a run may be cut, as when a mason shares out a sliver between two bricks.
 pub fn steps(stock: Stock) -> Steps {
   Steps { outer: stock.whole_or_cut_steps(), inner: stock.whole_or_cut_steps() }
 }
 
-// The offsets of the bond's rows are measured from origin.
+// The offsets of the bond's rows are measured from origin. At each end of each span, `freed` joints
+// are left to the search even if they leave no bad piece.
 pub fn drafts(
   bands: [Band],
   bond: [BondRow],
   origin: Coordinate,
   stock: Stock,
   min_stagger: Distance,
+  freed: Size,
 ) -> List<List<Draft>> fails Defeat {
   var rows = List.filled_by(bands.size, row => bands[row].areas.map(area => {
-    draft_of(area, joints_in(area, bond[row % bond.size], origin, stock.joint), stock)
+    draft_of(area, joints_in(area, bond[row % bond.size], origin, stock.joint), stock, freed)
   }))
 
   // Runs avoid the fixed joints above them as well as below, since those can't give way.
@@ -65,13 +71,14 @@ fn joints_in(area: Area, row: BondRow, origin: Coordinate, joint: Distance) -> L
   }
 }
 
-fn draft_of(area: Area, joints: [Int], stock: Stock) -> Draft {
+fn draft_of(area: Area, joints: [Int], stock: Stock, freed: Size) -> Draft {
   stops: List<Int> = [area.left - stock.joint] + joints + [Int(area.right)]
   allowed = stock.whole_or_cut_steps()
   slivers = forks.sliver_joints(area, stock)
 
+  var is_free = List.filled_by(stops.size, i => min(i, stops.size - 1 - i) <= freed)
+
   // A joint that leaves a bad piece is freed, and so is the joint on each side of it.
-  var is_free = List.filled(stops.size, false)
   for i in 1..stops.size - 1 {
     fits = allowed.has(stops[i] - stops[i - 1]) and allowed.has(stops[i + 1] - stops[i])
     if not fits or slivers.has(stops[i]) { is_free[i - 1..=i + 1].fill(true) }
@@ -98,7 +105,11 @@ fn draft_of(area: Area, joints: [Int], stock: Stock) -> Draft {
 // Chooses the joint that follows the one at `at`. It keeps to the bond if it can, and otherwise
 // would rather drop a joint than move one.
 pub fn choose(run: Run, at: Int, options: Positions, is_flexible: Bool, edit rng: Rng) -> Int {
-  if is_flexible and not options.has(run.stretch.to) { return options.pick(edit rng) }
+  // The ends of a range come up often, since a tight spot usually needs a joint at its limit.
+  if is_flexible and not options.has(run.stretch.to) {
+    range = options.ranges[rng.below(options.ranges.size)]
+    return [range.first, range.last, options.pick(edit rng)][rng.below(3)]
+  }
 
   wanted = run.preferred.filter(joint => joint > at) + [run.stretch.to]
   wanted.first_where(joint => options.has(joint)) else options.nearest(wanted[0])

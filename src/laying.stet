@@ -3,6 +3,7 @@
 import random { Rng }
 import ./bond
 import ./check
+import ./draft { Draft }
 import ./job { Invalid, Job }
 import ./layout { Defeat, Layout, Row }
 import ./mix
@@ -10,22 +11,13 @@ import ./outline
 import ./pieces
 import ./search
 import ./stock { Stock }
-import ./surface
+import ./surface { Band }
 
 pub fn lay(job: Job, edit rng: Rng) -> Layout fails Invalid | Defeat {
   job.validate()
   stock = Stock { lengths: job.pattern.lengths(), joint: job.joint, min_cut: job.min_cut }
   bands = surface.bands(job)
-
-  var (drafts, steps) = match job.pattern {
-    :bond(bond_rows) => {
-      origin = outline.bounds(job.outline).left
-      (bond.drafts(bands, bond_rows, origin, stock, job.min_stagger), bond.steps(stock))
-    }
-    :mix(_) => (mix.drafts(bands, stock), mix.steps(stock))
-  }
-
-  search.choose_joints(edit drafts, job, steps, edit rng)
+  drafts = find_joints(job, bands, stock, edit rng)
 
   var rows = List<Row>()
   for row, band in bands {
@@ -39,4 +31,19 @@ pub fn lay(job: Job, edit rng: Rng) -> Layout fails Invalid | Defeat {
   if not check.lengths_are_fair(rows, job.min_cut) { panic("the search broke min_cut") }
   if not check.joints_are_staggered(rows, job.min_stagger) { panic("the search broke min_stagger") }
   Layout { rows }
+}
+
+fn find_joints(job: Job, bands: [Band], stock: Stock, edit rng: Rng) -> List<List<Draft>> {
+  match job.pattern {
+    :mix(_) => search.choose_joints(mix.drafts(bands, stock), job, mix.steps(stock), edit rng)
+    :bond(rows) => {
+      origin = outline.bounds(job.outline).left
+      strict = bond.drafts(bands, rows, origin, stock, job.min_stagger, freed: 0)
+      search.choose_joints(strict, job, bond.steps(stock), edit rng) catch Defeat(_) {
+        // A sliver's neighbours may have to move too, as they often do along a gable.
+        loose = bond.drafts(bands, rows, origin, stock, job.min_stagger, freed: bond.most_freed)
+        search.choose_joints(loose, job, bond.steps(stock), edit rng)
+      }
+    }
+  }
 }

@@ -11,8 +11,12 @@ import ./positions { Positions }
 import ./retreat { Patch, Place, Retreat }
 import ./stretch { Steps }
 
-pub fn choose_joints(edit rows: List<List<Draft>>, job: Job, steps: Steps, edit rng: Rng)
-    fails Defeat {
+pub fn choose_joints(
+  take rows: List<List<Draft>>,
+  job: Job,
+  steps: Steps,
+  edit rng: Rng,
+) -> List<List<Draft>> fails Defeat {
   // A run that can't be divided even by itself is reported first, since no search would help.
   for row, drafts in rows {
     for draft in drafts {
@@ -41,6 +45,8 @@ pub fn choose_joints(edit rows: List<List<Draft>>, job: Job, steps: Steps, edit 
     for edit drafts in rows[patch.first_row..=row] { take_up(edit drafts, patch) }
     row = patch.first_row
   }
+
+  rows
 }
 
 // Returns where it got stuck, or none if the whole row was laid.

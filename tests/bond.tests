@@ -1,6 +1,6 @@
 import courses { BondRow, Defeat, Invalid, Job }
 import ./jobs { brick_wall, lay, lengths }
-import ../src/shapes { rect }
+import ../src/shapes { points, rect }
 
 test "a running bond that fits is laid exactly, wherever the wall stands" {
   left = each(0, -1234, 77)
@@ -62,9 +62,22 @@ test "a bond whose rows drift is laid for as far as it keeps the stagger" {
   }
 }
 
-test "a sliver that can't be shared out within the stagger defeats its row" {
+test "a sliver that can't be shared out within the stagger defeats the job" {
   job = Job { ..brick_wall(1145, 140), min_stagger: 110, min_cut: 100 }
-  expect lay(job) fails Defeat { row: 0, left: 675, right: 1145, reason: :nothing_fits }
+  expect lay(job) fails Defeat { row: 1, left: 790, right: 1145, reason: :gave_up }
+}
+
+test "a span that's too long for one brick and too short for two defeats its row" {
+  job = Job { ..brick_wall(220, 140), min_cut: 110 }
+  expect lay(job) fails Defeat { row: 0, left: 0, right: 220, reason: :nothing_fits }
+}
+
+test "a gable is laid with nothing shorter than a half brick" {
+  for peak in 1200..1700 by 25 {
+    outline = points([(0, 0), (4122, 0), (2261, peak), (1861, peak)])
+    expect not lay(Job { ..brick_wall(1, 1), outline, min_stagger: 56, min_cut: 100 }).rows
+      .is_empty()
+  }
 }
 
 test "a bond needs units in every row" {
