@@ -76,10 +76,9 @@ fn lay_row(
         }
       })
 
-      run.ends = ends else return Place {
-        row,
-        left: stretch.furthest_joint(steps) + job.joint,
-        right: stretch.to,
+      run.ends = ends else {
+        left = max(stretch.furthest_joint(steps), stretch.from + job.joint)
+        return Place { row, left, right: stretch.to }
       }
     }
   }

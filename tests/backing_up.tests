@@ -37,6 +37,11 @@ test "the row that's named is the one that couldn't be laid, however far the sea
   expect lay(job) fails Defeat { row: 6, right: 800, reason: :gave_up, .. }
 }
 
+test "a defeat names part of the span, even if pieces got to within a joint of its end" {
+  job = Job { ..awkward_wall(405), min_cut: 190, pattern: :mix([Unit { length: 400 }]) }
+  expect lay(job) fails Defeat { row: 1, left: 400, right: 405, reason: :gave_up }
+}
+
 // Every way to fill a span, as lists of joints.
 fn all_fillings(job: Job, units: [Int], left: Int, right: Int) -> List<List<Int>> {
   var complete = List<List<Int>>(), partial: List<List<Int>> = [[]]

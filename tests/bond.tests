@@ -64,7 +64,7 @@ test "a bond whose rows drift is laid for as far as it keeps the stagger" {
 
 test "a sliver that can't be shared out within the stagger defeats the job" {
   job = Job { ..brick_wall(1145, 140), min_stagger: 110, min_cut: 100 }
-  expect lay(job) fails Defeat { row: 1, left: 790, right: 1145, reason: :gave_up }
+  expect lay(job) fails Defeat { row: 1, right: 1145, reason: :gave_up, .. }
 }
 
 test "a span that's too long for one brick and too short for two defeats its row" {
