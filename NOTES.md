@@ -2,7 +2,8 @@
 
 ## Open questions
 - SPEC.md doesn't say what happens where an opening or a sloping edge takes only part of a row's height. Leaving that part bare would put holes in a wall, so the pieces there are notched, ripped or raked to fit.
-- Does the minimum length limit those cuts too? Here it doesn't. A piece is measured along its row, from tip to tip, so a notch may leave a narrow leg and a rip may leave a thin strip.
+- Does the minimum length limit those cuts too? Here it doesn't. A piece is measured along its row, from tip to tip, so a notch may leave a narrow leg and a rip may leave a thin strip. A unit that's shorter than the minimum may still be laid at its full length, even if it's notched, ripped or raked.
+- Must a defeat mean that no layout exists? Here it needn't, since an exhaustive search can take forever. `gave_up` tells that case from the certain ones.
 
 ## Rules that must always hold
 1. Pieces and joints fill each span of each row exactly, with no gap and no overlap.
@@ -12,3 +13,15 @@
 5. A job that can't be laid within these limits fails and names the row. No limit is relaxed.
 6. The counts cover every piece once, so nobody orders too few units.
 7. The same job and the same random numbers give the same layout.
+
+## Other rules
+- Rows start at the outline's lowest point. An edge that falls in a bed joint gets no row of its own, and a row that's all opening has no spans.
+- The ends of a span aren't joints, and no gap is left there.
+- Joints in adjoining rows are kept apart even if an opening lies between them.
+- A span that's shorter than the minimum cut, and isn't a whole unit long, defeats its row. That includes the peak of a gable.
+- A sloping edge is rounded to whole measures, by up to half of one along the row and one across it. Openings are exact.
+- A shortened piece comes from the shortest unit that's long enough. It's sawn on the left if it's the first of several in its span, and otherwise on the right.
+- A mix starts each span with a piece of random length, unless one piece covers the span.
+- A mix's weights only choose among the units that fit. Where the search keeps getting stuck, it favours the longest unit.
+- A bond may change a joint that would leave a sliver or an overlong piece, and the joint on each side. If that can't be laid, a second search, with its own `max_backups`, may also change the three joints at each end of every span.
+- `bond_too_close` and then `nothing_fits` are looked for in all rows before the search begins, so a defeat may name a row above one that the search couldn't have laid either.

@@ -1,5 +1,5 @@
-// Measures a finished layout against the job's limits. The search isn't proved, so this shares no
-// code with it, and is proved to accept only the layouts that keep those limits.
+// Measures a finished layout against the job's limits. The search isn't proved, so this is: it
+// accepts only the layouts that keep those limits.
 
 import ./layout { Row }
 import ./measures { Coordinate, Distance }

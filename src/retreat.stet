@@ -15,8 +15,7 @@ pub data Place { row: Size, left: Int, right: Int }
 
 Place is Ordered
 
-// What to lay again: the runs that reach between left and right, from first_row up to the stuck
-// row.
+// What to lay again: the runs that reach between left and right, in these rows.
 pub data Patch {
   first_row: Size,
   last_row: Size,
