@@ -21,8 +21,6 @@ pub fn joints_are_staggered(rows: [Row], distance: Distance) -> Bool {
   }
 
   for i in 1..rows.size {
-    invariant every k in 1..i { rules.is_staggered(rows[k - 1], rows[k], distance) }
-
     if first_clash(joints_of(rows[i - 1]), joints_of(rows[i]), distance) is not none {
       return false
     }

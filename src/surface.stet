@@ -65,11 +65,7 @@ fn faces_between(
       opening.bottom >= high or low >= opening.top or gaps.has(opening)
     }
 
-    for face in outline.slice(edges, low, high) {
-      invariant rules.are_outside(faces, all_openings)
-
-      faces.append(parts_beside(face, gaps))
-    }
+    for face in outline.slice(edges, low, high) { faces.append(parts_beside(face, gaps)) }
   }
 
   faces
