@@ -1,5 +1,5 @@
-// Measures a finished layout against the job's limits. The search isn't proved, so this is: it
-// accepts only the layouts that keep those limits.
+// Measures a finished layout against the job's limits. The search has no proof of its own, so these
+// checks are proved to accept only layouts that keep the limits.
 
 import ./layout { Row }
 import ./measures { Coordinate, Distance }
