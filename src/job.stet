@@ -48,8 +48,8 @@ pub type Invalid =
 Invalid is Shown {
   fn text(self) -> Text {
     match self {
-      :flat_outline => "the outline needs three corners that aren't in a line"
-      :crossed_outline => "the outline crosses itself"
+      :flat_outline => "the outline encloses no area"
+      :crossed_outline => "the outline crosses itself, or goes round more than once"
       :empty_opening(index) => "opening {index} needs left < right and bottom < top"
       :empty_bond_row(index) => "row {index} of the bond has no units"
       :no_units => "the pattern has no units to lay"
@@ -59,10 +59,13 @@ Invalid is Shown {
 }
 
 internal fn Job.validate(self) fails Invalid {
-  if outline.is_flat(@outline) { fail :flat_outline }
-
   // Corners that were listed out of order would otherwise leave part of the surface bare.
   if outline.crosses_itself(@outline) { fail :crossed_outline }
+
+  // So would a second lap, which needn't pass through any edge of the first.
+  laps = outline.most_laps(@outline)
+  if laps > 1 { fail :crossed_outline }
+  if laps == 0 { fail :flat_outline }
 
   // A width given in place of right would otherwise get a window bricked up.
   for index, opening in @openings {

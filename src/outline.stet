@@ -22,11 +22,6 @@ pub fn bounds(corners: [Point]) -> Rect {
   box
 }
 
-pub fn is_flat(corners: [Point]) -> Bool {
-  other = corners.first_where(corner => corner != corners[0]) else return true
-  corners.all(corner => turn(Line { from: corners[0], to: other }, corner) == 0)
-}
-
 // Says whether two edges pass through each other. Edges that only touch don't count.
 pub fn crosses_itself(corners: [Point]) -> Bool {
   lines = edges(corners)
@@ -38,6 +33,39 @@ pub fn crosses_itself(corners: [Point]) -> Bool {
 }
 
 fn straddles(edge: Line, line: Line) -> Bool { turn(line, edge.from) * turn(line, edge.to) < 0 }
+
+// Returns the most times that the outline goes round any point, in either direction. No two of its
+// edges may pass through each other.
+pub fn most_laps(corners: [Point]) -> Int {
+  lines = edges(corners)
+  var levels = corners.map(corner => corner.y), most = 0
+  levels.sort()
+  levels.dedup()
+  for index in 1..levels.size {
+    (bottom, top) = (levels[index - 1], levels[index])
+    var passing = lines.filter(edge => passes_between(edge, bottom, top)), laps = 0
+    passing.sort_with((a, b) => lies_left_of(a, b, bottom, top))
+
+    // Edges that lie on each other have no point between them, so they count together.
+    for i in 1..passing.size {
+      laps += (passing[i - 1].to.y - passing[i - 1].from.y).sign()
+      if lies_left_of(passing[i - 1], passing[i], bottom, top) { most = max(most, laps.abs()) }
+    }
+  }
+
+  most
+}
+
+// Compares two edges that both reach from bottom to top, without rounding.
+fn lies_left_of(a: Line, b: Line, bottom: Coordinate, top: Coordinate) -> Bool {
+  [bottom, top].any(y => i128(x_times_rise(a, y)) * rise(b) < i128(x_times_rise(b, y)) * rise(a))
+}
+
+fn rise(edge: Line) -> Int { (edge.to.y - edge.from.y).abs() }
+
+fn x_times_rise(edge: Line, y: Coordinate) -> Int {
+  edge.from.x * (edge.to.y - y).abs() + edge.to.x * (y - edge.from.y).abs()
+}
 
 // Returns 1 if the point is to the left of the line, -1 if it's to the right, and otherwise 0.
 pub fn turn(line: Line, point: Point) -> Int {
@@ -73,6 +101,5 @@ pub fn slice(lines: [Line], bottom: Coordinate, top: Coordinate) -> List<Face> {
 // Rounding to the nearest unit keeps edges in order, where rounding inward could make two cross.
 fn x_at(edge: Line, y: Coordinate) -> Coordinate {
   (low, high) = if edge.from.y < edge.to.y { (edge.from, edge.to) } else { (edge.to, edge.from) }
-  rise = high.y - low.y
-  low.x + ((high.x - low.x) * (y - low.y) + rise / 2).floor_div(rise)
+  low.x + ((high.x - low.x) * (y - low.y) + rise(edge) / 2).floor_div(rise(edge))
 }

@@ -25,3 +25,10 @@ test "a bow tie crosses itself, even at the largest size" {
     (-far, -far),
   ]))
 }
+
+test "laps are counted exactly, even round the thinnest triangle of the largest size" {
+  far = 1_000_000_000
+  thin = points([(-far, -far), (far, far - 1), (far - 1, far - 2)])
+  expect most_laps(thin) == 1 and most_laps(thin + thin) == 2
+  expect most_laps(thin + thin.reversed()) == 0
+}

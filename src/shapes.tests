@@ -1,4 +1,4 @@
-// Short ways to write shapes and jobs in tests.
+// Short ways to write and measure shapes, and to write jobs, in tests.
 
 import ./job { Job, Unit }
 import ./measures { Point, Rect }
@@ -8,6 +8,12 @@ pub fn points(pairs: [(Int, Int)]) -> List<Point> { pairs.map(((x, y)) => Point 
 pub fn rect(left: Int, bottom: Int, right: Int, top: Int) -> Rect {
   Rect { left, bottom, right, top }
 }
+
+pub fn sides(polygon: [Point]) -> List<(Point, Point)> {
+  List.filled_by(polygon.size, i => (polygon[i], polygon[(i + 1) % polygon.size]))
+}
+
+pub fn twice_area(polygon: [Point]) -> Int { sides(polygon).sum(((a, b)) => a.x * b.y - b.x * a.y) }
 
 pub fn plain_job() -> Job {
   Job {

@@ -4,7 +4,7 @@
 import courses { BondRow, Defeat, Job, Layout, Pattern, Piece, Point, Row, Unit }
 import random { Rng }
 import ./jobs { lay }
-import ../src/shapes { rect }
+import ../src/shapes { rect, sides, twice_area }
 
 test "irregular jobs keep every rule" {
   set_time_limit(120s)
@@ -110,10 +110,6 @@ fn distance(a: Point, b: Point, x: F64, y: F64) -> F64 {
   (dx - along * run).hypot(dy - along * rise)
 }
 
-fn sides(polygon: [Point]) -> List<(Point, Point)> {
-  List.filled_by(polygon.size, i => (polygon[i], polygon[(i + 1) % polygon.size]))
-}
-
 fn encloses(polygon: [Point], x: F64, y: F64) -> Bool {
   crossings = sides(polygon).count(((a, b)) => {
     (F64(a.y) < y) != (F64(b.y) < y)
@@ -122,8 +118,6 @@ fn encloses(polygon: [Point], x: F64, y: F64) -> Bool {
 
   crossings % 2 == 1
 }
-
-fn twice_area(polygon: [Point]) -> Int { sides(polygon).sum(((a, b)) => a.x * b.y - b.x * a.y) }
 
 // Returns, for each face, the length of the connected part of the piece that it's in.
 fn part_lengths(piece: Piece) -> List<Int> {

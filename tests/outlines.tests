@@ -1,0 +1,49 @@
+import courses { Invalid, Job, Point }
+import random
+import ./jobs { floor, lay, lengths }
+import ../src/shapes { points, rect, twice_area }
+
+test "an outline that goes round more than once is refused" {
+  once = each(rect(0, 0, 1000, 300).corners(), points([(0, 0), (500, 900), (1000, 100)]))
+  outline = each(once + once, once + once + once)
+  expect lay(Job { ..floor(1, 1), outline }) fails Invalid.crossed_outline
+}
+
+test "an inner loop is a hole if it runs the other way, and is refused if it doesn't" {
+  outer = rect(0, 0, 900, 600).corners() + points([(0, 0)])
+  inner = rect(300, 200, 600, 400).corners() + points([(300, 200)])
+  expect lay(Job { ..floor(1, 1), outline: outer + inner }) fails Invalid.crossed_outline
+
+  // The edge that leads to the hole splits the first row.
+  expect lay(Job { ..floor(1, 1), outline: outer + inner.reversed() }).rows.map(lengths)
+    == [[300, 900], [300, 300], [900]]
+}
+
+test "an outline that only retraces its steps is refused" {
+  there = rect(0, 0, 1000, 300).corners()
+  expect lay(Job { ..floor(1, 1), outline: there + there.reversed() }) fails Invalid.flat_outline
+}
+
+test "the first corner may be repeated at the end" {
+  job = floor(1000, 300)
+  expect lay(Job { ..job, outline: job.outline + [job.outline[0]] }) == lay(job)
+}
+
+// With so few places for corners, edges often touch, overlap or pass through a corner.
+test "a scribble is either refused, or laid over all the area that it goes round" {
+  set_time_limit(120s)
+  var laid = 0
+  for seed in 0..20_000 {
+    var rng = random.new(seed)
+    outline =
+      List.filled_by(rng.between(3, 9), _ => Point { x: 20 * rng.below(3), y: 20 * rng.below(3) })
+    layout = lay(Job { ..floor(1, 1), outline, min_cut: 1 }) catch Invalid(_) { continue }
+    covered = layout.pieces().sum(piece => piece.faces.sum(face => twice_area(face.corners())))
+
+    // Lobes that meet at a corner and run opposite ways are both laid, but their areas cancel.
+    expect covered > 0 and covered >= twice_area(outline).abs()
+    laid += 1
+  }
+
+  expect laid > 5000
+}
