@@ -8,6 +8,8 @@ pub data Layout { rows: List<Row> }
 
 // Borrows every piece, row by row.
 pub fn Layout.pieces(self) -> List<read Piece> {
+  claim result == @all_pieces()
+
   var pieces = List<read Piece>()
   for row in @rows {
     for span in row.spans {
@@ -16,6 +18,10 @@ pub fn Layout.pieces(self) -> List<read Piece> {
   }
 
   pieces
+}
+
+pub spec fn Layout.all_pieces(self) -> [Piece] {
+  @rows.flat_map(row => row.spans.flat_map(span => span.pieces))
 }
 
 // bottom and top are those of a whole unit, even where the outline rips the row. The spans are in
@@ -47,13 +53,38 @@ pub fn Count.total(self) -> Int { @whole + @cut }
 
 // Returns a count for each length of unit that's used, shortest first.
 pub fn Layout.counts(self) -> List<Count> {
+  spec laid = @all_pieces()
+
+  claim every count in result { is_tally(count, laid) and count.total() > 0 }
+  claim every j in 0..result.size {
+    every i in 0..j { result[i].unit < result[j].unit }
+  }
+
+  // Whoever orders the totals gets a unit of the right length for every piece.
+  claim every piece in laid { result.any(count => count.unit == piece.unit) }
+  claim every count in result {
+    count.total() == laid.count(piece => piece.unit == count.unit)
+  }
+
   pieces = @pieces()
   units = Set.of(pieces.map(piece => piece.unit)).keys().sorted()
-  units.map(unit => Count {
+  units.map(unit => tally(pieces, unit))
+}
+
+fn tally(pieces: [read Piece], unit: Length) -> Count {
+  claim result.unit == unit and is_tally(result, pieces)
+  claim result.total() == pieces.count(piece => piece.unit == unit)
+
+  Count {
     unit,
     whole: pieces.count(piece => piece.unit == unit and not piece.is_cut()),
     cut: pieces.count(piece => piece.unit == unit and piece.is_cut()),
-  })
+  }
+}
+
+pub spec fn is_tally(count: Count, pieces: [Piece]) -> Bool {
+  count.whole == pieces.count(piece => piece.unit == count.unit and piece.marks.size == 0)
+    and count.cut == pieces.count(piece => piece.unit == count.unit and piece.marks.size > 0)
 }
 
 // The row that couldn't be laid, counting from 0, and the part of it that was the trouble.

@@ -36,6 +36,13 @@ pub fn brick_wall(width: Int, height: Int) -> Job {
   }
 }
 
+pub fn unit_lengths(job: Job) -> List<courses.Length> {
+  match job.pattern {
+    :bond(rows) => rows.flat_map(row => row.lengths)
+    :mix(units) => units.map(unit => unit.length)
+  }
+}
+
 pub fn lay(job: Job, seed: Int = 1) -> Layout {
   var rng = random.new(seed)
   courses.lay(job, edit rng)

@@ -1,9 +1,9 @@
 // Lays irregular jobs, and measures the shapes that a caller would draw. It's written from SPEC.md,
 // and uses none of the package's geometry.
 
-import courses { BondRow, Defeat, Job, Layout, Pattern, Piece, Point, Row, Unit }
+import courses { BondRow, Count, Defeat, Job, Layout, Pattern, Piece, Point, Row, Unit }
 import random { Rng }
-import ./jobs { lay }
+import ./jobs { lay, unit_lengths }
 import ../src/shapes { rect, sides, twice_area }
 
 test "irregular jobs keep every rule" {
@@ -28,9 +28,7 @@ fn measure(seed: Int) -> Bool {
 
   for piece in layout.pieces() {
     expect part_lengths(piece).all(length => length >= job.min_cut or length == piece.unit)
-    is_whole =
-      piece.faces.sum(face => twice_area(face.corners())) == 2 * piece.unit * job.row_height
-    expect piece.is_cut() != is_whole
+    expect piece.is_cut() != is_whole(job, piece)
   }
 
   for _ in 0..200 {
@@ -38,7 +36,24 @@ fn measure(seed: Int) -> Bool {
   }
 
   expect layout.counts().sum(count => count.total()) == layout.pieces().size
+  expect layout.counts() == recount(job, layout)
   true
+}
+
+fn is_whole(job: Job, piece: Piece) -> Bool {
+  piece.faces.sum(face => twice_area(face.corners())) == 2 * piece.unit * job.row_height
+}
+
+// Counts each piece under the shortest unit that it can be cut from.
+fn recount(job: Job, layout: Layout) -> List<Count> {
+  var counts = unit_lengths(job).sorted().map(unit => Count { unit, whole: 0, cut: 0 })
+  for piece in layout.pieces() {
+    edit count =
+      counts.first_where(each => each.unit >= piece.length()) else panic("a piece is too long")
+    if is_whole(job, piece) { count.whole += 1 } else { count.cut += 1 }
+  }
+
+  counts.filter(count => count.whole + count.cut > 0)
 }
 
 // The outline is a star with a corner in each of these directions, so it can't cross itself.
