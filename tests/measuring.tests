@@ -1,7 +1,7 @@
 // Lays irregular jobs, and measures the shapes that a caller would draw. It's written from SPEC.md,
 // and uses none of the package's geometry.
 
-import courses { BondRow, Count, Defeat, Job, Layout, Pattern, Piece, Point, Row, Unit }
+import courses { BondRow, Count, Defeat, Job, Layout, Pattern, Piece, Point, Rect, Row, Unit }
 import random { Rng }
 import ./jobs { lay, unit_lengths }
 import ../src/shapes { rect, sides, twice_area }
@@ -24,6 +24,22 @@ fn measure(seed: Int) -> Bool {
   for index in 1..layout.rows.size {
     (below, above) = (joints(layout.rows[index - 1]), joints(layout.rows[index]))
     expect below.all(a => above.all(b => (a - b).abs() >= job.min_stagger))
+    expect layout.rows[index].bottom - layout.rows[index - 1].top == (job.bed_joint else job.joint)
+  }
+
+  for row in layout.rows {
+    expect row.top - row.bottom == job.row_height
+    for span in row.spans {
+      for index, piece in span.pieces {
+        left: Int = if index == 0 and span.pieces.size > 1 {
+          piece.right - piece.unit
+        } else {
+          piece.left
+        }
+
+        measure_marks(piece, rect(left, row.bottom, left + piece.unit, row.top))
+      }
+    }
   }
 
   for piece in layout.pieces() {
@@ -56,6 +72,35 @@ fn recount(job: Job, layout: Layout) -> List<Count> {
   counts.filter(count => count.whole + count.cut > 0)
 }
 
+// The piece lies within its unit, and is marked wherever its border isn't the unit's, with the
+// piece on the left of each mark.
+fn measure_marks(piece: Piece, unit: Rect) {
+  border = piece.faces.flat_map(face => steps_along(sides(face.corners())))
+  expect border.all(((a, _)) => unit.left <= a.x <= unit.right and unit.bottom <= a.y <= unit.top)
+
+  (uncut, drawn) = (Set.of(steps_along(sides(unit.corners()))), Set.of(border))
+  to_saw = border.filter(((a, b)) => {
+    is_seam = a.y == b.y and drawn.has((b, a))
+    not is_seam and not uncut.has((a, b))
+  })
+
+  marked = steps_along(piece.marks.map(mark => (mark.from, mark.to)))
+  expect Set.of(marked) == Set.of(to_saw) and marked.size == to_saw.size
+}
+
+// Breaks lines at each whole point on them, so that they can be compared however they're divided.
+fn steps_along(lines: [(Point, Point)]) -> List<(Point, Point)> {
+  lines.flat_map(((a, b)) => {
+    count = (b.x - a.x).gcd(b.y - a.y)
+    stops = List.filled_by(count + 1, i => Point {
+      x: a.x + (b.x - a.x) * i / count,
+      y: a.y + (b.y - a.y) * i / count,
+    })
+
+    List.filled_by(count, i => (stops[i], stops[i + 1]))
+  })
+}
+
 // The outline is a star with a corner in each of these directions, so it can't cross itself.
 const directions = [(2, 0), (2, 1), (0, 1), (-2, 1), (-2, 0), (-2, -1), (0, -1), (2, -1)]
 
@@ -84,6 +129,7 @@ fn random_job(edit rng: Rng) -> Job {
     row_height: rng.between(5, 20),
     first_row_rip: rng.below(4),
     joint: rng.below(3),
+    bed_joint: if rng.chance(0.5) { rng.below(5) } else { none },
     min_stagger: rng.below(4),
     min_cut: rng.between(1, 5),
     max_backups: 50,
@@ -96,7 +142,8 @@ fn joints(row: Row) -> List<Int> {
 
 // A point of the surface is in one piece or in a joint, and no piece has any other point.
 fn probe(job: Job, layout: Layout, x: F64, y: F64) {
-  row = layout.rows.first_where(each => F64(each.bottom) < y < F64(each.top + job.joint)) else {
+  bed_joint = job.bed_joint else job.joint
+  row = layout.rows.first_where(each => F64(each.bottom) < y < F64(each.top + bed_joint)) else {
     expect not encloses(job.outline, x, y)
     return
   }
