@@ -25,4 +25,5 @@
 - A mix starts each span with a piece of random length, unless one piece covers the span.
 - A mix's weights only choose among the units that fit. Where the search keeps getting stuck, it favours the longest unit.
 - A bond may change a joint that would leave a sliver or an overlong piece, and the joint on each side. If that can't be laid, a second search, with its own `max_backups`, may also change the three joints at each end of every span.
+- For a bond, `nothing_fits` means that no pieces fit between the joints that it has to keep, and clear of those that it keeps in the rows above and below. So a smaller `min_stagger` may cure it.
 - `bond_too_close` and then `nothing_fits` are looked for in all rows before the search begins, so a defeat may name a row above one that the search couldn't have laid either.

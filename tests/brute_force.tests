@@ -1,0 +1,198 @@
+// Compares lay with trying every layout of a small wall. It's written from README.md and NOTES.md.
+// The search may miss a layout, so the walls come from fixed seeds.
+
+import courses { BondRow, Defeat, Job, Pattern, Reason, Unit }
+import random { Rng }
+import ./jobs { lay, unit_lengths }
+import ../src/shapes { rect }
+
+test "on small ragged walls, the search agrees with trying every layout" {
+  set_time_limit(120s)
+  outcomes = List.filled_by(1000, seed => {
+    var rng = random.new(seed)
+    units = List.filled_by(rng.between(1, 3), _ => Unit { length: rng.between(3, 9) })
+    spans = List.filled_by(5, _ => (rng.between(0, 4), rng.between(14, 22)))
+    compare(ragged_wall(spans, :mix(units), (1, 5), edit rng), spans, seed)
+  })
+
+  expect 300 < outcomes.count(reason => reason is none) < 900
+  expect outcomes.count(reason => reason == :nothing_fits) > 20
+  expect outcomes.count(reason => reason == :gave_up) > 20
+}
+
+test "on small ragged walls, a bond agrees with trying every layout" {
+  set_time_limit(120s)
+  outcomes = List.filled_by(1000, seed => {
+    var rng = random.new(seed)
+    (longest, width) = (rng.between(5, 8), rng.between(10, 48))
+    lengths: List<courses.Length> = [longest, longest - 2 * rng.below(2)]
+    bond = List.filled_by(rng.between(2, 3), row => BondRow {
+      lengths,
+      offset: row * rng.between(2, 3) - 3,
+    })
+
+    spans = List.filled_by(4, _ => (rng.between(0, 4), width + rng.below(4)))
+    var job = ragged_wall(spans, :bond(bond), (longest - 2, longest), edit rng)
+
+    // This wall has so few layouts that the default number of backups misses them.
+    if seed == 67 {
+      expect lay(job, seed) fails Defeat { row: 2, reason: :gave_up, .. }
+      job.max_backups = 30_000
+    }
+
+    compare(job, spans, seed)
+  })
+
+  expect 200 < outcomes.count(reason => reason is none) < 900
+  for expected in Reason.all { expect outcomes.count(reason => reason == expected) > 20 }
+}
+
+const wall_left = -1
+const wall_right = 60
+
+// Each row has one span. The minimum cut is drawn from the given range.
+fn ragged_wall(spans: [(Int, Int)], pattern: Pattern, min_cuts: (Int, Int), edit rng: Rng) -> Job {
+  var job = Job {
+    outline: rect(wall_left, 0, wall_right, spans.size).corners(),
+    row_height: 1,
+    bed_joint: 0,
+    joint: rng.between(0, 1),
+    pattern,
+    min_stagger: rng.between(1, 3),
+    min_cut: rng.between(min_cuts.0, min_cuts.1),
+  }
+
+  for row, (left, right) in spans {
+    job.openings.extend([
+      rect(wall_left, row, left, row + 1),
+      rect(right, row, wall_right, row + 1),
+    ])
+  }
+
+  job
+}
+
+// Returns why the wall can't be laid, or none if it can.
+fn compare(job: Job, spans: [(Int, Int)], seed: Int) -> Reason? {
+  if first_clash(job, spans) is some((row, joint)) {
+    expect defeat_of(job, seed)
+      == Defeat { row, left: joint, right: joint + job.joint, reason: :bond_too_close }
+    return :bond_too_close
+  }
+
+  kept = List.filled_by(spans.size, row => kept_joints(job, row, spans[row], free_at_ends: 3))
+  fillings = List.filled_by(spans.size, row => {
+    all_fillings(job, spans[row], kept[row]).filter(joints => is_clear_of(job, kept, row, joints))
+  })
+
+  if fillings.find_where(ways => ways.is_empty()) is some(row) {
+    defeat = defeat_of(job, seed)
+    expect defeat.row == row and defeat.reason == :nothing_fits and is_within(defeat, spans[row])
+    ways_there = all_fillings(job, (defeat.left, defeat.right), [])
+    expect not ways_there.any(joints => is_clear_of(job, kept, row, joints))
+    return :nothing_fits
+  }
+
+  if first_impossible_row(job, fillings) is some(row) {
+    defeat = defeat_of(job, seed)
+    expect defeat.row == row and defeat.reason == :gave_up and is_within(defeat, spans[row])
+    return :gave_up
+  }
+
+  layout = lay(job, seed)
+  expect layout.rows.size == spans.size
+  joints = layout.rows.map(row => row.spans[0].pieces[1..].map(piece => piece.left - job.joint))
+  for row in 0..spans.size {
+    expect fillings[row].has(joints[row])
+    expect row == 0 or clash(job, joints[row - 1], joints[row]) is none
+  }
+
+  none
+}
+
+fn defeat_of(job: Job, seed: Int) -> Defeat {
+  _ = lay(job, seed) catch Defeat(defeat) { return defeat }
+  panic("the wall from seed {seed} was laid, though it has no layout")
+}
+
+fn is_within(defeat: Defeat, span: (Int, Int)) -> Bool {
+  span.0 <= defeat.left < defeat.right <= span.1
+}
+
+fn clash(job: Job, below: [Int], above: [Int]) -> Int? {
+  above.first_where(b => below.any(a => (a - b).abs() < job.min_stagger))
+}
+
+// Says whether a row's joints are clear of those that the pattern keeps above and below it.
+fn is_clear_of(job: Job, kept: [List<Int>], row: Int, joints: [Int]) -> Bool {
+  not [row - 1, row + 1].any(
+    other => kept.get(other) is some(fixed) and clash(job, fixed, joints) is not none
+  )
+}
+
+// Returns the first row, and the joint in it, at which a bond is too close to itself.
+fn first_clash(job: Job, spans: [(Int, Int)]) -> (Int, Int)? {
+  kept = List.filled_by(spans.size, row => kept_joints(job, row, spans[row], free_at_ends: 0))
+  for row in 1..spans.size {
+    if clash(job, kept[row - 1], kept[row]) is some(joint) { return (row, joint) }
+  }
+
+  none
+}
+
+// Returns the joints that the pattern doesn't allow to change.
+fn kept_joints(job: Job, row: Int, span: (Int, Int), free_at_ends: Int) -> List<Int> {
+  :bond(bond) = job.pattern else return []
+  BondRow { lengths, offset } = bond[row % bond.size]
+  period = lengths.sum(length => length + job.joint)
+
+  var stops: List<Int> = [span.0 - job.joint], x = wall_left + offset - period - job.joint
+  while x < span.1 {
+    for length in lengths {
+      x += job.joint + length
+      if span.0 < x < span.1 - job.joint { stops.push(x) }
+    }
+  }
+
+  stops.push(span.1)
+  pieces = List.filled_by(stops.size - 1, i => stops[i + 1] - stops[i] - job.joint)
+
+  var kept = List<Int>()
+  for i in 1 + free_at_ends..pieces.size - free_at_ends {
+    nearby = pieces[max(i - 2, 0)..min(i + 2, pieces.size)]
+    if nearby.all(length => may_lay(job, length, may_cut: true)) { kept.push(stops[i]) }
+  }
+
+  kept
+}
+
+fn may_lay(job: Job, length: Int, may_cut: Bool) -> Bool {
+  unit_lengths(job).any(unit => length == unit or (may_cut and job.min_cut <= length < unit))
+}
+
+// Every way to fill a span that has all the kept joints, as lists of joints.
+fn all_fillings(job: Job, span: (Int, Int), kept: [Int]) -> List<List<Int>> {
+  (left, right) = span
+  var complete = List<List<Int>>(), partial: List<List<Int>> = [[]]
+  while partial.pop() is some(joints) {
+    start = if joints.last() is some(joint) { joint + job.joint } else { left }
+    for end in start + 1..=(kept.first_where(x => x > start - job.joint) else right) {
+      may_cut = start == left or end == right or job.pattern is :bond(_)
+      if not may_lay(job, end - start, may_cut) { continue }
+      if end == right { complete.push(copy joints) } else { partial.push(joints + [end]) }
+    }
+  }
+
+  complete
+}
+
+// Tries every layout, and returns the first row that none of them gets past.
+fn first_impossible_row(job: Job, fillings: [List<List<Int>>]) -> Int? {
+  var possible: List<List<Int>> = [[]]
+  for row, ways in fillings {
+    possible = ways.filter(above => possible.any(below => clash(job, below, above) is none))
+    if possible.is_empty() { return row }
+  }
+
+  none
+}
