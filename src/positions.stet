@@ -14,11 +14,22 @@ fn Range.count(self) -> Int { @last - @first + 1 }
 // Of two ranges that start together, the longer goes first, since that leaves nothing of the other.
 fn Range.goes_before(self, other: Range) -> Bool { (@first, other.last) < (other.first, @last) }
 
-// The ranges are in order. None is empty, and no two touch.
 pub type Positions { pub readonly ranges: List<Range> = [] }
+  claim every range in @ranges { range.first <= range.last }
+  claim every j in 0..@ranges.size {
+    every i in 0..j { @ranges[i].last + 1 < @ranges[j].first }
+  }
+
+pub spec fn Positions.holds(self, position: Int) -> Bool { is_in_any(@ranges, position) }
+
+pub spec fn is_in_any(ranges: [Range], position: Int) -> Bool {
+  any range in ranges { range.first <= position <= range.last }
+}
 
 // The ranges may be in any order, and may be empty or overlap.
 pub fn Positions.of(ranges: [Range]) -> Positions {
+  claim every x: Int { result.holds(x) == is_in_any(ranges, x) }
+
   var set = Positions {}
   for range in ranges.sorted_by(range => range.first) { set.push(range) }
   set
@@ -26,11 +37,26 @@ pub fn Positions.of(ranges: [Range]) -> Positions {
 
 // Returns the positions that are less than this distance from one of the centres.
 pub fn Positions.closer_than(distance: Int, centres: [Coordinate]) -> Positions {
+  claim every x: Int {
+    result.holds(x) == any centre in centres { centre - distance < x < centre + distance }
+  }
+
   Positions.of(centres.map(x => Range { first: x - distance + 1, last: x + distance - 1 }))
 }
 
-// Adds a range that doesn't start before the last one does.
+// No range starts after this position.
+spec fn Positions.starts_by(self, position: Int) -> Bool {
+  every range in @ranges { range.first <= position }
+}
+
 fn Positions.push(edit self, range: Range) {
+  proved require range.last < range.first or @starts_by(range.first)
+  claim every x: Int {
+    @holds(x) == ((old self).holds(x) or range.first <= x <= range.last)
+  }
+
+  claim if range.last < range.first { identical(self, old self) } else { @starts_by(range.first) }
+
   if range.last < range.first { return }
 
   if @ranges.last() is some(top) and range.first <= top.last + 1 {
@@ -45,19 +71,40 @@ pub fn Positions.is_empty(self) -> Bool { @ranges.is_empty() }
 pub fn Positions.last(self) -> Int? { @ranges.last()?.last }
 
 pub fn Positions.has(self, position: Int) -> Bool {
+  claim result == @holds(position)
+
   @ranges.get(@index_from(position)) is some(range) and range.has(position)
 }
 
 // Finds the first range that doesn't end before this position.
 fn Positions.index_from(self, position: Int) -> Int {
+  claim 0 <= result <= @ranges.size
+  claim every i, range in @ranges { (i < result) == (range.last < position) }
+
   @ranges.partition_point(range => range.last < position)
 }
 
 pub fn Positions.without(self, other: Positions) -> Positions {
+  claim every x: Int {
+    if result.holds(x) { @holds(x) and not other.holds(x) }
+  }
+
   var rest = Positions {}
-  for range in @ranges {
+  for done, range in @ranges {
+    invariant every later in @ranges[done..] { rest.starts_by(later.first) }
+    invariant every x: Int {
+      if rest.holds(x) { @holds(x) and not other.holds(x) }
+    }
+
     var first = range.first
-    for hole in other.ranges[other.index_from(first)..] {
+    for index in other.index_from(first)..other.ranges.size {
+      invariant range.first <= first and rest.starts_by(min(first, range.last))
+      invariant every i, hole in other.ranges { (i < index) == (hole.last < first) }
+      invariant every x: Int {
+        if rest.holds(x) { @holds(x) and not other.holds(x) }
+      }
+
+      hole = other.ranges[index]
       if hole.first > range.last { break }
       rest.push(Range { first, last: hole.first - 1 })
       first = hole.last + 1
@@ -70,6 +117,10 @@ pub fn Positions.without(self, other: Positions) -> Positions {
 }
 
 pub fn Positions.intersection(self, other: Positions) -> Positions {
+  claim every x: Int {
+    if result.holds(x) { @holds(x) and other.holds(x) }
+  }
+
   var both = Positions {}
   for range in @ranges { both.push_shared(range, other) }
   both
@@ -77,6 +128,14 @@ pub fn Positions.intersection(self, other: Positions) -> Positions {
 
 // Adds the positions that are in both range and other.
 fn Positions.push_shared(edit self, range: Range, other: Positions) {
+  proved require @starts_by(range.first)
+  claim @starts_by(max(range.first, range.last))
+  claim every x: Int {
+    if @holds(x) {
+      (old self).holds(x) or (range.first <= x <= range.last and other.holds(x))
+    }
+  }
+
   for part in other.ranges[other.index_from(range.first)..] {
     if part.first > range.last { break }
     @push(Range { first: max(range.first, part.first), last: min(range.last, part.last) })
@@ -84,6 +143,8 @@ fn Positions.push_shared(edit self, range: Range, other: Positions) {
 }
 
 pub fn Positions.shifted(self, distance: Int) -> Positions {
+  claim every x: Int { result.holds(x) == @holds(x - distance) }
+
   Positions {
     ranges: @ranges.map(range => Range {
       first: range.first + distance,
@@ -93,12 +154,16 @@ pub fn Positions.shifted(self, distance: Int) -> Positions {
 }
 
 pub fn Positions.negated(self) -> Positions {
+  claim every x: Int { result.holds(x) == @holds(-x) }
+
   var ranges = @ranges.map(range => Range { first: -range.last, last: -range.first })
   ranges.reverse()
   Positions { ranges }
 }
 
 pub fn Positions.nearest(self, target: Int) -> Int {
+  claim @holds(result)
+
   closest = @ranges.map(range => target.clamp(range.first, range.last))
   closest.min_by(position => (position - target).abs())
     else panic("an empty set has no nearest position")
@@ -107,6 +172,7 @@ pub fn Positions.nearest(self, target: Int) -> Int {
 // Each position is equally likely.
 pub fn Positions.pick(self, edit rng: Rng) -> Int {
   require not @is_empty()
+  claim @holds(result)
 
   var skipped = rng.below(@ranges.sum(range => range.count()))
   for range in @ranges {
@@ -121,13 +187,23 @@ pub fn Positions.pick(self, edit rng: Rng) -> Int {
 // number of times by a distance in steps, and never lands outside this set.
 pub fn Positions.reachable(self, starts: Positions, steps: Positions) -> Positions {
   require steps.ranges.all(step => step.first > 0)
+  claim every x: Int {
+    if result.holds(x) { @holds(x) }
+  }
 
   // This merges several streams of ranges by where they begin: the starts, and for each step, the
   // answer so far moved along by that step. Each step has a cursor into the answer.
   var reached = Positions {}, decided = Int.min_value(), cursors = List.filled(steps.ranges.size, 0)
   loop {
+    invariant reached.starts_by(decided)
+    invariant every x: Int {
+      if reached.holds(x) { @holds(x) }
+    }
+
     var best: Range? = starts.ranges.get(starts.index_from(decided + 1))
     for index, step in steps.ranges {
+      invariant if best is some(range) { range.last > decided }
+
       edit cursor = cursors[index]
       while reached.ranges.get(cursor) is some(spent) and spent.last + step.last <= decided {
         cursor += 1
