@@ -19,6 +19,8 @@ pub const most_freed = 3
 
 // Any piece of a run may be cut, as when a mason shares out a sliver between two bricks.
 pub fn steps(stock: Stock) -> Steps {
+  claim result.come_from(stock)
+
   Steps { outer: stock.whole_or_cut_steps(), inner: stock.whole_or_cut_steps() }
 }
 
@@ -105,6 +107,8 @@ fn draft_of(area: Area, joints: [Int], stock: Stock, freed: Size) -> Draft {
 // Chooses the joint that follows the one at `at`. It keeps to the bond if it can, and otherwise
 // would rather drop a joint than move one.
 pub fn choose(run: Run, at: Int, options: Positions, is_flexible: Bool, edit rng: Rng) -> Int {
+  claim options.holds(result)
+
   // The ends of a range come up often, since a tight spot usually needs a joint at its limit.
   if is_flexible and not options.has(run.stretch.to) {
     range = options.ranges[rng.below(options.ranges.size)]

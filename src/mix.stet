@@ -10,6 +10,8 @@ import ./stretch { Steps, Stretch }
 import ./surface { Band }
 
 pub fn steps(stock: Stock) -> Steps {
+  claim result.come_from(stock)
+
   Steps { outer: stock.whole_or_cut_steps(), inner: stock.whole_steps() }
 }
 
@@ -30,6 +32,8 @@ pub fn choose(
   is_flexible: Bool,
   edit rng: Rng,
 ) -> Int {
+  claim options.holds(result)
+
   // If rows began with a whole unit wherever they could, every second row of planks would match.
   if at == stretch.from {
     return if options.has(stretch.to) { stretch.to } else { options.pick(edit rng) }

@@ -5,13 +5,33 @@ import ./positions { Positions, Range }
 
 pub data Stock { lengths: List<Length>, joint: Distance, min_cut: Length }
 
+// Whether a piece of this length is a whole unit, or can be cut from one.
+pub spec fn Stock.supplies(self, length: Int) -> Bool {
+  any unit in @lengths { length == unit or @min_cut <= length < unit }
+}
+
+// Whether it has the pieces that follow a joint at from, and have these right ends.
+pub spec fn Stock.supplies_all(self, from: Int, ends: [Int]) -> Bool {
+  every i in 0..ends.size {
+    @supplies(ends[i] - (if i == 0 { from } else { ends[i - 1] }) - @joint)
+  }
+}
+
 // A step is the distance from one joint to the next, which is a piece and a joint.
 pub fn Stock.whole_steps(self) -> Positions {
+  claim every step: Int {
+    if result.holds(step) { @supplies(step - @joint) }
+  }
+
   Positions.of(@lengths.map(length => Range { first: length, last: length })).shifted(@joint)
 }
 
 // The minimum only limits cutting, so a unit that's shorter than it can still be laid whole.
 pub fn Stock.whole_or_cut_steps(self) -> Positions {
+  claim every step: Int {
+    if result.holds(step) { @supplies(step - @joint) }
+  }
+
   pieces = @lengths.map(length => Range { first: min(@min_cut, length), last: length })
   Positions.of(pieces).shifted(@joint)
 }

@@ -4,20 +4,41 @@
 // A joint's position is that of its left side, where the piece before it ends.
 
 import ./positions { Positions, Range }
+import ./stock { Stock }
 
 // The distances allowed from one joint to the next, for a stretch's first and last pieces, and for
 // those between them.
 pub data Steps { outer: Positions, inner: Positions }
 
+pub spec fn Steps.come_from(self, stock: Stock) -> Bool {
+  every step: Int {
+    if @outer.holds(step) or @inner.holds(step) { stock.supplies(step - stock.joint) }
+  }
+}
+
 // The part of a row between two joints that can't move. At the end of a span, that's an imaginary
 // joint just outside it. New joints may only go at the open positions.
 pub type Stretch { pub readonly from: Int, pub readonly to: Int, open: Positions }
+
+pub spec fn Stretch.is_open_at(self, x: Int) -> Bool { @open.holds(x) }
+
+pub spec fn Stretch.is_divided_by(self, ends: [Int], stock: Stock) -> Bool {
+  ends.size > 0
+    and ends[ends.size - 1] == @to
+    and stock.supplies_all(@from, ends)
+    and every i in 0..ends.size - 1 { @is_open_at(ends[i]) }
+}
 
 pub fn Stretch.new(from: Int, to: Int) -> Stretch {
   Stretch { from, to, open: Positions.of([Range { first: from + 1, last: to - 1 }]) }
 }
 
 pub fn Stretch.avoiding(self, blocked: Positions) -> Stretch {
+  claim result.from == @from and result.to == @to
+  claim every x: Int {
+    if result.is_open_at(x) { @is_open_at(x) and not blocked.holds(x) }
+  }
+
   Stretch { from: @from, to: @to, open: @open.without(blocked) }
 }
 
@@ -36,9 +57,18 @@ pub fn Stretch.divide(
   earlier: [Int],
   choose: fn(Int, Positions) -> Int,
 ) -> List<Int>? {
+  claim every stock: Stock {
+    if result is some(found) and steps.come_from(stock) { @is_divided_by(found, stock) }
+  }
+
   finishing = @finishing(steps)
   var ends = List<Int>(), at = @from, kept = earlier
   loop {
+    invariant at == (ends.last() else @from) and every end in ends { @is_open_at(end) }
+    invariant every stock: Stock {
+      if steps.come_from(stock) { stock.supplies_all(@from, ends) }
+    }
+
     options = @options_after(at, steps, finishing)
     if options.is_empty() { return none }
 
@@ -50,6 +80,7 @@ pub fn Stretch.divide(
       kept = kept[..0]
     }
 
+    prove options.holds(at)
     ends.push(at)
     if at == @to { return ends }
   }
@@ -62,10 +93,22 @@ pub fn Stretch.furthest_joint(self, steps: Steps) -> Int {
 
 // The joints from which the end can be reached, found by walking back from it.
 fn Stretch.finishing(self, steps: Steps) -> Positions {
+  claim every x: Int {
+    if result.holds(x) { @is_open_at(x) }
+  }
+
   @open.negated().reachable(steps.outer.shifted(-@to), steps.inner).negated()
 }
 
 fn Stretch.options_after(self, at: Int, steps: Steps, finishing: Positions) -> Positions {
+  claim every x: Int {
+    if result.holds(x) { x == @to or finishing.holds(x) }
+  }
+
+  claim every x: Int {
+    if result.holds(x) { steps.outer.holds(x - at) or steps.inner.holds(x - at) }
+  }
+
   landings = if at == @from { steps.outer.shifted(at) } else { steps.inner.shifted(at) }
   joints = landings.intersection(finishing)
   if not steps.outer.has(@to - at) { return joints }
