@@ -3,7 +3,7 @@
 
 import random { Rng }
 import ./check
-import ./draft { Draft, Run }
+import ./draft { Draft, Run, are_planned, is_row_planned }
 import ./forks
 import ./job { BondRow }
 import ./layout { Defeat }
@@ -34,6 +34,8 @@ pub fn drafts(
   min_stagger: Distance,
   freed: Size,
 ) -> List<List<Draft>> fails Defeat {
+  claim if succeeds { are_planned(result, bands, stock) }
+
   var rows = List.filled_by(bands.size, row => bands[row].areas.map(area => {
     draft_of(area, joints_in(area, bond[row % bond.size], origin, stock.joint), stock, freed)
   }))
@@ -53,6 +55,12 @@ pub fn drafts(
 }
 
 fn keep_clear(edit row: List<Draft>, blocked: Positions) {
+  claim every band: Band {
+    every stock: Stock {
+      if is_row_planned(old row, band, stock) { is_row_planned(row, band, stock) }
+    }
+  }
+
   for edit draft in row {
     for edit run in draft.runs { run.stretch = run.stretch.avoiding(blocked) }
   }
@@ -74,6 +82,9 @@ fn joints_in(area: Area, row: BondRow, origin: Coordinate, joint: Distance) -> L
 }
 
 fn draft_of(area: Area, joints: [Int], stock: Stock, freed: Size) -> Draft {
+  claim result.from == area.left - stock.joint and result.to == area.right
+  claim result.is_planned(stock)
+
   stops: List<Int> = [area.left - stock.joint] + joints + [Int(area.right)]
   allowed = stock.whole_or_cut_steps()
   slivers = forks.sliver_joints(area, stock)
@@ -86,16 +97,27 @@ fn draft_of(area: Area, joints: [Int], stock: Stock, freed: Size) -> Draft {
     if not fits or slivers.has(stops[i]) { is_free[i - 1..=i + 1].fill(true) }
   }
 
-  var draft = Draft {}, from = 0
+  var draft = Draft { from: stops[0], to: stops[0] }, from = 0
   for to in 1..stops.size {
-    if to < stops.size - 1 {
-      if is_free[to] { continue }
-      draft.fixed.push(stops[to])
+    invariant 0 <= from < to and (to < stops.size or from == to - 1)
+    invariant draft.from == stops[0] and draft.to == stops[from]
+    invariant if from == 0 {
+      draft.fixed.is_empty() and draft.runs.is_empty()
+    } else {
+      draft.is_planned(stock)
     }
+
+    if to < stops.size - 1 and is_free[to] { continue }
+    if from > 0 { draft.fixed.push(stops[from]) }
+    draft.to = stops[to]
 
     if to > from + 1 or not allowed.has(stops[to] - stops[from]) {
       stretch = Stretch(stops[from], stops[to]).avoiding(slivers)
-      draft.runs.push(Run { stretch, preferred: stops[from + 1..to] })
+      draft.runs.push(Run {
+        stretch,
+        fixed_before: draft.fixed.size,
+        preferred: stops[from + 1..to],
+      })
     }
 
     from = to

@@ -5,16 +5,6 @@ import ./layout { Row }
 import ./measures { Coordinate, Distance }
 import ./rules
 
-pub fn lengths_are_fair(rows: [Row], min_cut: Int) -> Bool {
-  claim result == every row in rows {
-    every span in row.spans { rules.has_fair_lengths(span, min_cut) }
-  }
-
-  rows.all(row => row.spans.all(span => span.pieces.all(piece => {
-    piece.length() == piece.unit or min_cut <= piece.length() < piece.unit
-  })))
-}
-
 pub fn joints_are_staggered(rows: [Row], distance: Distance) -> Bool {
   claim if result {
     every i in 1..rows.size { rules.is_staggered(rows[i - 1], rows[i], distance) }

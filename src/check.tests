@@ -17,9 +17,3 @@ test "joints may be exactly the required distance apart, and the ends of a span 
   rows = [row_of([0, 10, 20]), row_of([0, 7, 17, 20])]
   expect joints_are_staggered(rows, 3) and not joints_are_staggered(rows, 4)
 }
-
-test "a piece may be whole, or cut down as far as the minimum" {
-  expect lengths_are_fair([row_of([0, 10, 13])], 3) and lengths_are_fair([row_of([0, 10])], 12)
-  expect not lengths_are_fair([row_of([0, 10, 13])], 4)
-  expect not lengths_are_fair([row_of([0, 11])], 3)
-}

@@ -1,27 +1,127 @@
 // The joints of a span, while they're being decided.
 
 import ./measures { Coordinate }
+import ./stock { Stock }
 import ./stretch { Stretch }
+import ./surface { Band }
 
-// The pattern has settled the fixed joints, and has left the runs to the search.
-pub data Draft { fixed: List<Coordinate> = [], runs: List<Run> = [] }
+// The pattern has settled the fixed joints, and has left the runs to the search. from and to are
+// imaginary joints, just outside each end of the span.
+pub data Draft { from: Int, to: Int, fixed: List<Coordinate> = [], runs: List<Run> = [] }
 
 pub data Run {
   stretch: Stretch,
+  // How many of the draft's fixed joints lie to its left.
+  fixed_before: Size = 0,
   // Where a bond would have put its joints.
   preferred: List<Int> = [],
   // The right ends of the pieces that were last chosen.
   ends: List<Int> = [],
 }
 
+// Returns the joints from left to right.
 pub fn Draft.joints(self) -> List<Coordinate> {
-  var joints = copy @fixed
-  for run in @runs {
-    for end in run.ends {
-      if end < run.stretch.to { joints.push(end) }
+  proved require @is_in_order()
+  claim every x: Coordinate { result.has(x) == @has_joint(x) }
+  claim every stock: Stock {
+    if @is_laid(stock) { stock.fills(@from, result, @to) }
+  }
+
+  var joints = List<Coordinate>(), next = 0
+  for gap in 0..@fixed.size + 1 {
+    invariant 0 <= next <= @runs.size
+    invariant every i, run in @runs { (i < next) == (run.fixed_before < gap) }
+    invariant gap > 0 or joints.is_empty()
+    invariant every x: Coordinate {
+      joints.has(x)
+        == (@fixed[..max(gap - 1, 0)].has(x) or any run in @runs[..next] { run.has_joint(x) })
+    }
+
+    invariant every stock: Stock {
+      if gap > 0 and @is_laid(stock) { stock.fills(@from, joints, @stop(gap)) }
+    }
+
+    if gap > 0 { joints.push(@fixed[gap - 1]) }
+    if @runs.get(next) is some(run) and run.fixed_before == gap {
+      for i in 0..run.ends.size - 1 {
+        invariant every stock: Stock {
+          if @is_laid(stock) { stock.fills(@from, joints, run.ends[i]) }
+        }
+
+        joints.push(run.ends[i])
+      }
+
+      next += 1
     }
   }
 
-  joints.sort()
   joints
+}
+
+pub spec fn Draft.is_in_order(self) -> Bool {
+  every j, run in @runs {
+    run.fixed_before <= @fixed.size and every i in 0..j { @runs[i].fixed_before < run.fixed_before }
+  }
+}
+
+// The stops are from, the fixed joints, and to.
+pub spec fn Draft.stop(self, index: Int) -> Int {
+  if index <= 0 { @from } else if index <= @fixed.size { @fixed[index - 1] } else { @to }
+}
+
+// Between each two stops there's either a run, or room for one piece.
+pub spec fn Draft.is_planned(self, stock: Stock) -> Bool {
+  @is_in_order()
+    and (every run in @runs {
+      run.stretch.from == @stop(run.fixed_before) and run.stretch.to == @stop(run.fixed_before + 1)
+    })
+    and every gap in 0..=@fixed.size {
+      stock.supplies(@stop(gap + 1) - @stop(gap) - stock.joint)
+        or any run in @runs { run.fixed_before == gap }
+    }
+}
+
+pub spec fn Draft.is_laid(self, stock: Stock) -> Bool {
+  @is_planned(stock) and every run in @runs { run.stretch.is_divided_by(run.ends, stock) }
+}
+
+pub spec fn Draft.has_joint(self, x: Int) -> Bool {
+  (any joint in @fixed { joint == x }) or any run in @runs { run.has_joint(x) }
+}
+
+pub spec fn Run.has_joint(self, x: Int) -> Bool {
+  any i in 0..@ends.size - 1 { @ends[i] == x }
+}
+
+// There's a draft for each area, and it's ready for the search.
+pub spec fn are_planned(rows: [List<Draft>], bands: [Band], stock: Stock) -> Bool {
+  rows.size == bands.size and every i, row in rows { is_row_planned(row, bands[i], stock) }
+}
+
+pub spec fn is_row_planned(row: [Draft], band: Band, stock: Stock) -> Bool {
+  row.size == band.areas.size and every i, draft in row {
+    draft.from == band.areas[i].left - stock.joint
+      and draft.to == band.areas[i].right
+      and draft.is_planned(stock)
+  }
+}
+
+pub spec fn is_row_laid(row: [Draft], stock: Stock) -> Bool {
+  every draft in row { draft.is_laid(stock) }
+}
+
+// Two rows differ at most in the ends that were chosen for their runs.
+pub spec fn have_same_plan(a: [Draft], b: [Draft]) -> Bool {
+  a.size == b.size and every i in 0..a.size { a[i].has_plan_of(b[i]) }
+}
+
+pub spec fn Draft.has_plan_of(self, other: Draft) -> Bool {
+  @from == other.from
+    and @to == other.to
+    and @fixed == other.fixed
+    and @runs.size == other.runs.size
+    and every i in 0..@runs.size {
+      @runs[i].fixed_before == other.runs[i].fixed_before
+        and identical(@runs[i].stretch, other.runs[i].stretch)
+    }
 }

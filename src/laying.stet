@@ -3,7 +3,7 @@
 import random { Rng }
 import ./bond
 import ./check
-import ./draft { Draft }
+import ./draft { Draft, are_planned, is_row_laid, is_row_planned }
 import ./job { Invalid, Job }
 import ./layout { Defeat, Layout, Row }
 import ./mix
@@ -28,21 +28,24 @@ pub fn lay(job: Job, edit rng: Rng) -> Layout fails Invalid | Defeat {
     rows.push(Row { bottom: band.bottom, top: band.top, spans })
   }
 
-  if not check.lengths_are_fair(rows, job.min_cut) { panic("the search broke min_cut") }
   if not check.joints_are_staggered(rows, job.min_stagger) { panic("the search broke min_stagger") }
   Layout { rows }
 }
 
 fn find_joints(job: Job, bands: [Band], stock: Stock, edit rng: Rng) -> List<List<Draft>> {
+  claim if succeeds {
+    are_planned(result, bands, stock) and every row in result { is_row_laid(row, stock) }
+  }
+
   match job.pattern {
-    :mix(_) => search.choose_joints(mix.drafts(bands, stock), job, mix.steps(stock), edit rng)
+    :mix(_) => search.choose_joints(mix.drafts(bands, stock), job, stock, edit rng)
     :bond(rows) => {
       origin = outline.bounds(job.outline).left
       strict = bond.drafts(bands, rows, origin, stock, job.min_stagger, freed: 0)
-      search.choose_joints(strict, job, bond.steps(stock), edit rng) catch Defeat(_) {
+      search.choose_joints(strict, job, stock, edit rng) catch Defeat(_) {
         // A sliver's neighbours may have to move too, as they often do along a gable.
         loose = bond.drafts(bands, rows, origin, stock, job.min_stagger, freed: bond.most_freed)
-        search.choose_joints(loose, job, bond.steps(stock), edit rng)
+        search.choose_joints(loose, job, stock, edit rng)
       }
     }
   }

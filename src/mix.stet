@@ -1,13 +1,13 @@
 // A random mix has whole units all along each span, apart from the pieces at its two ends.
 
 import random { Rng }
-import ./draft { Draft, Run }
+import ./draft { Draft, Run, are_planned }
 import ./forks
 import ./job { Unit }
 import ./positions { Positions }
 import ./stock { Stock }
 import ./stretch { Steps, Stretch }
-import ./surface { Band }
+import ./surface { Area, Band }
 
 pub fn steps(stock: Stock) -> Steps {
   claim result.come_from(stock)
@@ -16,10 +16,17 @@ pub fn steps(stock: Stock) -> Steps {
 }
 
 pub fn drafts(bands: [Band], stock: Stock) -> List<List<Draft>> {
-  bands.map(band => band.areas.map(area => {
-    stretch = Stretch(area.left - stock.joint, area.right)
-    Draft { runs: [Run { stretch: stretch.avoiding(forks.sliver_joints(area, stock)) }] }
-  }))
+  claim are_planned(result, bands, stock)
+
+  bands.map(band => band.areas.map(area => draft_of(area, stock)))
+}
+
+fn draft_of(area: Area, stock: Stock) -> Draft {
+  claim result.from == area.left - stock.joint and result.to == area.right
+  claim result.is_planned(stock) and result.fixed.is_empty()
+
+  stretch = Stretch(area.left - stock.joint, area.right).avoiding(forks.sliver_joints(area, stock))
+  Draft { from: stretch.from, to: stretch.to, runs: [Run { stretch }] }
 }
 
 // Chooses the joint that follows the one at `at`.

@@ -8,7 +8,9 @@ import ./rules
 import ./stock { Stock }
 import ./surface { Area, Band }
 
-pub fn fill(band: Band, area: Area, joints: [Int], stock: Stock) -> Span {
+pub fn fill(band: Band, area: Area, joints: [Coordinate], stock: Stock) -> Span {
+  proved require stock.fills(area.left - stock.joint, joints, area.right)
+  claim rules.has_fair_lengths(result, stock.min_cut)
   claim rules.is_filled(result, stock.joint)
   claim every piece in result.pieces { stock.lengths.has(piece.unit) }
   claim every openings: List<Rect> {
@@ -32,6 +34,8 @@ fn piece_between(
   right: Coordinate,
   stock: Stock,
 ) -> Piece {
+  proved require stock.supplies(right - left)
+
   unit = stock.unit_for(right - left) else panic("no step is longer than the longest unit")
   faces = faces_between(area, left, right)
 

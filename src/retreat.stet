@@ -44,6 +44,8 @@ pub fn Retreat.new(patience: Size, reach: Int) -> Retreat { Retreat { patience, 
 
 // When its patience runs out, it blames the furthest place, which the search never got past.
 pub fn Retreat.back_up(edit self, stuck: Place, edit rng: Rng) -> Patch fails Defeat {
+  claim if succeeds { result.first_row <= stuck.row }
+
   furthest = if @furthest is some(place) and stuck < place { place } else { stuck }
   if @furthest != furthest { @backups_since_furthest = 0 }
   @furthest = furthest

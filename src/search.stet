@@ -2,21 +2,40 @@
 
 import random { Rng }
 import ./bond
-import ./draft { Draft }
+import ./draft { Draft, Run, have_same_plan, is_row_laid }
 import ./job { Job }
 import ./layout { Defeat }
 import ./measures { Coordinate }
 import ./mix
 import ./positions { Positions }
 import ./retreat { Patch, Place, Retreat }
+import ./stock { Stock }
 import ./stretch { Steps }
 
 pub fn choose_joints(
   take rows: List<List<Draft>>,
   job: Job,
-  steps: Steps,
+  stock: Stock,
   edit rng: Rng,
 ) -> List<List<Draft>> fails Defeat {
+  proved require every drafts in rows {
+    every draft in drafts { draft.is_planned(stock) }
+  }
+
+  claim if succeeds {
+    result.size == (old rows).size
+      and every i in 0..result.size { have_same_plan(result[i], (old rows)[i]) }
+  }
+
+  claim if succeeds {
+    every drafts in result { is_row_laid(drafts, stock) }
+  }
+
+  steps = match job.pattern {
+    :bond(_) => bond.steps(stock)
+    :mix(_) => mix.steps(stock)
+  }
+
   // A run that can't be divided even by itself is reported first, since no search would help.
   for row, drafts in rows {
     for draft in drafts {
@@ -35,38 +54,60 @@ pub fn choose_joints(
   var retreat = Retreat(job.max_backups, longest_step + job.min_stagger), row = 0
   var latest_patch: Patch? = none
   while row < rows.size {
-    stuck = lay_row(edit rows, row, job, steps, latest_patch, edit rng) else {
+    invariant 0 <= row <= rows.size and rows.size == (old rows).size
+    invariant every i in 0..rows.size { have_same_plan(rows[i], (old rows)[i]) }
+    invariant every i in 0..row { is_row_laid(rows[i], stock) }
+
+    below = if row == 0 { List<Coordinate>() } else { joints_of(rows[row - 1]) }
+    blocked = Positions.closer_than(job.min_stagger, below)
+    stuck = lay_row(edit rows[row], row, blocked, job, steps, latest_patch, edit rng) else {
       row += 1
       continue
     }
 
     patch = retreat.back_up(stuck, edit rng)
     latest_patch = patch
-    for edit drafts in rows[patch.first_row..=row] { take_up(edit drafts, patch) }
+    for index in patch.first_row..row + 1 {
+      invariant rows.size == (old rows).size
+      invariant every i in 0..rows.size { have_same_plan(rows[i], (old rows)[i]) }
+      invariant every i in 0..patch.first_row { is_row_laid(rows[i], stock) }
+
+      take_up(edit rows[index], patch)
+    }
+
     row = patch.first_row
   }
 
   rows
 }
 
+fn joints_of(drafts: [Draft]) -> List<Coordinate> {
+  proved require every draft in drafts { draft.is_in_order() }
+
+  drafts.flat_map(draft => draft.joints())
+}
+
 // Returns where it got stuck, or none if the whole row was laid.
 fn lay_row(
-  edit rows: List<List<Draft>>,
+  edit drafts: List<Draft>,
   row: Size,
+  blocked: Positions,
   job: Job,
   steps: Steps,
   patch: Patch?,
   edit rng: Rng,
 ) -> Place? {
-  below = if row == 0 {
-    List<Coordinate>()
-  } else {
-    rows[row - 1].flat_map(draft => draft.joints())
+  claim have_same_plan(drafts, old drafts)
+  claim if result is none {
+    every draft in drafts { are_laid(draft.runs, steps) }
   }
 
-  blocked = Positions.closer_than(job.min_stagger, below)
-  for edit draft in rows[row] {
-    for edit run in draft.runs {
+  for done, edit draft in drafts {
+    invariant every i in 0..done { are_laid(drafts[i].runs, steps) }
+
+    for index, edit run in draft.runs {
+      invariant are_laid(draft.runs[..index], steps)
+
       stretch = run.stretch.avoiding(blocked)
       ends = stretch.divide(steps, run.ends, (at, options) => {
         is_flexible = patch?.is_flexible_at(row, at) == true
@@ -86,8 +127,18 @@ fn lay_row(
   none
 }
 
+spec fn are_laid(runs: [Run], steps: Steps) -> Bool {
+  every run in runs {
+    every stock: Stock {
+      if steps.come_from(stock) { run.stretch.is_divided_by(run.ends, stock) }
+    }
+  }
+}
+
 // A run keeps its pieces to the left of the patch, so that a long row gets further each time.
 fn take_up(edit drafts: List<Draft>, patch: Patch) {
+  claim have_same_plan(drafts, old drafts)
+
   for edit draft in drafts {
     for edit run in draft.runs {
       if run.stretch.from < patch.right { run.ends.retain(end => end < patch.left) }

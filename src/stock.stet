@@ -1,6 +1,6 @@
 // Which pieces can be had from the units that a job uses.
 
-import ./measures { Distance, Length }
+import ./measures { Coordinate, Distance, Length }
 import ./positions { Positions, Range }
 
 pub data Stock { lengths: List<Length>, joint: Distance, min_cut: Length }
@@ -14,6 +14,15 @@ pub spec fn Stock.supplies(self, length: Int) -> Bool {
 pub spec fn Stock.supplies_all(self, from: Int, ends: [Int]) -> Bool {
   every i in 0..ends.size {
     @supplies(ends[i] - (if i == 0 { from } else { ends[i - 1] }) - @joint)
+  }
+}
+
+// Whether it has every piece that these joints leave between the joints at from and to.
+pub spec fn Stock.fills(self, from: Int, joints: [Coordinate], to: Int) -> Bool {
+  every i in 0..=joints.size {
+    left: Int = if i == 0 { from } else { joints[i - 1] }
+    right: Int = if i == joints.size { to } else { joints[i] }
+    @supplies(right - left - @joint)
   }
 }
 

@@ -34,6 +34,13 @@ test "a pier that's narrower than the minimum cut defeats its first row" {
   expect lengths(lay(Job { ..job, openings: [rect(80, 300, 900, 800)] }).rows[3])[0] == 80
 }
 
+test "a piece may be whole, or cut down as far as the minimum" {
+  expect lay(floor(250, 200)).rows.map(lengths) == [[250]]
+  expect lay(floor(249, 200)) fails Defeat { reason: :nothing_fits, .. }
+  expect lay(Job { ..floor(1200, 200), min_cut: 1300 }).rows.map(lengths) == [[1200]]
+  expect lay(Job { ..floor(1201, 200), min_cut: 601 }) fails Defeat { reason: :nothing_fits, .. }
+}
+
 test "a joint that has only one place to go defeats the second row" {
   job = Job { ..floor(2400, 600), min_cut: 1200 }
   expect lay(job) fails Defeat { row: 1, left: 0, right: 2400, reason: :gave_up }
