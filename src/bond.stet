@@ -2,13 +2,15 @@
 // beside a door, are left for the search to move, drop or add to.
 
 import random { Rng }
-import ./check
-import ./draft { Draft, Run, are_planned, is_row_planned }
+import ./draft {
+  Draft, Run, are_planned, is_row_planned, leaves_room, row_has_fixed, row_is_open_at,
+}
 import ./forks
 import ./job { BondRow }
 import ./layout { Defeat }
 import ./measures { Coordinate, Distance }
 import ./positions { Positions }
+import ./rules
 import ./stock { Stock }
 import ./stretch { Steps, Stretch }
 import ./surface { Area, Band }
@@ -35,6 +37,9 @@ pub fn drafts(
   freed: Size,
 ) -> List<List<Draft>> fails Defeat {
   claim if succeeds { are_planned(result, bands, stock) }
+  claim if succeeds {
+    every i in 1..result.size { leaves_room(result[i - 1], result[i], min_stagger) }
+  }
 
   var rows = List.filled_by(bands.size, row => bands[row].areas.map(area => {
     draft_of(area, joints_in(area, bond[row % bond.size], origin, stock.joint), stock, freed)
@@ -43,7 +48,16 @@ pub fn drafts(
   // Runs avoid the fixed joints above them as well as below, since those can't give way.
   fixed = rows.map(row => row.flat_map(draft => draft.fixed))
   for row in 1..rows.size {
-    if check.first_clash(fixed[row - 1], fixed[row], min_stagger) is some(joint) {
+    invariant are_planned(rows, bands, stock)
+    invariant every i in 0..rows.size {
+      every x: Coordinate {
+        if row_has_fixed(rows[i], x) { fixed[i].has(x) }
+      }
+    }
+
+    invariant every i in 1..min(row, rows.size) { leaves_room(rows[i - 1], rows[i], min_stagger) }
+
+    if first_clash(fixed[row - 1], fixed[row], min_stagger) is some(joint) {
       fail Defeat { row, left: joint, right: joint + stock.joint, reason: :bond_too_close }
     }
 
@@ -54,15 +68,49 @@ pub fn drafts(
   rows
 }
 
+// Returns a joint of above that's less than this distance from one of below, if there is one.
+pub fn first_clash(below: [Coordinate], above: [Coordinate], distance: Distance) -> Coordinate? {
+  claim (result is none) == every a in below {
+    every b in above { rules.are_apart(a, b, distance) }
+  }
+
+  in_order = below.sorted()
+  for joint in above {
+    nearest = in_order.partition_point(other => other <= joint - distance)
+    if nearest < in_order.size and in_order[nearest] < joint + distance { return joint }
+  }
+
+  none
+}
+
+expect first_clash([10], [7, 17], 3) is none and first_clash([10], [7, 17], 4) is some(7)
+
 fn keep_clear(edit row: List<Draft>, blocked: Positions) {
+  claim every x: Coordinate { row_has_fixed(row, x) == row_has_fixed(old row, x) }
+  claim every x: Coordinate {
+    if row_is_open_at(row, x) { row_is_open_at(old row, x) and not blocked.holds(x) }
+  }
+
   claim every band: Band {
     every stock: Stock {
       if is_row_planned(old row, band, stock) { is_row_planned(row, band, stock) }
     }
   }
 
-  for edit draft in row {
-    for edit run in draft.runs { run.stretch = run.stretch.avoiding(blocked) }
+  for done, edit draft in row {
+    invariant every i in 0..done { are_clear(row[i].runs, blocked) }
+
+    for index, edit run in draft.runs {
+      invariant are_clear(draft.runs[..index], blocked)
+
+      run.stretch = run.stretch.avoiding(blocked)
+    }
+  }
+}
+
+spec fn are_clear(runs: [Run], blocked: Positions) -> Bool {
+  every run in runs {
+    every x: Int { not (run.stretch.is_open_at(x) and blocked.holds(x)) }
   }
 }
 

@@ -1,6 +1,7 @@
 // The joints of a span, while they're being decided.
 
 import ./measures { Coordinate }
+import ./rules
 import ./stock { Stock }
 import ./stretch { Stretch }
 import ./surface { Band }
@@ -108,6 +109,39 @@ pub spec fn is_row_planned(row: [Draft], band: Band, stock: Stock) -> Bool {
 
 pub spec fn is_row_laid(row: [Draft], stock: Stock) -> Bool {
   every draft in row { draft.is_laid(stock) }
+}
+
+pub spec fn row_has_joint(row: [Draft], x: Int) -> Bool {
+  any draft in row { draft.has_joint(x) }
+}
+
+pub spec fn row_has_fixed(row: [Draft], x: Coordinate) -> Bool {
+  any draft in row { draft.fixed.has(x) }
+}
+
+pub spec fn row_is_open_at(row: [Draft], x: Int) -> Bool {
+  any draft in row {
+    any run in draft.runs { run.stretch.is_open_at(x) }
+  }
+}
+
+// The fixed joints above are clear of the row below, however its runs are laid.
+pub spec fn leaves_room(below: [Draft], above: [Draft], distance: Int) -> Bool {
+  every a: Coordinate {
+    every b: Coordinate {
+      if (row_has_fixed(below, a) or row_is_open_at(below, a)) and row_has_fixed(above, b) {
+        rules.are_apart(a, b, distance)
+      }
+    }
+  }
+}
+
+pub spec fn are_staggered(below: [Draft], above: [Draft], distance: Int) -> Bool {
+  every a: Coordinate {
+    every b: Coordinate {
+      if row_has_joint(below, a) and row_has_joint(above, b) { rules.are_apart(a, b, distance) }
+    }
+  }
 }
 
 // Two rows differ at most in the ends that were chosen for their runs.

@@ -2,39 +2,58 @@
 
 import random { Rng }
 import ./bond
-import ./check
-import ./draft { Draft, are_planned, is_row_laid, is_row_planned }
+import ./draft { Draft, are_planned, are_staggered, is_row_laid, is_row_planned, row_has_joint }
 import ./job { Invalid, Job }
 import ./layout { Defeat, Layout, Row }
 import ./mix
 import ./outline
 import ./pieces
+import ./rules
 import ./search
 import ./stock { Stock }
 import ./surface { Band }
+import ./measures { Rect }
 
 pub fn lay(job: Job, edit rng: Rng) -> Layout fails Invalid | Defeat {
   job.validate()
   stock = Stock { lengths: job.pattern.lengths(), joint: job.joint, min_cut: job.min_cut }
   bands = surface.bands(job)
   drafts = find_joints(job, bands, stock, edit rng)
+  Layout { rows: List.filled_by(bands.size, row => fill_row(bands[row], drafts[row], stock)) }
+}
 
-  var rows = List<Row>()
-  for row, band in bands {
-    spans = List.filled_by(band.areas.size, index => {
-      pieces.fill(band, band.areas[index], drafts[row][index].joints(), stock)
-    })
-
-    rows.push(Row { bottom: band.bottom, top: band.top, spans })
+fn fill_row(band: Band, drafts: [Draft], stock: Stock) -> Row {
+  proved require is_row_planned(drafts, band, stock) and is_row_laid(drafts, stock)
+  claim every span in result.spans {
+    every i in 0..span.pieces.size - 1 { row_has_joint(drafts, span.pieces[i].right) }
   }
 
-  if not check.joints_are_staggered(rows, job.min_stagger) { panic("the search broke min_stagger") }
-  Layout { rows }
+  claim every span in result.spans {
+    rules.is_filled(span, stock.joint)
+      and rules.has_fair_lengths(span, stock.min_cut)
+      and every piece in span.pieces { stock.lengths.has(piece.unit) }
+  }
+
+  claim every openings: List<Rect> {
+    if band.areas.all(area => rules.are_outside(area.faces, openings)) {
+      every span in result.spans { rules.avoids_openings(span, openings) }
+    }
+  }
+
+  spans = List.filled_by(band.areas.size, index => {
+    pieces.fill(band, band.areas[index], drafts[index].joints(), stock)
+  })
+
+  Row { bottom: band.bottom, top: band.top, spans }
 }
 
 fn find_joints(job: Job, bands: [Band], stock: Stock, edit rng: Rng) -> List<List<Draft>> {
   claim if succeeds {
     are_planned(result, bands, stock) and every row in result { is_row_laid(row, stock) }
+  }
+
+  claim if succeeds {
+    every i in 1..result.size { are_staggered(result[i - 1], result[i], job.min_stagger) }
   }
 
   match job.pattern {

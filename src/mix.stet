@@ -17,6 +17,9 @@ pub fn steps(stock: Stock) -> Steps {
 
 pub fn drafts(bands: [Band], stock: Stock) -> List<List<Draft>> {
   claim are_planned(result, bands, stock)
+  claim every row in result {
+    every draft in row { draft.fixed.is_empty() }
+  }
 
   bands.map(band => band.areas.map(area => draft_of(area, stock)))
 }

@@ -10,6 +10,8 @@ import ./surface { Area, Band }
 
 pub fn fill(band: Band, area: Area, joints: [Coordinate], stock: Stock) -> Span {
   proved require stock.fills(area.left - stock.joint, joints, area.right)
+  claim result.pieces.size == joints.size + 1
+  claim every i, joint in joints { result.pieces[i].right == joint }
   claim rules.has_fair_lengths(result, stock.min_cut)
   claim rules.is_filled(result, stock.joint)
   claim every piece in result.pieces { stock.lengths.has(piece.unit) }

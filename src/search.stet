@@ -2,7 +2,9 @@
 
 import random { Rng }
 import ./bond
-import ./draft { Draft, Run, have_same_plan, is_row_laid }
+import ./draft {
+  Draft, Run, are_staggered, have_same_plan, is_row_laid, leaves_room, row_has_joint,
+}
 import ./job { Job }
 import ./layout { Defeat }
 import ./measures { Coordinate }
@@ -22,6 +24,7 @@ pub fn choose_joints(
     every draft in drafts { draft.is_planned(stock) }
   }
 
+  proved require every i in 1..rows.size { leaves_room(rows[i - 1], rows[i], job.min_stagger) }
   claim if succeeds {
     result.size == (old rows).size
       and every i in 0..result.size { have_same_plan(result[i], (old rows)[i]) }
@@ -29,6 +32,10 @@ pub fn choose_joints(
 
   claim if succeeds {
     every drafts in result { is_row_laid(drafts, stock) }
+  }
+
+  claim if succeeds {
+    every i in 1..result.size { are_staggered(result[i - 1], result[i], job.min_stagger) }
   }
 
   steps = match job.pattern {
@@ -57,6 +64,7 @@ pub fn choose_joints(
     invariant 0 <= row <= rows.size and rows.size == (old rows).size
     invariant every i in 0..rows.size { have_same_plan(rows[i], (old rows)[i]) }
     invariant every i in 0..row { is_row_laid(rows[i], stock) }
+    invariant every i in 1..row { are_staggered(rows[i - 1], rows[i], job.min_stagger) }
 
     below = if row == 0 { List<Coordinate>() } else { joints_of(rows[row - 1]) }
     blocked = Positions.closer_than(job.min_stagger, below)
@@ -71,6 +79,9 @@ pub fn choose_joints(
       invariant rows.size == (old rows).size
       invariant every i in 0..rows.size { have_same_plan(rows[i], (old rows)[i]) }
       invariant every i in 0..patch.first_row { is_row_laid(rows[i], stock) }
+      invariant every i in 1..patch.first_row {
+        are_staggered(rows[i - 1], rows[i], job.min_stagger)
+      }
 
       take_up(edit rows[index], patch)
     }
@@ -83,6 +94,7 @@ pub fn choose_joints(
 
 fn joints_of(drafts: [Draft]) -> List<Coordinate> {
   proved require every draft in drafts { draft.is_in_order() }
+  claim every x: Coordinate { result.has(x) == row_has_joint(drafts, x) }
 
   drafts.flat_map(draft => draft.joints())
 }
@@ -99,14 +111,14 @@ fn lay_row(
 ) -> Place? {
   claim have_same_plan(drafts, old drafts)
   claim if result is none {
-    every draft in drafts { are_laid(draft.runs, steps) }
+    every draft in drafts { are_laid(draft.runs, steps, blocked) }
   }
 
   for done, edit draft in drafts {
-    invariant every i in 0..done { are_laid(drafts[i].runs, steps) }
+    invariant every i in 0..done { are_laid(drafts[i].runs, steps, blocked) }
 
     for index, edit run in draft.runs {
-      invariant are_laid(draft.runs[..index], steps)
+      invariant are_laid(draft.runs[..index], steps, blocked)
 
       stretch = run.stretch.avoiding(blocked)
       ends = stretch.divide(steps, run.ends, (at, options) => {
@@ -127,9 +139,9 @@ fn lay_row(
   none
 }
 
-spec fn are_laid(runs: [Run], steps: Steps) -> Bool {
+spec fn are_laid(runs: [Run], steps: Steps, blocked: Positions) -> Bool {
   every run in runs {
-    every stock: Stock {
+    (every i in 0..run.ends.size - 1 { not blocked.holds(run.ends[i]) }) and every stock: Stock {
       if steps.come_from(stock) { run.stretch.is_divided_by(run.ends, stock) }
     }
   }
