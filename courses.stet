@@ -35,6 +35,13 @@ pub type Reason = layout.Reason
 
 // Lays every row within the job's limits, or fails with the row that it couldn't lay.
 pub fn lay(job: Job, edit rng: Rng) -> Layout fails Invalid | Defeat uses nothing {
+  claim if succeeds { rules.are_stacked(result.rows.map(row => row.bottom), job) }
+  claim if succeeds {
+    every row in result.rows {
+      row.top == row.bottom + job.row_height and rules.holds_its_faces(row)
+    }
+  }
+
   claim if succeeds {
     every row in result.rows {
       every span in row.spans {

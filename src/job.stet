@@ -59,6 +59,8 @@ Invalid is Shown {
 }
 
 internal fn Job.validate(self) fails Invalid {
+  claim if succeeds { outline.has_height(@outline) }
+
   // Corners that were listed out of order would otherwise leave part of the surface bare.
   if outline.crosses_itself(@outline) { fail :crossed_outline }
 

@@ -24,6 +24,8 @@ pub fn lay(job: Job, edit rng: Rng) -> Layout fails Invalid | Defeat {
 
 fn fill_row(band: Band, drafts: [Draft], stock: Stock) -> Row {
   proved require is_row_planned(drafts, band, stock) and is_row_laid(drafts, stock)
+  claim result.bottom == band.bottom and result.top == band.top
+  claim if band.holds_its_faces() { rules.holds_its_faces(result) }
   claim every span in result.spans {
     every i in 0..span.pieces.size - 1 { row_has_joint(drafts, span.pieces[i].right) }
   }

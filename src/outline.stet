@@ -9,6 +9,9 @@ pub fn edges(corners: [Point]) -> List<Line> {
 
 pub fn bounds(corners: [Point]) -> Rect {
   require not corners.is_empty()
+  claim every corner in corners { result.bottom <= corner.y <= result.top }
+  claim any corner in corners { corner.y == result.bottom }
+  claim any corner in corners { corner.y == result.top }
 
   Point { x, y } = corners[0]
   var box = Rect { left: x, bottom: y, right: x, top: y }
@@ -37,6 +40,8 @@ fn straddles(edge: Line, line: Line) -> Bool { turn(line, edge.from) * turn(line
 // Returns the most times that the outline goes round any point, in either direction. No two of its
 // edges may pass through each other.
 pub fn most_laps(corners: [Point]) -> Int {
+  claim result == 0 or has_height(corners)
+
   lines = edges(corners)
   var levels = corners.map(corner => corner.y), most = 0
   levels.sort()
@@ -54,6 +59,12 @@ pub fn most_laps(corners: [Point]) -> Int {
   }
 
   most
+}
+
+pub spec fn has_height(corners: [Point]) -> Bool {
+  any a in corners {
+    any b in corners { a.y < b.y }
+  }
 }
 
 // Compares two edges that both reach from bottom to top, without rounding.

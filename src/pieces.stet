@@ -13,6 +13,10 @@ pub fn fill(band: Band, area: Area, joints: [Coordinate], stock: Stock) -> Span 
   claim result.pieces.size == joints.size + 1
   claim every i, joint in joints { result.pieces[i].right == joint }
   claim rules.has_fair_lengths(result, stock.min_cut)
+  claim if rules.lie_between(area.faces, band.bottom, band.top) {
+    every piece in result.pieces { rules.lie_between(piece.faces, band.bottom, band.top) }
+  }
+
   claim rules.is_filled(result, stock.joint)
   claim every piece in result.pieces { stock.lengths.has(piece.unit) }
   claim every openings: List<Rect> {
@@ -49,6 +53,11 @@ fn piece_between(
 
 // A sill slices its row from end to end, so this rejoins the slices of the pieces that it misses.
 fn faces_between(area: Area, left: Coordinate, right: Coordinate) -> List<Face> {
+  claim every face in result {
+    (any source in area.faces { source.bounds.bottom == face.bounds.bottom })
+      and any source in area.faces { source.bounds.top == face.bounds.top }
+  }
+
   claim every face in result { left <= face.bounds.left and face.bounds.right <= right }
   claim every openings: List<Rect> {
     if rules.are_outside(area.faces, openings) { rules.are_outside(result, openings) }

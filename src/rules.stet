@@ -1,9 +1,32 @@
 // What has to be true of a layout. The claims on lay are written in these terms.
 
 import ./face { Face }
-import ./job { Pattern }
+import ./job { Job, Pattern }
 import ./layout { Piece, Row, Span }
 import ./measures { Rect }
+
+// Rows that have these bottoms start at the outline's lowest point, less the rip, and go on for as
+// long as any of the outline is left.
+pub spec fn are_stacked(bottoms: [Int], job: Job) -> Bool {
+  pitch = job.row_height + (job.bed_joint else job.joint)
+  bottoms.size > 0
+    and (every i in 1..bottoms.size { bottoms[i] == bottoms[i - 1] + pitch })
+    and (any corner in job.outline { corner.y == bottoms[0] + job.first_row_rip })
+    and (any corner in job.outline { corner.y > bottoms[bottoms.size - 1] })
+    and every corner in job.outline {
+      bottoms[0] + job.first_row_rip <= corner.y <= bottoms[bottoms.size - 1] + pitch
+    }
+}
+
+pub spec fn holds_its_faces(row: Row) -> Bool {
+  every span in row.spans {
+    every piece in span.pieces { lie_between(piece.faces, row.bottom, row.top) }
+  }
+}
+
+pub spec fn lie_between(faces: [Face], bottom: Int, top: Int) -> Bool {
+  every face in faces { bottom <= face.bounds.bottom and face.bounds.top <= top }
+}
 
 pub spec fn is_filled(span: Span, joint: Int) -> Bool {
   pieces = span.pieces

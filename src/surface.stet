@@ -10,6 +10,10 @@ import ./rules
 // The strip of the surface that one row covers. Its areas are in order of their left ends.
 pub data Band { bottom: Int, top: Int, areas: List<Area> }
 
+pub spec fn Band.holds_its_faces(self) -> Bool {
+  every area in @areas { rules.lie_between(area.faces, @bottom, @top) }
+}
+
 // A connected part of a band, which becomes a span once it's filled with pieces.
 pub data Area { left: Coordinate, right: Coordinate, faces: List<Face> }
 
@@ -17,18 +21,33 @@ pub data Area { left: Coordinate, right: Coordinate, faces: List<Face> }
 pub data Seam { lower: Size, upper: Size, side: Side }
 
 pub fn bands(job: Job) -> List<Band> {
+  claim if outline.has_height(job.outline) {
+    rules.are_stacked(result.map(band => band.bottom), job)
+  }
+
+  claim every band in result {
+    band.top == band.bottom + job.row_height and band.holds_its_faces()
+  }
+
   claim every band in result {
     every area in band.areas { rules.are_outside(area.faces, job.openings) }
   }
 
   bounds = outline.bounds(job.outline)
   edges = outline.edges(job.outline)
+  pitch = job.row_height + (job.bed_joint else job.joint)
   var found = List<Band>(), bottom: Int = bounds.bottom - job.first_row_rip
   while bottom < bounds.top {
+    invariant (found.first()?.bottom else bottom) == bounds.bottom - job.first_row_rip
+    invariant every i in 1..found.size { found[i].bottom == found[i - 1].bottom + pitch }
+    invariant if found.last() is some(band) {
+      band.bottom < bounds.top and bottom == band.bottom + pitch
+    }
+
     top = bottom + job.row_height
     faces = faces_between(edges, job.openings, max(bottom, bounds.bottom), min(top, bounds.top))
     found.push(Band { bottom, top, areas: connected_areas(faces) })
-    bottom = top + (job.bed_joint else job.joint)
+    bottom += pitch
   }
 
   found
@@ -42,6 +61,7 @@ fn faces_between(
   top: Coordinate,
 ) -> List<Face> {
   claim rules.are_outside(result, all_openings)
+  claim rules.lie_between(result, bottom, top)
 
   edges = all_edges.filter(edge => outline.passes_between(edge, bottom, top))
   var openings = all_openings.filter(opening => opening.bottom < top and bottom < opening.top)
