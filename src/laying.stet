@@ -24,6 +24,7 @@ pub fn lay(job: Job, edit rng: Rng) -> Layout fails Invalid | Defeat {
 
 fn fill_row(band: Band, drafts: [Draft], stock: Stock) -> Row {
   proved require is_row_planned(drafts, band, stock) and is_row_laid(drafts, stock)
+  proved require every area in band.areas { area.is_unbroken() }
   claim result.bottom == band.bottom and result.top == band.top
   claim if band.holds_its_faces() { rules.holds_its_faces(result) }
   claim every span in result.spans {

@@ -5,10 +5,11 @@ import ./layout { Piece, Span }
 import ./marks { Blank }
 import ./measures { Coordinate, Rect }
 import ./rules
-import ./stock { Stock }
+import ./stock { Stock, joints_rise }
 import ./surface { Area, Band }
 
 pub fn fill(band: Band, area: Area, joints: [Coordinate], stock: Stock) -> Span {
+  proved require area.is_unbroken()
   proved require stock.fills(area.left - stock.joint, joints, area.right)
   claim result.pieces.size == joints.size + 1
   claim every i, joint in joints { result.pieces[i].right == joint }
@@ -23,8 +24,17 @@ pub fn fill(band: Band, area: Area, joints: [Coordinate], stock: Stock) -> Span 
     if rules.are_outside(area.faces, openings) { rules.avoids_openings(result, openings) }
   }
 
+  proof joints_rise(stock, area.left - stock.joint, joints, area.right)
   var pieces = List<Piece>(), left = area.left
-  for joint in joints {
+  for done, joint in joints {
+    invariant pieces.size == done
+    invariant every piece in pieces { rules.reach_across(piece.faces, piece.left, piece.right) }
+    invariant left == if done == 0 { Int(area.left) } else { joints[done - 1] + stock.joint }
+    invariant every i, piece in pieces {
+      piece.right == joints[i]
+        and piece.left == if i == 0 { Int(area.left) } else { joints[i - 1] + stock.joint }
+    }
+
     pieces.push(piece_between(band, area, left, joint, stock))
     left = joint + stock.joint
   }
@@ -41,6 +51,10 @@ fn piece_between(
   stock: Stock,
 ) -> Piece {
   proved require stock.supplies(right - left)
+  proved require area.is_unbroken() and area.left <= left and right <= area.right
+  claim result.left == left
+    and result.right == right
+    and rules.reach_across(result.faces, left, right)
 
   unit = stock.unit_for(right - left) else panic("no step is longer than the longest unit")
   faces = faces_between(area, left, right)
@@ -58,13 +72,24 @@ fn faces_between(area: Area, left: Coordinate, right: Coordinate) -> List<Face> 
       and any source in area.faces { source.bounds.top == face.bounds.top }
   }
 
-  claim every face in result { left <= face.bounds.left and face.bounds.right <= right }
+  claim if area.is_unbroken() and area.left <= left < right <= area.right {
+    rules.reach_across(result, left, right)
+  }
+
   claim every openings: List<Rect> {
     if rules.are_outside(area.faces, openings) { rules.are_outside(result, openings) }
   }
 
   var faces = List<Face>()
-  for face in area.faces {
+  for done, face in area.faces {
+    invariant every source in area.faces[..done] {
+      every x in left..right {
+        if rules.has_column(source, x) {
+          any part in faces { rules.has_column(part, x) }
+        }
+      }
+    }
+
     part = face.between(left, right) else continue
     if faces.last()?.joined_to(part) is some(joined) {
       faces[faces.size - 1] = joined

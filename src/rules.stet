@@ -34,14 +34,19 @@ pub spec fn is_filled(span: Span, joint: Int) -> Bool {
     and pieces[0].left == span.left
     and pieces[pieces.size - 1].right == span.right
     and (every i in 1..pieces.size { pieces[i].left == pieces[i - 1].right + joint })
-    and every piece in pieces { stays_between_its_ends(piece) }
+    and every piece in pieces { reach_across(piece.faces, piece.left, piece.right) }
 }
 
-spec fn stays_between_its_ends(piece: Piece) -> Bool {
-  every face in piece.faces {
-    piece.left <= face.bounds.left and face.bounds.right <= piece.right
-  }
+// The faces go all the way from left to right, and no further.
+pub spec fn reach_across(faces: [Face], left: Int, right: Int) -> Bool {
+  faces.size > 0
+    and (every face in faces { left <= face.bounds.left and face.bounds.right <= right })
+    and every x in left..right {
+      any face in faces { has_column(face, x) }
+    }
 }
+
+pub spec fn has_column(face: Face, x: Int) -> Bool { face.bounds.left <= x < face.bounds.right }
 
 pub spec fn is_made_from(span: Span, pattern: Pattern) -> Bool {
   every piece in span.pieces { pattern.offers(piece.unit) }

@@ -26,6 +26,14 @@ pub spec fn Stock.fills(self, from: Int, joints: [Coordinate], to: Int) -> Bool 
   }
 }
 
+pub proof fn joints_rise(stock: Stock, from: Int, joints: [Coordinate], to: Int) {
+  require stock.fills(from, joints, to)
+  claim from + stock.joint < to
+  claim every joint in joints { from + stock.joint < joint and joint + stock.joint < to }
+
+  if joints.last() is some(last) { joints_rise(stock, from, joints[..joints.size - 1], last) }
+}
+
 // A step is the distance from one joint to the next, which is a piece and a joint.
 pub fn Stock.whole_steps(self) -> Positions {
   claim every step: Int {

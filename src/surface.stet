@@ -1,6 +1,5 @@
 // Works out what each row has to cover.
 
-import graph { UnionFind }
 import ./face { Face, Side }
 import ./job { Job }
 import ./measures { Coordinate, Line, Rect }
@@ -17,6 +16,8 @@ pub spec fn Band.holds_its_faces(self) -> Bool {
 // A connected part of a band, which becomes a span once it's filled with pieces.
 pub data Area { left: Coordinate, right: Coordinate, faces: List<Face> }
 
+pub spec fn Area.is_unbroken(self) -> Bool { rules.reach_across(@faces, @left, @right) }
+
 // Where one face sits on another. They're named by their positions in a list.
 pub data Seam { lower: Size, upper: Size, side: Side }
 
@@ -30,7 +31,9 @@ pub fn bands(job: Job) -> List<Band> {
   }
 
   claim every band in result {
-    every area in band.areas { rules.are_outside(area.faces, job.openings) }
+    every area in band.areas {
+      area.is_unbroken() and rules.are_outside(area.faces, job.openings)
+    }
   }
 
   bounds = outline.bounds(job.outline)
@@ -117,27 +120,83 @@ fn connected_areas(faces: [Face]) -> List<Area> {
     every face in area.faces { faces.has(face) }
   }
 
-  var groups = UnionFind.new()
-  for seam in seams(faces) { _ = groups.union(seam.lower, seam.upper) }
+  claim every area in result { area.is_unbroken() }
 
+  groups = groups_of(faces)
   var areas = Map<Int, Area>()
   for index, face in faces {
     invariant every _, each in areas {
       every member in each.faces { faces.has(member) }
     }
 
+    invariant every group, each in areas {
+      each.faces.size > 0
+        and (every member in each.faces {
+          each.left <= member.bounds.left and member.bounds.right <= each.right
+        })
+        and (any i in 0..faces.size { groups[i] == group and faces[i].bounds.left == each.left })
+        and any i in 0..faces.size { groups[i] == group and faces[i].bounds.right == each.right }
+    }
+
+    invariant every i in 0..index {
+      areas.get(groups[i]) is some(own) and own.faces.has(faces[i])
+    }
+
     Rect { left, right, .. } = face.bounds
-    edit area = areas.get_or_insert(groups.find(index), Area { left, right, faces: [] })
+    edit area = areas.get_or_insert(groups[index], Area { left, right, faces: [] })
     area.left = min(area.left, left)
     area.right = max(area.right, right)
     area.faces.push(face)
   }
 
+  prove every group, area in areas {
+    every x in area.left..area.right {
+      any k in 0..faces.size { groups[k] == group and rules.has_column(faces[k], x) }
+    }
+  }
+
+  prove every _, area in areas { area.is_unbroken() }
   areas.values().sorted_by(area => area.left)
+}
+
+// Gives each face a number, which it shares with just those that it's connected to.
+fn groups_of(faces: [Face]) -> List<Int> {
+  claim are_unbroken(faces, result)
+
+  var groups = List.filled_by(faces.size, index => Int(index))
+  for seam in seams(faces) {
+    invariant are_unbroken(faces, groups)
+
+    (lower, upper) = (groups[seam.lower], groups[seam.upper])
+    if lower == upper { continue }
+    for edit group in groups {
+      if group == upper { group = lower }
+    }
+  }
+
+  groups
+}
+
+// A group has a face at every place between any two of its faces.
+spec fn are_unbroken(faces: [Face], groups: [Int]) -> Bool {
+  groups.size == faces.size and every i in 0..faces.size {
+    every j in 0..faces.size {
+      every x in faces[i].bounds.left..faces[j].bounds.right {
+        groups[i] != groups[j]
+          or any k in 0..faces.size { groups[k] == groups[i] and rules.has_column(faces[k], x) }
+      }
+    }
+  }
 }
 
 // The faces have to be listed from the lowest up, as an area's are.
 pub fn seams(faces: [Face]) -> List<Seam> {
+  claim every seam in result {
+    seam.lower < seam.upper < faces.size
+      and rules.has_column(faces[seam.lower], seam.side.left)
+      and rules.has_column(faces[seam.upper], seam.side.left)
+  }
+
   var found = List<Seam>()
   for upper, above in faces {
     for lower, below in faces[..upper] {

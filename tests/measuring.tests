@@ -29,6 +29,7 @@ fn measure(seed: Int) -> Bool {
 
   for row in layout.rows {
     expect row.top - row.bottom == job.row_height
+    expect spans_are_apart(row)
     for span in row.spans {
       for index, piece in span.pieces {
         left: Int = if index == 0 and span.pieces.size > 1 {
@@ -75,7 +76,7 @@ fn recount(job: Job, layout: Layout) -> List<Count> {
 // The piece lies within its unit, and is marked wherever its border isn't the unit's, with the
 // piece on the left of each mark.
 fn measure_marks(piece: Piece, unit: Rect) {
-  border = piece.faces.flat_map(face => steps_along(sides(face.corners())))
+  border = border_of(piece)
   expect border.all(((a, _)) => unit.left <= a.x <= unit.right and unit.bottom <= a.y <= unit.top)
 
   (uncut, drawn) = (Set.of(steps_along(sides(unit.corners()))), Set.of(border))
@@ -86,6 +87,10 @@ fn measure_marks(piece: Piece, unit: Rect) {
 
   marked = steps_along(piece.marks.map(mark => (mark.from, mark.to)))
   expect Set.of(marked) == Set.of(to_saw) and marked.size == to_saw.size
+}
+
+fn border_of(piece: Piece) -> List<(Point, Point)> {
+  piece.faces.flat_map(face => steps_along(sides(face.corners())))
 }
 
 // Breaks lines at each whole point on them, so that they can be compared however they're divided.
@@ -194,6 +199,18 @@ fn part_lengths(piece: Piece) -> List<Int> {
     xs = part.flat_map(polygon => polygon.map(corner => corner.x)).sorted()
     xs[xs.size - 1] - xs[0]
   })
+}
+
+// A span that was split in two would hide a joint from the stagger.
+fn spans_are_apart(row: Row) -> Bool {
+  var borders = Set<(Point, Point)>()
+  for span in row.spans {
+    border = span.pieces.flat_map(border_of)
+    if border.any(((a, b)) => (a.x == b.x or a.y == b.y) and borders.has((b, a))) { return false }
+    borders.extend(border)
+  }
+
+  true
 }
 
 fn touch(first: [Point], second: [Point]) -> Bool {
