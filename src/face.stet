@@ -1,6 +1,7 @@
 // Faces are the convex patches that rows and pieces are made of.
 
-import ./measures { Coordinate, Point, Rect }
+import ./cells
+import ./measures { Coordinate, Line, Point, Rect }
 
 // The extent of a level side of a face. It may be a single point.
 pub data Side { left: Coordinate, right: Coordinate }
@@ -13,8 +14,32 @@ pub type Face { pub readonly bounds: Rect, lower: Side, upper: Side }
 
 pub Face is Equal
 
+// Whether the centre of a cell is in this face.
+pub spec fn Face.covers(self, cell: Point) -> Bool {
+  cells.is_in(@bounds, cell)
+    and cells.passes_left_of_centre(@slope(@lower.left, @upper.left), cell)
+    and not cells.passes_left_of_centre(@slope(@lower.right, @upper.right), cell)
+}
+
+spec fn Face.slope(self, lower: Coordinate, upper: Coordinate) -> Line {
+  cells.line(lower, @bounds.bottom, upper, @bounds.top)
+}
+
+pub spec fn cover(faces: [Face], cell: Point) -> Bool {
+  any face in faces { face.covers(cell) }
+}
+
 internal fn Face.trapezoid(bottom: Coordinate, lower: Side, top: Coordinate, upper: Side) -> Face {
   require bottom < top, lower.left <= lower.right, upper.left <= upper.right
+  spec left_edge = cells.line(lower.left, bottom, upper.left, top)
+  spec right_edge = cells.line(lower.right, bottom, upper.right, top)
+  claim every cell: Point {
+    if bottom <= cell.y < top and cells.is_between(left_edge, right_edge, cell) {
+      result.covers(cell)
+    }
+  } by {
+    cells.between_edges(left_edge, right_edge, cell)
+  }
 
   left = min(lower.left, upper.left)
   right = max(lower.right, upper.right)

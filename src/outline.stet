@@ -1,9 +1,12 @@
 // The polygon around a surface, and its level slices.
 
-import ./face { Face, Side }
+import ./cells
+import ./face { Face, Side, cover }
 import ./measures { Coordinate, Line, Point, Rect }
 
 pub fn edges(corners: [Point]) -> List<Line> {
+  claim result == cells.sides(corners)
+
   List.filled_by(corners.size, i => Line { from: corners[i], to: corners[(i + 1) % corners.size] })
 }
 
@@ -88,29 +91,131 @@ pub fn passes_between(edge: Line, bottom: Coordinate, top: Coordinate) -> Bool {
   min(edge.from.y, edge.to.y) < top and bottom < max(edge.from.y, edge.to.y)
 }
 
-// Returns what the edges enclose between two levels, from left to right. No corner may lie strictly
-// between those levels.
+pub spec fn has_no_corner_between(lines: [Line], bottom: Int, top: Int) -> Bool {
+  every edge in lines { not (bottom < edge.from.y < top or bottom < edge.to.y < top) }
+}
+
+// Where an edge passes the bottom and the top of a slice.
+data Crossing { edge: Line, lower: Coordinate, upper: Coordinate }
+
+// Returns what the edges enclose between two levels, from left to right.
 pub fn slice(lines: [Line], bottom: Coordinate, top: Coordinate) -> List<Face> {
+  proved require bottom < top and has_no_corner_between(lines, bottom, top)
   claim every face in result { face.bounds.bottom == bottom and face.bounds.top == top }
+  claim every cell: Point {
+    if bottom <= cell.y < top and cells.is_enclosed(lines, cell) { cover(result, cell) }
+  }
 
-  var crossings = lines
-    .filter(edge => passes_between(edge, bottom, top))
-    .map(edge => (x_at(edge, bottom), x_at(edge, top)))
-  crossings.sort()
-
+  crossings = crossings_of(lines, bottom, top)
   var faces = List<Face>()
-  for pair in crossings.chunks(2) {
-    if pair[0] == pair[1] { continue }
-    lower = Side { left: pair[0].0, right: pair[1].0 }
-    upper = Side { left: pair[0].1, right: pair[1].1 }
-    faces.push(Face.trapezoid(bottom, lower, top, upper))
+  for pair in 0..crossings.size.ceil_div(2) {
+    invariant 2 * pair <= crossings.size
+    invariant every cell: Point {
+      if bottom <= cell.y < top and cells.is_enclosed(lines, cell) {
+        cover(faces, cell) or count_left(crossings[..2 * pair], cell) % 2 == 0
+      }
+    }
+
+    (left, right) = (crossings[2 * pair], crossings[2 * pair + 1])
+    prove every cell: Point {
+      count_left(crossings[..2 * pair + 2], cell)
+        == count_left(crossings[..2 * pair], cell)
+          + Int(cells.passes_left(left.edge, cell))
+          + Int(cells.passes_left(right.edge, cell))
+    }
+
+    face = face_between(left, right, bottom, top)
+    prove every cell: Point {
+      if bottom <= cell.y < top
+          and cells.is_enclosed(lines, cell)
+          and cells.passes_left(left.edge, cell) != cells.passes_left(right.edge, cell) {
+        face is some(found) and found.covers(cell)
+      }
+    }
+
+    if face is some(found) { faces.push(found) }
   }
 
   faces
 }
 
+fn face_between(left: Crossing, right: Crossing, bottom: Coordinate, top: Coordinate) -> Face? {
+  claim every cell: Point {
+    if bottom <= cell.y < top
+        and cells.is_between(
+          cells.line(left.lower, bottom, left.upper, top),
+          cells.line(right.lower, bottom, right.upper, top),
+          cell,
+        ) {
+      result is some(face) and face.covers(cell)
+    }
+  }
+
+  if left.lower == right.lower and left.upper == right.upper { return none }
+  lower = Side { left: left.lower, right: right.lower }
+  upper = Side { left: left.upper, right: right.upper }
+  Face.trapezoid(bottom, lower, top, upper)
+}
+
+fn crossings_of(lines: [Line], bottom: Coordinate, top: Coordinate) -> List<Crossing> {
+  proved require bottom < top and has_no_corner_between(lines, bottom, top)
+  claim every cell: Point {
+    if bottom <= cell.y < top {
+      count_left(result, cell) == lines.count(edge => cells.passes_left(edge, cell))
+    }
+  }
+
+  claim every crossing in result {
+    every cell: Point {
+      if bottom <= cell.y < top and cells.is_enclosed(lines, cell) {
+        cells.passes_left(crossing.edge, cell) == cells.passes_left_of_centre(
+          cells.line(crossing.lower, bottom, crossing.upper, top),
+          cell,
+        )
+      }
+    }
+  }
+
+  var crossings = lines
+    .filter(edge => passes_between(edge, bottom, top))
+    .map(edge => Crossing { edge, lower: x_at(edge, bottom), upper: x_at(edge, top) })
+  crossings.sort_by(crossing => (crossing.lower, crossing.upper))
+  prove every crossing in crossings {
+    lines.has(crossing.edge)
+      and cells.is_rounded_from(crossing.edge, Point { x: crossing.lower, y: bottom })
+      and cells.is_rounded_from(crossing.edge, Point { x: crossing.upper, y: top })
+  }
+
+  prove every crossing in crossings {
+    every cell: Point {
+      if bottom <= cell.y < top and cells.is_enclosed(lines, cell) {
+        cells.passes_left(crossing.edge, cell) == cells.passes_left_of_centre(
+          cells.line(crossing.lower, bottom, crossing.upper, top),
+          cell,
+        )
+      }
+    }
+  } by {
+    cells.rounding_keeps_side(
+      crossing.edge,
+      cells.line(crossing.lower, bottom, crossing.upper, top),
+      cell,
+    )
+  }
+
+  crossings
+}
+
+spec fn count_left(crossings: [Crossing], cell: Point) -> Int {
+  crossings.count(crossing => cells.passes_left(crossing.edge, cell))
+}
+
 // Rounding to the nearest unit keeps edges in order, where rounding inward could make two cross.
 fn x_at(edge: Line, y: Coordinate) -> Coordinate {
+  claim if cells.foot(edge).y <= y <= cells.head(edge).y {
+    cells.is_rounded_from(edge, Point { x: result, y })
+  }
+
   (low, high) = if edge.from.y < edge.to.y { (edge.from, edge.to) } else { (edge.to, edge.from) }
   low.x + ((high.x - low.x) * (y - low.y) + rise(edge) / 2).floor_div(rise(edge))
 }

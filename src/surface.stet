@@ -70,13 +70,7 @@ fn faces_between(
   var openings = all_openings.filter(opening => opening.bottom < top and bottom < opening.top)
   openings.sort_by(opening => opening.left)
 
-  var levels: List<Coordinate> = [bottom, top]
-  for edge in edges { levels.extend([edge.from.y, edge.to.y]) }
-  for opening in openings { levels.extend([opening.bottom, opening.top]) }
-  levels.retain(level => bottom <= level <= top)
-  levels.sort()
-  levels.dedup()
-
+  levels = levels_between(edges, openings, bottom, top)
   var faces = List<Face>()
   for index in 1..levels.size {
     invariant rules.are_outside(faces, all_openings)
@@ -92,6 +86,46 @@ fn faces_between(
   }
 
   faces
+}
+
+// Returns bottom, top and the level of each corner between them, from the lowest up.
+fn levels_between(
+  edges: [Line],
+  openings: [Rect],
+  bottom: Coordinate,
+  top: Coordinate,
+) -> List<Coordinate> {
+  claim every j in 0..result.size {
+    every i in 0..j { result[i] < result[j] }
+  }
+
+  claim every level in result { bottom <= level <= top }
+  claim if bottom <= top { result.has(bottom) and result.has(top) }
+  claim every edge in edges {
+    (if bottom <= edge.from.y <= top { result.has(edge.from.y) })
+      and if bottom <= edge.to.y <= top { result.has(edge.to.y) }
+  }
+
+  claim every opening in openings {
+    (if bottom <= opening.bottom <= top { result.has(opening.bottom) })
+      and if bottom <= opening.top <= top { result.has(opening.top) }
+  }
+
+  var levels: List<Coordinate> = [bottom, top]
+  for edge in edges {
+    levels.push(edge.from.y)
+    levels.push(edge.to.y)
+  }
+
+  for opening in openings {
+    levels.push(opening.bottom)
+    levels.push(opening.top)
+  }
+
+  levels.retain(level => bottom <= level <= top)
+  levels.sort()
+  levels.dedup()
+  levels
 }
 
 fn parts_beside(face: Face, openings: [Rect]) -> List<Face> {
