@@ -43,6 +43,10 @@ pub fn lay(job: Job, edit rng: Rng) -> Layout fails Invalid | Defeat uses nothin
   }
 
   claim if succeeds {
+    every row in result.rows { rules.leaves_nothing_bare(row, job) }
+  }
+
+  claim if succeeds {
     every row in result.rows {
       every span in row.spans {
         rules.is_filled(span, job.joint)

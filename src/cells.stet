@@ -113,13 +113,23 @@ pub proof fn between_edges(left: Line, right: Line, cell: Point) {
   (above, below) = (2 * (left.to.y - cell.y) - 1, 2 * (cell.y - left.from.y) + 1)
   mul_monotonic(left.from.x, right.from.x, above)
   mul_monotonic(left.to.x, right.to.x, below)
-  if cell.x < min(left.from.x, left.to.x) {
-    mul_monotonic(cell.x + 1, left.from.x, above)
-    mul_monotonic(cell.x + 1, left.to.x, below)
+  keeps_to_one_side(left, cell)
+  keeps_to_one_side(right, cell)
+}
+
+pub proof fn keeps_to_one_side(edge: Line, cell: Point) {
+  require edge.from.y <= cell.y < edge.to.y
+  claim if max(edge.from.x, edge.to.x) <= cell.x { passes_left_of_centre(edge, cell) }
+  claim if min(edge.from.x, edge.to.x) > cell.x { not passes_left_of_centre(edge, cell) }
+
+  (above, below) = (2 * (edge.to.y - cell.y) - 1, 2 * (cell.y - edge.from.y) + 1)
+  if min(edge.from.x, edge.to.x) > cell.x {
+    mul_monotonic(cell.x + 1, edge.from.x, above)
+    mul_monotonic(cell.x + 1, edge.to.x, below)
   }
 
-  if cell.x >= max(right.from.x, right.to.x) {
-    mul_monotonic(right.from.x, cell.x, above)
-    mul_monotonic(right.to.x, cell.x, below)
+  if max(edge.from.x, edge.to.x) <= cell.x {
+    mul_monotonic(edge.from.x, cell.x, above)
+    mul_monotonic(edge.to.x, cell.x, below)
   }
 }

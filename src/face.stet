@@ -48,6 +48,10 @@ internal fn Face.trapezoid(bottom: Coordinate, lower: Side, top: Coordinate, upp
 
 // Returns the part between two upright lines, or none if that has no area.
 internal fn Face.between(self, left: Coordinate, right: Coordinate) -> Face? {
+  claim every cell: Point {
+    if @covers(cell) and left <= cell.x < right { result is some(part) and part.covers(cell) }
+  }
+
   bounds = Rect { ..@bounds, left: max(left, @bounds.left), right: min(right, @bounds.right) }
   if bounds.left < bounds.right { Face { ..self, bounds } } else { none }
 }
@@ -63,6 +67,12 @@ internal fn Face.seam_with(self, above: Face) -> Side? {
 
 // Returns the rectangle that this face and one on top of it make together, if they make one.
 internal fn Face.joined_to(self, above: Face) -> Face? {
+  claim every cell: Point {
+    if result is some(both) and (@covers(cell) or above.covers(cell)) { both.covers(cell) }
+  } by {
+    if result is some(both) { rectangle_covers(both, cell) }
+  }
+
   bounds = Rect { ..@bounds, top: above.bounds.top }
   is_stacked = above.bounds == Rect { ..bounds, bottom: @bounds.top }
   if is_stacked and @is_rectangle() and above.is_rectangle() {
@@ -74,6 +84,14 @@ internal fn Face.joined_to(self, above: Face) -> Face? {
 
 internal fn Face.is_rectangle(self) -> Bool {
   max(@lower.left, @upper.left) <= @bounds.left and @bounds.right <= min(@lower.right, @upper.right)
+}
+
+proof fn rectangle_covers(face: Face, cell: Point) {
+  require face.is_rectangle(), cells.is_in(face.bounds, cell)
+  claim face.covers(cell)
+
+  cells.keeps_to_one_side(face.slope(face.lower.left, face.upper.left), cell)
+  cells.keeps_to_one_side(face.slope(face.lower.right, face.upper.right), cell)
 }
 
 // Returns the corners of a convex polygon, counterclockwise.

@@ -27,6 +27,10 @@ fn fill_row(band: Band, drafts: [Draft], stock: Stock) -> Row {
   proved require every area in band.areas { area.is_unbroken() }
   claim result.bottom == band.bottom and result.top == band.top
   claim if band.holds_its_faces() { rules.holds_its_faces(result) }
+  claim every job: Job {
+    if band.covers_surface(job) { rules.leaves_nothing_bare(result, job) }
+  }
+
   claim every span in result.spans {
     every i in 0..span.pieces.size - 1 { row_has_joint(drafts, span.pieces[i].right) }
   }

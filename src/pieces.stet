@@ -1,9 +1,9 @@
 // Turns an area and its joints into pieces.
 
-import ./face { Face }
+import ./face { Face, cover }
 import ./layout { Piece, Span }
 import ./marks { Blank }
-import ./measures { Coordinate, Rect }
+import ./measures { Coordinate, Point, Rect }
 import ./rules
 import ./stock { Stock, joints_rise }
 import ./surface { Area, Band }
@@ -18,6 +18,12 @@ pub fn fill(band: Band, area: Area, joints: [Coordinate], stock: Stock) -> Span 
     every piece in result.pieces { rules.lie_between(piece.faces, band.bottom, band.top) }
   }
 
+  claim every cell: Point {
+    if cover(area.faces, cell) { rules.accounts_for(result, cell) }
+  } by {
+    is_in_piece_or_joint(result.pieces, cell.x)
+  }
+
   claim rules.is_filled(result, stock.joint)
   claim every piece in result.pieces { stock.lengths.has(piece.unit) }
   claim every openings: List<Rect> {
@@ -28,6 +34,7 @@ pub fn fill(band: Band, area: Area, joints: [Coordinate], stock: Stock) -> Span 
   var pieces = List<Piece>(), left = area.left
   for done, joint in joints {
     invariant pieces.size == done
+    invariant every piece in pieces { keeps_its_part(piece, area) }
     invariant every piece in pieces { rules.reach_across(piece.faces, piece.left, piece.right) }
     invariant left == if done == 0 { Int(area.left) } else { joints[done - 1] + stock.joint }
     invariant every i, piece in pieces {
@@ -55,6 +62,7 @@ fn piece_between(
   claim result.left == left
     and result.right == right
     and rules.reach_across(result.faces, left, right)
+  claim keeps_its_part(result, area)
 
   unit = stock.unit_for(right - left) else panic("no step is longer than the longest unit")
   faces = faces_between(area, left, right)
@@ -65,8 +73,28 @@ fn piece_between(
   Piece { left, right, unit, faces, marks: marks.find(faces, blank) }
 }
 
+spec fn keeps_its_part(piece: Piece, area: Area) -> Bool {
+  every cell: Point {
+    if cover(area.faces, cell) and piece.left <= cell.x < piece.right { cover(piece.faces, cell) }
+  }
+}
+
+proof fn is_in_piece_or_joint(pieces: [Piece], x: Int) {
+  require pieces.size > 0, pieces[0].left <= x < pieces[pieces.size - 1].right
+  claim (any piece in pieces { piece.left <= x < piece.right })
+    or any i in 1..pieces.size { pieces[i - 1].right <= x < pieces[i].left }
+
+  if pieces.size > 1 and x < pieces[pieces.size - 2].right {
+    is_in_piece_or_joint(pieces[..pieces.size - 1], x)
+  }
+}
+
 // A sill slices its row from end to end, so this rejoins the slices of the pieces that it misses.
 fn faces_between(area: Area, left: Coordinate, right: Coordinate) -> List<Face> {
+  claim every cell: Point {
+    if cover(area.faces, cell) and left <= cell.x < right { cover(result, cell) }
+  }
+
   claim every face in result {
     (any source in area.faces { source.bounds.bottom == face.bounds.bottom })
       and any source in area.faces { source.bounds.top == face.bounds.top }

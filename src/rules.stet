@@ -1,9 +1,10 @@
 // What has to be true of a layout. The claims on lay are written in these terms.
 
-import ./face { Face }
+import ./cells
+import ./face { Face, cover }
 import ./job { Job, Pattern }
 import ./layout { Piece, Row, Span }
-import ./measures { Rect }
+import ./measures { Line, Point, Rect }
 
 // Rows that have these bottoms start at the outline's lowest point, less the rip, and go on for as
 // long as any of the outline is left.
@@ -26,6 +27,24 @@ pub spec fn holds_its_faces(row: Row) -> Bool {
 
 pub spec fn lie_between(faces: [Face], bottom: Int, top: Int) -> Bool {
   every face in faces { bottom <= face.bounds.bottom and face.bounds.top <= top }
+}
+
+// Each cell of the surface in this row is covered by a piece, unless it's in line with a joint.
+pub spec fn leaves_nothing_bare(row: Row, job: Job) -> Bool {
+  every cell: Point {
+    if row.bottom <= cell.y < row.top and is_surface(cell, cells.sides(job.outline), job.openings) {
+      any span in row.spans { accounts_for(span, cell) }
+    }
+  }
+}
+
+pub spec fn is_surface(cell: Point, edges: [Line], openings: [Rect]) -> Bool {
+  cells.is_enclosed(edges, cell) and every opening in openings { not cells.is_in(opening, cell) }
+}
+
+pub spec fn accounts_for(span: Span, cell: Point) -> Bool {
+  (any piece in span.pieces { cover(piece.faces, cell) })
+    or any i in 1..span.pieces.size { span.pieces[i - 1].right <= cell.x < span.pieces[i].left }
 }
 
 pub spec fn is_filled(span: Span, joint: Int) -> Bool {

@@ -1,8 +1,9 @@
 // Works out what each row has to cover.
 
-import ./face { Face, Side }
+import ./cells
+import ./face { Face, Side, cover }
 import ./job { Job }
-import ./measures { Coordinate, Line, Rect }
+import ./measures { Coordinate, Line, Point, Rect }
 import ./outline
 import ./rules
 
@@ -11,6 +12,14 @@ pub data Band { bottom: Int, top: Int, areas: List<Area> }
 
 pub spec fn Band.holds_its_faces(self) -> Bool {
   every area in @areas { rules.lie_between(area.faces, @bottom, @top) }
+}
+
+pub spec fn Band.covers_surface(self, job: Job) -> Bool {
+  every cell: Point {
+    if @bottom <= cell.y < @top and rules.is_surface(cell, cells.sides(job.outline), job.openings) {
+      any area in @areas { cover(area.faces, cell) }
+    }
+  }
 }
 
 // A connected part of a band, which becomes a span once it's filled with pieces.
@@ -35,6 +44,8 @@ pub fn bands(job: Job) -> List<Band> {
       area.is_unbroken() and rules.are_outside(area.faces, job.openings)
     }
   }
+
+  claim every band in result { band.covers_surface(job) }
 
   bounds = outline.bounds(job.outline)
   edges = outline.edges(job.outline)
@@ -65,8 +76,19 @@ fn faces_between(
 ) -> List<Face> {
   claim rules.are_outside(result, all_openings)
   claim rules.lie_between(result, bottom, top)
+  claim every cell: Point {
+    if bottom <= cell.y < top and rules.is_surface(cell, all_edges, all_openings) {
+      cover(result, cell)
+    }
+  }
 
   edges = all_edges.filter(edge => outline.passes_between(edge, bottom, top))
+  prove every cell: Point {
+    if bottom <= cell.y < top and cells.is_enclosed(all_edges, cell) {
+      cells.is_enclosed(edges, cell)
+    }
+  }
+
   var openings = all_openings.filter(opening => opening.bottom < top and bottom < opening.top)
   openings.sort_by(opening => opening.left)
 
@@ -74,18 +96,64 @@ fn faces_between(
   var faces = List<Face>()
   for index in 1..levels.size {
     invariant rules.are_outside(faces, all_openings)
-
-    (low, high) = (levels[index - 1], levels[index])
-    gaps = openings.filter(opening => opening.bottom < high and low < opening.top)
-    prove bottom <= low and high <= top
-    prove every opening in all_openings {
-      opening.bottom >= high or low >= opening.top or gaps.has(opening)
+    invariant every cell: Point {
+      if bottom <= cell.y < top
+          and cell.y < levels[index - 1]
+          and rules.is_surface(cell, all_edges, all_openings) {
+        cover(faces, cell)
+      }
     }
 
-    for face in outline.slice(edges, low, high) { faces.append(parts_beside(face, gaps)) }
+    (low, high) = (levels[index - 1], levels[index])
+    prove bottom <= low and high <= top
+    prove every level in levels { level <= low or high <= level }
+    faces.append(open_slice(edges, openings, low, high))
   }
 
   faces
+}
+
+// Returns a slice of the outline, less the openings.
+fn open_slice(edges: [Line], openings: [Rect], bottom: Coordinate, top: Coordinate) -> List<Face> {
+  proved require bottom < top and outline.has_no_corner_between(edges, bottom, top)
+  proved require every opening in openings {
+    not (bottom < opening.bottom < top or bottom < opening.top < top)
+  }
+
+  proved require are_in_order(openings)
+  claim rules.are_outside(result, openings) and rules.lie_between(result, bottom, top)
+  claim every cell: Point {
+    if bottom <= cell.y < top and rules.is_surface(cell, edges, openings) { cover(result, cell) }
+  }
+
+  gaps = openings.filter(opening => opening.bottom < top and bottom < opening.top)
+  prove every gap in gaps {
+    openings.has(gap) and gap.bottom <= bottom and top <= gap.top
+  }
+
+  prove every opening in openings {
+    opening.bottom >= top or bottom >= opening.top or gaps.has(opening)
+  }
+
+  slice = outline.slice(edges, bottom, top)
+  var faces = List<Face>()
+  for done, face in slice {
+    invariant every cell: Point {
+      if cover(slice[..done], cell) and rules.is_surface(cell, edges, openings) {
+        cover(faces, cell)
+      }
+    }
+
+    faces.append(parts_beside(face, gaps))
+  }
+
+  faces
+}
+
+spec fn are_in_order(openings: [Rect]) -> Bool {
+  every j in 0..openings.size {
+    every i in 0..j { openings[i].left <= openings[j].left }
+  }
 }
 
 // Returns bottom, top and the level of each corner between them, from the lowest up.
@@ -129,15 +197,17 @@ fn levels_between(
 }
 
 fn parts_beside(face: Face, openings: [Rect]) -> List<Face> {
-  proved require every j in 0..openings.size {
-    every i in 0..j { openings[i].left <= openings[j].left }
-  }
-
+  proved require are_in_order(openings)
   claim every part in result {
     part.bounds.bottom == face.bounds.bottom and part.bounds.top == face.bounds.top
   }
 
   claim rules.are_outside(result, openings)
+  claim every cell: Point {
+    if face.covers(cell) and not openings.any(opening => opening.left <= cell.x < opening.right) {
+      cover(result, cell)
+    }
+  }
 
   var parts = List<Face>(), left = face.bounds.left
   for opening in openings {
@@ -155,6 +225,9 @@ fn connected_areas(faces: [Face]) -> List<Area> {
   }
 
   claim every area in result { area.is_unbroken() }
+  claim every face in faces {
+    any area in result { area.faces.has(face) }
+  }
 
   groups = groups_of(faces)
   var areas = Map<Int, Area>()
