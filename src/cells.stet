@@ -16,9 +16,34 @@ pub spec fn sides(corners: [Point]) -> [Line] {
 
 // Whether the cell, halfway up it, is inside these edges for the whole of its width.
 pub spec fn is_enclosed(edges: [Line], cell: Point) -> Bool {
-  edges.count(edge => passes_left(edge, cell)) % 2 == 1 and every edge in edges {
+  all_miss(edges, cell) and edges.count(edge => passes_left(edge, cell)) % 2 == 1
+}
+
+// Whether it's outside them in the same way.
+pub spec fn is_shut_out(edges: [Line], cell: Point) -> Bool {
+  all_miss(edges, cell) and edges.count(edge => passes_left(edge, cell)) % 2 == 0
+}
+
+pub spec fn all_miss(edges: [Line], cell: Point) -> Bool {
+  every edge in edges {
     not passes(edge, cell) or passes_left(edge, cell) or passes_right(edge, cell)
   }
+}
+
+pub spec fn are_uncrossed(edges: [Line]) -> Bool {
+  every a in edges {
+    every b in edges { not overtakes(a, b) }
+  }
+}
+
+// Whether, going up, a passes through b from its left to its right.
+pub spec fn overtakes(a: Line, b: Line) -> Bool {
+  offset(b, foot(a)) < 0 < offset(b, head(a)) and offset(a, head(b)) < 0 < offset(a, foot(b))
+}
+
+// This is negative for a point to the left of the edge's line, and positive for one to its right.
+pub spec fn offset(edge: Line, point: Point) -> Int {
+  2 * point.x * height(edge) - scaled_x(edge, 2 * point.y)
 }
 
 pub spec fn passes(edge: Line, cell: Point) -> Bool { foot(edge).y <= cell.y < head(edge).y }
@@ -33,6 +58,15 @@ pub spec fn passes_right(edge: Line, cell: Point) -> Bool {
 
 pub spec fn passes_left_of_centre(edge: Line, cell: Point) -> Bool {
   scaled_x(edge, 2 * cell.y + 1) <= (2 * cell.x + 1) * height(edge)
+}
+
+// Whether two lines run up between the same levels, with neither end of the first to the right of
+// the second's.
+pub spec fn are_in_order(left: Line, right: Line) -> Bool {
+  left.from.y == right.from.y
+    and left.to.y == right.to.y
+    and left.from.x <= right.from.x
+    and left.to.x <= right.to.x
 }
 
 pub spec fn is_between(a: Line, b: Line, cell: Point) -> Bool {
@@ -72,10 +106,13 @@ pub spec fn is_rounded_from(edge: Line, point: Point) -> Bool {
       < (2 * point.x + 1) * height(edge)
 }
 
+pub spec fn is_rounded_part(edge: Line, part: Line) -> Bool {
+  part.from.y < part.to.y and is_rounded_from(edge, part.from) and is_rounded_from(edge, part.to)
+}
+
 // Rounding both ends of part of an edge doesn't take it across the centre of a cell that it missed.
 pub proof fn rounding_keeps_side(edge: Line, rounded: Line, cell: Point) {
-  require is_rounded_from(edge, rounded.from), is_rounded_from(edge, rounded.to)
-  require rounded.from.y <= cell.y < rounded.to.y
+  require is_rounded_part(edge, rounded), rounded.from.y <= cell.y < rounded.to.y
   claim if passes_left(edge, cell) { passes_left_of_centre(rounded, cell) }
   claim if passes_right(edge, cell) { not passes_left_of_centre(rounded, cell) }
 
@@ -105,8 +142,9 @@ pub proof fn rounding_keeps_side(edge: Line, rounded: Line, cell: Point) {
 
 // A cell between the edges of a trapezoid has them in order, and is within the trapezoid's width.
 pub proof fn between_edges(left: Line, right: Line, cell: Point) {
-  require left.from.y == right.from.y, left.to.y == right.to.y, left.from.y <= cell.y < left.to.y
-  require left.from.x <= right.from.x, left.to.x <= right.to.x, is_between(left, right, cell)
+  require are_in_order(left, right),
+    left.from.y <= cell.y < left.to.y,
+    is_between(left, right, cell)
   claim passes_left_of_centre(left, cell)
   claim min(left.from.x, left.to.x) <= cell.x < max(right.from.x, right.to.x)
 
@@ -132,4 +170,59 @@ pub proof fn keeps_to_one_side(edge: Line, cell: Point) {
     mul_monotonic(edge.from.x, cell.x, above)
     mul_monotonic(edge.to.x, cell.x, below)
   }
+}
+
+// Two edges that change places between two levels, even when they're rounded, pass through each
+// other.
+pub proof fn changing_places(a: Line, rounded_a: Line, b: Line, rounded_b: Line) {
+  require is_rounded_part(a, rounded_a), is_rounded_part(b, rounded_b)
+  require rounded_a.from.y == rounded_b.from.y, rounded_a.to.y == rounded_b.to.y
+  require rounded_a.from.x < rounded_b.from.x, rounded_a.to.x > rounded_b.to.x
+  claim overtakes(a, b)
+
+  rounding_keeps_order(a, rounded_a.from, b, rounded_b.from)
+  rounding_keeps_order(b, rounded_b.to, a, rounded_a.to)
+  (bottom, top) = (rounded_a.from.y, rounded_a.to.y)
+  lead_grows(a, b, bottom, top, foot(a).y, head(a).y)
+  lead_grows(a, b, bottom, top, foot(b).y, head(b).y)
+  lead_at_ends(a, b)
+  lead_at_ends(b, a)
+}
+
+// How far a is to the right of b at a level, multiplied by twice both their heights.
+spec fn lead(a: Line, b: Line, y: Int) -> Int {
+  scaled_x(a, 2 * y) * height(b) - scaled_x(b, 2 * y) * height(a)
+}
+
+proof fn rounding_keeps_order(a: Line, on_a: Point, b: Line, on_b: Point) {
+  require is_rounded_from(a, on_a), is_rounded_from(b, on_b), on_a.y == on_b.y, on_a.x < on_b.x
+  claim lead(a, b, on_a.y) < 0
+
+  mul_monotonic(2 * on_a.x + 1, 2 * on_b.x - 1, height(b))
+  mul_monotonic(scaled_x(a, 2 * on_a.y) + 1, (2 * on_a.x + 1) * height(a), height(b))
+  mul_monotonic((2 * on_a.x + 1) * height(b), scaled_x(b, 2 * on_a.y), height(a))
+}
+
+proof fn lead_grows(a: Line, b: Line, bottom: Int, top: Int, below: Int, above: Int) {
+  require below <= bottom < top <= above, lead(a, b, bottom) < 0 < lead(a, b, top)
+  claim lead(a, b, below) < 0 < lead(a, b, above)
+
+  rate = 2 * ((head(a).x - foot(a).x) * height(b) - (head(b).x - foot(b).x) * height(a))
+  prove lead(a, b, top) - lead(a, b, bottom) == (top - bottom) * rate
+  prove lead(a, b, bottom) - lead(a, b, below) == (bottom - below) * rate
+  prove lead(a, b, above) - lead(a, b, top) == (above - top) * rate
+  prove rate > 0
+  mul_nonnegative(bottom - below, rate)
+  mul_nonnegative(above - top, rate)
+}
+
+proof fn lead_at_ends(a: Line, b: Line) {
+  require height(a) > 0
+  claim (lead(a, b, foot(a).y) < 0) == (offset(b, foot(a)) < 0)
+    and (lead(a, b, foot(a).y) > 0) == (offset(b, foot(a)) > 0)
+  claim (lead(a, b, head(a).y) < 0) == (offset(b, head(a)) < 0)
+    and (lead(a, b, head(a).y) > 0) == (offset(b, head(a)) > 0)
+
+  prove lead(a, b, foot(a).y) == height(a) * offset(b, foot(a))
+  prove lead(a, b, head(a).y) == height(a) * offset(b, head(a))
 }

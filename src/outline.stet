@@ -30,6 +30,8 @@ pub fn bounds(corners: [Point]) -> Rect {
 
 // Says whether two edges pass through each other. Edges that only touch don't count.
 pub fn crosses_itself(corners: [Point]) -> Bool {
+  claim result or cells.are_uncrossed(cells.sides(corners))
+
   lines = edges(corners)
   for index, a in lines {
     if lines[..index].any(b => straddles(a, b) and straddles(b, a)) { return true }
@@ -38,7 +40,13 @@ pub fn crosses_itself(corners: [Point]) -> Bool {
   false
 }
 
-fn straddles(edge: Line, line: Line) -> Bool { turn(line, edge.from) * turn(line, edge.to) < 0 }
+fn straddles(edge: Line, line: Line) -> Bool {
+  spec from = cells.offset(line, edge.from)
+  spec to = cells.offset(line, edge.to)
+  claim result == (from < 0 < to or to < 0 < from)
+
+  turn(line, edge.from) * turn(line, edge.to) < 0
+}
 
 // Returns the most times that the outline goes round any point, in either direction. No two of its
 // edges may pass through each other.
@@ -83,6 +91,10 @@ fn x_times_rise(edge: Line, y: Coordinate) -> Int {
 
 // Returns 1 if the point is to the left of the line, -1 if it's to the right, and otherwise 0.
 pub fn turn(line: Line, point: Point) -> Int {
+  spec offset = cells.offset(line, point)
+  spec side = if offset < 0 { 1 } else if offset > 0 { -1 } else { 0 }
+  claim result == if line.from.y < line.to.y { side } else { -side }
+
   Line { from, to } = line
   ((to.x - from.x) * (point.y - from.y) - (to.y - from.y) * (point.x - from.x)).sign()
 }
@@ -95,8 +107,8 @@ pub spec fn has_no_corner_between(lines: [Line], bottom: Int, top: Int) -> Bool 
   every edge in lines { not (bottom < edge.from.y < top or bottom < edge.to.y < top) }
 }
 
-// Where an edge passes the bottom and the top of a slice.
-data Crossing { edge: Line, lower: Coordinate, upper: Coordinate }
+// An edge, and the part of it that's in a slice. That part runs upward, and its ends are rounded.
+data Crossing { edge: Line, part: Line }
 
 // Returns what the edges enclose between two levels, from left to right.
 pub fn slice(lines: [Line], bottom: Coordinate, top: Coordinate) -> List<Face> {
@@ -124,7 +136,7 @@ pub fn slice(lines: [Line], bottom: Coordinate, top: Coordinate) -> List<Face> {
           + Int(cells.passes_left(right.edge, cell))
     }
 
-    face = face_between(left, right, bottom, top)
+    face = face_between(left.part, right.part)
     prove every cell: Point {
       if bottom <= cell.y < top
           and cells.is_enclosed(lines, cell)
@@ -139,26 +151,23 @@ pub fn slice(lines: [Line], bottom: Coordinate, top: Coordinate) -> List<Face> {
   faces
 }
 
-fn face_between(left: Crossing, right: Crossing, bottom: Coordinate, top: Coordinate) -> Face? {
+fn face_between(left: Line, right: Line) -> Face? {
+  proved require left.from.y == right.from.y and left.to.y == right.to.y and left.from.y < left.to.y
   claim every cell: Point {
-    if bottom <= cell.y < top
-        and cells.is_between(
-          cells.line(left.lower, bottom, left.upper, top),
-          cells.line(right.lower, bottom, right.upper, top),
-          cell,
-        ) {
+    if left.from.y <= cell.y < left.to.y and cells.is_between(left, right, cell) {
       result is some(face) and face.covers(cell)
     }
   }
 
-  if left.lower == right.lower and left.upper == right.upper { return none }
-  lower = Side { left: left.lower, right: right.lower }
-  upper = Side { left: left.upper, right: right.upper }
-  Face.trapezoid(bottom, lower, top, upper)
+  if left == right { return none }
+  lower = Side { left: left.from.x, right: right.from.x }
+  upper = Side { left: left.to.x, right: right.to.x }
+  Face.trapezoid(left.from.y, lower, left.to.y, upper)
 }
 
 fn crossings_of(lines: [Line], bottom: Coordinate, top: Coordinate) -> List<Crossing> {
   proved require bottom < top and has_no_corner_between(lines, bottom, top)
+  claim every crossing in result { crossing.part.from.y == bottom and crossing.part.to.y == top }
   claim every cell: Point {
     if bottom <= cell.y < top {
       count_left(result, cell) == lines.count(edge => cells.passes_left(edge, cell))
@@ -167,40 +176,32 @@ fn crossings_of(lines: [Line], bottom: Coordinate, top: Coordinate) -> List<Cros
 
   claim every crossing in result {
     every cell: Point {
-      if bottom <= cell.y < top and cells.is_enclosed(lines, cell) {
-        cells.passes_left(crossing.edge, cell) == cells.passes_left_of_centre(
-          cells.line(crossing.lower, bottom, crossing.upper, top),
-          cell,
-        )
-      }
-    }
-  }
-
-  var crossings = lines
-    .filter(edge => passes_between(edge, bottom, top))
-    .map(edge => Crossing { edge, lower: x_at(edge, bottom), upper: x_at(edge, top) })
-  crossings.sort_by(crossing => (crossing.lower, crossing.upper))
-  prove every crossing in crossings {
-    lines.has(crossing.edge)
-      and cells.is_rounded_from(crossing.edge, Point { x: crossing.lower, y: bottom })
-      and cells.is_rounded_from(crossing.edge, Point { x: crossing.upper, y: top })
-  }
-
-  prove every crossing in crossings {
-    every cell: Point {
-      if bottom <= cell.y < top and cells.is_enclosed(lines, cell) {
-        cells.passes_left(crossing.edge, cell) == cells.passes_left_of_centre(
-          cells.line(crossing.lower, bottom, crossing.upper, top),
-          cell,
-        )
+      if bottom <= cell.y < top and cells.all_miss(lines, cell) {
+        cells.passes_left(crossing.edge, cell) == cells.passes_left_of_centre(crossing.part, cell)
       }
     }
   } by {
-    cells.rounding_keeps_side(
-      crossing.edge,
-      cells.line(crossing.lower, bottom, crossing.upper, top),
-      cell,
-    )
+    cells.rounding_keeps_side(crossing.edge, crossing.part, cell)
+  }
+
+  claim every j in 0..result.size {
+    every i in 0..j {
+      if cells.are_uncrossed(lines) { cells.are_in_order(result[i].part, result[j].part) }
+    }
+  } by {
+    if result[i].part.to.x > result[j].part.to.x {
+      cells.changing_places(result[i].edge, result[i].part, result[j].edge, result[j].part)
+    }
+  }
+
+  var crossings = lines.filter(edge => passes_between(edge, bottom, top)).map(edge => Crossing {
+    edge,
+    part: Line { from: point_at(edge, bottom), to: point_at(edge, top) },
+  })
+
+  crossings.sort_by(crossing => (crossing.part.from.x, crossing.part.to.x))
+  prove every crossing in crossings {
+    lines.has(crossing.edge) and cells.is_rounded_part(crossing.edge, crossing.part)
   }
 
   crossings
@@ -211,11 +212,9 @@ spec fn count_left(crossings: [Crossing], cell: Point) -> Int {
 }
 
 // Rounding to the nearest unit keeps edges in order, where rounding inward could make two cross.
-fn x_at(edge: Line, y: Coordinate) -> Coordinate {
-  claim if cells.foot(edge).y <= y <= cells.head(edge).y {
-    cells.is_rounded_from(edge, Point { x: result, y })
-  }
+fn point_at(edge: Line, y: Coordinate) -> Point {
+  claim if cells.foot(edge).y <= y <= cells.head(edge).y { cells.is_rounded_from(edge, result) }
 
   (low, high) = if edge.from.y < edge.to.y { (edge.from, edge.to) } else { (edge.to, edge.from) }
-  low.x + ((high.x - low.x) * (y - low.y) + rise(edge) / 2).floor_div(rise(edge))
+  Point { x: low.x + ((high.x - low.x) * (y - low.y) + rise(edge) / 2).floor_div(rise(edge)), y }
 }
