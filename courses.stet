@@ -4,6 +4,7 @@
 pub module
 
 import random { Rng }
+import ./src/cells
 import ./src/face
 import ./src/job as input
 import ./src/laying
@@ -43,7 +44,9 @@ pub fn lay(job: Job, edit rng: Rng) -> Layout fails Invalid | Defeat uses nothin
   }
 
   claim if succeeds {
-    every row in result.rows { rules.leaves_nothing_bare(row, job) }
+    every row in result.rows {
+      rules.leaves_nothing_bare(row, job) and rules.stays_inside(row, cells.sides(job.outline))
+    }
   }
 
   claim if succeeds {

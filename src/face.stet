@@ -29,8 +29,12 @@ pub spec fn cover(faces: [Face], cell: Point) -> Bool {
   any face in faces { face.covers(cell) }
 }
 
+pub spec fn stay_inside(faces: [Face], edges: [Line]) -> Bool {
+  every cell: Point { not (cover(faces, cell) and cells.is_shut_out(edges, cell)) }
+}
+
 internal fn Face.trapezoid(bottom: Coordinate, lower: Side, top: Coordinate, upper: Side) -> Face {
-  require bottom < top, lower.left <= lower.right, upper.left <= upper.right
+  proved require bottom < top, lower.left <= lower.right, upper.left <= upper.right
   spec left_edge = cells.line(lower.left, bottom, upper.left, top)
   spec right_edge = cells.line(lower.right, bottom, upper.right, top)
   claim every cell: Point {
@@ -49,7 +53,7 @@ internal fn Face.trapezoid(bottom: Coordinate, lower: Side, top: Coordinate, upp
 // Returns the part between two upright lines, or none if that has no area.
 internal fn Face.between(self, left: Coordinate, right: Coordinate) -> Face? {
   claim every cell: Point {
-    if @covers(cell) and left <= cell.x < right { result is some(part) and part.covers(cell) }
+    (result is some(part) and part.covers(cell)) == (@covers(cell) and left <= cell.x < right)
   }
 
   bounds = Rect { ..@bounds, left: max(left, @bounds.left), right: min(right, @bounds.right) }
@@ -68,8 +72,10 @@ internal fn Face.seam_with(self, above: Face) -> Side? {
 // Returns the rectangle that this face and one on top of it make together, if they make one.
 internal fn Face.joined_to(self, above: Face) -> Face? {
   claim every cell: Point {
-    if result is some(both) and (@covers(cell) or above.covers(cell)) { both.covers(cell) }
+    if result is some(both) { both.covers(cell) == (@covers(cell) or above.covers(cell)) }
   } by {
+    rectangle_covers(self, cell)
+    rectangle_covers(above, cell)
     if result is some(both) { rectangle_covers(both, cell) }
   }
 
@@ -87,9 +93,10 @@ internal fn Face.is_rectangle(self) -> Bool {
 }
 
 proof fn rectangle_covers(face: Face, cell: Point) {
-  require face.is_rectangle(), cells.is_in(face.bounds, cell)
-  claim face.covers(cell)
+  require face.is_rectangle()
+  claim face.covers(cell) == cells.is_in(face.bounds, cell)
 
+  if not cells.is_in(face.bounds, cell) { return }
   cells.keeps_to_one_side(face.slope(face.lower.left, face.upper.left), cell)
   cells.keeps_to_one_side(face.slope(face.lower.right, face.upper.right), cell)
 }

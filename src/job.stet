@@ -1,5 +1,6 @@
 // What a caller asks for.
 
+import ./cells
 import ./measures { Distance, Length, Point, Rect }
 import ./outline
 
@@ -59,7 +60,9 @@ Invalid is Shown {
 }
 
 internal fn Job.validate(self) fails Invalid {
-  claim if succeeds { outline.has_height(@outline) }
+  claim if succeeds {
+    outline.has_height(@outline) and cells.are_uncrossed(cells.sides(@outline))
+  }
 
   // Corners that were listed out of order would otherwise leave part of the surface bare.
   if outline.crosses_itself(@outline) { fail :crossed_outline }

@@ -12,7 +12,7 @@ import ./rules
 import ./search
 import ./stock { Stock }
 import ./surface { Band }
-import ./measures { Rect }
+import ./measures { Line, Rect }
 
 pub fn lay(job: Job, edit rng: Rng) -> Layout fails Invalid | Defeat {
   job.validate()
@@ -27,6 +27,10 @@ fn fill_row(band: Band, drafts: [Draft], stock: Stock) -> Row {
   proved require every area in band.areas { area.is_unbroken() }
   claim result.bottom == band.bottom and result.top == band.top
   claim if band.holds_its_faces() { rules.holds_its_faces(result) }
+  claim every edges: List<Line> {
+    if band.stays_inside(edges) { rules.stays_inside(result, edges) }
+  }
+
   claim every job: Job {
     if band.covers_surface(job) { rules.leaves_nothing_bare(result, job) }
   }

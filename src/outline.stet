@@ -1,7 +1,7 @@
 // The polygon around a surface, and its level slices.
 
 import ./cells
-import ./face { Face, Side, cover }
+import ./face { Face, Side, cover, stay_inside }
 import ./measures { Coordinate, Line, Point, Rect }
 
 pub fn edges(corners: [Point]) -> List<Line> {
@@ -113,6 +113,8 @@ data Crossing { edge: Line, part: Line }
 // Returns what the edges enclose between two levels, from left to right.
 pub fn slice(lines: [Line], bottom: Coordinate, top: Coordinate) -> List<Face> {
   proved require bottom < top and has_no_corner_between(lines, bottom, top)
+  proved require cells.are_uncrossed(lines)
+  claim stay_inside(result, lines)
   claim every face in result { face.bounds.bottom == bottom and face.bounds.top == top }
   claim every cell: Point {
     if bottom <= cell.y < top and cells.is_enclosed(lines, cell) { cover(result, cell) }
@@ -122,6 +124,7 @@ pub fn slice(lines: [Line], bottom: Coordinate, top: Coordinate) -> List<Face> {
   var faces = List<Face>()
   for pair in 0..crossings.size.ceil_div(2) {
     invariant 2 * pair <= crossings.size
+    invariant stay_inside(faces, lines)
     invariant every cell: Point {
       if bottom <= cell.y < top and cells.is_enclosed(lines, cell) {
         cover(faces, cell) or count_left(crossings[..2 * pair], cell) % 2 == 0
@@ -145,6 +148,14 @@ pub fn slice(lines: [Line], bottom: Coordinate, top: Coordinate) -> List<Face> {
       }
     }
 
+    prove every cell: Point {
+      if face?.covers(cell) == true and cells.all_miss(lines, cell) {
+        count_left(crossings, cell) == 2 * pair + 1
+      }
+    } by {
+      count_between(crossings, 2 * pair + 1, cell)
+    }
+
     if face is some(found) { faces.push(found) }
   }
 
@@ -152,11 +163,10 @@ pub fn slice(lines: [Line], bottom: Coordinate, top: Coordinate) -> List<Face> {
 }
 
 fn face_between(left: Line, right: Line) -> Face? {
-  proved require left.from.y == right.from.y and left.to.y == right.to.y and left.from.y < left.to.y
+  proved require cells.are_in_order(left, right) and left.from.y < left.to.y
   claim every cell: Point {
-    if left.from.y <= cell.y < left.to.y and cells.is_between(left, right, cell) {
-      result is some(face) and face.covers(cell)
-    }
+    (result is some(face) and face.covers(cell))
+      == (left.from.y <= cell.y < left.to.y and cells.is_between(left, right, cell))
   }
 
   if left == right { return none }
@@ -209,6 +219,36 @@ fn crossings_of(lines: [Line], bottom: Coordinate, top: Coordinate) -> List<Cros
 
 spec fn count_left(crossings: [Crossing], cell: Point) -> Int {
   crossings.count(crossing => cells.passes_left(crossing.edge, cell))
+}
+
+// A cell that's between two neighbouring crossings has just the earlier ones to its left.
+proof fn count_between(crossings: [Crossing], at: Int, cell: Point) {
+  require 0 < at < crossings.size,
+    cells.is_between(crossings[at - 1].part, crossings[at].part, cell)
+  require every j in 0..crossings.size {
+    every i in 0..j { cells.are_in_order(crossings[i].part, crossings[j].part) }
+  }
+
+  require every crossing in crossings {
+    crossing.part.from.y <= cell.y < crossing.part.to.y
+      and cells.passes_left(crossing.edge, cell) == cells.passes_left_of_centre(crossing.part, cell)
+  }
+
+  claim count_left(crossings, cell) == at
+
+  prove every j in 0..crossings.size {
+    every i in 0..j {
+      if cells.is_between(crossings[i].part, crossings[j].part, cell) {
+        cells.passes_left(crossings[i].edge, cell)
+      }
+    }
+  } by {
+    cells.between_edges(crossings[i].part, crossings[j].part, cell)
+  }
+
+  prove every i, crossing in crossings { cells.passes_left(crossing.edge, cell) == (i < at) }
+  prove count_left(crossings[..at], cell) == at
+  prove count_left(crossings[at..], cell) == 0
 }
 
 // Rounding to the nearest unit keeps edges in order, where rounding inward could make two cross.

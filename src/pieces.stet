@@ -24,6 +24,7 @@ pub fn fill(band: Band, area: Area, joints: [Coordinate], stock: Stock) -> Span 
     is_in_piece_or_joint(result.pieces, cell.x)
   }
 
+  claim every piece in result.pieces { keeps_its_part(piece, area) }
   claim rules.is_filled(result, stock.joint)
   claim every piece in result.pieces { stock.lengths.has(piece.unit) }
   claim every openings: List<Rect> {
@@ -73,9 +74,9 @@ fn piece_between(
   Piece { left, right, unit, faces, marks: marks.find(faces, blank) }
 }
 
-spec fn keeps_its_part(piece: Piece, area: Area) -> Bool {
+pub spec fn keeps_its_part(piece: Piece, area: Area) -> Bool {
   every cell: Point {
-    if cover(area.faces, cell) and piece.left <= cell.x < piece.right { cover(piece.faces, cell) }
+    cover(piece.faces, cell) == (cover(area.faces, cell) and piece.left <= cell.x < piece.right)
   }
 }
 
@@ -91,6 +92,10 @@ proof fn is_in_piece_or_joint(pieces: [Piece], x: Int) {
 
 // A sill slices its row from end to end, so this rejoins the slices of the pieces that it misses.
 fn faces_between(area: Area, left: Coordinate, right: Coordinate) -> List<Face> {
+  claim every cell: Point {
+    if cover(result, cell) { cover(area.faces, cell) }
+  }
+
   claim every cell: Point {
     if cover(area.faces, cell) and left <= cell.x < right { cover(result, cell) }
   }

@@ -1,7 +1,7 @@
 // What has to be true of a layout. The claims on lay are written in these terms.
 
 import ./cells
-import ./face { Face, cover }
+import ./face { Face, cover, stay_inside }
 import ./job { Job, Pattern }
 import ./layout { Piece, Row, Span }
 import ./measures { Line, Point, Rect }
@@ -35,6 +35,12 @@ pub spec fn leaves_nothing_bare(row: Row, job: Job) -> Bool {
     if row.bottom <= cell.y < row.top and is_surface(cell, cells.sides(job.outline), job.openings) {
       any span in row.spans { accounts_for(span, cell) }
     }
+  }
+}
+
+pub spec fn stays_inside(row: Row, edges: [Line]) -> Bool {
+  every span in row.spans {
+    every piece in span.pieces { stay_inside(piece.faces, edges) }
   }
 }
 

@@ -1,7 +1,7 @@
 // Works out what each row has to cover.
 
 import ./cells
-import ./face { Face, Side, cover }
+import ./face { Face, Side, cover, stay_inside }
 import ./job { Job }
 import ./measures { Coordinate, Line, Point, Rect }
 import ./outline
@@ -22,6 +22,10 @@ pub spec fn Band.covers_surface(self, job: Job) -> Bool {
   }
 }
 
+pub spec fn Band.stays_inside(self, edges: [Line]) -> Bool {
+  every area in @areas { stay_inside(area.faces, edges) }
+}
+
 // A connected part of a band, which becomes a span once it's filled with pieces.
 pub data Area { left: Coordinate, right: Coordinate, faces: List<Face> }
 
@@ -31,6 +35,7 @@ pub spec fn Area.is_unbroken(self) -> Bool { rules.reach_across(@faces, @left, @
 pub data Seam { lower: Size, upper: Size, side: Side }
 
 pub fn bands(job: Job) -> List<Band> {
+  proved require cells.are_uncrossed(cells.sides(job.outline))
   claim if outline.has_height(job.outline) {
     rules.are_stacked(result.map(band => band.bottom), job)
   }
@@ -46,6 +51,7 @@ pub fn bands(job: Job) -> List<Band> {
   }
 
   claim every band in result { band.covers_surface(job) }
+  claim every band in result { band.stays_inside(cells.sides(job.outline)) }
 
   bounds = outline.bounds(job.outline)
   edges = outline.edges(job.outline)
@@ -74,6 +80,8 @@ fn faces_between(
   bottom: Coordinate,
   top: Coordinate,
 ) -> List<Face> {
+  proved require cells.are_uncrossed(all_edges)
+  claim stay_inside(result, all_edges)
   claim rules.are_outside(result, all_openings)
   claim rules.lie_between(result, bottom, top)
   claim every cell: Point {
@@ -84,8 +92,9 @@ fn faces_between(
 
   edges = all_edges.filter(edge => outline.passes_between(edge, bottom, top))
   prove every cell: Point {
-    if bottom <= cell.y < top and cells.is_enclosed(all_edges, cell) {
-      cells.is_enclosed(edges, cell)
+    if bottom <= cell.y < top {
+      cells.is_enclosed(edges, cell) == cells.is_enclosed(all_edges, cell)
+        and cells.is_shut_out(edges, cell) == cells.is_shut_out(all_edges, cell)
     }
   }
 
@@ -95,6 +104,7 @@ fn faces_between(
   levels = levels_between(edges, openings, bottom, top)
   var faces = List<Face>()
   for index in 1..levels.size {
+    invariant stay_inside(faces, all_edges)
     invariant rules.are_outside(faces, all_openings)
     invariant every cell: Point {
       if bottom <= cell.y < top
@@ -121,6 +131,8 @@ fn open_slice(edges: [Line], openings: [Rect], bottom: Coordinate, top: Coordina
   }
 
   proved require are_in_order(openings)
+  proved require cells.are_uncrossed(edges)
+  claim stay_inside(result, edges)
   claim rules.are_outside(result, openings) and rules.lie_between(result, bottom, top)
   claim every cell: Point {
     if bottom <= cell.y < top and rules.is_surface(cell, edges, openings) { cover(result, cell) }
@@ -207,6 +219,10 @@ fn parts_beside(face: Face, openings: [Rect]) -> List<Face> {
     if face.covers(cell) and not openings.any(opening => opening.left <= cell.x < opening.right) {
       cover(result, cell)
     }
+  }
+
+  claim every cell: Point {
+    if cover(result, cell) { face.covers(cell) }
   }
 
   var parts = List<Face>(), left = face.bounds.left
