@@ -30,6 +30,30 @@ pub spec fn all_miss(edges: [Line], cell: Point) -> Bool {
   }
 }
 
+// A slip in those definitions could leave the claims on lay applying to no cell at all.
+pub proof fn rectangle_encloses_its_cells(rect: Rect, cell: Point) {
+  require rect.left < rect.right, rect.bottom < rect.top
+  claim is_enclosed(sides(rect.corners()), cell) == is_in(rect, cell)
+  claim is_shut_out(sides(rect.corners()), cell) == not is_in(rect, cell)
+
+  edges = sides(rect.corners())
+  is_level = rect.bottom <= cell.y < rect.top
+  prove edges == [edges[0], edges[1], edges[2], edges[3]]
+  prove not passes(edges[0], cell) and not passes(edges[2], cell)
+  prove passes(edges[1], cell) == is_level and passes(edges[3], cell) == is_level
+  upright_misses(edges[1], cell)
+  upright_misses(edges[3], cell)
+}
+
+// An upright edge misses every cell, so only a sloping one can leave a cell undecided.
+proof fn upright_misses(edge: Line, cell: Point) {
+  require edge.from.x == edge.to.x
+  claim passes_left(edge, cell) == (passes(edge, cell) and edge.from.x <= cell.x)
+  claim passes_right(edge, cell) == (passes(edge, cell) and edge.from.x > cell.x)
+
+  prove scaled_x(edge, 2 * cell.y + 1) == 2 * edge.from.x * height(edge)
+}
+
 pub spec fn are_uncrossed(edges: [Line]) -> Bool {
   every a in edges {
     every b in edges { not overtakes(a, b) }
