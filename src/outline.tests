@@ -1,4 +1,5 @@
-import ./shapes { points }
+import random
+import ./shapes { points, sides }
 
 test "a slice has a face for each arm of the outline, whichever way that's wound" {
   valley = points([(0, 0), (20, 0), (20, 10), (10, 0), (0, 10)])
@@ -31,4 +32,32 @@ test "laps are counted exactly, even round the thinnest triangle of the largest 
   thin = points([(-far, -far), (far, far - 1), (far - 1, far - 2)])
   expect most_laps(thin) == 1 and most_laps(thin + thin) == 2
   expect most_laps(thin + thin.reversed()) == 0
+}
+
+// Counts the sides that pass to the left of a point, less those that pass it going the other way.
+fn laps_round(lines: [(Point, Point)], x: F64, y: F64) -> Int {
+  lines.sum(((a, b)) => {
+    along = (y - F64(a.y)) / F64(b.y - a.y)
+    if 0.0 < along < 1.0 and F64(a.x) + along * F64(b.x - a.x) < x { (b.y - a.y).sign() } else { 0 }
+  })
+}
+
+test "the laps of a scribble are those found by trying points all over it" {
+  set_time_limit(120s)
+  var seen = Set<Int>()
+  for seed in 0..10_000 {
+    var rng = random.new(seed)
+    corners = List.filled_by(rng.between(3, 9), _ => Point { x: rng.below(3), y: rng.below(3) })
+    if crosses_itself(corners) { continue }
+
+    lines = sides(corners)
+    laps = List.filled_by(
+      400,
+      i => laps_round(lines, 0.013 + F64(i % 20) / 10.0, 0.057 + F64(i / 20) / 10.0).abs(),
+    )
+    expect laps.max() == most_laps(corners)
+    seen.add(most_laps(corners))
+  }
+
+  expect seen.keys().sorted() == [0, 1, 2]
 }

@@ -1,4 +1,5 @@
 import courses { BondRow, Defeat, Distance, Invalid, Job, Length, Pattern, Point, Rect, Unit }
+import random
 import ./jobs { floor, lay }
 import ../src/shapes { rect }
 
@@ -34,6 +35,41 @@ test "a job with extreme numbers is laid or refused, and never panics" (
   }
 
   _ = lay(job) catch _ {}
+}
+
+// Most of the jobs above are refused as Invalid. These all reach the search.
+test "a valid job of the largest size is laid or defeated, and never panics" {
+  set_time_limit(120s)
+  var laid = 0
+  for seed in 0..1000 {
+    var rng = random.new(seed)
+    sizes: List<Length> = List.filled_by(3, _ => [far, rng.between(far / 10, far)][rng.below(2)])
+    gaps: List<Distance> = List.filled_by(4, _ => [0, 1, far, rng.below(far / 10)][rng.below(4)])
+    pattern: Pattern = if rng.chance(0.5) {
+      :bond([BondRow { lengths: [sizes[0]] }, BondRow { lengths: [sizes[1]], offset: far / 3 }])
+    } else {
+      :mix([Unit { length: sizes[0] }, Unit { length: sizes[1] }])
+    }
+
+    var job = Job {
+      outline: rect(-far, -far, far, far).corners(),
+      openings: [rect(-rng.below(far), -rng.below(far), rng.between(1, far), far)],
+      pattern,
+      row_height: sizes[2],
+      first_row_rip: rng.below(sizes[2]),
+      joint: gaps[0],
+      bed_joint: gaps[1],
+      min_stagger: gaps[2],
+      min_cut: max(gaps[3], 1),
+      max_backups: 20,
+    }
+
+    job.outline[rng.below(4)].x = rng.between(-far, far)
+    _ = lay(job, seed) catch Defeat(_) { continue }
+    laid += 1
+  }
+
+  expect 200 < laid < 900
 }
 
 test "the first row can't be ripped away altogether" {
