@@ -6,7 +6,7 @@
 - Must a defeat mean that no layout exists? Here it needn't, since an exhaustive search can take forever. `gave_up` tells that case from the certain ones.
 
 ## Rules that must always hold
-1. Pieces and joints fill each span of each row exactly, with no gap and no overlap.
+1. Pieces and joints fill each span of each row exactly, with no gap and no overlap. The spans are all of the row that lies inside the outline and outside the openings.
 2. Nothing is laid in an opening.
 3. A joint is at least the required distance from every joint in the rows above and below it.
 4. No piece is cut shorter than the minimum, and none is longer than the unit that it comes from.

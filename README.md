@@ -35,7 +35,7 @@ Measures are whole numbers of any unit, such as millimetres or pixels, up to a b
 
 | Field | Meaning |
 |-|-|
-| `outline` | The corners of a polygon that doesn't cross itself. |
+| `outline` | The corners of a polygon that doesn't cross itself or go round twice. |
 | `openings` | Rectangles to leave clear. They may overlap, or reach past the outline. Build an arch from several. |
 | `row_height` | The height of a unit, or the part of a shingle that shows. |
 | `joint`, `bed_joint` | The gap between pieces (0 by default), and between rows (the same by default). |
@@ -69,16 +69,24 @@ A wall of a million bricks with 2,600 windows takes about 0.3 s and 200 MB. The 
 
 ## What's proved
 **Proved** of every layout that `lay` returns:
-- Each span's pieces run from its left end to its right, with exactly one joint between each two, and each piece's faces stay between its ends.
-- No piece's faces enter an opening.
-- Every piece is made from one of the pattern's units.
-
-**Checked on every call,** by a check that's proved to miss nothing. A fault in the search would panic, and not return a bad layout.
+- The rows start at the outline's lowest point, less the rip. They have the job's height and bed joint, and go on until none of the outline is left.
+- Each span's pieces run from its left end to its right, with exactly one joint between each two.
+- Every piece has faces all the way from one end to the other, and they stay between its ends and inside its row.
+- No part of a row is left bare if it's inside the outline, outside the openings and not in line with one of that row's joints. No face reaches outside the outline.
+- No face enters an opening.
 - Joints in adjoining rows are at least `min_stagger` apart.
-- Every piece is as long as its unit, or else shorter than that and at least `min_cut`.
+- Every piece is made from one of the pattern's units. It's as long as that unit, or else shorter than that and at least `min_cut`.
 
-**Only tested:**
-- That the spans and faces cover the outline without overlapping, and that a piece which a thin opening splits has no part under `min_cut`. The tests measure the drawn shapes of random jobs.
-- That a layout is found at all. The search agrees with trying every layout on 1,000 small walls of mixed units, but it isn't exhaustive.
-- Bonds, weights, marks, counts, which row a defeat names, and that a seed repeats its layout.
+`counts()` is proved to list each length that's used once, shortest first, with exactly how many of its pieces have marks and how many have none.
+
+The proof about the outline goes by squares of one measure, and says whether each one's centre is in a face. It leaves out a square if a sloping edge passes through it halfway up, since slopes are rounded. It's about the shape that a face stores. The `corners()` that you draw are only proved to stay within the face's `bounds`, which is enough to keep them in their row and out of the openings.
+
+**Only tested,** by measuring the drawn shapes of random jobs:
+- That `corners()` follow the outline, that faces don't overlap, and that an unbroken part of a row is a single span.
+- That a piece which a thin opening splits has no part under `min_cut`.
+- Which pieces have marks, and where those lie.
+
+**Only tested,** in other ways:
+- That a layout is found at all, and a defeat's row, place and reason. These are compared with trying every layout of 1,000 small mixed walls and 1,000 bonded ones. The search isn't exhaustive: one of those bonds needs more than the default `max_backups`, and `gave_up` may name a row that could have been laid.
+- Which jobs are refused as `Invalid`, that a bond and a mix's weights are followed, and that a seed repeats its layout.
 - That `lay` ends, and doesn't panic.
