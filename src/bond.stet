@@ -48,7 +48,6 @@ pub fn drafts(
   // Runs avoid the fixed joints above them as well as below, since those can't give way.
   fixed = rows.map(row => row.flat_map(draft => draft.fixed))
   for row in 1..rows.size {
-    invariant are_planned(rows, bands, stock)
     invariant every i in 0..rows.size {
       every x: Coordinate {
         if row_has_fixed(rows[i], x) { fixed[i].has(x) }
@@ -100,11 +99,7 @@ fn keep_clear(edit row: List<Draft>, blocked: Positions) {
   for done, edit draft in row {
     invariant every i in 0..done { are_clear(row[i].runs, blocked) }
 
-    for index, edit run in draft.runs {
-      invariant are_clear(draft.runs[..index], blocked)
-
-      run.stretch = run.stretch.avoiding(blocked)
-    }
+    for edit run in draft.runs { run.stretch = run.stretch.avoiding(blocked) }
   }
 }
 

@@ -37,10 +37,7 @@ pub proof fn rectangle_encloses_its_cells(rect: Rect, cell: Point) {
   claim is_shut_out(sides(rect.corners()), cell) == not is_in(rect, cell)
 
   edges = sides(rect.corners())
-  is_level = rect.bottom <= cell.y < rect.top
-  prove edges == [edges[0], edges[1], edges[2], edges[3]]
   prove not passes(edges[0], cell) and not passes(edges[2], cell)
-  prove passes(edges[1], cell) == is_level and passes(edges[3], cell) == is_level
   upright_misses(edges[1], cell)
   upright_misses(edges[3], cell)
 }
@@ -50,8 +47,6 @@ proof fn upright_misses(edge: Line, cell: Point) {
   require edge.from.x == edge.to.x
   claim passes_left(edge, cell) == (passes(edge, cell) and edge.from.x <= cell.x)
   claim passes_right(edge, cell) == (passes(edge, cell) and edge.from.x > cell.x)
-
-  prove scaled_x(edge, 2 * cell.y + 1) == 2 * edge.from.x * height(edge)
 }
 
 pub spec fn are_uncrossed(edges: [Line]) -> Bool {
@@ -146,8 +141,9 @@ pub proof fn rounding_keeps_side(edge: Line, rounded: Line, cell: Point) {
   (low, middle, high) =
     (scaled_x(edge, 2 * from.y), scaled_x(edge, 2 * cell.y + 1), scaled_x(edge, 2 * to.y))
   moved = from.x * above + to.x * below
-  prove scaled_x(rounded, 2 * cell.y + 1) == moved and height(rounded) == part
   prove 2 * part * middle == low * above + high * below
+
+  // Each end moved by at most half a measure, and so did any weighted mean of the two.
   mul_monotonic((2 * from.x - 1) * rise, low, above)
   mul_monotonic((2 * to.x - 1) * rise, high, below)
   mul_monotonic(low + 1, (2 * from.x + 1) * rise, above)
@@ -183,17 +179,6 @@ pub proof fn keeps_to_one_side(edge: Line, cell: Point) {
   require edge.from.y <= cell.y < edge.to.y
   claim if max(edge.from.x, edge.to.x) <= cell.x { passes_left_of_centre(edge, cell) }
   claim if min(edge.from.x, edge.to.x) > cell.x { not passes_left_of_centre(edge, cell) }
-
-  (above, below) = (2 * (edge.to.y - cell.y) - 1, 2 * (cell.y - edge.from.y) + 1)
-  if min(edge.from.x, edge.to.x) > cell.x {
-    mul_monotonic(cell.x + 1, edge.from.x, above)
-    mul_monotonic(cell.x + 1, edge.to.x, below)
-  }
-
-  if max(edge.from.x, edge.to.x) <= cell.x {
-    mul_monotonic(edge.from.x, cell.x, above)
-    mul_monotonic(edge.to.x, cell.x, below)
-  }
 }
 
 // Two edges that change places between two levels, even when they're rounded, pass through each
@@ -204,6 +189,7 @@ pub proof fn changing_places(a: Line, rounded_a: Line, b: Line, rounded_b: Line)
   require rounded_a.from.x < rounded_b.from.x, rounded_a.to.x > rounded_b.to.x
   claim overtakes(a, b)
 
+  // They change places before rounding too, and only get further apart toward their ends.
   rounding_keeps_order(a, rounded_a.from, b, rounded_b.from)
   rounding_keeps_order(b, rounded_b.to, a, rounded_a.to)
   (bottom, top) = (rounded_a.from.y, rounded_a.to.y)
@@ -222,8 +208,6 @@ proof fn rounding_keeps_order(a: Line, on_a: Point, b: Line, on_b: Point) {
   require is_rounded_from(a, on_a), is_rounded_from(b, on_b), on_a.y == on_b.y, on_a.x < on_b.x
   claim lead(a, b, on_a.y) < 0
 
-  mul_monotonic(2 * on_a.x + 1, 2 * on_b.x - 1, height(b))
-  mul_monotonic(scaled_x(a, 2 * on_a.y) + 1, (2 * on_a.x + 1) * height(a), height(b))
   mul_monotonic((2 * on_a.x + 1) * height(b), scaled_x(b, 2 * on_a.y), height(a))
 }
 
@@ -235,9 +219,6 @@ proof fn lead_grows(a: Line, b: Line, bottom: Int, top: Int, below: Int, above: 
   prove lead(a, b, top) - lead(a, b, bottom) == (top - bottom) * rate
   prove lead(a, b, bottom) - lead(a, b, below) == (bottom - below) * rate
   prove lead(a, b, above) - lead(a, b, top) == (above - top) * rate
-  prove rate > 0
-  mul_nonnegative(bottom - below, rate)
-  mul_nonnegative(above - top, rate)
 }
 
 proof fn lead_at_ends(a: Line, b: Line) {

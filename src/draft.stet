@@ -30,9 +30,7 @@ pub fn Draft.joints(self) -> List<Coordinate> {
 
   var joints = List<Coordinate>(), next = 0
   for gap in 0..@fixed.size + 1 {
-    invariant 0 <= next <= @runs.size
     invariant every i, run in @runs { (i < next) == (run.fixed_before < gap) }
-    invariant gap > 0 or joints.is_empty()
     invariant every x: Coordinate {
       joints.has(x)
         == (@fixed[..max(gap - 1, 0)].has(x) or any run in @runs[..next] { run.has_joint(x) })

@@ -74,6 +74,7 @@ internal fn Face.joined_to(self, above: Face) -> Face? {
   claim every cell: Point {
     if result is some(both) { both.covers(cell) == (@covers(cell) or above.covers(cell)) }
   } by {
+    // All three are rectangles, so each covers just the cells in its bounds.
     rectangle_covers(self, cell)
     rectangle_covers(above, cell)
     if result is some(both) { rectangle_covers(both, cell) }

@@ -124,7 +124,8 @@ pub fn slice(lines: [Line], bottom: Coordinate, top: Coordinate) -> List<Face> {
   var faces = List<Face>()
   for pair in 0..crossings.size.ceil_div(2) {
     invariant 2 * pair <= crossings.size
-    invariant stay_inside(faces, lines)
+
+    // An enclosed cell has an odd number of crossings to its left, so it lies between some pair.
     invariant every cell: Point {
       if bottom <= cell.y < top and cells.is_enclosed(lines, cell) {
         cover(faces, cell) or count_left(crossings[..2 * pair], cell) % 2 == 0
@@ -132,21 +133,8 @@ pub fn slice(lines: [Line], bottom: Coordinate, top: Coordinate) -> List<Face> {
     }
 
     (left, right) = (crossings[2 * pair], crossings[2 * pair + 1])
-    prove every cell: Point {
-      count_left(crossings[..2 * pair + 2], cell)
-        == count_left(crossings[..2 * pair], cell)
-          + Int(cells.passes_left(left.edge, cell))
-          + Int(cells.passes_left(right.edge, cell))
-    }
 
     face = face_between(left.part, right.part)
-    prove every cell: Point {
-      if bottom <= cell.y < top
-          and cells.is_enclosed(lines, cell)
-          and cells.passes_left(left.edge, cell) != cells.passes_left(right.edge, cell) {
-        face is some(found) and found.covers(cell)
-      }
-    }
 
     prove every cell: Point {
       if face?.covers(cell) == true and cells.all_miss(lines, cell) {
@@ -248,7 +236,6 @@ proof fn count_between(crossings: [Crossing], at: Int, cell: Point) {
 
   prove every i, crossing in crossings { cells.passes_left(crossing.edge, cell) == (i < at) }
   prove count_left(crossings[..at], cell) == at
-  prove count_left(crossings[at..], cell) == 0
 }
 
 // Rounding to the nearest unit keeps edges in order, where rounding inward could make two cross.

@@ -92,9 +92,6 @@ pub fn Positions.without(self, other: Positions) -> Positions {
   var rest = Positions {}
   for done, range in @ranges {
     invariant every later in @ranges[done..] { rest.starts_by(later.first) }
-    invariant every x: Int {
-      if rest.holds(x) { @holds(x) and not other.holds(x) }
-    }
 
     var first = range.first
     for index in other.index_from(first)..other.ranges.size {
@@ -196,9 +193,6 @@ pub fn Positions.reachable(self, starts: Positions, steps: Positions) -> Positio
   var reached = Positions {}, decided = Int.min_value(), cursors = List.filled(steps.ranges.size, 0)
   loop {
     invariant reached.starts_by(decided)
-    invariant every x: Int {
-      if reached.holds(x) { @holds(x) }
-    }
 
     var best: Range? = starts.ranges.get(starts.index_from(decided + 1))
     for index, step in steps.ranges {

@@ -80,7 +80,6 @@ pub fn Stretch.divide(
       kept = kept[..0]
     }
 
-    prove options.holds(at)
     ends.push(at)
     if at == @to { return ends }
   }

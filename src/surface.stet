@@ -60,9 +60,6 @@ pub fn bands(job: Job) -> List<Band> {
   while bottom < bounds.top {
     invariant (found.first()?.bottom else bottom) == bounds.bottom - job.first_row_rip
     invariant every i in 1..found.size { found[i].bottom == found[i - 1].bottom + pitch }
-    invariant if found.last() is some(band) {
-      band.bottom < bounds.top and bottom == band.bottom + pitch
-    }
 
     top = bottom + job.row_height
     faces = faces_between(edges, job.openings, max(bottom, bounds.bottom), min(top, bounds.top))
@@ -104,8 +101,6 @@ fn faces_between(
   levels = levels_between(edges, openings, bottom, top)
   var faces = List<Face>()
   for index in 1..levels.size {
-    invariant stay_inside(faces, all_edges)
-    invariant rules.are_outside(faces, all_openings)
     invariant every cell: Point {
       if bottom <= cell.y < top
           and cell.y < levels[index - 1]
@@ -115,8 +110,6 @@ fn faces_between(
     }
 
     (low, high) = (levels[index - 1], levels[index])
-    prove bottom <= low and high <= top
-    prove every level in levels { level <= low or high <= level }
     faces.append(open_slice(edges, openings, low, high))
   }
 
@@ -141,10 +134,6 @@ fn open_slice(edges: [Line], openings: [Rect], bottom: Coordinate, top: Coordina
   gaps = openings.filter(opening => opening.bottom < top and bottom < opening.top)
   prove every gap in gaps {
     openings.has(gap) and gap.bottom <= bottom and top <= gap.top
-  }
-
-  prove every opening in openings {
-    opening.bottom >= top or bottom >= opening.top or gaps.has(opening)
   }
 
   slice = outline.slice(edges, bottom, top)
@@ -288,6 +277,7 @@ fn groups_of(faces: [Face]) -> List<Int> {
 
   var groups = List.filled_by(faces.size, index => Int(index))
   for seam in seams(faces) {
+    // The two faces at a seam share a column, so joining their groups leaves no gap.
     invariant are_unbroken(faces, groups)
 
     (lower, upper) = (groups[seam.lower], groups[seam.upper])
