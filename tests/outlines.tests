@@ -1,6 +1,6 @@
 import courses { Invalid, Job, Point }
 import random
-import ./jobs { floor, lay, lengths }
+import ./jobs { brick_wall, floor, lay, lengths }
 import ../src/shapes { points, rect, twice_area }
 
 test "an outline that goes round more than once is refused" {
@@ -17,6 +17,22 @@ test "an inner loop is a hole if it runs the other way, and is refused if it doe
   // The edge that leads to the hole splits the first row.
   expect lay(Job { ..floor(1, 1), outline: outer + inner.reversed() }).rows.map(lengths)
     == [[300, 900], [300, 300], [900]]
+}
+
+// The outline goes from the foot of the wall to the hole, round it, and back the same way.
+fn wall_with_hole(from: Int, hole_at: Int) -> Job {
+  hole = [(hole_at, 320), (hole_at, 520), (hole_at + 200, 420), (hole_at, 320)]
+  border = [(from, 0), (1115, 0), (1115, 665), (0, 665), (0, 0), (from, 0)]
+  Job { ..brick_wall(1, 1), outline: points(hole) + points(border) }
+}
+
+test "the edge that leads to a hole doesn't put a straight joint through the rows below it" {
+  rows = lay(wall_with_hole(from: 500, hole_at: 500)).rows
+  expect rows[..4].map(lengths) == lay(brick_wall(1115, 290)).rows.map(lengths)
+}
+
+test "the edge that leads to a hole doesn't defeat a wall that can be laid" {
+  expect lay(wall_with_hole(from: 0, hole_at: 100)).rows.size == 9
 }
 
 test "an outline that only retraces its steps is refused" {
