@@ -1,7 +1,9 @@
 // Lays irregular jobs, and measures the shapes that a caller would draw. It's written from SPEC.md,
 // and uses none of the package's geometry.
 
-import courses { BondRow, Count, Defeat, Job, Layout, Pattern, Piece, Point, Rect, Row, Unit }
+import courses {
+  BondRow, Count, Defeat, Invalid, Job, Layout, Pattern, Piece, Point, Rect, Row, Unit,
+}
 import random { Rng }
 import ./jobs { lay, unit_lengths }
 import ../src/shapes { rect, sides, twice_area }
@@ -9,16 +11,50 @@ import ../src/shapes { rect, sides, twice_area }
 test "irregular jobs keep every rule" {
   set_time_limit(120s)
   var laid = 0
-  for seed in 0..300 { laid += Int(measure(seed)) }
+  for seed in 0..300 { laid += Int(measure(seed, random_job)) }
   expect laid > 100
 }
 
-test "a job from any seed keeps every rule" (seed: u32) { _ = measure(seed) }
+test "a job from any seed keeps every rule" (seed: u32) { _ = measure(seed, random_job) }
+
+test "jobs with a hole in the outline keep every rule" {
+  set_time_limit(120s)
+  var laid = 0
+  for seed in 0..300 { laid += Int(measure(seed, job_with_hole)) }
+  expect laid > 100
+}
+
+test "the same surface is laid the same way, whichever edges its outline retraces" {
+  set_time_limit(120s)
+  var laid = 0
+  for seed in 0..1000 {
+    var rng = random.new(seed)
+    job = random_job(edit rng)
+
+    // The detour ends at a corner's level, and not past it, so that no slope is rounded
+    // differently.
+    (at, toward) = (rng.below(job.outline.size), job.outline[rng.below(job.outline.size)])
+    tip = [toward, Point { ..toward, x: 0 }, Point { x: 0, y: 0 }][rng.below(3)]
+    outline = job.outline[..=at] + [tip] + job.outline[at..]
+    with_detour = outcome(Job { ..job, outline }, seed) catch Invalid(_) { continue }
+    expect with_detour == outcome(job, seed)
+    laid += Int(with_detour is :laid(_))
+  }
+
+  expect laid > 300
+}
+
+type Outcome = laid(Layout) | defeated(Defeat)
+
+fn outcome(job: Job, seed: Int) -> Outcome {
+  layout = lay(job, seed) catch Defeat(defeat) { return :defeated(defeat) }
+  :laid(layout)
+}
 
 // Returns false if the job couldn't be laid.
-fn measure(seed: Int) -> Bool {
+fn measure(seed: Int, make_job: fn(edit Rng) -> Job) -> Bool {
   var rng = random.new(seed)
-  job = random_job(edit rng)
+  job = make_job(edit rng)
   layout = lay(job, seed) catch Defeat(_) { return false }
 
   for index in 1..layout.rows.size {
@@ -139,6 +175,19 @@ fn random_job(edit rng: Rng) -> Job {
     min_cut: rng.between(1, 5),
     max_backups: 50,
   }
+}
+
+// The hole is a smaller star. An edge leads straight to it from one of the outline's corners.
+fn job_with_hole(edit rng: Rng) -> Job {
+  job = random_job(edit rng)
+  hole = directions.map(((x, y)) => {
+    radius = rng.between(2, 6)
+    Point { x: x * radius, y: y * radius }
+  })
+
+  at = rng.below(directions.size)
+  around = (hole[at..] + hole[..=at]).reversed()
+  Job { ..job, outline: job.outline[..=at] + around + job.outline[at..] }
 }
 
 fn joints(row: Row) -> List<Int> {
