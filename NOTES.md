@@ -15,7 +15,7 @@
 7. The same job and the same random numbers give the same layout.
 
 ## Other rules
-- An outline may touch or retrace itself, and pieces are cut along a retraced edge as along any other. An inner loop that runs the other way is a hole. One that goes round any point more than once is refused as `crossed_outline`, and one that encloses nothing as `flat_outline`.
+- An outline may touch or retrace itself. A retraced edge bounds nothing, so pieces are laid straight across it. An inner loop that runs the other way is a hole. One that goes round any point more than once is refused as `crossed_outline`, and one that encloses nothing as `flat_outline`.
 - Rows start at the outline's lowest point. An edge that falls in a bed joint gets no row of its own, and a row that's all opening has no spans.
 - The ends of a span aren't joints, and no gap is left there.
 - Joints in adjoining rows are kept apart even if an opening lies between them.

@@ -120,7 +120,7 @@ pub fn slice(lines: [Line], bottom: Coordinate, top: Coordinate) -> List<Face> {
     if bottom <= cell.y < top and cells.is_enclosed(lines, cell) { cover(result, cell) }
   }
 
-  crossings = crossings_of(lines, bottom, top)
+  crossings = without_twins(crossings_of(lines, bottom, top))
   var faces = List<Face>()
   for pair in 0..crossings.size.ceil_div(2) {
     invariant 2 * pair <= crossings.size
@@ -137,27 +137,26 @@ pub fn slice(lines: [Line], bottom: Coordinate, top: Coordinate) -> List<Face> {
     face = face_between(left.part, right.part)
 
     prove every cell: Point {
-      if face?.covers(cell) == true and cells.all_miss(lines, cell) {
+      if face.covers(cell) and cells.all_miss(lines, cell) {
         count_left(crossings, cell) == 2 * pair + 1
       }
     } by {
       count_between(crossings, 2 * pair + 1, cell)
     }
 
-    if face is some(found) { faces.push(found) }
+    faces.push(face)
   }
 
   faces
 }
 
-fn face_between(left: Line, right: Line) -> Face? {
+fn face_between(left: Line, right: Line) -> Face {
   proved require cells.are_in_order(left, right) and left.from.y < left.to.y
   claim every cell: Point {
-    (result is some(face) and face.covers(cell))
+    result.covers(cell)
       == (left.from.y <= cell.y < left.to.y and cells.is_between(left, right, cell))
   }
 
-  if left == right { return none }
   lower = Side { left: left.from.x, right: right.from.x }
   upper = Side { left: left.to.x, right: right.to.x }
   Face.trapezoid(left.from.y, lower, left.to.y, upper)
@@ -205,6 +204,47 @@ fn crossings_of(lines: [Line], bottom: Coordinate, top: Coordinate) -> List<Cros
   crossings
 }
 
+// Two crossings that lie on each other have neither surface nor a gap between them, so they bound
+// nothing. The edges that lead to a hole and back are such a pair, and so are the sides of a notch
+// or a spike that rounding has closed.
+fn without_twins(crossings: [Crossing]) -> List<Crossing> {
+  claim every crossing in result { crossings.has(crossing) }
+  claim if are_in_order(crossings) { are_in_order(result) }
+  claim every cell: Point {
+    if keep_their_sides(crossings, cell) {
+      count_left(result, cell) % 2 == count_left(crossings, cell) % 2
+    }
+  }
+
+  var kept = List<Crossing>()
+  for done, crossing in crossings {
+    invariant every each in kept { crossings[..done].has(each) }
+    invariant if are_in_order(crossings) { are_in_order(kept) }
+    invariant every cell: Point {
+      if keep_their_sides(crossings, cell) {
+        count_left(kept, cell) % 2 == count_left(crossings[..done], cell) % 2
+      }
+    }
+
+    if kept.last()?.part == crossing.part { _ = kept.pop() } else { kept.push(crossing) }
+  }
+
+  kept
+}
+
+spec fn are_in_order(crossings: [Crossing]) -> Bool {
+  every j in 0..crossings.size {
+    every i in 0..j { cells.are_in_order(crossings[i].part, crossings[j].part) }
+  }
+}
+
+// Whether each crossing is on the same side of a cell after rounding as it was before.
+spec fn keep_their_sides(crossings: [Crossing], cell: Point) -> Bool {
+  every crossing in crossings {
+    cells.passes_left(crossing.edge, cell) == cells.passes_left_of_centre(crossing.part, cell)
+  }
+}
+
 spec fn count_left(crossings: [Crossing], cell: Point) -> Int {
   crossings.count(crossing => cells.passes_left(crossing.edge, cell))
 }
@@ -213,15 +253,8 @@ spec fn count_left(crossings: [Crossing], cell: Point) -> Int {
 proof fn count_between(crossings: [Crossing], at: Int, cell: Point) {
   require 0 < at < crossings.size,
     cells.is_between(crossings[at - 1].part, crossings[at].part, cell)
-  require every j in 0..crossings.size {
-    every i in 0..j { cells.are_in_order(crossings[i].part, crossings[j].part) }
-  }
-
-  require every crossing in crossings {
-    crossing.part.from.y <= cell.y < crossing.part.to.y
-      and cells.passes_left(crossing.edge, cell) == cells.passes_left_of_centre(crossing.part, cell)
-  }
-
+  require are_in_order(crossings), keep_their_sides(crossings, cell)
+  require every crossing in crossings { crossing.part.from.y <= cell.y < crossing.part.to.y }
   claim count_left(crossings, cell) == at
 
   prove every j in 0..crossings.size {

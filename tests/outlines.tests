@@ -13,10 +13,8 @@ test "an inner loop is a hole if it runs the other way, and is refused if it doe
   outer = rect(0, 0, 900, 600).corners() + points([(0, 0)])
   inner = rect(300, 200, 600, 400).corners() + points([(300, 200)])
   expect lay(Job { ..floor(1, 1), outline: outer + inner }) fails Invalid.crossed_outline
-
-  // The edge that leads to the hole splits the first row.
   expect lay(Job { ..floor(1, 1), outline: outer + inner.reversed() }).rows.map(lengths)
-    == [[300, 900], [300, 300], [900]]
+    == [[900], [300, 300], [900]]
 }
 
 // The outline goes from the foot of the wall to the hole, round it, and back the same way.
