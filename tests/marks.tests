@@ -39,3 +39,10 @@ test "a gable rakes the bricks at each end" {
   laid = layout.pieces()
   expect laid.map(marks) == [["65,65 0,0"], ["440,0 375,65"]]
 }
+
+test "a brick is whole if rounding closes the tip of a notch in it" {
+  outline = points([(0, 0), (665, 0), (665, 440), (0, 440), (0, 300), (226, 10), (0, 200)])
+  layout = lay(Job { ..brick_wall(1, 1), outline, min_cut: 1 })
+  brick = layout.rows[0].spans[0].pieces[1]
+  expect (brick.left, brick.right) == (225, 440) and marks(brick).is_empty()
+}
