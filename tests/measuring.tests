@@ -24,6 +24,23 @@ test "jobs with a hole in the outline keep every rule" {
   expect laid > 100
 }
 
+test "pieces are marked where they have to be sawn, however sharp the outline's notches are" {
+  set_time_limit(120s)
+  var laid = 0
+  for seed in 0..300 {
+    var rng = random.new(seed)
+    layout = lay(jagged_job(edit rng), seed) catch Defeat(_) { continue }
+    for row in layout.rows {
+      expect spans_are_apart(row)
+      measure_row_marks(row)
+    }
+
+    laid += 1
+  }
+
+  expect laid > 100
+}
+
 test "the same surface is laid the same way, whichever edges its outline retraces" {
   set_time_limit(120s)
   var laid = 0
@@ -66,17 +83,7 @@ fn measure(seed: Int, make_job: fn(edit Rng) -> Job) -> Bool {
   for row in layout.rows {
     expect row.top - row.bottom == job.row_height
     expect spans_are_apart(row)
-    for span in row.spans {
-      for index, piece in span.pieces {
-        left: Int = if index == 0 and span.pieces.size > 1 {
-          piece.right - piece.unit
-        } else {
-          piece.left
-        }
-
-        measure_marks(piece, rect(left, row.bottom, left + piece.unit, row.top))
-      }
-    }
+    measure_row_marks(row)
   }
 
   for piece in layout.pieces() {
@@ -109,6 +116,20 @@ fn recount(job: Job, layout: Layout) -> List<Count> {
   counts.filter(count => count.whole + count.cut > 0)
 }
 
+fn measure_row_marks(row: Row) {
+  for span in row.spans {
+    for index, piece in span.pieces {
+      left: Int = if index == 0 and span.pieces.size > 1 {
+        piece.right - piece.unit
+      } else {
+        piece.left
+      }
+
+      measure_marks(piece, rect(left, row.bottom, left + piece.unit, row.top))
+    }
+  }
+}
+
 // The piece lies within its unit, and is marked wherever its border isn't the unit's, with the
 // piece on the left of each mark.
 fn measure_marks(piece: Piece, unit: Rect) {
@@ -117,10 +138,11 @@ fn measure_marks(piece: Piece, unit: Rect) {
 
   (uncut, drawn) = (Set.of(steps_along(sides(unit.corners()))), Set.of(border))
   to_saw = border.filter(((a, b)) => {
-    is_seam = a.y == b.y and drawn.has((b, a))
+    is_seam = drawn.has((b, a))
     not is_seam and not uncut.has((a, b))
   })
 
+  expect piece.marks.all(mark => mark.from != mark.to)
   marked = steps_along(piece.marks.map(mark => (mark.from, mark.to)))
   expect Set.of(marked) == Set.of(to_saw) and marked.size == to_saw.size
 }
@@ -188,6 +210,17 @@ fn job_with_hole(edit rng: Rng) -> Job {
   at = rng.below(directions.size)
   around = (hole[at..] + hole[..=at]).reversed()
   Job { ..job, outline: job.outline[..=at] + around + job.outline[at..] }
+}
+
+// The top and bottom are rows of narrow teeth, which all lean the same way.
+fn jagged_job(edit rng: Rng) -> Job {
+  (count, width, lean) = (rng.between(3, 12), rng.between(1, 8), rng.between(-3, 3))
+  teeth = [-1, 1].map(side => List.filled_by(count, i => {
+    y = side * rng.between(1, 30)
+    Point { x: i * width + lean * y, y }
+  }))
+
+  Job { ..random_job(edit rng), outline: teeth[0] + teeth[1].reversed(), min_cut: 1 }
 }
 
 fn joints(row: Row) -> List<Int> {
