@@ -35,8 +35,11 @@ fn Blank.has_edge(self, edge: Line) -> Bool {
   from.y == to.y and (from.y == @bottom or from.y == @top)
 }
 
-// Leaves out the seams between faces, which are where two level edges run in opposite directions.
+// Leaves out the seams between faces, which are where two edges run in opposite directions. Level
+// edges may share just part of their length. Sloping ones meet where rounding has closed a notch.
 fn exposed_parts(edge: Line, edges: [Line]) -> List<Line> {
+  if edges.has(Line { from: edge.to, to: edge.from }) { return [] }
+
   y = edge.from.y
   if edge.to.y != y { return [edge] }
 
