@@ -1,10 +1,10 @@
 // Rows that have many corners, each at a level of its own, as they do when measures are fine. Each
-// test takes a second or two, and only its time limit catches a slow search of a row's faces.
+// test takes about a second, and only its time limit catches a slow search of a row's faces.
 
 import courses { Job, Point }
 import random
 import ./jobs { lay }
-import ../src/shapes { points }
+import ../src/shapes { points, rect }
 
 const mm = 1000
 
@@ -25,4 +25,28 @@ test "a long wall is laid quickly on ground that was surveyed every 100 mm" {
   ground = List.filled_by(1201, i => Point { x: i * 100 * mm, y: rng.below(60 * mm) })
   layout = lay(bricks_in_microns(ground + points([(120_000 * mm, 200 * mm), (0, 200 * mm)])))
   expect layout.rows.map(row => row.spans.size) == [1, 1, 1]
+}
+
+test "a long wall is laid quickly if each opening is at a level of its own" {
+  set_time_limit(60s)
+  var rng = random.new(1)
+
+  // The first kind notch the row, and the second make holes in it. The third lie across each other,
+  // and cut parts of the row off.
+  (width, height, spans) = each((500, 100, 1), (100, 10, 1), (3000, 10, 15))
+  openings = List.filled_by(800, i => {
+    (left, bottom) = ((1 + i) * 1000 * mm, rng.below(60 * mm))
+    rect(left, bottom, left + width * mm, bottom + height * mm)
+  })
+
+  job = Job { ..bricks_in_microns(rect(0, 0, 804_000 * mm, 65 * mm).corners()), openings }
+  expect lay(job).rows[0].spans.size == spans
+}
+
+test "a piece is marked quickly however many corners there are along it" {
+  set_time_limit(60s)
+  var rng = random.new(1)
+  edge = List.filled_by(801, i => Point { x: i * 250, y: rng.below(60 * mm) })
+  layout = lay(bricks_in_microns(edge + points([(200 * mm, 65 * mm), (0, 65 * mm)])))
+  expect layout.pieces().size == 1 and layout.pieces()[0].marks.size >= 800
 }
