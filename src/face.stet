@@ -6,6 +6,11 @@ import ./measures { Coordinate, Line, Point, Rect }
 // The extent of a level side of a face. It may be a single point.
 pub data Side { left: Coordinate, right: Coordinate }
 
+fn Side.shared_with(self, other: Side) -> Side? {
+  (left, right) = (max(@left, other.left), min(@right, other.right))
+  if left < right { Side { left, right } } else { none }
+}
+
 // A trapezoid with a level top and bottom, less whatever lies to the left or right of its bounds.
 pub type Face { pub readonly bounds: Rect, lower: Side, upper: Side }
   claim @bounds.bottom < @bounds.top and @bounds.left <= @bounds.right
@@ -64,10 +69,14 @@ internal fn Face.between(self, left: Coordinate, right: Coordinate) -> Face? {
 internal fn Face.seam_with(self, above: Face) -> Side? {
   if @bounds.top != above.bounds.bottom { return none }
 
-  left = max(max(@bounds.left, @upper.left), max(above.bounds.left, above.lower.left))
-  right = min(min(@bounds.right, @upper.right), min(above.bounds.right, above.lower.right))
-  if left < right { Side { left, right } } else { none }
+  (try @top_side()).shared_with(try above.bottom_side())
 }
+
+// These return none where the face only comes to a point, or doesn't reach that level.
+internal fn Face.top_side(self) -> Side? { @upper.shared_with(@extent()) }
+internal fn Face.bottom_side(self) -> Side? { @lower.shared_with(@extent()) }
+
+fn Face.extent(self) -> Side { Side { left: @bounds.left, right: @bounds.right } }
 
 // Returns the rectangle that this face and one on top of it make together, if they make one.
 internal fn Face.joined_to(self, above: Face) -> Face? {

@@ -1,5 +1,6 @@
 // Works out what each row has to cover.
 
+import graph { UnionFind }
 import ./cells
 import ./face { Face, Side, cover, stay_inside }
 import ./job { Job }
@@ -235,7 +236,7 @@ fn connected_areas(faces: [Face]) -> List<Area> {
   }
 
   groups = groups_of(faces)
-  var areas = Map<Int, Area>()
+  var areas = Map<Size, Area>()
   for index, face in faces {
     invariant every _, each in areas {
       every member in each.faces { faces.has(member) }
@@ -272,22 +273,18 @@ fn connected_areas(faces: [Face]) -> List<Area> {
 }
 
 // Gives each face a number, which it shares with just those that it's connected to.
-fn groups_of(faces: [Face]) -> List<Int> {
+fn groups_of(faces: [Face]) -> List<Size> {
   claim are_unbroken(faces, result)
 
-  var groups = List.filled_by(faces.size, index => Int(index))
+  var groups = UnionFind.new()
   for seam in seams(faces) {
     // The two faces at a seam share a column, so joining their groups leaves no gap.
-    invariant are_unbroken(faces, groups)
+    invariant are_unbroken(faces, List.filled_by(faces.size, i => groups.smallest_in_set(i)))
 
-    (lower, upper) = (groups[seam.lower], groups[seam.upper])
-    if lower == upper { continue }
-    for edit group in groups {
-      if group == upper { group = lower }
-    }
+    _ = groups.union(seam.lower, seam.upper)
   }
 
-  groups
+  groups.labels(faces.size)
 }
 
 // A group has a face at every place between any two of its faces.
@@ -302,7 +299,10 @@ spec fn are_unbroken(faces: [Face], groups: [Int]) -> Bool {
   }
 }
 
-// The faces have to be listed from the lowest up, as an area's are.
+// Where the top of a face ends, and that face's position in a list.
+data Top { y: Coordinate, right: Coordinate, face: Size }
+
+// The faces have to be listed from the lowest up, and then from left to right, as an area's are.
 pub fn seams(faces: [Face]) -> List<Seam> {
   claim every seam in result {
     seam.lower < seam.upper < faces.size
@@ -310,10 +310,21 @@ pub fn seams(faces: [Face]) -> List<Seam> {
       and rules.has_column(faces[seam.upper], seam.side.left)
   }
 
-  var found = List<Seam>()
+  var found = List<Seam>(), tops = List<Top>()
   for upper, above in faces {
-    for lower, below in faces[..upper] {
-      if below.seam_with(above) is some(side) { found.push(Seam { lower, upper, side }) }
+    invariant every top in tops { top.face < upper }
+
+    // The tops are in order, so those that this face sits on come together.
+    if above.bottom_side() is some(base) {
+      first = tops.partition_point(top => (top.y, top.right) <= (above.bounds.bottom, base.left))
+      for top in tops[first..] {
+        side = faces[top.face].seam_with(above) else break
+        found.push(Seam { lower: top.face, upper, side })
+      }
+    }
+
+    if above.top_side() is some(side) {
+      tops.push(Top { y: above.bounds.top, right: side.right, face: upper })
     }
   }
 

@@ -1,3 +1,4 @@
+import random
 import ./shapes { plain_job, points, rect }
 
 fn spans(job: Job) -> List<List<(Int, Int)>> {
@@ -41,4 +42,28 @@ test "a partition along a row leaves a span on each side" {
 test "a row of a gable reaches as far as its lower side does" {
   job = Job { ..plain_job(), outline: points([(0, 0), (60, 0), (30, 30)]) }
   expect spans(job) == [[(0, 60)], [(10, 50)], [(20, 40)]]
+}
+
+test "the seams are those found by trying every pair of faces" (seed: u32) {
+  var rng = random.new(seed)
+  lean = rng.between(-3, 3)
+  teeth = [-1, 1].map(side => List.filled_by(6, i => {
+    y = side * rng.between(1, 12)
+    Point { x: i * 8 + lean * y, y }
+  }))
+
+  openings = List.filled_by(rng.below(6), _ => {
+    (left, bottom) = (rng.between(-10, 40), rng.between(-12, 10))
+    rect(left, bottom, left + rng.between(1, 15), bottom + rng.between(1, 6))
+  })
+
+  faces = faces_between(outline.edges(teeth[0] + teeth[1].reversed()), openings, -12, 12)
+  var expected = List<Seam>()
+  for upper, above in faces {
+    for lower, below in faces {
+      if below.seam_with(above) is some(side) { expected.push(Seam { lower, upper, side }) }
+    }
+  }
+
+  expect seams(faces) == expected
 }
