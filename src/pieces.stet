@@ -7,6 +7,7 @@ import ./measures { Coordinate, Point, Rect }
 import ./rules
 import ./stock { Stock, joints_rise }
 import ./surface { Area, Band }
+import ./sweep { Sweep, are_found }
 
 pub fn fill(band: Band, area: Area, joints: [Coordinate], stock: Stock) -> Span {
   proved require area.is_unbroken()
@@ -32,9 +33,9 @@ pub fn fill(band: Band, area: Area, joints: [Coordinate], stock: Stock) -> Span 
   }
 
   proof joints_rise(stock, area.left - stock.joint, joints, area.right)
-  var pieces = List<Piece>(), left = area.left
+  var pieces = List<Piece>(), left = area.left, sweep = Sweep(area.faces)
   for done, joint in joints {
-    invariant pieces.size == done
+    invariant pieces.size == done and sweep.is_ready_at(left, area.faces)
     invariant every piece in pieces { keeps_its_part(piece, area) }
     invariant every piece in pieces { rules.reach_across(piece.faces, piece.left, piece.right) }
     invariant left == if done == 0 { Int(area.left) } else { joints[done - 1] + stock.joint }
@@ -43,22 +44,25 @@ pub fn fill(band: Band, area: Area, joints: [Coordinate], stock: Stock) -> Span 
         and piece.left == if i == 0 { Int(area.left) } else { joints[i - 1] + stock.joint }
     }
 
-    pieces.push(piece_between(band, area, left, joint, stock))
+    nearby = sweep.advance(area.faces, left, joint)
+    pieces.push(piece_between(band, area, nearby, left, joint, stock))
     left = joint + stock.joint
   }
 
-  pieces.push(piece_between(band, area, left, area.right, stock))
+  nearby = sweep.advance(area.faces, left, area.right)
+  pieces.push(piece_between(band, area, nearby, left, area.right, stock))
   Span { left: area.left, right: area.right, pieces }
 }
 
 fn piece_between(
   band: Band,
   area: Area,
+  nearby: [Face],
   left: Coordinate,
   right: Coordinate,
   stock: Stock,
 ) -> Piece {
-  proved require stock.supplies(right - left)
+  proved require stock.supplies(right - left) and are_found(nearby, area.faces, left, right)
   proved require area.is_unbroken() and area.left <= left and right <= area.right
   claim result.left == left
     and result.right == right
@@ -66,7 +70,7 @@ fn piece_between(
   claim keeps_its_part(result, area)
 
   unit = stock.unit_for(right - left) else panic("no step is longer than the longest unit")
-  faces = faces_between(area, left, right)
+  faces = faces_between(nearby, left, right)
 
   // The sawn end goes against the end of the span, so that the unit's own end meets the joint.
   start: Int = if left == area.left and right < area.right { right - unit } else { left }
@@ -91,31 +95,33 @@ proof fn is_in_piece_or_joint(pieces: [Piece], x: Int) {
 }
 
 // A sill slices its row from end to end, so this rejoins the slices of the pieces that it misses.
-fn faces_between(area: Area, left: Coordinate, right: Coordinate) -> List<Face> {
+fn faces_between(nearby: [Face], left: Coordinate, right: Coordinate) -> List<Face> {
   claim every cell: Point {
-    if cover(result, cell) { cover(area.faces, cell) }
+    if cover(result, cell) { cover(nearby, cell) }
   }
 
   claim every cell: Point {
-    if cover(area.faces, cell) and left <= cell.x < right { cover(result, cell) }
+    if cover(nearby, cell) and left <= cell.x < right { cover(result, cell) }
   }
 
   claim every face in result {
-    (any source in area.faces { source.bounds.bottom == face.bounds.bottom })
-      and any source in area.faces { source.bounds.top == face.bounds.top }
+    (any source in nearby { source.bounds.bottom == face.bounds.bottom })
+      and any source in nearby { source.bounds.top == face.bounds.top }
   }
 
-  claim if area.is_unbroken() and area.left <= left < right <= area.right {
-    rules.reach_across(result, left, right)
+  spec is_unbroken = every x in left..right {
+    any face in nearby { rules.has_column(face, x) }
   }
+
+  claim if left < right and is_unbroken { rules.reach_across(result, left, right) }
 
   claim every openings: List<Rect> {
-    if rules.are_outside(area.faces, openings) { rules.are_outside(result, openings) }
+    if rules.are_outside(nearby, openings) { rules.are_outside(result, openings) }
   }
 
   var faces = List<Face>()
-  for done, face in area.faces {
-    invariant every source in area.faces[..done] {
+  for done, face in nearby {
+    invariant every source in nearby[..done] {
       every x in left..right {
         if rules.has_column(source, x) {
           any part in faces { rules.has_column(part, x) }
