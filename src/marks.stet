@@ -15,9 +15,8 @@ pub fn find(faces: [Face], blank: Blank) -> List<Line> {
 
   edges = faces.flat_map(face => outline.edges(face.corners()))
   var marks = List<Line>()
-  for edge in edges {
-    if blank.has_edge(edge) { continue }
-    for part in exposed_parts(edge, edges) { add_joined(edit marks, part) }
+  for track, along in edges.filter(edge => not blank.has_edge(edge)).group_by(track_of) {
+    marks.append(track.cuts(along))
   }
 
   marks
@@ -35,42 +34,37 @@ fn Blank.has_edge(self, edge: Line) -> Bool {
   from.y == to.y and (from.y == @bottom or from.y == @top)
 }
 
-// Leaves out the seams between faces, which are where two edges run in opposite directions. Level
-// edges may share just part of their length. Sloping ones meet where rounding has closed a notch.
-fn exposed_parts(edge: Line, edges: [Line]) -> List<Line> {
-  if edges.has(Line { from: edge.to, to: edge.from }) { return [] }
+// An endless straight line. Its points that have whole coordinates are at (x, y) and at each step
+// of (run, rise) from there.
+data Track { x: Int, y: Int, run: Int, rise: Int }
 
-  y = edge.from.y
-  if edge.to.y != y { return [edge] }
-
-  opposite = edges.filter(other => {
-    other.from.y == y and other.to.y == y and runs_right(other) != runs_right(edge)
-  })
-
-  exposed = Positions.of([columns(edge)]).without(Positions.of(opposite.map(columns)))
-  exposed.ranges.map(range => {
-    (left, right) = (Point { x: range.first, y }, Point { x: range.last + 1, y })
-    if runs_right(edge) { Line { from: left, to: right } } else { Line { from: right, to: left } }
-  })
+// Edges that are in line with each other get the same track, whichever way they run.
+fn track_of(edge: Line) -> Track {
+  Line { from, to } = edge
+  (across, up) = (to.x - from.x, to.y - from.y)
+  steps = across.gcd(up) * if (across, up) < (0, 0) { -1 } else { 1 }
+  (run, rise) = (across / steps, up / steps)
+  back = Track { x: 0, y: 0, run, rise }.steps_to(from)
+  Track { x: from.x - back * run, y: from.y - back * rise, run, rise }
 }
 
-fn runs_right(edge: Line) -> Bool { edge.from.x < edge.to.x }
-
-fn columns(edge: Line) -> Range {
-  Range { first: min(edge.from.x, edge.to.x), last: max(edge.from.x, edge.to.x) - 1 }
+fn Track.steps_to(self, point: Point) -> Int {
+  if @run == 0 { point.y - @y } else { (point.x - @x).floor_div(@run) }
 }
 
-// Adds a line, so that a straight cut across several faces is a single mark.
-fn add_joined(edit marks: List<Line>, line: Line) {
-  var joined = line
-  if marks.find_where(mark => continues(mark, line)) is some(i) {
-    joined.from = marks.remove(i).from
+fn Track.line(self, from: Int, to: Int) -> Line {
+  Line {
+    from: Point { x: @x + from * @run, y: @y + from * @rise },
+    to: Point { x: @x + to * @run, y: @y + to * @rise },
   }
-
-  if marks.find_where(mark => continues(line, mark)) is some(i) { joined.to = marks.remove(i).to }
-  marks.push(joined)
 }
 
-fn continues(first: Line, second: Line) -> Bool {
-  first.to == second.from and outline.turn(first, second.to) == 0
+// Joins edges that lie on this track, so that a straight cut across several faces is a single mark.
+// Where two run in opposite directions, there's a seam between faces, and nothing to cut.
+fn Track.cuts(self, edges: [Line]) -> List<Line> {
+  ends = edges.map(edge => (@steps_to(edge.from), @steps_to(edge.to)))
+  forward = Positions.of(ends.map(((from, to)) => Range { first: from, last: to - 1 }))
+  backward = Positions.of(ends.map(((from, to)) => Range { first: to, last: from - 1 }))
+  forward.without(backward).ranges.map(range => @line(range.first, range.last + 1))
+    + backward.without(forward).ranges.map(range => @line(range.last + 1, range.first))
 }

@@ -90,7 +90,7 @@ fn x_times_rise(edge: Line, y: Coordinate) -> Int {
 }
 
 // Returns 1 if the point is to the left of the line, -1 if it's to the right, and otherwise 0.
-pub fn turn(line: Line, point: Point) -> Int {
+fn turn(line: Line, point: Point) -> Int {
   spec offset = cells.offset(line, point)
   spec side = if offset < 0 { 1 } else if offset > 0 { -1 } else { 0 }
   claim result == if line.from.y < line.to.y { side } else { -side }

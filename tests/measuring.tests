@@ -133,14 +133,14 @@ fn measure_marks(piece: Piece, unit: Rect) {
   expect border.all(((a, _)) => unit.left <= a.x <= unit.right and unit.bottom <= a.y <= unit.top)
 
   (uncut, drawn) = (Set.of(steps_along(sides(unit.corners()))), Set.of(border))
-  to_saw = border.filter(((a, b)) => {
+  to_saw = drawn.filter(((a, b)) => {
     is_seam = drawn.has((b, a))
     not is_seam and not uncut.has((a, b))
   })
 
   expect piece.marks.all(mark => mark.from != mark.to)
   marked = steps_along(piece.marks.map(mark => (mark.from, mark.to)))
-  expect Set.of(marked) == Set.of(to_saw) and marked.size == to_saw.size
+  expect Set.of(marked) == to_saw and marked.size == to_saw.size
 }
 
 fn border_of(piece: Piece) -> List<(Point, Point)> {
