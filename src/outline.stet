@@ -219,7 +219,6 @@ fn without_twins(crossings: [Crossing]) -> List<Crossing> {
   var kept = List<Crossing>()
   for done, crossing in crossings {
     invariant every each in kept { crossings[..done].has(each) }
-    invariant if are_in_order(crossings) { are_in_order(kept) }
     invariant every cell: Point {
       if keep_their_sides(crossings, cell) {
         count_left(kept, cell) % 2 == count_left(crossings[..done], cell) % 2

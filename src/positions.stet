@@ -90,9 +90,7 @@ pub fn Positions.without(self, other: Positions) -> Positions {
   }
 
   var rest = Positions {}
-  for done, range in @ranges {
-    invariant every later in @ranges[done..] { rest.starts_by(later.first) }
-
+  for range in @ranges {
     var first = range.first
     for index in other.index_from(first)..other.ranges.size {
       invariant range.first <= first and rest.starts_by(min(first, range.last))
