@@ -1,5 +1,5 @@
 // Rows that have many corners, each at a level of its own, as they do when measures are fine. Each
-// test takes about a second, and only its time limit catches a slow search of a row's faces.
+// test takes a few seconds at most, and only its time limit catches a slow search of a row's faces.
 
 import courses { Job, Point }
 import random
@@ -41,6 +41,14 @@ test "a long wall is laid quickly if each opening is at a level of its own" {
 
   job = Job { ..bricks_in_microns(rect(0, 0, 804_000 * mm, 65 * mm).corners()), openings }
   expect lay(job).rows[0].spans.size == spans
+}
+
+test "a piece doesn't pay for the faces of the rest of its row" {
+  set_time_limit(30s)
+  openings =
+    List.filled_by(1990, i => rect((1 + i) * 500 * mm, 1 + i, (501 + i * 500) * mm, 65 * mm))
+  job = Job { ..bricks_in_microns(rect(0, 0, 1_000_000 * mm, 65 * mm).corners()), openings }
+  expect lay(job).rows[0].spans.size == 1
 }
 
 test "a piece is marked quickly however many corners there are along it" {
