@@ -3,10 +3,11 @@
 ## Open questions
 - SPEC.md doesn't say what happens where an opening or a sloping edge takes only part of a row's height. Leaving that part bare would put holes in a wall, so the pieces there are notched, ripped or raked to fit.
 - Does the minimum length limit those cuts too? Here it doesn't. A piece is measured along its row, from tip to tip, so a notch may leave a narrow leg and a rip may leave a thin strip. A unit that's shorter than the minimum may still be laid at its full length, even if it's notched, ripped or raked.
+- May drawn shapes overlap where a gap between two sloping edges is under two measures high, as at the tip of a sharp notch? Here they may. Corners are whole numbers, and are rounded outward so that a thin wedge doesn't vanish.
 - Must a defeat mean that no layout exists? Here it needn't, since an exhaustive search can take forever. `gave_up` tells that case from the certain ones.
 
 ## Rules that must always hold
-1. Pieces and joints fill each span of each row exactly, with no gap and no overlap. The spans are all of the row that lies inside the outline and outside the openings.
+1. Pieces and joints fill each span of each row exactly, with no gap and no overlap, apart from the rounding of slopes. The spans are all of the row that lies inside the outline and outside the openings.
 2. Nothing is laid in an opening.
 3. A joint is at least the required distance from every joint in the rows above and below it.
 4. No piece is cut shorter than the minimum, and none is longer than the unit that it comes from.
@@ -20,7 +21,7 @@
 - The ends of a span aren't joints, and no gap is left there.
 - Joints in adjoining rows are kept apart even if an opening lies between them.
 - A span that's shorter than the minimum cut, and isn't a whole unit long, defeats its row. That includes the peak of a gable.
-- A sloping edge is rounded to whole measures, by up to half of one along the row and one across it. Openings are exact.
+- A sloping edge is rounded to whole measures, by up to half of one along the row and one across it. It's rounded at the level of every corner in its row, so one straight rake may have several marks. A notch that rounding closes isn't cut. Openings are exact.
 - A shortened piece comes from the shortest unit that's long enough. It's sawn on the left if it's the first of several in its span, and otherwise on the right.
 - A mix starts each span with a piece of random length, unless one piece covers the span.
 - A mix's weights only choose among the units that fit. Where the search keeps getting stuck, it favours the longest unit.

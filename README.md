@@ -35,7 +35,7 @@ Measures are whole numbers of any unit, such as millimetres or pixels, up to a b
 
 | Field | Meaning |
 |-|-|
-| `outline` | The corners of a polygon that doesn't cross itself or go round twice. |
+| `outline` | The corners of a polygon that doesn't cross itself or go round twice. For a hole, go to it, round it the other way, and back along the same edge. |
 | `openings` | Rectangles to leave clear. They may overlap, or reach past the outline. Build an arch from several. |
 | `row_height` | The height of a unit, or the part of a shingle that shows. |
 | `joint`, `bed_joint` | The gap between pieces (0 by default), and between rows (the same by default). |
@@ -65,7 +65,11 @@ A `Layout` has `rows`, a row has `spans` (its unbroken parts), and a span has `p
 | `bond_too_close` | The bond's own joints are closer than `min_stagger`. |
 | `gave_up` | The search ran out of backups. There may be no layout, or another seed or a larger `max_backups` may find one. |
 
-A wall of a million bricks with 2,600 windows takes about 0.3 s and 200 MB. The slow case is a mix of many unrelated lengths, measured very finely, with no cutting allowed: 4,000 such pieces in microns took 12 s.
+A wall of a million bricks with 2,600 windows takes about 0.3 s and 200 MB. Two things are slow, and coarser measures help with both:
+- A mix of many unrelated lengths, with no cutting allowed. 4,000 such pieces in microns took 12 s.
+- A row with very many corners at different levels. Time and memory grow as the square of their number, and 4,000 took 4 s and 800 MB.
+
+An outline of 50,000 corners takes about 4 s to check.
 
 ## What's proved
 **Proved** of every layout that `lay` returns:
@@ -74,7 +78,7 @@ A wall of a million bricks with 2,600 windows takes about 0.3 s and 200 MB. The 
 - Every piece has faces all the way from one end to the other, and they stay between its ends and inside its row.
 - No part of a row is left bare if it's inside the outline, outside the openings and not in line with one of that row's joints. No face reaches outside the outline.
 - No face enters an opening.
-- Joints in adjoining rows are at least `min_stagger` apart.
+- Joints in adjoining rows are at least `min_stagger` apart. The ends of a span don't count as joints, and it's only tested that a row is split just where there's a gap in it.
 - Every piece is made from one of the pattern's units. It's as long as that unit, or else shorter than that and at least `min_cut`.
 
 `counts()` is proved to list each length that's used once, shortest first, with exactly how many of its pieces have marks and how many have none.
@@ -82,9 +86,10 @@ A wall of a million bricks with 2,600 windows takes about 0.3 s and 200 MB. The 
 The proof about the outline goes by squares of one measure, and says whether each one's centre is in a face. It leaves out a square if a sloping edge passes through it halfway up, since slopes are rounded. It's about the shape that a face stores. The `corners()` that you draw are only proved to stay within the face's `bounds`, which is enough to keep them in their row and out of the openings.
 
 **Only tested,** by measuring the drawn shapes of random jobs:
-- That `corners()` follow the outline, that faces don't overlap, and that an unbroken part of a row is a single span.
+- That `corners()` follow the outline, and that faces don't overlap. Rounding does make them touch or overlap where a gap between sloping edges is under two measures high, as at the tip of a sharp notch.
 - That a piece which a thin opening splits has no part under `min_cut`.
-- Which pieces have marks, and where those lie.
+- Which pieces have marks, and so count as cut, and where the marks lie.
+- That a piece comes from the shortest unit that's long enough.
 
 **Only tested,** in other ways:
 - That a layout is found at all, and a defeat's row, place and reason. These are compared with trying every layout of 1,000 small mixed walls and 1,000 bonded ones. The search isn't exhaustive: one of those bonds needs more than the default `max_backups`, and `gave_up` may name a row that could have been laid.
