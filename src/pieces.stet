@@ -68,6 +68,9 @@ fn piece_between(
     and result.right == right
     and rules.reach_across(result.faces, left, right)
   claim keeps_its_part(result, area)
+  claim if rules.lie_between(area.faces, band.bottom, band.top) {
+    rules.lie_between(result.faces, band.bottom, band.top)
+  }
 
   unit = stock.unit_for(right - left) else panic("no step is longer than the longest unit")
   faces = faces_between(nearby, left, right)
