@@ -2,29 +2,35 @@
 
 ## Open questions
 - SPEC.md doesn't say what happens where an opening or a sloping edge takes only part of a row's height. Leaving that part bare would put holes in a wall, so the pieces there are notched, ripped or raked to fit.
-- Does the minimum length limit those cuts too? Here it doesn't. A piece is measured along its row, from tip to tip, so a notch may leave a narrow leg and a rip may leave a thin strip. A unit that's shorter than the minimum may still be laid at its full length, even if it's notched, ripped or raked.
-- May drawn shapes overlap where a gap between two sloping edges is under two measures high, as at the tip of a sharp notch? Here they may. Corners are whole numbers, and are rounded outward so that a thin wedge doesn't vanish.
-- Must a defeat mean that no layout exists? Here it needn't, since an exhaustive search can take forever. `gave_up` tells that case from the certain ones.
+- May a joint hide a thin place that's no wider than itself, as under a weep hole? Here it may, since no piece then has the strip. A mix puts a joint there. A bond only gives way for legs, so it's defeated unless one of its own joints is there.
 
 ## Rules that must always hold
-1. Pieces and joints fill each span of each row exactly, with no gap and no overlap, apart from the rounding of slopes. The spans are all of the row that lies inside the outline and outside the openings.
+1. Pieces and joints fill each span of each row exactly, with no gap and no overlap. The spans are all of the row that lies inside the outline and outside the openings.
 2. Nothing is laid in an opening.
 3. A joint is at least the required distance from every joint in the rows above and below it.
 4. No piece is cut shorter than the minimum, and none is longer than the unit that it comes from.
 5. A job that can't be laid within these limits fails and names the row. No limit is relaxed.
 6. The counts cover every piece once, so nobody orders too few units.
 7. The same job and the same random numbers give the same layout.
+8. No piece has a strip that's lower, or a leg that's narrower, than `min_thickness`.
+9. A layout from `lay_finding_rip` keeps all of these rules, for the rip that it reports.
+10. Only the drawn corners may stray from the outline, by no more than the rounding below. Drawn shapes overlap only within that rounding.
 
 ## Other rules
 - An outline may touch or retrace itself. A retraced edge bounds nothing, so pieces are laid straight across it. An inner loop that runs the other way is a hole. One that goes round any point more than once is refused as `crossed_outline`, and one that encloses nothing as `flat_outline`.
 - Rows start at the outline's lowest point. An edge that falls in a bed joint gets no row of its own, and a row that's all opening has no spans.
 - The ends of a span aren't joints, and no gap is left there.
 - Joints in adjoining rows are kept apart even if an opening lies between them.
+- `min_cut` is a length along the row, from tip to tip. A shorter unit may be laid at its full length, even if it's ripped, notched or raked.
 - A span that's shorter than the minimum cut, and isn't a whole unit long, defeats its row. That includes the peak of a gable.
-- A sloping edge is rounded to whole measures, by up to half of one along the row and one across it. It's rounded at the level of every corner in its row, so one straight rake may have several marks. A notch that rounding closes isn't cut. Openings are exact.
+- A sloping edge is rounded to whole measures, by up to half of one along the row and one across it. It's rounded at the level of every corner in its row, so one straight rake may have several marks, within the rounding. A notch that rounding closes isn't cut. Openings are exact.
+- Where rounding puts a sloping edge right on a joint or on the side of an opening, a leg is measured from that joint or side.
 - A shortened piece comes from the shortest unit that's long enough. It's sawn on the left if it's the first of several in its span, and otherwise on the right.
 - A mix starts each span with a piece of random length, unless one piece covers the span.
 - A mix's weights only choose among the units that fit. Where the search keeps getting stuck, it favours the longest unit.
-- A bond may change a joint that would leave a sliver or an overlong piece, and the joint on each side. If that can't be laid, a second search, with its own `max_backups`, may also change the three joints at each end of every span.
+- A bond may change a joint that would leave a sliver, a thin leg or an overlong piece, and the joint on each side. If that can't be laid, a second search, with its own `max_backups`, may also change the three joints at each end of every span.
 - For a bond, `nothing_fits` means that no pieces fit between the joints that it has to keep, and clear of those that it keeps in the rows above and below. So a smaller `min_stagger` may cure it.
 - `bond_too_close` and then `nothing_fits` are looked for in all rows before the search begins, so a defeat may name a row above one that the search couldn't have laid either.
+- The search needn't be exhaustive, so long as `gave_up` is told apart from the certain reasons.
+- `lay_finding_rip` tries each rip with the same random numbers, so `lay` repeats its layout from the same seed and the rip that it reports.
+- The slow jobs that README.md names are acceptable.
