@@ -14,6 +14,15 @@ pub fn floor(width: Int, height: Int) -> Job {
   }
 }
 
+pub fn laminate_floor(width: Int, height: Int) -> Job {
+  Job {
+    ..floor(width, height),
+    row_height: 192,
+    pattern: :mix([Unit { length: 1285 }]),
+    min_cut: 300,
+  }
+}
+
 pub fn stone_wall(width: Int, height: Int) -> Job {
   Job {
     outline: rect(0, 0, width, height).corners(),

@@ -163,7 +163,7 @@ fn steps_along(lines: [(Point, Point)]) -> List<(Point, Point)> {
 // The outline is a star with a corner in each of these directions, so it can't cross itself.
 const directions = [(2, 0), (2, 1), (0, 1), (-2, 1), (-2, 0), (-2, -1), (0, -1), (2, -1)]
 
-fn random_job(edit rng: Rng) -> Job {
+pub fn random_job(edit rng: Rng) -> Job {
   outline = directions.map(((x, y)) => {
     radius = rng.between(8, 30)
     Point { x: x * radius, y: y * radius }
@@ -196,7 +196,7 @@ fn random_job(edit rng: Rng) -> Job {
 }
 
 // The hole is a smaller star. An edge leads straight to it from one of the outline's corners.
-fn job_with_hole(edit rng: Rng) -> Job {
+pub fn job_with_hole(edit rng: Rng) -> Job {
   job = random_job(edit rng)
   hole = directions.map(((x, y)) => {
     radius = rng.between(2, 6)
@@ -209,7 +209,7 @@ fn job_with_hole(edit rng: Rng) -> Job {
 }
 
 // The top and bottom are rows of narrow teeth, which all lean the same way.
-fn jagged_job(edit rng: Rng) -> Job {
+pub fn jagged_job(edit rng: Rng) -> Job {
   (count, width, lean) = (rng.between(3, 12), rng.between(1, 8), rng.between(-3, 3))
   teeth = [-1, 1].map(side => List.filled_by(count, i => {
     y = side * rng.between(1, 30)
@@ -219,7 +219,7 @@ fn jagged_job(edit rng: Rng) -> Job {
   Job { ..random_job(edit rng), outline: teeth[0] + teeth[1].reversed(), min_cut: 1 }
 }
 
-fn joints(row: Row) -> List<Int> {
+pub fn joints(row: Row) -> List<Int> {
   row.spans.flat_map(span => span.pieces[1..].map(piece => Int(piece.left)))
 }
 
@@ -255,7 +255,7 @@ fn distance(a: Point, b: Point, x: F64, y: F64) -> F64 {
   (dx - along * run).hypot(dy - along * rise)
 }
 
-fn encloses(polygon: [Point], x: F64, y: F64) -> Bool {
+pub fn encloses(polygon: [Point], x: F64, y: F64) -> Bool {
   crossings = sides(polygon).count(((a, b)) => {
     (F64(a.y) < y) != (F64(b.y) < y)
       and x < F64(a.x) + F64(b.x - a.x) * (y - F64(a.y)) / F64(b.y - a.y)
