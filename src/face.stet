@@ -14,6 +14,7 @@ fn Side.shared_with(self, other: Side) -> Side? {
 // A trapezoid with a level top and bottom, less whatever lies to the left or right of its bounds.
 pub type Face { pub readonly bounds: Rect, lower: Side, upper: Side }
   claim @bounds.bottom < @bounds.top and @bounds.left <= @bounds.right
+  claim @lower.left <= @lower.right and @upper.left <= @upper.right
   claim min(@lower.left, @upper.left) <= @bounds.left
   claim @bounds.right <= max(@lower.right, @upper.right)
 
@@ -117,6 +118,8 @@ pub fn Face.corners(self) -> List<Point> {
     @bounds.left <= corner.x <= @bounds.right and @bounds.bottom <= corner.y <= @bounds.top
   }
 
+  claim every corner in result { @is_near_bottom(corner) or @is_near_top(corner) }
+
   Rect { left, bottom, right, top } = @bounds
   var corners: List<Point> = [@lowest_at(left)]
   for x in [@lower.left, @lower.right] {
@@ -134,11 +137,45 @@ pub fn Face.corners(self) -> List<Point> {
   corners
 }
 
+// These say that a point is on the trapezoid's border, or less than one measure below or above it.
+spec fn Face.is_near_bottom(self, point: Point) -> Bool {
+  is_inset(point.y - @bounds.bottom, @lower, @upper, @bounds.top - @bounds.bottom, point.x)
+}
+
+spec fn Face.is_near_top(self, point: Point) -> Bool {
+  is_inset(@bounds.top - point.y, @upper, @lower, @bounds.top - @bounds.bottom, point.x)
+}
+
+// Whether, going from the level of the near side at x, the trapezoid is met at this distance or
+// less than a measure beyond it.
+spec fn is_inset(distance: Int, near: Side, far: Side, height: Int, x: Int) -> Bool {
+  if x < near.left {
+    scaled_x(near.left, far.left, height, distance + 1)
+      < x * height
+      <= scaled_x(near.left, far.left, height, distance)
+  } else if x > near.right {
+    scaled_x(near.right, far.right, height, distance)
+      <= x * height
+      < scaled_x(near.right, far.right, height, distance + 1)
+  } else {
+    distance == 0
+  }
+}
+
+// Where a slope is at this distance from its near end, multiplied by its height.
+spec fn scaled_x(near: Int, far: Int, height: Int, distance: Int) -> Int {
+  near * (height - distance) + far * distance
+}
+
 fn Face.lowest_at(self, x: Coordinate) -> Point {
+  claim if @bounds.left <= x <= @bounds.right { @is_near_bottom(result) }
+
   Point { x, y: @bounds.bottom + inset(@lower, @upper, @bounds.top - @bounds.bottom, x) }
 }
 
 fn Face.highest_at(self, x: Coordinate) -> Point {
+  claim if @bounds.left <= x <= @bounds.right { @is_near_top(result) }
+
   Point { x, y: @bounds.top - inset(@upper, @lower, @bounds.top - @bounds.bottom, x) }
 }
 
