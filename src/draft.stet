@@ -1,5 +1,6 @@
 // The joints of a span, while they're being decided.
 
+import ./bans { Bans }
 import ./measures { Coordinate }
 import ./rules
 import ./stock { Stock }
@@ -8,7 +9,13 @@ import ./surface { Band }
 
 // The pattern has settled the fixed joints, and has left the runs to the search. from and to are
 // imaginary joints, just outside each end of the span.
-pub data Draft { from: Int, to: Int, fixed: List<Coordinate> = [], runs: List<Run> = [] }
+pub data Draft {
+  from: Int,
+  to: Int,
+  fixed: List<Coordinate> = [],
+  runs: List<Run> = [],
+  bans: Bans = Bans.of([]),
+}
 
 pub data Run {
   stretch: Stretch,

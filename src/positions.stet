@@ -9,6 +9,8 @@ pub data Range { first: Int, last: Int }
 
 pub fn Range.has(self, position: Int) -> Bool { @first <= position <= @last }
 
+pub fn Range.negated(self) -> Range { Range { first: -@last, last: -@first } }
+
 fn Range.count(self) -> Int { @last - @first + 1 }
 
 // Of two ranges that start together, the longer goes first, since that leaves nothing of the other.
@@ -148,10 +150,18 @@ pub fn Positions.shifted(self, distance: Int) -> Positions {
   }
 }
 
+// Returns the positions that are one of the steps on from one of these.
+pub fn Positions.stepped(self, steps: Positions) -> Positions {
+  Positions.of(steps.ranges.flat_map(step => @ranges.map(range => Range {
+    first: range.first + step.first,
+    last: range.last + step.last,
+  })))
+}
+
 pub fn Positions.negated(self) -> Positions {
   claim every x: Int { result.holds(x) == @holds(-x) }
 
-  var ranges = @ranges.map(range => Range { first: -range.last, last: -range.first })
+  var ranges = @ranges.map(range => range.negated())
   ranges.reverse()
   Positions { ranges }
 }

@@ -46,7 +46,7 @@ pub fn choose_joints(
   // A run that can't be divided even by itself is reported first, since no search would help.
   for row, drafts in rows {
     for draft in drafts {
-      if draft.runs.first_where(run => not run.stretch.can_divide(steps)) is some(run) {
+      if draft.runs.first_where(run => not run.stretch.can_divide(steps, draft.bans)) is some(run) {
         fail Defeat {
           row,
           left: run.stretch.from + job.joint,
@@ -121,7 +121,7 @@ fn lay_row(
       invariant are_laid(draft.runs[..index], steps, blocked)
 
       stretch = run.stretch.avoiding(blocked)
-      ends = stretch.divide(steps, run.ends, (at, options) => {
+      ends = stretch.divide(steps, draft.bans, run.ends, (at, options) => {
         is_flexible = patch?.is_flexible_at(row, at) == true
         match job.pattern {
           :bond(_) => bond.choose(run, at, options, is_flexible, edit rng)
@@ -130,7 +130,7 @@ fn lay_row(
       })
 
       run.ends = ends else {
-        left = max(stretch.furthest_joint(steps), stretch.from + job.joint)
+        left = max(stretch.furthest_joint(steps, draft.bans), stretch.from + job.joint)
         return Place { row, left, right: stretch.to }
       }
     }

@@ -3,6 +3,7 @@
 //
 // A joint's position is that of its left side, where the piece before it ends.
 
+import ./bans { Bans }
 import ./positions { Positions, Range }
 import ./stock { Stock }
 
@@ -42,8 +43,8 @@ pub fn Stretch.avoiding(self, blocked: Positions) -> Stretch {
   Stretch { from: @from, to: @to, open: @open.without(blocked) }
 }
 
-pub fn Stretch.can_divide(self, steps: Steps) -> Bool {
-  not @options_after(@from, steps, @finishing(steps)).is_empty()
+pub fn Stretch.can_divide(self, steps: Steps, bans: Bans) -> Bool {
+  not bans.allowed_after(@from, @options_after(@from, steps, @finishing(steps, bans))).is_empty()
 }
 
 // Returns the right ends of pieces that fill the stretch, or none if no pieces do. It keeps the
@@ -54,6 +55,7 @@ pub fn Stretch.can_divide(self, steps: Steps) -> Bool {
 pub fn Stretch.divide(
   self,
   steps: Steps,
+  bans: Bans,
   earlier: [Int],
   choose: fn(Int, Positions) -> Int,
 ) -> List<Int>? {
@@ -61,7 +63,7 @@ pub fn Stretch.divide(
     if result is some(found) and steps.come_from(stock) { @is_divided_by(found, stock) }
   }
 
-  finishing = @finishing(steps)
+  finishing = @finishing(steps, bans)
   var ends = List<Int>(), at = @from, kept = earlier
   loop {
     invariant at == (ends.last() else @from) and every end in ends { @is_open_at(end) }
@@ -69,7 +71,7 @@ pub fn Stretch.divide(
       if steps.come_from(stock) { stock.supplies_all(@from, ends) }
     }
 
-    options = @options_after(at, steps, finishing)
+    options = bans.allowed_after(at, @options_after(at, steps, finishing))
     if options.is_empty() { return none }
 
     if kept.first() is some(joint) and options.has(joint) {
@@ -86,17 +88,43 @@ pub fn Stretch.divide(
 }
 
 // How far pieces can get from the start, whether or not they can finish.
-pub fn Stretch.furthest_joint(self, steps: Steps) -> Int {
-  @open.reachable(steps.outer.shifted(@from), steps.inner).last() else @from
+pub fn Stretch.furthest_joint(self, steps: Steps, bans: Bans) -> Int {
+  @reachable(steps, bans).last() else @from
 }
 
 // The joints from which the end can be reached, found by walking back from it.
-fn Stretch.finishing(self, steps: Steps) -> Positions {
+fn Stretch.finishing(self, steps: Steps, bans: Bans) -> Positions {
   claim every x: Int {
     if result.holds(x) { @is_open_at(x) }
   }
 
-  @open.negated().reachable(steps.outer.shifted(-@to), steps.inner).negated()
+  mirror = Stretch { from: -@to, to: -@from, open: @open.negated() }
+  mirror.reachable(steps, bans.mirrored(@from, @to)).negated()
+}
+
+// The joints that pieces can get to from the start.
+fn Stretch.reachable(self, steps: Steps, bans: Bans) -> Positions {
+  claim every x: Int {
+    if result.holds(x) { @is_open_at(x) }
+  }
+
+  var entries = bans.allowed_after(@from, steps.outer.shifted(@from))
+
+  // Most stretches have no bans, and this spares them the work below.
+  if bans.between(@from, @to).is_empty() { return @open.reachable(entries, steps.inner) }
+
+  var reached = List<Range>()
+  for zone in bans.zones(@from, @to) {
+    inside = Positions.of([zone]).intersection(@open).reachable(entries, steps.inner)
+    reached.extend(inside.ranges)
+
+    // The bans only limit the pieces that lead out of the zone.
+    exits = bans.allowed_after(zone.last, inside.stepped(steps.inner))
+    beyond = Positions.of([Range { first: zone.last + 1, last: @to }])
+    entries = beyond.intersection(Positions.of(entries.ranges + exits.ranges))
+  }
+
+  Positions.of(reached)
 }
 
 fn Stretch.options_after(self, at: Int, steps: Steps, finishing: Positions) -> Positions {

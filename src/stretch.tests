@@ -1,4 +1,5 @@
 import random
+import ./bans { Ban }
 import ./stock { Stock }
 
 type Small = Int where 1 <= it <= 9
@@ -41,6 +42,7 @@ test "a stretch is divided whenever it can be, whichever options are chosen" (
   var rng = random.new(seed)
   found = stretch.divide(
     steps_of(stock),
+    Bans.of([]),
     earlier.map(x => Int(x)),
     (_, options) => options.pick(edit rng),
   )
@@ -60,7 +62,59 @@ test "a stretch is divided whenever it can be, whichever options are chosen" (
 test "earlier joints are kept up to the first that no longer works" {
   steps = steps_of(Stock { lengths: [3, 5], joint: 0, min_cut: 1 })
   stretch = Stretch(0, 15).avoiding(Positions.of([Range { first: 8, last: 8 }]))
-  ends =
-    stretch.divide(steps, [2, 5, 8, 13], (_, options) => options.last() else panic("no options"))
+  ends = stretch.divide(
+    steps,
+    Bans.of([]),
+    [2, 5, 8, 13],
+    (_, options) => options.last() else panic("no options"),
+  )
   expect ends == [2, 5, 10, 15]
+}
+
+test "bans rule out just the pieces that they name" {
+  set_time_limit(120s)
+  var divided = 0
+  for seed in 0..3000 {
+    var rng = random.new(seed)
+    (width, joint) = (rng.between(1, 30), rng.below(3))
+    stock = Stock {
+      lengths: [rng.between(1, 9), rng.between(1, 9)],
+      joint,
+      min_cut: rng.between(1, 5),
+    }
+
+    list = List.filled_by(rng.below(8), _ => {
+      last = rng.between(-4, width)
+      first = last + rng.between(1, 4)
+      Ban {
+        from: Range { first: last - rng.below(9), last },
+        to: Range { first, last: first + rng.below(9) },
+      }
+    })
+
+    var reached: List<Int> = [-joint]
+    for x in 1..=width {
+      if reached.any(from => may_follow(stock, list, from, x, width)) { reached.push(x) }
+    }
+
+    (stretch, steps, bans) = (Stretch(-joint, width), steps_of(stock), Bans.of(list))
+    expect reached.last_where(x => x < width) == stretch.furthest_joint(steps, bans)
+    expect stretch.can_divide(steps, bans) == reached.has(width)
+
+    found = stretch.divide(steps, bans, [], (_, options) => options.pick(edit rng))
+    expect (found is not none) == reached.has(width)
+    ends = found else continue
+    stops = [-joint] + ends
+    for i in 1..stops.size {
+      expect may_follow(stock, list, stops[i - 1], stops[i], width)
+    }
+
+    divided += 1
+  }
+
+  expect 1000 < divided < 2700
+}
+
+fn may_follow(stock: Stock, bans: [Ban], from: Int, to: Int, width: Int) -> Bool {
+  may_lay(stock, from + stock.joint, to, width) and not bans.any(ban => ban.forbids(from, to))
 }

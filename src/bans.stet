@@ -1,0 +1,44 @@
+// Pairs of joints that may not follow each other, because of the piece that they'd leave.
+
+import ./positions { Positions, Range }
+
+// A joint in `from` may not be followed by one in `to`.
+pub data Ban { from: Range, to: Range } where from.last < to.first
+
+pub fn Ban.forbids(self, from: Int, to: Int) -> Bool { @from.has(from) and @to.has(to) }
+
+pub type Bans { list: List<Ban> }
+  claim every j in 0..@list.size {
+    every i in 0..j { @list[i].from.last <= @list[j].from.last }
+  }
+
+pub fn Bans.of(bans: [Ban]) -> Bans { Bans { list: bans.sorted_by(ban => ban.from.last) } }
+
+// Returns the only bans that can apply to a piece between these two joints.
+pub fn Bans.between(self, from: Int, to: Int) -> [Ban] {
+  rest = @list[@list.partition_point(ban => ban.from.last < from)..]
+  rest[..rest.partition_point(ban => ban.from.last < to)]
+}
+
+// Returns those of the landings that may follow a joint at `from`.
+pub fn Bans.allowed_after(self, from: Int, take landings: Positions) -> Positions {
+  nearby = @between(from, landings.last() else from)
+  if nearby.is_empty() { return landings }
+  landings.without(Positions.of(nearby.filter(ban => ban.from.has(from)).map(ban => ban.to)))
+}
+
+// Returns the bans between two joints, for a walk from right to left through negated positions.
+pub fn Bans.mirrored(self, from: Int, to: Int) -> Bans {
+  Bans.of(@between(from, to).map(ban => Ban { from: ban.to.negated(), to: ban.from.negated() }))
+}
+
+// Divides the positions between two joints into zones, in each of which the same bans apply to the
+// next joint. No ban forbids a piece that stays within a zone.
+pub fn Bans.zones(self, from: Int, to: Int) -> List<Range> {
+  var borders =
+    [from + 1, to] + @between(from, to).flat_map(ban => [ban.from.first, ban.from.last + 1])
+  borders.retain(border => border > from)
+  borders.sort()
+  borders.dedup()
+  List.filled_by(borders.size - 1, i => Range { first: borders[i], last: borders[i + 1] - 1 })
+}
