@@ -20,6 +20,10 @@ pub fn Bans.between(self, from: Int, to: Int) -> [Ban] {
   rest[..rest.partition_point(ban => ban.from.last < to)]
 }
 
+pub fn Bans.forbid(self, from: Int, to: Int) -> Bool {
+  @between(from, to).any(ban => ban.forbids(from, to))
+}
+
 // Returns those of the landings that may follow a joint at `from`.
 pub fn Bans.allowed_after(self, from: Int, take landings: Positions) -> Positions {
   nearby = @between(from, landings.last() else from)

@@ -2,14 +2,16 @@
 // beside a door, are left for the search to move, drop or add to.
 
 import random { Rng }
+import ./bans { Bans }
 import ./draft {
   Draft, Run, are_planned, is_row_planned, leaves_room, row_has_fixed, row_is_open_at,
 }
 import ./forks
+import ./gauge { Gauge }
 import ./job { BondRow }
 import ./layout { Defeat }
 import ./measures { Coordinate, Distance }
-import ./positions { Positions }
+import ./positions { Positions, Range }
 import ./rules
 import ./stock { Stock }
 import ./stretch { Steps, Stretch }
@@ -33,6 +35,7 @@ pub fn drafts(
   bond: [BondRow],
   origin: Coordinate,
   stock: Stock,
+  gauge: Gauge,
   min_stagger: Distance,
   freed: Size,
 ) -> List<List<Draft>> fails Defeat {
@@ -42,7 +45,7 @@ pub fn drafts(
   }
 
   var rows = List.filled_by(bands.size, row => bands[row].areas.map(area => {
-    draft_of(area, joints_in(area, bond[row % bond.size], origin, stock.joint), stock, freed)
+    draft_of(area, joints_in(area, bond[row % bond.size], origin, stock.joint), stock, gauge, freed)
   }))
 
   // Runs avoid the fixed joints above them as well as below, since those can't give way.
@@ -124,23 +127,26 @@ fn joints_in(area: Area, row: BondRow, origin: Coordinate, joint: Distance) -> L
   }
 }
 
-fn draft_of(area: Area, joints: [Int], stock: Stock, freed: Size) -> Draft {
+fn draft_of(area: Area, joints: [Int], stock: Stock, gauge: Gauge, freed: Size) -> Draft {
   claim result.from == area.left - stock.joint and result.to == area.right
   claim result.is_planned(stock)
 
   stops: List<Int> = [area.left - stock.joint] + joints + [Int(area.right)]
   allowed = stock.whole_or_cut_steps()
   slivers = forks.sliver_joints(area, stock)
+  bans = bans_in(area, joints, stock.joint, gauge)
 
   var is_free = List.filled_by(stops.size, i => min(i, stops.size - 1 - i) <= freed)
 
   // A joint that leaves a bad piece is freed, and so is the joint on each side of it.
   for i in 1..stops.size - 1 {
     fits = allowed.has(stops[i] - stops[i - 1]) and allowed.has(stops[i + 1] - stops[i])
-    if not fits or slivers.has(stops[i]) { is_free[i - 1..=i + 1].fill(true) }
+    if not fits or slivers.has(stops[i]) or is_to_blame(stops, i, bans) {
+      is_free[i - 1..=i + 1].fill(true)
+    }
   }
 
-  var draft = Draft { from: stops[0], to: stops[0] }, from = 0
+  var draft = Draft { from: stops[0], to: stops[0], bans }, from = 0
   for to in 1..stops.size {
     invariant 0 <= from < to and (to < stops.size or from == to - 1)
     invariant draft.from == stops[0] and draft.to == stops[from]
@@ -154,7 +160,9 @@ fn draft_of(area: Area, joints: [Int], stock: Stock, freed: Size) -> Draft {
     if from > 0 { draft.fixed.push(stops[from]) }
     draft.to = stops[to]
 
-    if to > from + 1 or not allowed.has(stops[to] - stops[from]) {
+    if to > from + 1
+        or not allowed.has(stops[to] - stops[from])
+        or bans.forbid(stops[from], stops[to]) {
       stretch = Stretch(stops[from], stops[to]).avoiding(slivers)
       draft.runs.push(Run {
         stretch,
@@ -167,6 +175,25 @@ fn draft_of(area: Area, joints: [Int], stock: Stock, freed: Size) -> Draft {
   }
 
   draft
+}
+
+// A bond doesn't give way for a thin strip, so only its own joints may hide one.
+fn bans_in(area: Area, joints: [Int], joint: Distance, gauge: Gauge) -> Bans {
+  strips = gauge.thin_strips(area)
+  var bans = gauge.bans_on_entering(area, strips)
+  if not strips.is_empty() {
+    hidden = Positions.of(joints.map(x => Range { first: x, last: x + joint - 1 }))
+    bans.append(gauge.bans_on_passing(area, strips.without(hidden)))
+  }
+
+  Bans.of(bans)
+}
+
+// Whether a piece beside this stop is banned, and would be however far away its other end was.
+fn is_to_blame(stops: [Int], index: Int, bans: Bans) -> Bool {
+  (first, joint, last) = (stops[0], stops[index], stops[stops.size - 1])
+  bans.between(stops[index - 1], stops[index + 1])
+    .any(ban => ban.forbids(first, joint) or ban.forbids(joint, last))
 }
 
 // Chooses the joint that follows the one at `at`. It keeps to the bond if it can, and otherwise

@@ -6,7 +6,7 @@ import ./measures { Coordinate, Line, Point, Rect }
 // The extent of a level side of a face. It may be a single point.
 pub data Side { left: Coordinate, right: Coordinate }
 
-fn Side.shared_with(self, other: Side) -> Side? {
+internal fn Side.shared_with(self, other: Side) -> Side? {
   (left, right) = (max(@left, other.left), min(@right, other.right))
   if left < right { Side { left, right } } else { none }
 }

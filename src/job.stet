@@ -27,6 +27,9 @@ pub data Job {
   min_stagger: Distance,
   // The least length to which a unit may be cut.
   min_cut: Length,
+  // The least height of a strip, as under a sill, and the least width of a leg, as beside a notch.
+  // Nothing is measured from a sloping edge.
+  min_thickness: Distance = 0,
   // The gap between two pieces of a row.
   joint: Distance = 0,
   // The gap between two rows, if it isn't the same as joint.

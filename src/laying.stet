@@ -3,6 +3,7 @@
 import random { Rng }
 import ./bond
 import ./draft { Draft, are_planned, are_staggered, is_row_laid, is_row_planned, row_has_joint }
+import ./gauge { Gauge }
 import ./job { Invalid, Job }
 import ./layout { Defeat, Layout, Row }
 import ./mix
@@ -67,14 +68,16 @@ fn find_joints(job: Job, bands: [Band], stock: Stock, edit rng: Rng) -> List<Lis
     every i in 1..result.size { are_staggered(result[i - 1], result[i], job.min_stagger) }
   }
 
+  gauge = Gauge(job)
   match job.pattern {
-    :mix(_) => search.choose_joints(mix.drafts(bands, stock), job, stock, edit rng)
+    :mix(_) => search.choose_joints(mix.drafts(bands, stock, gauge), job, stock, edit rng)
     :bond(rows) => {
       origin = outline.bounds(job.outline).left
-      strict = bond.drafts(bands, rows, origin, stock, job.min_stagger, freed: 0)
+      strict = bond.drafts(bands, rows, origin, stock, gauge, job.min_stagger, freed: 0)
       search.choose_joints(strict, job, stock, edit rng) catch Defeat(_) {
         // A sliver's neighbours may have to move too, as they often do along a gable.
-        loose = bond.drafts(bands, rows, origin, stock, job.min_stagger, freed: bond.most_freed)
+        loose =
+          bond.drafts(bands, rows, origin, stock, gauge, job.min_stagger, freed: bond.most_freed)
         search.choose_joints(loose, job, stock, edit rng)
       }
     }

@@ -1,8 +1,10 @@
 // A random mix has whole units all along each span, apart from the pieces at its two ends.
 
 import random { Rng }
+import ./bans { Bans }
 import ./draft { Draft, Run, are_planned }
 import ./forks
+import ./gauge { Gauge }
 import ./job { Unit }
 import ./positions { Positions }
 import ./stock { Stock }
@@ -15,21 +17,22 @@ pub fn steps(stock: Stock) -> Steps {
   Steps { outer: stock.whole_or_cut_steps(), inner: stock.whole_steps() }
 }
 
-pub fn drafts(bands: [Band], stock: Stock) -> List<List<Draft>> {
+pub fn drafts(bands: [Band], stock: Stock, gauge: Gauge) -> List<List<Draft>> {
   claim are_planned(result, bands, stock)
   claim every row in result {
     every draft in row { draft.fixed.is_empty() }
   }
 
-  bands.map(band => band.areas.map(area => draft_of(area, stock)))
+  bands.map(band => band.areas.map(area => draft_of(area, stock, gauge)))
 }
 
-fn draft_of(area: Area, stock: Stock) -> Draft {
+fn draft_of(area: Area, stock: Stock, gauge: Gauge) -> Draft {
   claim result.from == area.left - stock.joint and result.to == area.right
   claim result.is_planned(stock) and result.fixed.is_empty()
 
   stretch = Stretch(area.left - stock.joint, area.right).avoiding(forks.sliver_joints(area, stock))
-  Draft { from: stretch.from, to: stretch.to, runs: [Run { stretch }] }
+  bans = Bans.of(gauge.bans_on_entering(area, gauge.thin_strips(area)))
+  Draft { from: stretch.from, to: stretch.to, runs: [Run { stretch }], bans }
 }
 
 // Chooses the joint that follows the one at `at`.

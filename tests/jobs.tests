@@ -60,3 +60,9 @@ pub fn lay(job: Job, seed: Int = 1) -> Layout {
 pub fn lengths(row: Row) -> List<Int> {
   row.spans.flat_map(span => span.pieces.map(piece => piece.length()))
 }
+
+// Returns the heights of a row's faces, each once.
+pub fn heights(row: Row) -> List<Int> {
+  faces = row.spans.flat_map(span => span.pieces.flat_map(piece => piece.faces))
+  Set.of(faces.map(face => face.bounds.top - face.bounds.bottom)).keys()
+}

@@ -1,0 +1,79 @@
+import courses { Defeat, Job }
+import ./jobs { brick_wall, heights, laminate_floor, lay, lengths, stone_wall }
+import ../src/shapes { points, rect }
+
+fn bricks(openings: [courses.Rect]) -> Job {
+  Job { ..brick_wall(1115, 290), openings, min_thickness: 20 }
+}
+
+test "the last row may be as thin as the minimum, and no thinner" {
+  job = laminate_floor(4000, 3075)
+  rows = lay(Job { ..job, min_thickness: 3 }).rows
+  expect rows.size == 17 and heights(rows[16]) == [3]
+  expect lay(Job { ..job, min_thickness: each(4, 50) }) fails Defeat {
+    row: 16,
+    left: 0,
+    right: 4000,
+    reason: :nothing_fits,
+  }
+}
+
+test "a row of full height is no strip, but a ripped one is" {
+  job = Job { ..brick_wall(1115, 290), min_thickness: 100 }
+  expect lay(job) == lay(brick_wall(1115, 290))
+  expect lay(Job { ..job, first_row_rip: 1 }) fails Defeat {
+    row: 0,
+    left: 0,
+    right: 1115,
+    reason: :nothing_fits,
+  }
+}
+
+test "an opening that leaves a thin L of brick defeats its row" {
+  expect lay(bricks([rect(1, 1, 439, 99)])) fails Defeat {
+    row: 0,
+    left: 0,
+    right: 1115,
+    reason: :nothing_fits,
+  }
+}
+
+test "a defeat takes in the whole strip under a sill, over a lintel or between two openings" {
+  openings: List<courses.Rect> = each(
+    [rect(3000, 169, 4200, 290)],
+    [rect(3000, 0, 4200, 196)],
+    [rect(3000, 0, 4200, 170), rect(3000, 189, 4200, 290)],
+  )
+
+  expect lay(Job { ..brick_wall(8990, 290), openings, min_thickness: 20 }) fails Defeat {
+    row: 2,
+    left: 2475,
+    right: 4715,
+    reason: :nothing_fits,
+  }
+}
+
+test "a strip is measured whole, whatever else slices its row" {
+  job = bricks([rect(100, 20, 300, 290), rect(500, 0, 600, 10), rect(730, 0, 830, 15)])
+  expect lay(job) == lay(Job { ..job, min_thickness: 0 })
+}
+
+test "no strip is measured from a slope, even one that's drawn level" {
+  (low, high) = each((3000, 3040), (2881, 2882), (2870, 2890))
+  job = Job { ..laminate_floor(1, 1), outline: points([(0, 0), (5000, 0), (5000, high), (0, low)]) }
+  expect lay(Job { ..job, min_thickness: 50 }) == lay(job)
+}
+
+test "a weep hole leaves no strip if it's in one of the bond's own joints" {
+  expect lay(bricks([rect(440, 5, 450, 65)])).rows.map(lengths) == lay(bricks([])).rows.map(lengths)
+  expect lay(bricks([rect(300, 5, 310, 65)])) fails Defeat { row: 0, reason: :nothing_fits, .. }
+}
+
+test "a mix puts a joint at a weep hole, if a joint is wide enough" {
+  job = Job { ..stone_wall(2000, 90), openings: [rect(700, 5, 710, 90)], min_thickness: 20 }
+  expect lay(job, each(0..5)).pieces().any(piece => piece.right == 700)
+  expect lay(Job { ..job, openings: [rect(700, 5, 711, 90)] }) fails Defeat {
+    reason: :nothing_fits,
+    ..,
+  }
+}
