@@ -180,7 +180,7 @@ fn draft_of(area: Area, joints: [Int], stock: Stock, gauge: Gauge, freed: Size) 
 // A bond doesn't give way for a thin strip, so only its own joints may hide one.
 fn bans_in(area: Area, joints: [Int], joint: Distance, gauge: Gauge) -> Bans {
   strips = gauge.thin_strips(area)
-  var bans = gauge.bans_on_entering(area, strips)
+  var bans = gauge.bans_on_thin_legs(area) + gauge.bans_on_entering(area, strips)
   if not strips.is_empty() {
     hidden = Positions.of(joints.map(x => Range { first: x, last: x + joint - 1 }))
     bans.append(gauge.bans_on_passing(area, strips.without(hidden)))

@@ -137,6 +137,11 @@ pub fn Face.corners(self) -> List<Point> {
   corners
 }
 
+// Whether the part between two upright lines is drawn with ends that have some height in common.
+internal fn Face.has_facing_ends(self, left: Coordinate, right: Coordinate) -> Bool {
+  max(@lowest_at(left).y, @lowest_at(right).y) < min(@highest_at(left).y, @highest_at(right).y)
+}
+
 // These say that a point is on the trapezoid's border, or less than one measure below or above it.
 spec fn Face.is_near_bottom(self, point: Point) -> Bool {
   is_inset(point.y - @bounds.bottom, @lower, @upper, @bounds.top - @bounds.bottom, point.x)

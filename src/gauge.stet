@@ -3,14 +3,41 @@
 import ./bans { Ban }
 import ./face { Face, Side }
 import ./job { Job }
-import ./measures { Coordinate, Distance, Length }
+import ./measures { Coordinate, Distance, Length, Rect }
+import ./outline
 import ./positions { Positions, Range }
 import ./surface { Area }
 
-pub type Gauge { min_thickness: Distance, row_height: Length, joint: Distance }
+pub type Gauge {
+  min_thickness: Distance,
+  row_height: Length,
+  joint: Distance,
+  // The upright edges of the outline, and of the openings, by their x.
+  walls: Map<Coordinate, List<Upright>>,
+  jambs: Map<Coordinate, List<Upright>>,
+}
+
+data Upright { x: Coordinate, bottom: Coordinate, top: Coordinate }
 
 pub fn Gauge.new(job: Job) -> Gauge {
-  Gauge { min_thickness: job.min_thickness, row_height: job.row_height, joint: job.joint }
+  walls = outline.edges(job.outline).filter(edge => edge.from.x == edge.to.x).map(edge => Upright {
+    x: edge.from.x,
+    bottom: min(edge.from.y, edge.to.y),
+    top: max(edge.from.y, edge.to.y),
+  })
+
+  jambs = job.openings.flat_map(opening => [
+    Upright { x: opening.left, bottom: opening.bottom, top: opening.top },
+    Upright { x: opening.right, bottom: opening.bottom, top: opening.top },
+  ])
+
+  Gauge {
+    min_thickness: job.min_thickness,
+    row_height: job.row_height,
+    joint: job.joint,
+    walls: walls.group_by(wall => wall.x),
+    jambs: jambs.group_by(jamb => jamb.x),
+  }
 }
 
 // An area's faces between two levels, and the columns in which they reach each of those.
@@ -75,4 +102,64 @@ pub fn Gauge.bans_on_passing(self, area: Area, strips: Positions) -> List<Ban> {
     from: Range { first: area.left - @joint, last: strip.first },
     to: Range { first: strip.first + 1, last: area.right },
   })
+}
+
+// A leg is a piece's share of a face, where the piece carries on past an upright side of that face.
+pub fn Gauge.bans_on_thin_legs(self, area: Area) -> List<Ban> {
+  if @min_thickness == 0 { return [] }
+
+  // An edge that goes through several layers gives the same ban in each.
+  var bans = Set<Ban>()
+  for face in area.faces {
+    if @ban_at_left(area, face) is some(ban) { bans.add(ban) }
+    if @ban_at_right(area, face) is some(ban) { bans.add(ban) }
+  }
+
+  bans.keys()
+}
+
+// A piece that begins before this face may not end just inside it.
+fn Gauge.ban_at_left(self, area: Area, face: Face) -> Ban? {
+  Rect { left, bottom, .. } = face.bounds
+  if left == area.left or not @is_upright(left, bottom) { return none }
+
+  reach = @widest_thin_leg(face).partition_point(i => face.has_facing_ends(left, left + i + 1))
+  last: Int = if @is_thin_pier(face) { area.right } else { min(left + reach, area.right - 1) }
+  Ban {
+    from: Range { first: area.left - @joint, last: left - 1 - @joint },
+    to: Range { first: left + 1, last },
+  }
+}
+
+// A piece that ends after this face may not begin just inside it.
+fn Gauge.ban_at_right(self, area: Area, face: Face) -> Ban? {
+  Rect { right, bottom, .. } = face.bounds
+  if right == area.right or not @is_upright(right, bottom) { return none }
+
+  reach = @widest_thin_leg(face).partition_point(i => face.has_facing_ends(right - i - 1, right))
+  first: Int = if @is_thin_pier(face) { area.left } else { max(right - reach, area.left + 1) }
+  Ban {
+    from: Range { first: first - @joint, last: right - 1 - @joint },
+    to: Range { first: right + 1, last: area.right },
+  }
+}
+
+fn Gauge.widest_thin_leg(self, face: Face) -> Int {
+  min(@min_thickness - 1, face.bounds.right - face.bounds.left)
+}
+
+// Whether even the whole face would be a thin leg.
+fn Gauge.is_thin_pier(self, face: Face) -> Bool {
+  Rect { left, bottom, right, .. } = face.bounds
+  right - left < @min_thickness
+    and @is_upright(left, bottom)
+    and @is_upright(right, bottom)
+    and face.has_facing_ends(left, right)
+}
+
+// Whether an upright edge goes up from this point. A face can't tell, since rounding may stand a
+// steep slope upright. An edge that the outline retraces bounds nothing.
+fn Gauge.is_upright(self, x: Coordinate, y: Coordinate) -> Bool {
+  (@jambs.get(x) is some(jambs) and jambs.any(jamb => jamb.bottom <= y < jamb.top))
+    or (@walls.get(x) is some(walls) and walls.count(wall => wall.bottom <= y < wall.top) % 2 == 1)
 }

@@ -31,7 +31,8 @@ fn draft_of(area: Area, stock: Stock, gauge: Gauge) -> Draft {
   claim result.is_planned(stock) and result.fixed.is_empty()
 
   stretch = Stretch(area.left - stock.joint, area.right).avoiding(forks.sliver_joints(area, stock))
-  bans = Bans.of(gauge.bans_on_entering(area, gauge.thin_strips(area)))
+  strips = gauge.thin_strips(area)
+  bans = Bans.of(gauge.bans_on_thin_legs(area) + gauge.bans_on_entering(area, strips))
   Draft { from: stretch.from, to: stretch.to, runs: [Run { stretch }], bans }
 }
 

@@ -69,7 +69,11 @@ fn measure(seed: Int, make_job: fn(edit Rng) -> Job) -> Bool {
   var rng = random.new(seed)
   job = make_job(edit rng)
   layout = lay(job, seed) catch Defeat(_) { return false }
+  measure_layout(job, layout, edit rng)
+  true
+}
 
+pub fn measure_layout(job: Job, layout: Layout, edit rng: Rng) {
   for index in 1..layout.rows.size {
     (below, above) = (joints(layout.rows[index - 1]), joints(layout.rows[index]))
     expect below.all(a => above.all(b => (a - b).abs() >= job.min_stagger))
@@ -93,7 +97,6 @@ fn measure(seed: Int, make_job: fn(edit Rng) -> Job) -> Bool {
 
   expect layout.counts().sum(count => count.total()) == layout.pieces().size
   expect layout.counts() == recount(job, layout)
-  true
 }
 
 fn is_whole(job: Job, piece: Piece) -> Bool {
@@ -143,7 +146,7 @@ fn measure_marks(piece: Piece, unit: Rect) {
   expect Set.of(marked) == to_saw and marked.size == to_saw.size
 }
 
-fn border_of(piece: Piece) -> List<(Point, Point)> {
+pub fn border_of(piece: Piece) -> List<(Point, Point)> {
   piece.faces.flat_map(face => steps_along(sides(face.corners())))
 }
 

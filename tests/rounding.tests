@@ -131,7 +131,7 @@ fn is_in_joint(job: Job, layout: Layout, x: F64, y: F64) -> Bool {
 }
 
 // Whether a sloping edge comes within half a measure of the point along the row, and one across it.
-fn is_near_slope(job: Job, x: F64, y: F64) -> Bool {
+pub fn is_near_slope(job: Job, x: F64, y: F64) -> Bool {
   sides(job.outline).any(((a, b)) => {
     if a.x == b.x or a.y == b.y { return false }
     (along, across) = (part_within(a.x, b.x, x, 0.5), part_within(a.y, b.y, y, 1.0))

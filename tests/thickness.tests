@@ -77,3 +77,56 @@ test "a mix puts a joint at a weep hole, if a joint is wide enough" {
     ..,
   }
 }
+
+fn first_ends(job: Job) -> List<Int> {
+  lay(job).rows[0].spans[0].pieces.map(piece => Int(piece.right))
+}
+
+test "a bond gives way for a thin leg, and is kept in the other rows" {
+  job = bricks([rect(455, 30, 800, 215)])
+  unlimited = Job { ..job, min_thickness: 0 }
+  expect first_ends(unlimited) == [215, 440, 665, 890, 1115]
+  expect first_ends(job) == [215, 425, 485, 665, 890, 1115]
+  expect lay(job).rows[1..] == lay(unlimited).rows[1..]
+}
+
+test "a leg may be exactly as narrow as the minimum, on either side of a notch" {
+  expect first_ends(bricks([each(rect(470, 30, 800, 215), rect(700, 30, 870, 65))]))
+    == [215, 440, 665, 890, 1115]
+  expect first_ends(bricks([rect(469, 30, 600, 65)])) == [215, 439, 499, 665, 890, 1115]
+  expect first_ends(bricks([rect(700, 30, 871, 65)])) == [215, 440, 665, 871, 931, 1115]
+}
+
+test "a leg at the end of a span defeats its row, unless it can be a piece by itself" {
+  job = bricks([rect(10, 30, 100, 65)])
+  expect lay(job) fails Defeat { row: 0, left: 0, reason: :nothing_fits, .. }
+  expect first_ends(Job { ..job, min_cut: 10 }) == [10, 215, 440, 665, 890, 1115]
+}
+
+test "a joint can cure a leg between two notches, if it's as wide" {
+  job = bricks([rect(300, 30, 400, 65), rect(410, 30, 500, 65)])
+  expect first_ends(job).has(400)
+  expect lay(Job { ..job, openings: [job.openings[0], rect(411, 30, 500, 65)] }) fails Defeat {
+    row: 0,
+    reason: :nothing_fits,
+    ..,
+  }
+}
+
+test "a short piece isn't a leg" {
+  job = Job { ..brick_wall(680, 65), min_cut: 5, min_thickness: 20 }
+  expect first_ends(job) == [215, 440, 665, 680]
+}
+
+test "no leg is measured from a slope, even one that's drawn upright" {
+  job = Job {
+    ..bricks([rect(10, 30, 100, 65)]),
+    outline: points([(0, 0), (1115, 0), (1115, 290), (1, 290)]),
+  }
+
+  expect lay(job) == lay(Job { ..job, min_thickness: 0 })
+
+  // Nor is one measured from an upright edge that the outline retraces.
+  retraced = Job { ..job, outline: points([(0, 0), (0, 290)]) + job.outline }
+  expect lay(retraced) == lay(job)
+}
