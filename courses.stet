@@ -4,7 +4,6 @@
 pub module
 
 import random { Rng }
-import ./src/cells
 import ./src/face
 import ./src/job as input
 import ./src/laying
@@ -26,6 +25,7 @@ pub type Unit = input.Unit
 pub type Invalid = input.Invalid
 
 pub type Layout = layout.Layout
+pub type RippedLayout = layout.RippedLayout
 pub type Row = layout.Row
 pub type Span = layout.Span
 pub type Piece = layout.Piece
@@ -36,37 +36,22 @@ pub type Reason = layout.Reason
 
 // Lays every row within the job's limits, or fails with the row that it couldn't lay.
 pub fn lay(job: Job, edit rng: Rng) -> Layout fails Invalid | Defeat uses nothing {
-  claim if succeeds { rules.are_stacked(result.rows.map(row => row.bottom), job) }
-  claim if succeeds {
-    every row in result.rows {
-      row.top == row.bottom + job.row_height and rules.holds_its_faces(row)
-    }
-  }
-
-  claim if succeeds {
-    every row in result.rows {
-      rules.leaves_nothing_bare(row, job) and rules.stays_inside(row, cells.sides(job.outline))
-    }
-  }
-
-  claim if succeeds {
-    every row in result.rows {
-      every span in row.spans {
-        rules.is_filled(span, job.joint)
-          and rules.avoids_openings(span, job.openings)
-          and rules.is_made_from(span, job.pattern)
-          and rules.has_fair_lengths(span, job.min_cut)
-      }
-    }
-  }
-
-  claim if succeeds {
-    every i in 1..result.rows.size {
-      rules.is_staggered(result.rows[i - 1], result.rows[i], job.min_stagger)
-    }
-  }
+  claim if succeeds { rules.are_kept(result, job) }
 
   laying.lay(job, edit rng)
+}
+
+// Lays the job as lay does or, if that's defeated, with the smallest other first_row_rip that
+// serves. If row_height is over 256, it only tries 256 evenly spaced rips. If none serves, it fails
+// with the defeat of the job's own rip.
+pub fn lay_finding_rip(job: Job, edit rng: Rng) -> RippedLayout fails Invalid | Defeat
+    uses nothing {
+  claim if succeeds {
+    result.first_row_rip < job.row_height
+      and rules.are_kept(result.layout, Job { ..job, first_row_rip: result.first_row_rip })
+  }
+
+  laying.lay_finding_rip(job, edit rng)
 }
 
 // A bond of one unit, in which each row is moved along so that the joints line up again after this

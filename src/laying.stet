@@ -2,10 +2,11 @@
 
 import random { Rng }
 import ./bond
+import ./cells
 import ./draft { Draft, are_planned, are_staggered, is_row_laid, is_row_planned, row_has_joint }
 import ./gauge { Gauge }
 import ./job { Invalid, Job }
-import ./layout { Defeat, Layout, Row }
+import ./layout { Defeat, Layout, RippedLayout, Row }
 import ./mix
 import ./outline
 import ./pieces
@@ -13,10 +14,43 @@ import ./rules
 import ./search
 import ./stock { Stock }
 import ./surface { Band }
-import ./measures { Line, Rect }
+import ./measures { Distance, Line, Rect }
 
 pub fn lay(job: Job, edit rng: Rng) -> Layout fails Invalid | Defeat {
   job.validate()
+  lay_valid(job, edit rng)
+}
+
+const most_rips = 256
+
+pub fn lay_finding_rip(job: Job, edit rng: Rng) -> RippedLayout fails Invalid | Defeat {
+  // A large outline is slow to check, so that's only done once.
+  job.validate()
+
+  // Every rip gets the same random numbers, so that lay can repeat the layout.
+  unused = copy rng
+  layout = lay_valid(job, edit rng) catch Defeat(defeat) {
+    count = min(job.row_height, most_rips)
+    for i in 0..count {
+      first_row_rip: Distance = i * job.row_height / count
+      if first_row_rip == job.first_row_rip { continue }
+
+      var numbers = copy unused
+      other = lay_valid(Job { ..job, first_row_rip }, edit numbers) catch Defeat(_) { continue }
+      rng = numbers
+      return RippedLayout { layout: other, first_row_rip }
+    }
+
+    fail defeat
+  }
+
+  RippedLayout { layout, first_row_rip: job.first_row_rip }
+}
+
+fn lay_valid(job: Job, edit rng: Rng) -> Layout fails Defeat {
+  proved require outline.has_height(job.outline) and cells.are_uncrossed(cells.sides(job.outline))
+  claim if succeeds { rules.are_kept(result, job) }
+
   stock = Stock { lengths: job.pattern.lengths(), joint: job.joint, min_cut: job.min_cut }
   bands = surface.bands(job)
   drafts = find_joints(job, bands, stock, edit rng)

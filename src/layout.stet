@@ -1,10 +1,13 @@
 // What a caller gets back.
 
 import ./face { Face }
-import ./measures { Coordinate, Length, Line }
+import ./measures { Coordinate, Distance, Length, Line }
 
 // The rows go from the lowest up.
 pub data Layout { rows: List<Row> }
+
+// A layout, and the rip with which it was laid.
+pub data RippedLayout { layout: Layout, first_row_rip: Distance }
 
 // Borrows every piece, row by row.
 pub fn Layout.pieces(self) -> List<read Piece> {

@@ -3,8 +3,28 @@
 import ./cells
 import ./face { Face, cover, stay_inside }
 import ./job { Job, Pattern }
-import ./layout { Piece, Row, Span }
+import ./layout { Layout, Piece, Row, Span }
 import ./measures { Line, Point, Rect }
+
+pub spec fn are_kept(layout: Layout, job: Job) -> Bool {
+  rows = layout.rows
+  are_stacked(rows.map(row => row.bottom), job)
+    and (every row in rows {
+      row.top == row.bottom + job.row_height and holds_its_faces(row)
+    })
+    and (every row in rows {
+      leaves_nothing_bare(row, job) and stays_inside(row, cells.sides(job.outline))
+    })
+    and (every row in rows {
+      every span in row.spans {
+        is_filled(span, job.joint)
+          and avoids_openings(span, job.openings)
+          and is_made_from(span, job.pattern)
+          and has_fair_lengths(span, job.min_cut)
+      }
+    })
+    and every i in 1..rows.size { is_staggered(rows[i - 1], rows[i], job.min_stagger) }
+}
 
 // Rows that have these bottoms start at the outline's lowest point, less the rip, and go on for as
 // long as any of the outline is left.
