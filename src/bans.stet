@@ -1,5 +1,6 @@
 // Pairs of joints that may not follow each other, because of the piece that they'd leave.
 
+import ./measures { Coordinate }
 import ./positions { Positions, Range }
 
 // A joint in `from` may not be followed by one in `to`.
@@ -12,22 +13,65 @@ pub type Bans { list: List<Ban> }
     every i in 0..j { @list[i].from.last <= @list[j].from.last }
   }
 
-pub fn Bans.of(bans: [Ban]) -> Bans { Bans { list: bans.sorted_by(ban => ban.from.last) } }
+pub spec fn Bans.rule_out(self, from: Int, to: Int) -> Bool { any_forbids(@list, from, to) }
+
+pub spec fn any_forbids(bans: [Ban], from: Int, to: Int) -> Bool {
+  any ban in bans {
+    ban.from.first <= from <= ban.from.last and ban.to.first <= to <= ban.to.last
+  }
+}
+
+// Whether they allow the pieces that follow a joint at from, and have these right ends.
+pub spec fn Bans.allow_ends(self, from: Int, ends: [Int]) -> Bool {
+  every i in 0..ends.size {
+    not @rule_out(if i == 0 { from } else { ends[i - 1] }, ends[i])
+  }
+}
+
+// Whether they allow every piece that these joints leave between the joints at from and to.
+pub spec fn Bans.allow_joints(self, from: Int, joints: [Coordinate], to: Int) -> Bool {
+  every i in 0..=joints.size {
+    left: Int = if i == 0 { from } else { joints[i - 1] }
+    right: Int = if i == joints.size { to } else { joints[i] }
+    not @rule_out(left, right)
+  }
+}
+
+pub fn Bans.of(bans: [Ban]) -> Bans {
+  claim every from: Int {
+    every to: Int { result.rule_out(from, to) == any_forbids(bans, from, to) }
+  }
+
+  Bans { list: bans.sorted_by(ban => ban.from.last) }
+}
+
+pub fn Bans.is_empty(self) -> Bool { @list.is_empty() }
 
 // Returns the only bans that can apply to a piece between these two joints.
 pub fn Bans.between(self, from: Int, to: Int) -> [Ban] {
+  claim every end: Int {
+    if end <= to { any_forbids(result, from, end) == @rule_out(from, end) }
+  }
+
   rest = @list[@list.partition_point(ban => ban.from.last < from)..]
   rest[..rest.partition_point(ban => ban.from.last < to)]
 }
 
 pub fn Bans.forbid(self, from: Int, to: Int) -> Bool {
-  @between(from, to).any(ban => ban.forbids(from, to))
+  claim result == @rule_out(from, to)
+
+  not @is_empty() and @between(from, to).any(ban => ban.forbids(from, to))
 }
 
 // Returns those of the landings that may follow a joint at `from`.
 pub fn Bans.allowed_after(self, from: Int, take landings: Positions) -> Positions {
+  claim every to: Int {
+    if result.holds(to) { (old landings).holds(to) and not @rule_out(from, to) }
+  }
+
+  if @is_empty() { return landings }
+
   nearby = @between(from, landings.last() else from)
-  if nearby.is_empty() { return landings }
   landings.without(Positions.of(nearby.filter(ban => ban.from.has(from)).map(ban => ban.to)))
 }
 

@@ -191,6 +191,8 @@ fn bans_in(area: Area, joints: [Int], joint: Distance, gauge: Gauge) -> Bans {
 
 // Whether a piece beside this stop is banned, and would be however far away its other end was.
 fn is_to_blame(stops: [Int], index: Int, bans: Bans) -> Bool {
+  if bans.is_empty() { return false }
+
   (first, joint, last) = (stops[0], stops[index], stops[stops.size - 1])
   bans.between(stops[index - 1], stops[index + 1])
     .any(ban => ban.forbids(first, joint) or ban.forbids(joint, last))

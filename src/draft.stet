@@ -35,6 +35,10 @@ pub fn Draft.joints(self) -> List<Coordinate> {
     if @is_laid(stock) { stock.fills(@from, result, @to) }
   }
 
+  claim every stock: Stock {
+    if @is_laid(stock) { @bans.allow_joints(@from, result, @to) }
+  }
+
   var joints = List<Coordinate>(), next = 0
   for gap in 0..@fixed.size + 1 {
     invariant every i, run in @runs { (i < next) == (run.fixed_before < gap) }
@@ -44,14 +48,19 @@ pub fn Draft.joints(self) -> List<Coordinate> {
     }
 
     invariant every stock: Stock {
-      if gap > 0 and @is_laid(stock) { stock.fills(@from, joints, @stop(gap)) }
+      if gap > 0 and @is_laid(stock) {
+        stock.fills(@from, joints, @stop(gap)) and @bans.allow_joints(@from, joints, @stop(gap))
+      }
     }
 
     if gap > 0 { joints.push(@fixed[gap - 1]) }
     if @runs.get(next) is some(run) and run.fixed_before == gap {
       for i in 0..run.ends.size - 1 {
         invariant every stock: Stock {
-          if @is_laid(stock) { stock.fills(@from, joints, run.ends[i]) }
+          if @is_laid(stock) {
+            stock.fills(@from, joints, run.ends[i])
+              and @bans.allow_joints(@from, joints, run.ends[i])
+          }
         }
 
         joints.push(run.ends[i])
@@ -82,13 +91,16 @@ pub spec fn Draft.is_planned(self, stock: Stock) -> Bool {
       run.stretch.from == @stop(run.fixed_before) and run.stretch.to == @stop(run.fixed_before + 1)
     })
     and every gap in 0..=@fixed.size {
-      stock.supplies(@stop(gap + 1) - @stop(gap) - stock.joint)
+      (stock.supplies(@stop(gap + 1) - @stop(gap) - stock.joint)
+          and not @bans.rule_out(@stop(gap), @stop(gap + 1)))
         or any run in @runs { run.fixed_before == gap }
     }
 }
 
 pub spec fn Draft.is_laid(self, stock: Stock) -> Bool {
-  @is_planned(stock) and every run in @runs { run.stretch.is_divided_by(run.ends, stock) }
+  @is_planned(stock) and every run in @runs {
+    run.stretch.is_divided_by(run.ends, stock) and @bans.allow_ends(run.stretch.from, run.ends)
+  }
 }
 
 pub spec fn Draft.has_joint(self, x: Int) -> Bool {
@@ -158,6 +170,7 @@ pub spec fn Draft.has_plan_of(self, other: Draft) -> Bool {
   @from == other.from
     and @to == other.to
     and @fixed == other.fixed
+    and identical(@bans, other.bans)
     and @runs.size == other.runs.size
     and every i in 0..@runs.size {
       @runs[i].fixed_before == other.runs[i].fixed_before

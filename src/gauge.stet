@@ -13,13 +13,16 @@ pub type Gauge {
   row_height: Length,
   joint: Distance,
   // The upright edges of the outline, and of the openings, by their x.
-  walls: Map<Coordinate, List<Upright>>,
-  jambs: Map<Coordinate, List<Upright>>,
+  walls: Map<Coordinate, List<Upright>> = Map(),
+  jambs: Map<Coordinate, List<Upright>> = Map(),
 }
 
 data Upright { x: Coordinate, bottom: Coordinate, top: Coordinate }
 
 pub fn Gauge.new(job: Job) -> Gauge {
+  Job { min_thickness, row_height, joint, .. } = job
+  if min_thickness == 0 { return Gauge { min_thickness, row_height, joint } }
+
   walls = outline.edges(job.outline).filter(edge => edge.from.x == edge.to.x).map(edge => Upright {
     x: edge.from.x,
     bottom: min(edge.from.y, edge.to.y),
@@ -32,9 +35,9 @@ pub fn Gauge.new(job: Job) -> Gauge {
   ])
 
   Gauge {
-    min_thickness: job.min_thickness,
-    row_height: job.row_height,
-    joint: job.joint,
+    min_thickness,
+    row_height,
+    joint,
     walls: walls.group_by(wall => wall.x),
     jambs: jambs.group_by(jamb => jamb.x),
   }
@@ -69,6 +72,10 @@ fn columns(sides: [Side]) -> Positions {
 // Returns the columns in which a piece would have a thin strip. It goes by the shapes that faces
 // store, since their drawn corners can make a shallow slope look level.
 pub fn Gauge.thin_strips(self, area: Area) -> Positions {
+  claim every x: Int {
+    if @min_thickness == 0 { not result.holds(x) }
+  }
+
   if @min_thickness == 0 { return Positions.of([]) }
 
   least = min(@min_thickness, @row_height)
@@ -80,7 +87,12 @@ pub fn Gauge.thin_strips(self, area: Area) -> Positions {
     for last in first..layers.size {
       if layers[last].top - start.bottom >= least or rising.is_empty() { break }
       rising = rising.intersection(layers[last].solid)
-      ended = if layers.get(last + 1) is some(above) { rising.without(above.lower) } else { rising }
+      ended = if layers.get(last + 1) is some(above) {
+        rising.without(above.lower)
+      } else {
+        copy rising
+      }
+
       found.extend(ended.ranges)
     }
   }

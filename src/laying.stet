@@ -24,6 +24,11 @@ pub fn lay(job: Job, edit rng: Rng) -> Layout fails Invalid | Defeat {
 const most_rips = 256
 
 pub fn lay_finding_rip(job: Job, edit rng: Rng) -> RippedLayout fails Invalid | Defeat {
+  claim if succeeds {
+    result.first_row_rip < job.row_height
+      and rules.are_kept(result.layout, Job { ..job, first_row_rip: result.first_row_rip })
+  }
+
   // A large outline is slow to check, so that's only done once.
   job.validate()
 
@@ -31,14 +36,15 @@ pub fn lay_finding_rip(job: Job, edit rng: Rng) -> RippedLayout fails Invalid | 
   unused = copy rng
   layout = lay_valid(job, edit rng) catch Defeat(defeat) {
     count = min(job.row_height, most_rips)
+    var ripped = copy job
     for i in 0..count {
-      first_row_rip: Distance = i * job.row_height / count
-      if first_row_rip == job.first_row_rip { continue }
+      ripped.first_row_rip = i * job.row_height / count
+      if ripped.first_row_rip == job.first_row_rip { continue }
 
       var numbers = copy unused
-      other = lay_valid(Job { ..job, first_row_rip }, edit numbers) catch Defeat(_) { continue }
+      other = lay_valid(ripped, edit numbers) catch Defeat(_) { continue }
       rng = numbers
-      return RippedLayout { layout: other, first_row_rip }
+      return RippedLayout { layout: other, first_row_rip: ripped.first_row_rip }
     }
 
     fail defeat

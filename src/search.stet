@@ -1,6 +1,7 @@
 // Chooses the joints of every run, from the lowest row up, and backs up when a run can't be laid.
 
 import random { Rng }
+import ./bans { Bans }
 import ./bond
 import ./draft {
   Draft, Run, are_staggered, have_same_plan, is_row_laid, leaves_room, row_has_joint,
@@ -111,14 +112,14 @@ fn lay_row(
 ) -> Place? {
   claim have_same_plan(drafts, old drafts)
   claim if result is none {
-    every draft in drafts { are_laid(draft.runs, steps, blocked) }
+    every draft in drafts { are_laid(draft.runs, steps, draft.bans, blocked) }
   }
 
   for done, edit draft in drafts {
-    invariant every i in 0..done { are_laid(drafts[i].runs, steps, blocked) }
+    invariant every i in 0..done { are_laid(drafts[i].runs, steps, drafts[i].bans, blocked) }
 
     for index, edit run in draft.runs {
-      invariant are_laid(draft.runs[..index], steps, blocked)
+      invariant are_laid(draft.runs[..index], steps, draft.bans, blocked)
 
       stretch = run.stretch.avoiding(blocked)
       ends = stretch.divide(steps, draft.bans, run.ends, (at, options) => {
@@ -139,11 +140,13 @@ fn lay_row(
   none
 }
 
-spec fn are_laid(runs: [Run], steps: Steps, blocked: Positions) -> Bool {
+spec fn are_laid(runs: [Run], steps: Steps, bans: Bans, blocked: Positions) -> Bool {
   every run in runs {
-    (every i in 0..run.ends.size - 1 { not blocked.holds(run.ends[i]) }) and every stock: Stock {
-      if steps.come_from(stock) { run.stretch.is_divided_by(run.ends, stock) }
-    }
+    bans.allow_ends(run.stretch.from, run.ends)
+      and (every i in 0..run.ends.size - 1 { not blocked.holds(run.ends[i]) })
+      and every stock: Stock {
+        if steps.come_from(stock) { run.stretch.is_divided_by(run.ends, stock) }
+      }
   }
 }
 

@@ -63,10 +63,13 @@ pub fn Stretch.divide(
     if result is some(found) and steps.come_from(stock) { @is_divided_by(found, stock) }
   }
 
+  claim if result is some(found) { bans.allow_ends(@from, found) }
+
   finishing = @finishing(steps, bans)
   var ends = List<Int>(), at = @from, kept = earlier
   loop {
     invariant at == (ends.last() else @from) and every end in ends { @is_open_at(end) }
+    invariant bans.allow_ends(@from, ends)
     invariant every stock: Stock {
       if steps.come_from(stock) { stock.supplies_all(@from, ends) }
     }
@@ -110,11 +113,15 @@ fn Stretch.reachable(self, steps: Steps, bans: Bans) -> Positions {
 
   var entries = bans.allowed_after(@from, steps.outer.shifted(@from))
 
-  // Most stretches have no bans, and this spares them the work below.
-  if bans.between(@from, @to).is_empty() { return @open.reachable(entries, steps.inner) }
+  // Most spans have no bans, and this spares them the work below.
+  if bans.is_empty() { return @open.reachable(entries, steps.inner) }
 
   var reached = List<Range>()
   for zone in bans.zones(@from, @to) {
+    invariant every x: Int {
+      if positions.is_in_any(reached, x) { @is_open_at(x) }
+    }
+
     inside = Positions.of([zone]).intersection(@open).reachable(entries, steps.inner)
     reached.extend(inside.ranges)
 
