@@ -8,7 +8,7 @@ pub data Ban { from: Range, to: Range } where from.last < to.first
 
 pub fn Ban.forbids(self, from: Int, to: Int) -> Bool { @from.has(from) and @to.has(to) }
 
-pub type Bans { list: List<Ban> }
+pub type Bans { pub readonly list: List<Ban> }
   claim every j in 0..@list.size {
     every i in 0..j { @list[i].from.last <= @list[j].from.last }
   }

@@ -4,11 +4,12 @@
 import random { Rng }
 import ./bans { Bans }
 import ./draft {
-  Draft, Run, are_planned, is_row_planned, leaves_room, row_has_fixed, row_is_open_at,
+  Draft, Run, are_gauged, are_planned, is_row_gauged, is_row_planned, leaves_room, row_has_fixed,
+  row_is_open_at,
 }
 import ./forks
-import ./gauge { Gauge }
-import ./job { BondRow }
+import ./gauge { Gauge, stop_thin_legs }
+import ./job { BondRow, Job }
 import ./layout { Defeat }
 import ./measures { Coordinate, Distance }
 import ./positions { Positions, Range }
@@ -42,6 +43,10 @@ pub fn drafts(
   claim if succeeds { are_planned(result, bands, stock) }
   claim if succeeds {
     every i in 1..result.size { leaves_room(result[i - 1], result[i], min_stagger) }
+  }
+
+  claim every job: Job {
+    if succeeds and gauge.is_for(job) { are_gauged(result, bands, job) }
   }
 
   var rows = List.filled_by(bands.size, row => bands[row].areas.map(area => {
@@ -99,6 +104,12 @@ fn keep_clear(edit row: List<Draft>, blocked: Positions) {
     }
   }
 
+  claim every band: Band {
+    every job: Job {
+      if is_row_gauged(old row, band, job) { is_row_gauged(row, band, job) }
+    }
+  }
+
   for done, edit draft in row {
     invariant every i in 0..done { are_clear(row[i].runs, blocked) }
 
@@ -130,6 +141,9 @@ fn joints_in(area: Area, row: BondRow, origin: Coordinate, joint: Distance) -> L
 fn draft_of(area: Area, joints: [Int], stock: Stock, gauge: Gauge, freed: Size) -> Draft {
   claim result.from == area.left - stock.joint and result.to == area.right
   claim result.is_planned(stock)
+  claim every job: Job {
+    if gauge.is_for(job) { stop_thin_legs(result.bans.list, area, job) }
+  }
 
   stops: List<Int> = [area.left - stock.joint] + joints + [Int(area.right)]
   allowed = stock.whole_or_cut_steps()
@@ -179,6 +193,10 @@ fn draft_of(area: Area, joints: [Int], stock: Stock, gauge: Gauge, freed: Size) 
 
 // A bond doesn't give way for a thin strip, so only its own joints may hide one.
 fn bans_in(area: Area, joints: [Int], joint: Distance, gauge: Gauge) -> Bans {
+  claim every job: Job {
+    if gauge.is_for(job) { stop_thin_legs(result.list, area, job) }
+  }
+
   strips = gauge.thin_strips(area)
   var bans = gauge.bans_on_thin_legs(area) + gauge.bans_on_entering(area, strips)
   if not strips.is_empty() {

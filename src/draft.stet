@@ -1,6 +1,8 @@
 // The joints of a span, while they're being decided.
 
 import ./bans { Bans }
+import ./gauge { stop_thin_legs }
+import ./job { Job }
 import ./measures { Coordinate }
 import ./rules
 import ./stock { Stock }
@@ -122,6 +124,16 @@ pub spec fn is_row_planned(row: [Draft], band: Band, stock: Stock) -> Bool {
       and draft.to == band.areas[i].right
       and draft.is_planned(stock)
   }
+}
+
+// Each draft's bans keep it from leaving a thin leg in its area.
+pub spec fn are_gauged(rows: [List<Draft>], bands: [Band], job: Job) -> Bool {
+  rows.size == bands.size and every i, row in rows { is_row_gauged(row, bands[i], job) }
+}
+
+pub spec fn is_row_gauged(row: [Draft], band: Band, job: Job) -> Bool {
+  row.size == band.areas.size
+    and every i, draft in row { stop_thin_legs(draft.bans.list, band.areas[i], job) }
 }
 
 pub spec fn is_row_laid(row: [Draft], stock: Stock) -> Bool {

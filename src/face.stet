@@ -103,6 +103,20 @@ internal fn Face.is_rectangle(self) -> Bool {
   max(@lower.left, @upper.left) <= @bounds.left and @bounds.right <= min(@lower.right, @upper.right)
 }
 
+// Whether it has its full height all the way from left to right.
+pub spec fn Face.is_square_between(self, left: Int, right: Int) -> Bool {
+  max(@lower.left, @upper.left) <= left and right <= min(@lower.right, @upper.right)
+}
+
+// Whether it's what the source has between two upright lines, though it may have been made taller.
+pub spec fn Face.is_cut_from(self, source: Face, left: Int, right: Int) -> Bool {
+  @lower == source.lower
+    and @upper == source.upper
+    and @bounds.bottom == source.bounds.bottom
+    and @bounds.left == max(left, source.bounds.left)
+    and @bounds.right == min(right, source.bounds.right)
+}
+
 proof fn rectangle_covers(face: Face, cell: Point) {
   require face.is_rectangle()
   claim face.covers(cell) == cells.is_in(face.bounds, cell)
@@ -139,6 +153,8 @@ pub fn Face.corners(self) -> List<Point> {
 
 // Whether the part between two upright lines is drawn with ends that have some height in common.
 internal fn Face.has_facing_ends(self, left: Coordinate, right: Coordinate) -> Bool {
+  claim if left <= right and @is_square_between(left, right) { result }
+
   max(@lowest_at(left).y, @lowest_at(right).y) < min(@highest_at(left).y, @highest_at(right).y)
 }
 

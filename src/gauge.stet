@@ -1,46 +1,95 @@
 // Finds where a piece would be thinner than the job allows.
 
-import ./bans { Ban }
+import ./bans { Ban, any_forbids }
 import ./face { Face, Side }
 import ./job { Job }
-import ./measures { Coordinate, Distance, Length, Rect }
+import ./measures { Coordinate, Distance, Length, Line, Rect }
 import ./outline
 import ./positions { Positions, Range }
+import ./rules
 import ./surface { Area }
 
 pub type Gauge {
   min_thickness: Distance,
   row_height: Length,
   joint: Distance,
-  // The upright edges of the outline, and of the openings, by their x.
-  walls: Map<Coordinate, List<Upright>> = Map(),
-  jambs: Map<Coordinate, List<Upright>> = Map(),
+  edges_by_start: Map<Coordinate, List<Line>> = Map(),
+  openings_by_left: Map<Coordinate, List<Rect>> = Map(),
+  openings_by_right: Map<Coordinate, List<Rect>> = Map(),
 }
 
-data Upright { x: Coordinate, bottom: Coordinate, top: Coordinate }
+pub spec fn Gauge.is_for(self, job: Job) -> Bool {
+  @min_thickness == job.min_thickness and @joint == job.joint and every x: Coordinate {
+    every y: Coordinate {
+      if @min_thickness > 0 and rules.has_upright_at(job, x, y) { @is_upright(x, y) }
+    }
+  }
+}
+
+// The bans rule out every piece of the area that would have a thin leg.
+pub spec fn stop_thin_legs(bans: [Ban], area: Area, job: Job) -> Bool {
+  every face in area.faces { stop_thin_legs_of(bans, face, area, job) }
+}
+
+spec fn stop_thin_legs_of(bans: [Ban], face: Face, area: Area, job: Job) -> Bool {
+  every piece: Side {
+    if has_thin_leg(piece, face, area, job) {
+      any_forbids(bans, piece.left - job.joint, piece.right)
+    }
+  }
+}
+
+spec fn has_thin_leg(piece: Side, face: Face, area: Area, job: Job) -> Bool {
+  area.left <= min(piece.left, face.bounds.left)
+    and max(piece.right, face.bounds.right) <= area.right
+    and rules.is_thin_leg(face, piece.left, piece.right, area.left, area.right, job)
+}
+
+pub proof fn allowed_piece_has_no_thin_leg(bans: [Ban], piece: Side, area: Area, job: Job) {
+  require stop_thin_legs(bans, area, job),
+    not any_forbids(bans, piece.left - job.joint, piece.right)
+  require area.is_unbroken(), area.left <= piece.left, piece.right <= area.right
+  claim every face in area.faces {
+    not rules.is_thin_leg(face, piece.left, piece.right, area.left, area.right, job)
+  }
+
+  prove every face in area.faces { not has_thin_leg(piece, face, area, job) }
+}
 
 pub fn Gauge.new(job: Job) -> Gauge {
+  claim result.is_for(job)
+
   Job { min_thickness, row_height, joint, .. } = job
   if min_thickness == 0 { return Gauge { min_thickness, row_height, joint } }
-
-  walls = outline.edges(job.outline).filter(edge => edge.from.x == edge.to.x).map(edge => Upright {
-    x: edge.from.x,
-    bottom: min(edge.from.y, edge.to.y),
-    top: max(edge.from.y, edge.to.y),
-  })
-
-  jambs = job.openings.flat_map(opening => [
-    Upright { x: opening.left, bottom: opening.bottom, top: opening.top },
-    Upright { x: opening.right, bottom: opening.bottom, top: opening.top },
-  ])
 
   Gauge {
     min_thickness,
     row_height,
     joint,
-    walls: walls.group_by(wall => wall.x),
-    jambs: jambs.group_by(jamb => jamb.x),
+    edges_by_start: grouped_by_start(outline.edges(job.outline)),
+    openings_by_left: job.openings.group_by(opening => opening.left),
+    openings_by_right: job.openings.group_by(opening => opening.right),
   }
+}
+
+fn grouped_by_start(edges: [Line]) -> Map<Coordinate, List<Line>> {
+  claim every x: Coordinate {
+    every y: Coordinate {
+      rules.count_going_up(edges, x, y)
+        == if result.get(x) is some(group) { rules.count_going_up(group, x, y) } else { 0 }
+    }
+  } by {
+    only_its_group_goes_up(edges, x, y)
+  }
+
+  edges.group_by(edge => edge.from.x)
+}
+
+proof fn only_its_group_goes_up(edges: [Line], x: Coordinate, y: Coordinate) {
+  claim rules.count_going_up(edges, x, y)
+    == rules.count_going_up(edges.filter(edge => edge.from.x == x), x, y)
+
+  if edges.size > 0 { only_its_group_goes_up(edges[..edges.size - 1], x, y) }
 }
 
 // An area's faces between two levels, and the columns in which they reach each of those.
@@ -118,11 +167,21 @@ pub fn Gauge.bans_on_passing(self, area: Area, strips: Positions) -> List<Ban> {
 
 // A leg is a piece's share of a face, where the piece carries on past an upright side of that face.
 pub fn Gauge.bans_on_thin_legs(self, area: Area) -> List<Ban> {
+  claim every job: Job {
+    if @is_for(job) { stop_thin_legs(result, area, job) }
+  }
+
   if @min_thickness == 0 { return [] }
 
   // An edge that goes through several layers gives the same ban in each.
   var bans = Set<Ban>()
-  for face in area.faces {
+  for done, face in area.faces {
+    invariant every job: Job {
+      every earlier in area.faces[..done] {
+        if @is_for(job) { stop_thin_legs_of(bans.keys(), earlier, area, job) }
+      }
+    }
+
     if @ban_at_left(area, face) is some(ban) { bans.add(ban) }
     if @ban_at_right(area, face) is some(ban) { bans.add(ban) }
   }
@@ -132,6 +191,14 @@ pub fn Gauge.bans_on_thin_legs(self, area: Area) -> List<Ban> {
 
 // A piece that begins before this face may not end just inside it.
 fn Gauge.ban_at_left(self, area: Area, face: Face) -> Ban? {
+  claim every job: Job {
+    every piece: Side {
+      if @is_for(job) and has_thin_leg(piece, face, area, job) and piece.left < face.bounds.left {
+        result is some(ban) and ban.forbids(piece.left - @joint, piece.right)
+      }
+    }
+  }
+
   Rect { left, bottom, .. } = face.bounds
   if left == area.left or not @is_upright(left, bottom) { return none }
 
@@ -145,6 +212,14 @@ fn Gauge.ban_at_left(self, area: Area, face: Face) -> Ban? {
 
 // A piece that ends after this face may not begin just inside it.
 fn Gauge.ban_at_right(self, area: Area, face: Face) -> Ban? {
+  claim every job: Job {
+    every piece: Side {
+      if @is_for(job) and has_thin_leg(piece, face, area, job) and piece.right > face.bounds.right {
+        result is some(ban) and ban.forbids(piece.left - @joint, piece.right)
+      }
+    }
+  }
+
   Rect { right, bottom, .. } = face.bounds
   if right == area.right or not @is_upright(right, bottom) { return none }
 
@@ -172,6 +247,17 @@ fn Gauge.is_thin_pier(self, face: Face) -> Bool {
 // Whether an upright edge goes up from this point. A face can't tell, since rounding may stand a
 // steep slope upright. An edge that the outline retraces bounds nothing.
 fn Gauge.is_upright(self, x: Coordinate, y: Coordinate) -> Bool {
-  (@jambs.get(x) is some(jambs) and jambs.any(jamb => jamb.bottom <= y < jamb.top))
-    or (@walls.get(x) is some(walls) and walls.count(wall => wall.bottom <= y < wall.top) % 2 == 1)
+  (@openings_by_left.get(x) is some(ahead) and any_at_level(ahead, y))
+    or (@openings_by_right.get(x) is some(behind) and any_at_level(behind, y))
+    or (@edges_by_start.get(x) is some(edges) and count_upright(edges, x, y) % 2 == 1)
+}
+
+fn any_at_level(openings: [Rect], y: Coordinate) -> Bool {
+  openings.any(opening => opening.bottom <= y < opening.top)
+}
+
+fn count_upright(edges: [Line], x: Coordinate, y: Coordinate) -> Int {
+  claim result == rules.count_going_up(edges, x, y)
+
+  edges.count(edge => edge.from.x == x == edge.to.x and (edge.from.y <= y) != (edge.to.y <= y))
 }

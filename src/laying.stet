@@ -3,7 +3,10 @@
 import random { Rng }
 import ./bond
 import ./cells
-import ./draft { Draft, are_planned, are_staggered, is_row_laid, is_row_planned, row_has_joint }
+import ./draft {
+  Draft, are_gauged, are_planned, are_staggered, is_row_gauged, is_row_laid, is_row_planned,
+  row_has_joint,
+}
 import ./gauge { Gauge }
 import ./job { Invalid, Job }
 import ./layout { Defeat, Layout, RippedLayout, Row }
@@ -92,6 +95,12 @@ fn fill_row(band: Band, drafts: [Draft], stock: Stock) -> Row {
     }
   }
 
+  claim every job: Job {
+    if is_row_gauged(drafts, band, job) and job.joint == stock.joint {
+      every span in result.spans { rules.has_no_thin_leg(span, job) }
+    }
+  }
+
   spans = List.filled_by(band.areas.size, index => {
     pieces.fill(band, band.areas[index], drafts[index].joints(), stock)
   })
@@ -107,6 +116,8 @@ fn find_joints(job: Job, bands: [Band], stock: Stock, edit rng: Rng) -> List<Lis
   claim if succeeds {
     every i in 1..result.size { are_staggered(result[i - 1], result[i], job.min_stagger) }
   }
+
+  claim if succeeds { are_gauged(result, bands, job) }
 
   gauge = Gauge(job)
   match job.pattern {

@@ -2,10 +2,10 @@
 
 import random { Rng }
 import ./bans { Bans }
-import ./draft { Draft, Run, are_planned }
+import ./draft { Draft, Run, are_gauged, are_planned }
 import ./forks
-import ./gauge { Gauge }
-import ./job { Unit }
+import ./gauge { Gauge, stop_thin_legs }
+import ./job { Job, Unit }
 import ./positions { Positions }
 import ./stock { Stock }
 import ./stretch { Steps, Stretch }
@@ -23,12 +23,19 @@ pub fn drafts(bands: [Band], stock: Stock, gauge: Gauge) -> List<List<Draft>> {
     every draft in row { draft.fixed.is_empty() }
   }
 
+  claim every job: Job {
+    if gauge.is_for(job) { are_gauged(result, bands, job) }
+  }
+
   bands.map(band => band.areas.map(area => draft_of(area, stock, gauge)))
 }
 
 fn draft_of(area: Area, stock: Stock, gauge: Gauge) -> Draft {
   claim result.from == area.left - stock.joint and result.to == area.right
   claim result.is_planned(stock) and result.fixed.is_empty()
+  claim every job: Job {
+    if gauge.is_for(job) { stop_thin_legs(result.bans.list, area, job) }
+  }
 
   stretch = Stretch(area.left - stock.joint, area.right).avoiding(forks.sliver_joints(area, stock))
   strips = gauge.thin_strips(area)

@@ -1,6 +1,9 @@
 // Turns an area and its joints into pieces.
 
-import ./face { Face, cover }
+import ./bans { Bans }
+import ./face { Face, Side, cover }
+import ./gauge
+import ./job { Job }
 import ./layout { Piece, Span }
 import ./marks { Blank }
 import ./measures { Coordinate, Point, Rect }
@@ -32,12 +35,28 @@ pub fn fill(band: Band, area: Area, joints: [Coordinate], stock: Stock) -> Span 
     if rules.are_outside(area.faces, openings) { rules.avoids_openings(result, openings) }
   }
 
+  claim every bans: Bans {
+    every job: Job {
+      if job.joint == stock.joint
+          and gauge.stop_thin_legs(bans.list, area, job)
+          and bans.allow_joints(area.left - stock.joint, joints, area.right) {
+        rules.has_no_thin_leg(result, job)
+      }
+    }
+  } by {
+    allowed_span_has_no_thin_leg(bans, result, area, job)
+  }
+
   proof joints_rise(stock, area.left - stock.joint, joints, area.right)
   var pieces = List<Piece>(), left = area.left, sweep = Sweep(area.faces)
   for done, joint in joints {
     invariant pieces.size == done and sweep.is_ready_at(left, area.faces)
     invariant every piece in pieces { keeps_its_part(piece, area) }
     invariant every piece in pieces { rules.reach_across(piece.faces, piece.left, piece.right) }
+    invariant every piece in pieces {
+      are_cut_from(piece.faces, area.faces, piece.left, piece.right)
+    }
+
     invariant left == if done == 0 { Int(area.left) } else { joints[done - 1] + stock.joint }
     invariant every i, piece in pieces {
       piece.right == joints[i]
@@ -68,6 +87,7 @@ fn piece_between(
     and result.right == right
     and rules.reach_across(result.faces, left, right)
   claim keeps_its_part(result, area)
+  claim are_cut_from(result.faces, area.faces, left, right)
   claim if rules.lie_between(area.faces, band.bottom, band.top) {
     rules.lie_between(result.faces, band.bottom, band.top)
   }
@@ -84,6 +104,39 @@ fn piece_between(
 pub spec fn keeps_its_part(piece: Piece, area: Area) -> Bool {
   every cell: Point {
     cover(piece.faces, cell) == (cover(area.faces, cell) and piece.left <= cell.x < piece.right)
+  }
+}
+
+spec fn are_cut_from(faces: [Face], sources: [Face], left: Int, right: Int) -> Bool {
+  every face in faces {
+    any source in sources { face.is_cut_from(source, left, right) }
+  }
+}
+
+proof fn allowed_span_has_no_thin_leg(bans: Bans, span: Span, area: Area, job: Job) {
+  require gauge.stop_thin_legs(bans.list, area, job),
+    span.left == area.left,
+    span.right == area.right
+  require area.is_unbroken()
+  require every piece in span.pieces { area.left <= piece.left and piece.right <= area.right }
+  require every piece in span.pieces { not bans.rule_out(piece.left - job.joint, piece.right) }
+  require every piece in span.pieces {
+    are_cut_from(piece.faces, area.faces, piece.left, piece.right)
+  }
+
+  claim rules.has_no_thin_leg(span, job)
+
+  prove every piece in span.pieces {
+    every face in area.faces {
+      not rules.is_thin_leg(face, piece.left, piece.right, area.left, area.right, job)
+    }
+  } by {
+    gauge.allowed_piece_has_no_thin_leg(
+      bans.list,
+      Side { left: piece.left, right: piece.right },
+      area,
+      job,
+    )
   }
 }
 
@@ -111,6 +164,8 @@ fn faces_between(nearby: [Face], left: Coordinate, right: Coordinate) -> List<Fa
     (any source in nearby { source.bounds.bottom == face.bounds.bottom })
       and any source in nearby { source.bounds.top == face.bounds.top }
   }
+
+  claim are_cut_from(result, nearby, left, right)
 
   spec is_unbroken = every x in left..right {
     any face in nearby { rules.has_column(face, x) }

@@ -21,6 +21,7 @@ pub spec fn are_kept(layout: Layout, job: Job) -> Bool {
           and avoids_openings(span, job.openings)
           and is_made_from(span, job.pattern)
           and has_fair_lengths(span, job.min_cut)
+          and has_no_thin_leg(span, job)
       }
     })
     and every i in 1..rows.size { is_staggered(rows[i - 1], rows[i], job.min_stagger) }
@@ -116,6 +117,44 @@ pub spec fn has_fair_lengths(span: Span, min_cut: Int) -> Bool {
   every piece in span.pieces {
     piece.right - piece.left == piece.unit or min_cut <= piece.right - piece.left < piece.unit
   }
+}
+
+pub spec fn has_no_thin_leg(span: Span, job: Job) -> Bool {
+  every piece in span.pieces {
+    every face in piece.faces {
+      not is_thin_leg(face, piece.left, piece.right, span.left, span.right, job)
+    }
+  }
+}
+
+// Whether the part of a face that's in the piece from start to end is a rectangle, with a joint or
+// an upright edge on each side, that's narrower than both that piece and the job's minimum.
+pub spec fn is_thin_leg(
+  face: Face,
+  start: Int,
+  end: Int,
+  span_left: Int,
+  span_right: Int,
+  job: Job,
+) -> Bool {
+  (left, right) = (max(start, face.bounds.left), min(end, face.bounds.right))
+  0 < right - left < min(job.min_thickness, end - start)
+    and face.is_square_between(left, right)
+    and (span_left < start == left or has_upright_at(job, left, face.bounds.bottom))
+    and (right == end < span_right or has_upright_at(job, right, face.bounds.bottom))
+}
+
+// Whether the side of an opening goes up from this point, or an upright edge that isn't retraced.
+pub spec fn has_upright_at(job: Job, x: Int, y: Int) -> Bool {
+  (any opening in job.openings {
+    (x == opening.left or x == opening.right) and opening.bottom <= y < opening.top
+  }) or count_going_up(cells.sides(job.outline), x, y) % 2 == 1
+}
+
+pub spec fn count_going_up(edges: [Line], x: Int, y: Int) -> Int {
+  edges.count(
+    edge => edge.from.x == x == edge.to.x and cells.foot(edge).y <= y < cells.head(edge).y
+  )
 }
 
 // Every piece of a span but the last has a joint at its right.
