@@ -3,7 +3,7 @@
 
 import courses { Job, Point }
 import random
-import ./jobs { lay }
+import ./jobs { brick_wall, lay, stone_wall }
 import ../src/shapes { points, rect }
 
 const mm = 1000
@@ -57,4 +57,11 @@ test "a piece is marked quickly however many corners there are along it" {
   edge = List.filled_by(801, i => Point { x: i * 250, y: rng.below(60 * mm) })
   layout = lay(bricks_in_microns(edge + points([(200 * mm, 65 * mm), (0, 65 * mm)])))
   expect layout.pieces().size == 1 and layout.pieces()[0].marks.size >= 800
+}
+
+test "a joint doesn't pay for the legs of the rest of its row" {
+  set_time_limit(60s)
+  openings = List.filled_by(20_000, i => rect(100 + i * 490, 30, 300 + i * 490, 90))
+  wall = each(brick_wall(10_000_000, 65), stone_wall(10_000_000, 90))
+  expect lay(Job { ..wall, openings, min_thickness: 20 }).rows[0].spans.size == 1
 }

@@ -64,6 +64,12 @@ test "no strip is measured from a slope, even one that's drawn level" {
   expect lay(Job { ..job, min_thickness: 50 }) == lay(job)
 }
 
+test "a strip is thin even if a slope just above it is drawn touching it" {
+  outline = points([(0, 0), (1115, 0), (1115, 65), (0, 65), (0, 6), (900, 5), (0, 5)])
+  job = Job { ..bricks([rect(0, 0, 100, 65)]), outline }
+  expect lay(job) fails Defeat { row: 0, left: 100, right: 1115, reason: :nothing_fits }
+}
+
 test "a weep hole leaves no strip if it's in one of the bond's own joints" {
   expect lay(bricks([rect(440, 5, 450, 65)])).rows.map(lengths) == lay(bricks([])).rows.map(lengths)
   expect lay(bricks([rect(300, 5, 310, 65)])) fails Defeat { row: 0, reason: :nothing_fits, .. }
@@ -88,6 +94,24 @@ test "a bond gives way for a thin leg, and is kept in the other rows" {
   expect first_ends(unlimited) == [215, 440, 665, 890, 1115]
   expect first_ends(job) == [215, 425, 485, 665, 890, 1115]
   expect lay(job).rows[1..] == lay(unlimited).rows[1..]
+}
+
+test "wherever a window is, a bond only changes within two bricks of a thin leg" {
+  set_time_limit(120s)
+  plain = first_ends(brick_wall(8990, 290))
+  for left in 3000..3225 {
+    right = left + 1234
+    job = Job { ..brick_wall(8990, 290), openings: [rect(left, 30, right, 65)], min_thickness: 20 }
+    (ends, at_fault) = (first_ends(job), plain.filter(end => leaves_thin_leg(end, left, right)))
+    expect not ends.any(end => leaves_thin_leg(end, left, right))
+
+    changed = (plain + ends).filter(end => plain.has(end) != ends.has(end))
+    expect changed.all(end => at_fault.any(fault => (end - fault).abs() < 450))
+  }
+}
+
+fn leaves_thin_leg(joint: Int, notch_left: Int, notch_right: Int) -> Bool {
+  0 < notch_left - (joint + 10) < 20 or 0 < joint - notch_right < 20
 }
 
 test "a leg may be exactly as narrow as the minimum, on either side of a notch" {

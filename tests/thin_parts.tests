@@ -62,6 +62,7 @@ fn thin_parts(job: Job, layout: Layout) -> List<ThinPart> {
   }))
 }
 
+// This can't see a strip that's drawn touching a slope, which thickness.tests has a case of.
 fn thin_parts_of(job: Job, span: Span, piece: Piece) -> List<ThinPart> {
   steps = Set.of(border_of(piece))
   border = steps.keys().filter(((a, b)) => not steps.has((b, a)))
