@@ -45,17 +45,6 @@ spec fn has_thin_leg(piece: Side, face: Face, area: Area, job: Job) -> Bool {
     and rules.is_thin_leg(face, piece.left, piece.right, area.left, area.right, job)
 }
 
-pub proof fn allowed_piece_has_no_thin_leg(bans: [Ban], piece: Side, area: Area, job: Job) {
-  require stop_thin_legs(bans, area, job),
-    not any_forbids(bans, piece.left - job.joint, piece.right)
-  require area.is_unbroken(), area.left <= piece.left, piece.right <= area.right
-  claim every face in area.faces {
-    not rules.is_thin_leg(face, piece.left, piece.right, area.left, area.right, job)
-  }
-
-  prove every face in area.faces { not has_thin_leg(piece, face, area, job) }
-}
-
 pub fn Gauge.new(job: Job) -> Gauge {
   claim result.is_for(job)
 
@@ -78,18 +67,9 @@ fn grouped_by_start(edges: [Line]) -> Map<Coordinate, List<Line>> {
       rules.count_going_up(edges, x, y)
         == if result.get(x) is some(group) { rules.count_going_up(group, x, y) } else { 0 }
     }
-  } by {
-    only_its_group_goes_up(edges, x, y)
   }
 
   edges.group_by(edge => edge.from.x)
-}
-
-proof fn only_its_group_goes_up(edges: [Line], x: Coordinate, y: Coordinate) {
-  claim rules.count_going_up(edges, x, y)
-    == rules.count_going_up(edges.filter(edge => edge.from.x == x), x, y)
-
-  if edges.size > 0 { only_its_group_goes_up(edges[..edges.size - 1], x, y) }
 }
 
 // An area's faces between two levels, and the columns in which they reach each of those.

@@ -1,7 +1,7 @@
 // Turns an area and its joints into pieces.
 
 import ./bans { Bans }
-import ./face { Face, Side, cover }
+import ./face { Face, cover }
 import ./gauge
 import ./job { Job }
 import ./layout { Piece, Span }
@@ -130,13 +130,6 @@ proof fn allowed_span_has_no_thin_leg(bans: Bans, span: Span, area: Area, job: J
     every face in area.faces {
       not rules.is_thin_leg(face, piece.left, piece.right, area.left, area.right, job)
     }
-  } by {
-    gauge.allowed_piece_has_no_thin_leg(
-      bans.list,
-      Side { left: piece.left, right: piece.right },
-      area,
-      job,
-    )
   }
 }
 

@@ -70,6 +70,8 @@ pub fn choose_joints(
     below = if row == 0 { List<Coordinate>() } else { joints_of(rows[row - 1]) }
     blocked = Positions.closer_than(job.min_stagger, below)
     stuck = lay_row(edit rows[row], row, blocked, job, steps, latest_patch, edit rng) else {
+      // Without this step, the invariant about laid rows takes a long search.
+      prove is_row_laid(rows[row], stock)
       row += 1
       continue
     }

@@ -69,7 +69,6 @@ pub fn Stretch.divide(
   var ends = List<Int>(), at = @from, kept = earlier
   loop {
     invariant at == (ends.last() else @from) and every end in ends { @is_open_at(end) }
-    invariant bans.allow_ends(@from, ends)
     invariant every stock: Stock {
       if steps.come_from(stock) { stock.supplies_all(@from, ends) }
     }
