@@ -65,6 +65,12 @@ test "a valid job of the largest size is laid or defeated, and never panics" {
     }
 
     job.outline[rng.below(4)].x = rng.between(-far, far)
+    min_thickness: Distance = [far, rng.below(far / 10)][rng.below(2)]
+    _ = lay(Job { ..job, min_thickness }, seed) catch Defeat(_) {}
+    if seed < 50 {
+      _ = courses.lay_finding_rip(Job { ..job, min_thickness }, edit rng) catch Defeat(_) {}
+    }
+
     _ = lay(job, seed) catch Defeat(_) { continue }
     laid += 1
   }
