@@ -154,3 +154,20 @@ test "no leg is measured from a slope, even one that's drawn upright" {
   retraced = Job { ..job, outline: points([(0, 0), (0, 290)]) + job.outline }
   expect lay(retraced) == lay(job)
 }
+
+test "two level edges make no strip if a sloping notch comes between them" {
+  outline = points([(0, 0), (290, 0), (330, 14), (294, 0), (1115, 0), (1115, 65), (0, 65)])
+  job = Job { ..bricks([rect(300, 10, 310, 65)]), outline }
+  expect lay(job) == lay(Job { ..job, min_thickness: 0 })
+}
+
+test "two upright edges make no leg if slopes keep them at different levels" {
+  job = Job {
+    ..bricks([rect(0, 33, 205, 65)]),
+    outline: points([(170, 0), (175, 0), (240, 65), (235, 65)]),
+    pattern: courses.running_bond(45, joint: 10),
+    min_cut: 1,
+  }
+
+  expect first_ends(job) == [215, 240]
+}
