@@ -42,12 +42,25 @@ Measures are whole numbers of any unit, such as millimetres or pixels, up to a b
 | `pattern` | A bond or a mix, as below. |
 | `min_stagger` | The least distance between joints in adjoining rows, from centre to centre. |
 | `min_cut` | The least length to which a unit may be cut, measured along the row from tip to tip. |
-| `first_row_rip` | How much to take off the first row's height. Use it to avoid a thin last row, or a tiny piece at a gable's peak. |
+| `min_thickness` | The least height of a strip and the least width of a leg, as below (0 by default). |
+| `first_row_rip` | How much to take off the first row's height. Use it to avoid a thin last row, or a tiny piece at a gable's peak, or let `lay_finding_rip` find it. |
 | `max_backups` | How often the search may back up without getting further (1,000 by default). |
 
 A **bond** is `running_bond(215, joint: 10)`, `flemish_bond(215, 102)`, `english_bond(214, 102)`, or your own, such as `:bond([BondRow { lengths: [300] }, BondRow { lengths: [300], offset: 100 }])`. It carries on across openings. Where it would leave a sliver, nearby joints are dropped or moved.
 
 A **mix** is `:mix([Unit { length: 180 }, Unit { length: 290, weight: 2 }])`. Only the first and last piece of a span are shortened. For planks of one length, use a mix of one unit.
+
+### Strips and legs
+A **strip** is a part of a piece that lies between two level edges and is lower than `row_height`, as under a sill. A **leg** lies between two upright edges and is narrower than its piece, as beside a notch. Either may be exactly `min_thickness`, and no less.
+
+Joints are chosen to leave no thin leg, and a bond gives way for one as it does for a sliver. A thin strip, or a leg that no joints can cure, defeats its row as `nothing_fits`.
+
+Nothing is measured from a sloping edge of the outline, even where rounding draws it level or upright. So a raked piece may taper to nothing, and a wall that's only just out of square can still leave a long, thin wedge.
+
+### Finding the first row's rip
+`courses.lay_finding_rip(job, edit rng)` returns a `layout`, and the `first_row_rip` that it used. If `lay` would lay the job, it returns that very layout. Otherwise it uses the smallest other rip with which it finds one, and if there's none, it fails with the defeat of the job's own rip.
+
+It tries every rip from 0 to `row_height` − 1. If `row_height` is over 256, it only tries `i × row_height / 256`, rounded down, for i from 0 to 255, so it may miss a rip between those. Each try can take as long as a call of `lay`.
 
 ## The result
 A `Layout` has `rows`, a row has `spans` (its unbroken parts), and a span has `pieces`. `layout.pieces()` lists them all. A piece has:
@@ -61,18 +74,18 @@ A `Layout` has `rows`, a row has `spans` (its unbroken parts), and a span has `p
 
 | Reason | Meaning |
 |-|-|
-| `nothing_fits` | No allowed pieces fit, as in a pier that's narrower than `min_cut`. Change the job. |
+| `nothing_fits` | No allowed pieces fit, as in a pier that's narrower than `min_cut`, or a last row that's lower than `min_thickness`. Change the job. |
 | `bond_too_close` | The bond's own joints are closer than `min_stagger`. |
 | `gave_up` | The search ran out of backups. There may be no layout, or another seed or a larger `max_backups` may find one. |
 
-A wall of a million bricks with 2,600 windows takes about 0.3 s and 200 MB. Two things are slow, and coarser measures help with both:
+A wall of a million bricks with 2,600 windows takes about 0.3 s and 200 MB, and about 20 s if all 65 rips are tried in vain. Two things are slow, and coarser measures help with both:
 - A mix of many unrelated lengths, with no cutting allowed. 4,000 such pieces in microns took 12 s.
 - A row with very many corners at different levels. Time and memory grow as the square of their number, and 4,000 took 4 s and 800 MB.
 
 An outline of 50,000 corners takes about 4 s to check.
 
 ## What's proved
-**Proved** of every layout that `lay` returns:
+**Proved** of every layout that `lay` returns, and of every one from `lay_finding_rip` for the rip that it reports:
 - The rows start at the outline's lowest point, less the rip. They have the job's height and bed joint, and go on until none of the outline is left.
 - Each span's pieces run from its left end to its right, with exactly one joint between each two.
 - Every piece has faces all the way from one end to the other, and they stay between its ends and inside its row.
@@ -80,18 +93,22 @@ An outline of 50,000 corners takes about 4 s to check.
 - No face enters an opening.
 - Joints in adjoining rows are at least `min_stagger` apart. The ends of a span don't count as joints, and it's only tested that a row is split just where there's a gap in it.
 - Every piece is made from one of the pattern's units. It's as long as that unit, or else shorter than that and at least `min_cut`.
+- No leg that's a rectangular face is narrower than `min_thickness`. Strips, and legs whose face a slope cuts, are only tested.
 
 `counts()` is proved to list each length that's used once, shortest first, with exactly how many of its pieces have marks and how many have none.
 
-The proof about the outline goes by squares of one measure, and says whether each one's centre is in a face. It leaves out a square if a sloping edge passes through it halfway up, since slopes are rounded. It's about the shape that a face stores. The `corners()` that you draw are only proved to stay within the face's `bounds`, which is enough to keep them in their row and out of the openings.
+The proof about the outline goes by squares of one measure, and says whether each one's centre is in a face. It leaves out a square if a sloping edge passes through it halfway up, since slopes are rounded. It's about the shape that a face stores. The `corners()` that you draw are proved to lie on that shape's border, or less than one measure above or below it. They also stay within the face's `bounds`, which keeps them in their row and out of the openings.
 
 **Only tested,** by measuring the drawn shapes of random jobs:
-- That `corners()` follow the outline, and that faces don't overlap. Rounding does make them touch or overlap where a gap between sloping edges is under two measures high, as at the tip of a sharp notch.
+- That the drawn shapes cover the surface once and nothing else, even on shallow slopes and in sharp notches. They may stray from a sloping edge by half a measure along the row and one across it, and only overlap within that.
+- That no strip is under `min_thickness`, and nor is a leg whose face a slope cuts.
 - That a piece which a thin opening splits has no part under `min_cut`.
 - Which pieces have marks, and so count as cut, and where the marks lie.
 - That a piece comes from the shortest unit that's long enough.
 
 **Only tested,** in other ways:
 - That a layout is found at all, and a defeat's row, place and reason. These are compared with trying every layout of 1,000 small mixed walls and 1,000 bonded ones. The search isn't exhaustive: one of those bonds needs more than the default `max_backups`, and `gave_up` may name a row that could have been laid.
+- That `min_thickness` defeats no job needlessly, and only changes a bond near a thin leg. 3,000 notched rows are compared with trying every joint.
+- Which rip `lay_finding_rip` uses, and its defeat. These are compared with calling `lay` for each rip in turn.
 - Which jobs are refused as `Invalid`, that a bond and a mix's weights are followed, and that a seed repeats its layout.
-- That `lay` ends, and doesn't panic.
+- That both calls end, and don't panic.

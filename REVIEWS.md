@@ -13,7 +13,7 @@ I read the spec, the code and the claims on `lay`, and then tried:
 3. **A whole brick was counted as cut,** with a mark from a point to itself, if it held just the tip of a sloping notch. See tests/marks.tests.
 
 ### For the owner to decide
-I tried each of these, and left it as it is.
+I tried each of these, and left it as it is. (The owner has since decided them all. 1 led to `min_thickness` and 5 to `lay_finding_rip`, and NOTES.md has the rest.)
 1. **Should `min_cut` limit notches and rips?** It's measured from tip to tip, so an opening from (1, 1) to (439, 99) leaves an L of brick that's 1 mm thick in both arms, and then a strip 1 mm high. The claims allow that, though nobody could cut it. A least thickness would prevent it, and would defeat more jobs.
 2. **May a short unit be ripped or notched?** With `min_cut` 150, a 102 mm header in a ripped row is a cut piece of 102 mm. Read strictly, SPEC.md forbids that. Refusing it would defeat most bonds that have such a unit.
 3. **May drawn shapes overlap in a sharp notch?** With a notch from (0, 350) to (226, 10) to (0, 280), two faces of one brick share the triangle (225, 11), (226, 10), (225, 12). This only happens where the gap is under two measures high. The alternatives are fractional corners, or thin wedges that are drawn with no area.
