@@ -78,7 +78,7 @@ A `Layout` has `rows`, a row has `spans` (its unbroken parts), and a span has `p
 | `bond_too_close` | The bond's own joints are closer than `min_stagger`. |
 | `gave_up` | The search ran out of backups. There may be no layout, or another seed or a larger `max_backups` may find one. |
 
-A wall of a million bricks with 2,600 windows takes about 0.3 s and 200 MB, and about 20 s if all 65 rips are tried in vain. Two things are slow, and coarser measures help with both:
+A wall of a million bricks with 2,600 windows takes about 0.3 s and 200 MB, and about 10 s if all 65 rips are tried in vain. Two things are slow, and coarser measures help with both:
 - A mix of many unrelated lengths, with no cutting allowed. 4,000 such pieces in microns took 12 s.
 - A row with very many corners at different levels. Time and memory grow as the square of their number, and 4,000 took 4 s and 800 MB.
 
