@@ -2,7 +2,6 @@
 
 ## Open questions
 - SPEC.md doesn't say what happens where an opening or a sloping edge takes only part of a row's height. Leaving that part bare would put holes in a wall, so the pieces there are notched, ripped or raked to fit.
-- May a joint hide a thin place that's no wider than itself, as under a weep hole? Here it may, since no piece then has the strip. A mix puts a joint there. A bond only gives way for legs, so it's defeated unless one of its own joints is there.
 
 ## Rules that must always hold
 1. Pieces and joints fill each span of each row exactly, with no gap and no overlap. The spans are all of the row that lies inside the outline and outside the openings.
@@ -10,11 +9,13 @@
 3. A joint is at least the required distance from every joint in the rows above and below it.
 4. No piece is cut shorter than the minimum, and none is longer than the unit that it comes from.
 5. A job that can't be laid within these limits fails and names the row. No limit is relaxed.
-6. The counts cover every piece once, so nobody orders too few units.
+6. Whoever buys the counts and saws by the cutting list gets every piece exactly once, with room for every kerf, and has no unit left over.
 7. The same job and the same random numbers give the same layout.
 8. No piece has a strip that's lower, or a leg that's narrower, than `min_thickness`.
 9. A layout from `lay_finding_rip` keeps all of these rules, for the rip that it reports.
 10. Only the drawn corners may stray from the outline, by no more than the rounding below. Drawn shapes overlap only within that rounding.
+11. With matched ends, no sawn end meets a joint.
+12. Reuse moves no joint and defeats no job, unless a bond with matched ends would have a shortened piece between two joints.
 
 ## Other rules
 - An outline may touch or retrace itself. A retraced edge bounds nothing, so pieces are laid straight across it. An inner loop that runs the other way is a hole. One that goes round any point more than once is refused as `crossed_outline`, and one that encloses nothing as `flat_outline`.
@@ -24,11 +25,16 @@
 - `min_cut` is a length along the row, from tip to tip. A shorter unit may be laid at its full length, even if it's ripped, notched or raked.
 - A span that's shorter than the minimum cut, and isn't a whole unit long, defeats its row. That includes the peak of a gable.
 - A sloping edge is rounded to whole measures, by up to half of one along the row and one across it. It's rounded at the level of every corner in its row, so one straight rake may have several marks, within the rounding. A notch that rounding closes isn't cut. Openings are exact.
+- A joint may hide a thin place that's no wider than itself, as under a weep hole. A mix puts a joint there. A bond only gives way for legs, so it's defeated unless one of its own joints is there.
 - Where rounding puts a sloping edge right on a joint or on the side of an opening, a leg is measured from that joint or side.
-- A shortened piece comes from the shortest unit that's long enough. It's sawn on the left if it's the first of several in its span, and otherwise on the right.
+- A shortened piece that shares no unit comes from the shortest that's long enough. It's sawn on the left if it's the first of several in its span, and otherwise on the right.
+- With any end, a piece still gets the unit's own end at its joint if no longer piece has taken that end.
+- A piece that needs neither end of a unit never keeps an end from one that does. It moves along to make way.
+- A mix's unit of weight 0 isn't one of the pattern's lengths, so nothing is sawn from it.
 - A mix starts each span with a piece of random length, unless one piece covers the span.
 - A mix's weights only choose among the units that fit. Where the search keeps getting stuck, it favours the longest unit.
 - A bond may change a joint that would leave a sliver, a thin leg or an overlong piece, and the joint on each side. If that can't be laid, a second search, with its own `max_backups`, may also change the three joints at each end of every span.
+- With matched ends, a bond is first laid as it would be without them. Its joints are then kept for as long as they work, in a further search with its own `max_backups`. A job that's defeated without matched ends is defeated with them.
 - For a bond, `nothing_fits` means that no pieces fit between the joints that it has to keep, and clear of those that it keeps in the rows above and below. So a smaller `min_stagger` may cure it.
 - `bond_too_close` and then `nothing_fits` are looked for in all rows before the search begins, so a defeat may name a row above one that the search couldn't have laid either.
 - The search needn't be exhaustive, so long as `gave_up` is told apart from the certain reasons.
