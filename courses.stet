@@ -30,6 +30,9 @@ pub type Row = layout.Row
 pub type Span = layout.Span
 pub type Piece = layout.Piece
 pub type Face = face.Face
+pub type SawnUnit = layout.SawnUnit
+pub type Cut = layout.Cut
+pub type PieceId = layout.PieceId
 pub type Count = layout.Count
 pub type Defeat = layout.Defeat
 pub type Reason = layout.Reason

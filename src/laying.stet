@@ -3,6 +3,7 @@
 import random { Rng }
 import ./bond
 import ./cells
+import ./cutting
 import ./draft {
   Draft, are_gauged, are_planned, are_staggered, is_row_gauged, is_row_laid, is_row_planned,
   row_has_joint,
@@ -63,7 +64,7 @@ fn lay_valid(job: Job, edit rng: Rng) -> Layout fails Defeat {
   stock = Stock { lengths: job.pattern.lengths(), joint: job.joint, min_cut: job.min_cut }
   bands = surface.bands(job)
   drafts = find_joints(job, bands, stock, edit rng)
-  Layout { rows: List.filled_by(bands.size, row => fill_row(bands[row], drafts[row], stock)) }
+  cutting.plan(List.filled_by(bands.size, row => fill_row(bands[row], drafts[row], stock)))
 }
 
 fn fill_row(band: Band, drafts: [Draft], stock: Stock) -> Row {

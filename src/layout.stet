@@ -3,8 +3,12 @@
 import ./face { Face }
 import ./measures { Coordinate, Distance, Length, Line }
 
-// The rows go from the lowest up.
-pub data Layout { rows: List<Row> }
+pub data Layout {
+  // From the lowest up.
+  rows: List<Row>,
+  // The units to saw, in the order in which they're first needed.
+  cutting_list: List<SawnUnit>,
+}
 
 // A layout, and the rip with which it was laid.
 pub data RippedLayout { layout: Layout, first_row_rip: Distance }
@@ -47,47 +51,57 @@ pub data Piece {
 
 pub fn Piece.length(self) -> Int { @right - @left }
 
-pub fn Piece.is_cut(self) -> Bool { not @marks.is_empty() }
+pub fn Piece.is_cut(self) -> Bool { @length() < @unit or not @marks.is_empty() }
 
-// How many units of one length are laid whole, and how many are cut. Offcuts aren't used again.
+// A unit that's sawn, and the pieces that come from it, from left to right.
+pub data SawnUnit { length: Length, cuts: List<Cut> }
+
+// A piece, and how far from its unit's left end it begins.
+pub data Cut { piece: PieceId, offset: Distance }
+
+// A piece's row, its span in that row and its place in that span, each counting from 0.
+pub data PieceId { row: Size, span: Size, place: Size }
+
+pub PieceId is Ordered
+
+pub fn Layout.piece(self, id: PieceId) -> read Piece {
+  @rows[id.row].spans[id.span].pieces[id.place]
+}
+
+// How many units of one length are laid whole, and how many are sawn.
 pub data Count { unit: Length, whole: Size, cut: Size }
 
 pub fn Count.total(self) -> Int { @whole + @cut }
 
-// Returns a count for each length of unit that's used, shortest first.
+// Returns what to order: a count for each length of unit that's used, shortest first.
 pub fn Layout.counts(self) -> List<Count> {
   spec laid = @all_pieces()
 
-  claim every count in result { is_tally(count, laid) and count.total() > 0 }
+  claim every count in result { is_tally(count, laid, @cutting_list) and count.total() > 0 }
   claim every j in 0..result.size {
     every i in 0..j { result[i].unit < result[j].unit }
   }
 
   // Whoever orders the totals gets a unit of the right length for every piece.
-  claim every piece in laid { result.any(count => count.unit == piece.unit) }
-  claim every count in result {
-    count.total() == laid.count(piece => piece.unit == count.unit)
+  claim every piece in laid {
+    piece.is_cut() or result.any(count => count.unit == piece.unit)
   }
 
-  pieces = @pieces()
-  units = Set.of(pieces.map(piece => piece.unit)).keys().sorted()
-  units.map(unit => tally(pieces, unit))
-}
+  claim every unit in @cutting_list { result.any(count => count.unit == unit.length) }
 
-fn tally(pieces: [read Piece], unit: Length) -> Count {
-  claim result.unit == unit and is_tally(result, pieces)
-  claim result.total() == pieces.count(piece => piece.unit == unit)
-
-  Count {
+  whole = @pieces().filter(piece => not piece.is_cut()).map(piece => piece.unit)
+  sawn = @cutting_list.map(unit => unit.length)
+  units = Set.of(whole).union(Set.of(sawn)).keys().sorted()
+  units.map(unit => Count {
     unit,
-    whole: pieces.count(piece => piece.unit == unit and not piece.is_cut()),
-    cut: pieces.count(piece => piece.unit == unit and piece.is_cut()),
-  }
+    whole: whole.count(length => length == unit),
+    cut: sawn.count(length => length == unit),
+  })
 }
 
-pub spec fn is_tally(count: Count, pieces: [Piece]) -> Bool {
-  count.whole == pieces.count(piece => piece.unit == count.unit and piece.marks.size == 0)
-    and count.cut == pieces.count(piece => piece.unit == count.unit and piece.marks.size > 0)
+pub spec fn is_tally(count: Count, pieces: [Piece], cutting_list: [SawnUnit]) -> Bool {
+  count.whole == pieces.count(piece => piece.unit == count.unit and not piece.is_cut())
+    and count.cut == cutting_list.count(unit => unit.length == count.unit)
 }
 
 // The row that couldn't be laid, counting from 0, and the part of it that was the trouble.

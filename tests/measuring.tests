@@ -5,6 +5,7 @@ import courses {
   BondRow, Count, Defeat, Invalid, Job, Layout, Pattern, Piece, Point, Rect, Row, Unit,
 }
 import random { Rng }
+import ./sawing { check_cutting_list, offsets }
 import ./jobs { lay, unit_lengths }
 import ../src/shapes { rect, sides, twice_area }
 
@@ -30,7 +31,7 @@ test "pieces are marked where they have to be sawn, however sharp the outline's 
   for seed in 0..300 {
     var rng = random.new(seed)
     layout = lay(jagged_job(edit rng), seed) catch Defeat(_) { continue }
-    for row in layout.rows { measure_row_marks(row) }
+    measure_all_marks(layout)
     laid += 1
   }
 
@@ -83,8 +84,10 @@ pub fn measure_layout(job: Job, layout: Layout, edit rng: Rng) {
   for row in layout.rows {
     expect row.top - row.bottom == job.row_height
     expect spans_are_apart(row)
-    measure_row_marks(row)
   }
+
+  measure_all_marks(layout)
+  check_cutting_list(job, layout)
 
   for piece in layout.pieces() {
     expect part_lengths(piece).all(length => length >= job.min_cut or length == piece.unit)
@@ -115,17 +118,11 @@ fn recount(job: Job, layout: Layout) -> List<Count> {
   counts.filter(count => count.whole + count.cut > 0)
 }
 
-fn measure_row_marks(row: Row) {
-  for span in row.spans {
-    for index, piece in span.pieces {
-      left: Int = if index == 0 and span.pieces.size > 1 {
-        piece.right - piece.unit
-      } else {
-        piece.left
-      }
-
-      measure_marks(piece, rect(left, row.bottom, left + piece.unit, row.top))
-    }
+fn measure_all_marks(layout: Layout) {
+  for id, offset in offsets(layout) {
+    (row, piece) = (layout.rows[id.row], layout.piece(id))
+    left = piece.left - offset
+    measure_marks(piece, rect(left, row.bottom, left + piece.unit, row.top))
   }
 }
 

@@ -1,7 +1,7 @@
 // Measures the strips and legs of random jobs, and compares their defeats with trying every joint.
 // It's written from README.md, and uses none of the package's geometry.
 
-import courses { BondRow, Defeat, Job, Layout, Pattern, Piece, Point, Span, Unit }
+import courses { BondRow, Defeat, Job, Layout, Pattern, Piece, Point, Row, Span, Unit }
 import random { Rng }
 import ./jobs { lay, unit_lengths }
 import ./measuring { border_of, jagged_job, job_with_hole, measure_layout, random_job }
@@ -31,7 +31,7 @@ test "no layout has a thin part, and no job is defeated for one that it needn't 
     unlimited: Layout? = lay(Job { ..job, min_thickness: 0 }, seed) catch Defeat(_) { none }
     layout = lay(job, seed) catch Defeat(defeat) {
       if unlimited is some(other) and defeat.reason == :nothing_fits {
-        expect not thin_parts(job, Layout { rows: [other.rows[defeat.row]] }).is_empty()
+        expect not thin_parts(job, [other.rows[defeat.row]]).is_empty()
         defeated += 1
       }
 
@@ -53,11 +53,11 @@ test "no layout has a thin part, and no job is defeated for one that it needn't 
 type ThinPart = leg | strip | strip_near_slope
 
 pub fn has_thin_part(job: Job, layout: Layout) -> Bool {
-  thin_parts(job, layout).any(part => part != :strip_near_slope)
+  thin_parts(job, layout.rows).any(part => part != :strip_near_slope)
 }
 
-fn thin_parts(job: Job, layout: Layout) -> List<ThinPart> {
-  layout.rows.flat_map(row => row.spans.flat_map(span => {
+fn thin_parts(job: Job, rows: [Row]) -> List<ThinPart> {
+  rows.flat_map(row => row.spans.flat_map(span => {
     span.pieces.flat_map(piece => thin_parts_of(job, span, piece))
   }))
 }
