@@ -22,6 +22,7 @@ pub type Job = input.Job
 pub type Pattern = input.Pattern
 pub type BondRow = input.BondRow
 pub type Unit = input.Unit
+pub type Reuse = input.Reuse
 pub type Invalid = input.Invalid
 
 pub type Layout = layout.Layout

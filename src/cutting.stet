@@ -1,17 +1,33 @@
 // Decides which unit each cut piece comes from, and where in it.
 
-import ./layout { Cut, Layout, PieceId, Row, SawnUnit }
+import ./job { Job }
+import ./layout { Cut, Layout, PieceId, Row }
+import ./marks { Blank }
 import ./measures { Length }
+import ./packing { End, Need }
 
-// The end of a unit that a piece has at its only joint.
-type End = left | right | neither
+// Each piece of the rows begins with a unit of its own.
+pub fn plan(take rows: List<Row>, job: Job) -> Layout {
+  needs = needs_of(rows)
+  if job.reuse == :no_reuse {
+    return Layout { rows, cutting_list: needs.map(need => need.by_itself()) }
+  }
 
-// A piece that has to be sawn, and the shortest unit that's long enough for it.
-data Need { piece: PieceId, length: Length, unit: Length, end: End }
+  cutting_list = packing.pack(needs, job.kerf)
+  for unit in cutting_list {
+    for cut in unit.cuts { take_from(edit rows[cut.piece.row], cut, unit.length) }
+  }
 
-pub fn plan(take rows: List<Row>) -> Layout {
-  cutting_list = needs_of(rows).map(by_itself)
   Layout { rows, cutting_list }
+}
+
+// Gives a piece the unit and the marks of its place in the list.
+fn take_from(edit row: Row, cut: Cut, unit: Length) {
+  (bottom, top) = (row.bottom, row.top)
+  edit piece = row.spans[cut.piece.span].pieces[cut.piece.place]
+  left: Int = piece.left - cut.offset
+  piece.unit = unit
+  piece.marks = marks.find(piece.faces, Blank { left, bottom, right: left + unit, top })
 }
 
 // These are in laying order.
@@ -41,9 +57,4 @@ table end_for(has_joint_on_left: Bool, has_joint_on_right: Bool) -> End {
   true  | false => :left
   false | true  => :right
   _     | _     => :neither
-}
-
-fn by_itself(need: Need) -> SawnUnit {
-  offset = if need.end == :right { need.unit - need.length } else { 0 }
-  SawnUnit { length: need.unit, cuts: [Cut { piece: need.piece, offset }] }
 }

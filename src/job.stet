@@ -15,6 +15,13 @@ pub data BondRow { lengths: List<Length>, offset: Int = 0 }
 // A bond's rows repeat from the lowest up.
 pub type Pattern = bond(List<BondRow>) | mix(List<Unit>)
 
+// Whether several pieces may be sawn from one unit.
+pub type Reuse =
+  // Each cut piece has a unit of its own.
+  | no_reuse
+  // For brick and stone, where a sawn end may meet a joint.
+  | any_end
+
 pub data Job {
   // The corners of a polygon, in either direction.
   outline: List<Point>,
@@ -38,6 +45,9 @@ pub data Job {
   first_row_rip: Distance = 0,
   // How often the search may back up without getting any further, before it gives up.
   max_backups: Size = 1000,
+  reuse: Reuse = :no_reuse,
+  // The width that the saw takes out between two pieces of one unit.
+  kerf: Distance = 0,
 }
 
 // A job that makes no sense. Each number is a position in one of the job's lists.

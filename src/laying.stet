@@ -64,7 +64,7 @@ fn lay_valid(job: Job, edit rng: Rng) -> Layout fails Defeat {
   stock = Stock { lengths: job.pattern.lengths(), joint: job.joint, min_cut: job.min_cut }
   bands = surface.bands(job)
   drafts = find_joints(job, bands, stock, edit rng)
-  cutting.plan(List.filled_by(bands.size, row => fill_row(bands[row], drafts[row], stock)))
+  cutting.plan(List.filled_by(bands.size, row => fill_row(bands[row], drafts[row], stock)), job)
 }
 
 fn fill_row(band: Band, drafts: [Draft], stock: Stock) -> Row {

@@ -1,6 +1,6 @@
 // Jobs that several tests start from, and ways to read a layout.
 
-import courses { Job, Layout, Row, Unit }
+import courses { BondRow, Job, Layout, Row, Unit }
 import random
 import ../src/shapes { rect }
 
@@ -20,6 +20,14 @@ pub fn laminate_floor(width: Int, height: Int) -> Job {
     row_height: 192,
     pattern: :mix([Unit { length: 1285 }]),
     min_cut: 300,
+  }
+}
+
+pub fn bonded_floor(width: Int, height: Int) -> Job {
+  Job {
+    ..laminate_floor(width, height),
+    pattern: :bond([BondRow { lengths: [1285] }, BondRow { lengths: [1285], offset: 400 }]),
+    kerf: 3,
   }
 }
 

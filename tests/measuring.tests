@@ -98,8 +98,10 @@ pub fn measure_layout(job: Job, layout: Layout, edit rng: Rng) {
     probe(job, layout, 130.0 * rng.float() - 65.0, 70.0 * rng.float() - 35.0)
   }
 
-  expect layout.counts().sum(count => count.total()) == layout.pieces().size
-  expect layout.counts() == recount(job, layout)
+  if job.reuse == :no_reuse {
+    expect layout.counts().sum(count => count.total()) == layout.pieces().size
+    expect layout.counts() == recount(job, layout)
+  }
 }
 
 fn is_whole(job: Job, piece: Piece) -> Bool {

@@ -1,5 +1,7 @@
-import courses { Count, Job, Layout }
-import ./jobs { brick_wall, floor, lay }
+import courses { Count, Job, Layout, Reuse, Unit }
+import random
+import ./jobs { bonded_floor, brick_wall, floor, laminate_floor, lay, lengths }
+import ./measuring { joints }
 import ../src/shapes { rect }
 
 // Each entry reads "unit: row.span.place at offset, …".
@@ -24,4 +26,75 @@ test "a piece of full length is listed only if it's sawn" {
 
 test "a surface that's all opening has nothing to saw" {
   expect lay(Job { ..floor(1200, 300), openings: [rect(0, 0, 1200, 300)] }).cutting_list.is_empty()
+}
+
+test "two halves come from one brick only if there's room for the kerf" {
+  job = Job { ..brick_wall(890, 140), reuse: :any_end, kerf: 10 }
+  expect lay(job).counts() == [Count { unit: 215, whole: 7, cut: 1 }]
+  expect entries(lay(job)) == ["215: 1.0.4 at 0, 1.0.0 at 113"]
+  expect lay(Job { ..job, kerf: 11 }).counts() == [Count { unit: 215, whole: 7, cut: 2 }]
+}
+
+test "a piece from the middle of a unit is marked at both ends" {
+  layout = lay(Job { ..bonded_floor(2970, 576), reuse: :any_end })
+  expect layout.counts() == [Count { unit: 1285, whole: 6, cut: 1 }]
+  expect entries(layout) == ["1285: 0.0.2 at 0, 2.0.2 at 403, 1.0.0 at 885"]
+  middle = layout.piece(layout.cutting_list[0].cuts[1].piece)
+  expect middle.marks.map(mark => Int(mark.from.x)).sorted() == [2570, 2970]
+}
+
+test "a ripped plank of full length has an entry to itself" {
+  (reuse, cut) = each((Reuse.no_reuse, 7), (Reuse.any_end, 5))
+  var rng = random.new(1)
+  job = Job { ..bonded_floor(2970, 400), min_thickness: 50, reuse }
+  found = courses.lay_finding_rip(job, edit rng)
+  expect found.first_row_rip == 34
+  expect found.layout.counts() == [Count { unit: 1285, whole: 2, cut }]
+  for id in ["0.0.0", "0.0.1", "2.0.0", "2.0.1"] {
+    expect entries(found.layout).has("1285: {id} at 0")
+  }
+}
+
+fn three_piers() -> Job {
+  Job {
+    outline: rect(0, 0, 540, 50).corners(),
+    openings: [rect(180, 0, 280, 50), rect(380, 0, 480, 50)],
+    row_height: 50,
+    pattern: :mix([Unit { length: 100 }, Unit { length: 300 }]),
+    min_stagger: 0,
+    min_cut: 50,
+    kerf: 5,
+  }
+}
+
+test "a short piece may come from the offcut of a longer unit, and reports that unit" {
+  reused = lay(Job { ..three_piers(), reuse: :any_end })
+  expect lengths(reused.rows[0]) == [180, 100, 60]
+  expect reused.counts()
+    == [Count { unit: 100, whole: 1, cut: 0 }, Count { unit: 300, whole: 0, cut: 1 }]
+  expect reused.pieces()[2].unit == 300
+
+  plain = lay(three_piers())
+  expect plain.counts()
+    == [Count { unit: 100, whole: 1, cut: 1 }, Count { unit: 300, whole: 0, cut: 1 }]
+  expect plain.pieces()[2].unit == 100
+}
+
+test "a ripped piece that's as long as a unit isn't taken from an offcut" {
+  layout = lay(Job { ..three_piers(), reuse: :any_end, first_row_rip: 1, bed_joint: 1 })
+  expect entries(layout) == ["300: 0.0.0 at 0, 0.2.0 at 185", "100: 0.1.0 at 0"]
+}
+
+test "reuse saves planks on a hundred floors, and moves no joint" {
+  (reuse, most) = (Reuse.any_end, 6549)
+  job = Job { ..laminate_floor(4000, 3840), kerf: 3 }
+  var before = 0, after = 0
+  for seed in 1..=100 {
+    (plain, reused) = (lay(job, seed), lay(Job { ..job, reuse }, seed))
+    expect reused.rows.map(joints) == plain.rows.map(joints)
+    before += plain.counts()[0].total()
+    after += reused.counts()[0].total()
+  }
+
+  expect before == 8000 and after <= most
 }

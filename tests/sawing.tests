@@ -23,12 +23,17 @@ pub fn check_cutting_list(job: Job, layout: Layout) {
   var bought = Map.of(layout.counts(), count => (Int(count.unit), count.total()))
   var sawn = Set<PieceId>()
   for unit in layout.cutting_list {
-    expect unit_lengths(job).has(unit.length) and unit.cuts.size == 1
+    expect unit_lengths(job).has(unit.length)
+    expect unit.cuts.size == 1 or job.reuse != :no_reuse
     bought[unit.length] -= 1
 
+    var uncut_from = 0
     for cut in unit.cuts {
       piece = layout.piece(cut.piece)
-      expect piece.unit == unit.length and cut.offset + piece.length() <= unit.length
+      expect piece.unit == unit.length
+      expect uncut_from <= cut.offset and cut.offset + piece.length() <= unit.length
+      uncut_from = cut.offset + piece.length() + job.kerf
+      if unit_lengths(job).has(piece.length()) { expect piece.length() == unit.length }
       expect not sawn.has(cut.piece)
       sawn.add(cut.piece)
     }
