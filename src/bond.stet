@@ -177,7 +177,12 @@ fn draft_of(area: Area, joints: [Int], stock: Stock, gauge: Gauge, freed: Size) 
     if to > from + 1
         or not allowed.has(stops[to] - stops[from])
         or bans.forbid(stops[from], stops[to]) {
-      stretch = Stretch(stops[from], stops[to]).avoiding(slivers)
+      stretch = Stretch(
+        stops[from],
+        stops[to],
+        starts_span: from == 0,
+        ends_span: to == stops.size - 1,
+      ).avoiding(slivers)
       draft.runs.push(Run {
         stretch,
         fixed_before: draft.fixed.size,

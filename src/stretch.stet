@@ -7,7 +7,7 @@ import ./bans { Bans }
 import ./positions { Positions, Range }
 import ./stock { Stock }
 
-// The distances allowed from one joint to the next, for a stretch's first and last pieces, and for
+// The distances allowed from one joint to the next, for a span's first and last pieces, and for
 // those between them.
 pub data Steps { outer: Positions, inner: Positions }
 
@@ -19,7 +19,13 @@ pub spec fn Steps.come_from(self, stock: Stock) -> Bool {
 
 // The part of a row between two joints that can't move. At the end of a span, that's an imaginary
 // joint just outside it. New joints may only go at the open positions.
-pub type Stretch { pub readonly from: Int, pub readonly to: Int, open: Positions }
+pub type Stretch {
+  pub readonly from: Int,
+  pub readonly to: Int,
+  pub readonly starts_span: Bool,
+  pub readonly ends_span: Bool,
+  open: Positions,
+}
 
 pub spec fn Stretch.is_open_at(self, x: Int) -> Bool { @open.holds(x) }
 
@@ -30,17 +36,30 @@ pub spec fn Stretch.is_divided_by(self, ends: [Int], stock: Stock) -> Bool {
     and every i in 0..ends.size - 1 { @is_open_at(ends[i]) }
 }
 
-pub fn Stretch.new(from: Int, to: Int) -> Stretch {
-  Stretch { from, to, open: Positions.of([Range { first: from + 1, last: to - 1 }]) }
+pub fn Stretch.new(
+  from: Int,
+  to: Int,
+  starts_span: Bool = true,
+  ends_span: Bool = true,
+) -> Stretch {
+  open = Positions.of([Range { first: from + 1, last: to - 1 }])
+  Stretch { from, to, starts_span, ends_span, open }
 }
 
 pub fn Stretch.avoiding(self, blocked: Positions) -> Stretch {
   claim result.from == @from and result.to == @to
+  claim result.starts_span == @starts_span and result.ends_span == @ends_span
   claim every x: Int {
     if result.is_open_at(x) { @is_open_at(x) and not blocked.holds(x) }
   }
 
-  Stretch { from: @from, to: @to, open: @open.without(blocked) }
+  Stretch {
+    from: @from,
+    to: @to,
+    starts_span: @starts_span,
+    ends_span: @ends_span,
+    open: @open.without(blocked),
+  }
 }
 
 pub fn Stretch.can_divide(self, steps: Steps, bans: Bans) -> Bool {
@@ -100,7 +119,14 @@ fn Stretch.finishing(self, steps: Steps, bans: Bans) -> Positions {
     if result.holds(x) { @is_open_at(x) }
   }
 
-  mirror = Stretch { from: -@to, to: -@from, open: @open.negated() }
+  mirror = Stretch {
+    from: -@to,
+    to: -@from,
+    starts_span: @ends_span,
+    ends_span: @starts_span,
+    open: @open.negated(),
+  }
+
   mirror.reachable(steps, bans.mirrored(@from, @to)).negated()
 }
 
@@ -110,7 +136,7 @@ fn Stretch.reachable(self, steps: Steps, bans: Bans) -> Positions {
     if result.holds(x) { @is_open_at(x) }
   }
 
-  var entries = bans.allowed_after(@from, steps.outer.shifted(@from))
+  var entries = bans.allowed_after(@from, @steps_after(@from, steps).shifted(@from))
 
   // Most spans have no bans, and this spares them the work below.
   if bans.is_empty() { return @open.reachable(entries, steps.inner) }
@@ -142,8 +168,14 @@ fn Stretch.options_after(self, at: Int, steps: Steps, finishing: Positions) -> P
     if result.holds(x) { steps.outer.holds(x - at) or steps.inner.holds(x - at) }
   }
 
-  landings = if at == @from { steps.outer.shifted(at) } else { steps.inner.shifted(at) }
-  joints = landings.intersection(finishing)
-  if not steps.outer.has(@to - at) { return joints }
+  onward = @steps_after(at, steps)
+  joints = onward.shifted(at).intersection(finishing)
+  can_finish = if @ends_span { steps.outer.has(@to - at) } else { onward.has(@to - at) }
+  if not can_finish { return joints }
   Positions.of(joints.ranges + [Range { first: @to, last: @to }])
+}
+
+// The steps from the joint at `at` to another that's inside the span.
+fn Stretch.steps_after(self, at: Int, steps: Steps) -> read Positions {
+  if at == @from and @starts_span { steps.outer } else { steps.inner }
 }

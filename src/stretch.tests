@@ -71,6 +71,22 @@ test "earlier joints are kept up to the first that no longer works" {
   expect ends == [2, 5, 10, 15]
 }
 
+test "only a piece at an end of its span takes an outer step" {
+  steps = steps_of(Stock { lengths: [5], joint: 0, min_cut: 1 })
+  (starts_span, ends_span) = (each(false, true), each(false, true))
+  found = [3, 10, 13].map(to => {
+    Stretch(0, to, starts_span, ends_span)
+        .divide(steps, Bans.of([]), [], (_, options) => options.last() else panic("no options"))
+      else []
+  })
+
+  expect found == match (starts_span, ends_span) {
+    (_, true) => [[3], [5, 10], [5, 10, 13]]
+    (true, false) => [[3], [5, 10], [3, 8, 13]]
+    (false, false) => [[], [5, 10], []]
+  }
+}
+
 test "bans rule out just the pieces that they name" {
   set_time_limit(120s)
   var divided = 0
