@@ -22,11 +22,13 @@ import ./surface { Area, Band }
 // them.
 pub const most_freed = 3
 
-// Any piece of a run may be cut, as when a mason shares out a sliver between two bricks.
+// Unless its ends are matched, any piece of a run may be cut, as when a mason shares out a sliver
+// between two bricks.
 pub fn steps(stock: Stock) -> Steps {
   claim result.come_from(stock)
 
-  Steps { outer: stock.whole_or_cut_steps(), inner: stock.whole_or_cut_steps() }
+  inner = if stock.has_matched_ends { stock.whole_steps() } else { stock.whole_or_cut_steps() }
+  Steps { outer: stock.whole_or_cut_steps(), inner }
 }
 
 // The offsets of the bond's rows are measured from origin. At each end of each span, `freed` joints

@@ -13,7 +13,7 @@ pub fn plan(take rows: List<Row>, job: Job) -> Layout {
     return Layout { rows, cutting_list: needs.map(need => need.by_itself()) }
   }
 
-  cutting_list = packing.pack(needs, job.kerf)
+  cutting_list = packing.pack(needs, job.kerf, has_matched_ends: job.reuse == :matched_ends)
   for unit in cutting_list {
     for cut in unit.cuts { take_from(edit rows[cut.piece.row], cut, unit.length) }
   }

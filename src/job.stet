@@ -21,6 +21,8 @@ pub type Reuse =
   | no_reuse
   // For brick and stone, where a sawn end may meet a joint.
   | any_end
+  // For tongue and groove, where only a unit's own end may meet a joint.
+  | matched_ends
 
 pub data Job {
   // The corners of a polygon, in either direction.

@@ -61,7 +61,13 @@ fn lay_valid(job: Job, edit rng: Rng) -> Layout fails Defeat {
   proved require outline.has_height(job.outline) and cells.are_uncrossed(cells.sides(job.outline))
   claim if succeeds { rules.are_kept(result, job) }
 
-  stock = Stock { lengths: job.pattern.lengths(), joint: job.joint, min_cut: job.min_cut }
+  stock = Stock {
+    lengths: job.pattern.lengths(),
+    joint: job.joint,
+    min_cut: job.min_cut,
+    has_matched_ends: job.reuse == :matched_ends,
+  }
+
   bands = surface.bands(job)
   drafts = find_joints(job, bands, stock, edit rng)
   cutting.plan(List.filled_by(bands.size, row => fill_row(bands[row], drafts[row], stock)), job)
@@ -126,12 +132,30 @@ fn find_joints(job: Job, bands: [Band], stock: Stock, edit rng: Rng) -> List<Lis
     :bond(rows) => {
       origin = outline.bounds(job.outline).left
       strict = bond.drafts(bands, rows, origin, stock, gauge, job.min_stagger, freed: 0)
-      search.choose_joints(strict, job, stock, edit rng) catch Defeat(_) {
+      choose_bond_joints(strict, job, stock, edit rng) catch Defeat(_) {
         // A sliver's neighbours may have to move too, as they often do along a gable.
         loose =
           bond.drafts(bands, rows, origin, stock, gauge, job.min_stagger, freed: bond.most_freed)
-        search.choose_joints(loose, job, stock, edit rng)
+
+        // Otherwise the search might give up before it came to the matched ends that can't fit.
+        if stock.has_matched_ends {
+          search.check_that_pieces_fit(loose, bond.steps(stock), job.joint)
+        }
+
+        choose_bond_joints(loose, job, stock, edit rng)
       }
     }
   }
+}
+
+// A search keeps earlier joints for as long as they work. So by first laying the bond as if its
+// ends weren't matched, this only moves joints if a piece between two of them would be shortened.
+fn choose_bond_joints(
+  take rows: List<List<Draft>>,
+  job: Job,
+  stock: Stock,
+  edit rng: Rng,
+) -> List<List<Draft>> fails Defeat {
+  usual = search.choose_joints(rows, job, Stock { ..stock, has_matched_ends: false }, edit rng)
+  if stock.has_matched_ends { search.choose_joints(usual, job, stock, edit rng) } else { usual }
 }

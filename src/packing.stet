@@ -15,13 +15,19 @@ pub fn Need.by_itself(self) -> SawnUnit {
   SawnUnit { length: @unit, cuts: [Cut { piece: @piece, offset }] }
 }
 
-// Takes the pieces longest first, each from the first opened unit that has room for it.
-pub fn pack(take needs: List<Need>, kerf: Distance) -> List<SawnUnit> {
+// Takes the pieces longest first, each from the first opened unit that has room for it and any end
+// that it needs.
+pub fn pack(take needs: List<Need>, kerf: Distance, has_matched_ends: Bool) -> List<SawnUnit> {
   needs.sort_by_int(need => -need.length)
-  var opened = List<Opened>(), rooms = Rooms(needs.size)
+
+  // For each end, the room in the units that still have it.
+  var rooms = End.all.map(_ => Rooms(needs.size))
+  var opened = List<Opened>()
   for need in needs {
+    needed: End = if has_matched_ends { need.end } else { :neither }
+
     // A piece of full length isn't taken from the offcut of a longer unit.
-    found = if need.length < need.unit { rooms.first_with(need.length) } else { none }
+    found = if need.length < need.unit { rooms[Int(needed)].first_with(need.length) } else { none }
     if found is some(index) {
       opened[index].add(need, kerf)
     } else {
@@ -29,7 +35,9 @@ pub fn pack(take needs: List<Need>, kerf: Distance) -> List<SawnUnit> {
     }
 
     index = found else opened.size - 1
-    rooms.set(index, opened[index].room)
+    for end in End.all {
+      rooms[Int(end)].set(index, if opened[index].has_free(end) { opened[index].room } else { 0 })
+    }
   }
 
   opened.sort_by(unit => unit.first_needed)

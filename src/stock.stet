@@ -3,7 +3,13 @@
 import ./measures { Coordinate, Distance, Length }
 import ./positions { Positions, Range }
 
-pub data Stock { lengths: List<Length>, joint: Distance, min_cut: Length }
+pub data Stock {
+  lengths: List<Length>,
+  joint: Distance,
+  min_cut: Length,
+  // If it has, a piece between two joints can't be shortened.
+  has_matched_ends: Bool = false,
+}
 
 // Whether a piece of this length is a whole unit, or can be cut from one.
 pub spec fn Stock.supplies(self, length: Int) -> Bool {

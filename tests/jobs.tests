@@ -1,6 +1,6 @@
 // Jobs that several tests start from, and ways to read a layout.
 
-import courses { BondRow, Job, Layout, Row, Unit }
+import courses { BondRow, Defeat, Invalid, Job, Layout, Row, Unit }
 import random
 import ../src/shapes { rect }
 
@@ -73,4 +73,9 @@ pub fn lengths(row: Row) -> List<Int> {
 pub fn heights(row: Row) -> List<Int> {
   faces = row.spans.flat_map(span => span.pieces.flat_map(piece => piece.faces))
   Set.of(faces.map(face => face.bounds.top - face.bounds.bottom)).keys()
+}
+
+pub fn defeat_of(call: fn() fails Invalid | Defeat) -> Defeat? {
+  call() catch Defeat(defeat) { return defeat }
+  none
 }

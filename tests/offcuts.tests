@@ -1,4 +1,4 @@
-import courses { Count, Job, Layout, Reuse, Unit }
+import courses { Count, Defeat, Job, Layout, Reuse, Unit }
 import random
 import ./jobs { bonded_floor, brick_wall, floor, laminate_floor, lay, lengths }
 import ./measuring { joints }
@@ -12,6 +12,8 @@ fn entries(layout: Layout) -> List<Text> {
     "{unit.length}: " + cuts.join(", ")
   })
 }
+
+fn either_reuse() -> Reuse { each(:any_end, :matched_ends) }
 
 test "without reuse, each cut piece has a unit of its own" {
   layout = lay(brick_wall(890, 140))
@@ -29,7 +31,7 @@ test "a surface that's all opening has nothing to saw" {
 }
 
 test "two halves come from one brick only if there's room for the kerf" {
-  job = Job { ..brick_wall(890, 140), reuse: :any_end, kerf: 10 }
+  job = Job { ..brick_wall(890, 140), reuse: either_reuse(), kerf: 10 }
   expect lay(job).counts() == [Count { unit: 215, whole: 7, cut: 1 }]
   expect entries(lay(job)) == ["215: 1.0.4 at 0, 1.0.0 at 113"]
   expect lay(Job { ..job, kerf: 11 }).counts() == [Count { unit: 215, whole: 7, cut: 2 }]
@@ -43,8 +45,35 @@ test "a piece from the middle of a unit is marked at both ends" {
   expect middle.marks.map(mark => Int(mark.from.x)).sorted() == [2570, 2970]
 }
 
+test "with matched ends, two pieces that need the same end can't share a unit" {
+  layout = lay(Job { ..bonded_floor(2970, 576), reuse: :matched_ends })
+  expect layout.counts() == [Count { unit: 1285, whole: 6, cut: 2 }]
+  expect entries(layout) == ["1285: 0.0.2 at 0, 1.0.0 at 885", "1285: 2.0.2 at 0"]
+}
+
+test "a piece that's alone in its span makes way for those that need the ends" {
+  openings = [rect(450, 0, 2970, 192), rect(0, 384, 1285, 576)]
+  layout = lay(Job { ..bonded_floor(2970, 576), openings, reuse: :matched_ends })
+  expect entries(layout) == ["1285: 2.0.1 at 0, 0.0.0 at 403, 1.0.0 at 885"]
+}
+
+test "with matched ends, a bond gives way with whole units between its joints" {
+  job = bonded_floor(2670, 192)
+  expect lay(Job { ..job, reuse: :any_end }).rows.map(lengths) == [[1285, 1085, 300]]
+
+  matched = lay(Job { ..job, reuse: :matched_ends })
+  expect matched.rows.map(lengths) == [[1085, 1285, 300]]
+  expect matched.counts() == [Count { unit: 1285, whole: 1, cut: 2 }]
+}
+
+test "with matched ends, a bond is defeated if the joints that it may change aren't enough" {
+  job = bonded_floor(12_950, 192)
+  expect lay(Job { ..job, reuse: :any_end }).rows.map(lengths) == lay(job).rows.map(lengths)
+  expect lay(Job { ..job, reuse: :matched_ends }) fails Defeat { row: 0, reason: :nothing_fits, .. }
+}
+
 test "a ripped plank of full length has an entry to itself" {
-  (reuse, cut) = each((Reuse.no_reuse, 7), (Reuse.any_end, 5))
+  (reuse, cut) = each((Reuse.no_reuse, 7), (Reuse.any_end, 5), (Reuse.matched_ends, 6))
   var rng = random.new(1)
   job = Job { ..bonded_floor(2970, 400), min_thickness: 50, reuse }
   found = courses.lay_finding_rip(job, edit rng)
@@ -68,7 +97,7 @@ fn three_piers() -> Job {
 }
 
 test "a short piece may come from the offcut of a longer unit, and reports that unit" {
-  reused = lay(Job { ..three_piers(), reuse: :any_end })
+  reused = lay(Job { ..three_piers(), reuse: either_reuse() })
   expect lengths(reused.rows[0]) == [180, 100, 60]
   expect reused.counts()
     == [Count { unit: 100, whole: 1, cut: 0 }, Count { unit: 300, whole: 0, cut: 1 }]
@@ -81,12 +110,12 @@ test "a short piece may come from the offcut of a longer unit, and reports that 
 }
 
 test "a ripped piece that's as long as a unit isn't taken from an offcut" {
-  layout = lay(Job { ..three_piers(), reuse: :any_end, first_row_rip: 1, bed_joint: 1 })
+  layout = lay(Job { ..three_piers(), reuse: either_reuse(), first_row_rip: 1, bed_joint: 1 })
   expect entries(layout) == ["300: 0.0.0 at 0, 0.2.0 at 185", "100: 0.1.0 at 0"]
 }
 
 test "reuse saves planks on a hundred floors, and moves no joint" {
-  (reuse, most) = (Reuse.any_end, 6549)
+  (reuse, most) = each((Reuse.any_end, 6549), (Reuse.matched_ends, 6677))
   job = Job { ..laminate_floor(4000, 3840), kerf: 3 }
   var before = 0, after = 0
   for seed in 1..=100 {

@@ -1,6 +1,6 @@
 import courses { Defeat, Invalid, Job, RippedLayout }
 import random
-import ./jobs { brick_wall, heights, laminate_floor, lay }
+import ./jobs { brick_wall, defeat_of, heights, laminate_floor, lay }
 import ./measuring { measure_layout, random_job }
 import ./thin_parts { has_thin_part }
 import ../src/shapes { points, rect }
@@ -91,9 +91,4 @@ test "it agrees with calling lay for each rip in turn, and keeps every rule" {
   }
 
   expect changed > 20 and defeated > 20
-}
-
-fn defeat_of(call: fn() fails Invalid | Defeat) -> Defeat? {
-  call() catch Defeat(defeat) { return defeat }
-  none
 }

@@ -45,8 +45,13 @@ pub fn check_cutting_list(job: Job, layout: Layout) {
     }
   }
 
-  for id, _ in offsets(layout) {
+  for id, offset in offsets(layout) {
     piece = layout.piece(id)
+    if job.reuse == :matched_ends {
+      expect id.place == 0 or offset == 0
+      expect not has_joint_on_right(layout, id) or offset + piece.length() == piece.unit
+    }
+
     expect sawn.has(id) == not piece.marks.is_empty()
     if not sawn.has(id) { bought[piece.length()] -= 1 }
   }
@@ -57,7 +62,7 @@ pub fn check_cutting_list(job: Job, layout: Layout) {
     .is_sorted()
 }
 
-fn has_joint_on_right(layout: Layout, id: PieceId) -> Bool {
+pub fn has_joint_on_right(layout: Layout, id: PieceId) -> Bool {
   id.place < layout.rows[id.row].spans[id.span].pieces.size - 1
 }
 
