@@ -34,7 +34,7 @@
 - A mix starts each span with a piece of random length, unless one piece covers the span.
 - A mix's weights only choose among the units that fit. Where the search keeps getting stuck, it favours the longest unit.
 - A bond may change a joint that would leave a sliver, a thin leg or an overlong piece, and the joint on each side. If that can't be laid, a second search, with its own `max_backups`, may also change the three joints at each end of every span.
-- With matched ends, a bond is first laid as it would be without them. Its joints are then kept for as long as they work, in a further search with its own `max_backups`. A job that's defeated without matched ends is defeated with them.
+- With matched ends, a bond is first laid as it would be without them. Its joints are then kept for as long as they work, in a further search with its own `max_backups`.
 - For a bond, `nothing_fits` means that no pieces fit between the joints that it has to keep, and clear of those that it keeps in the rows above and below. So a smaller `min_stagger` may cure it.
 - `bond_too_close` and then `nothing_fits` are looked for in all rows before the search begins, so a defeat may name a row above one that the search couldn't have laid either.
 - The search needn't be exhaustive, so long as `gave_up` is told apart from the certain reasons.

@@ -132,30 +132,34 @@ fn find_joints(job: Job, bands: [Band], stock: Stock, edit rng: Rng) -> List<Lis
     :bond(rows) => {
       origin = outline.bounds(job.outline).left
       strict = bond.drafts(bands, rows, origin, stock, gauge, job.min_stagger, freed: 0)
-      choose_bond_joints(strict, job, stock, edit rng) catch Defeat(_) {
+      choose_bond_joints(strict, job, stock, is_last_try: false, edit rng) catch Defeat(_) {
         // A sliver's neighbours may have to move too, as they often do along a gable.
         loose =
           bond.drafts(bands, rows, origin, stock, gauge, job.min_stagger, freed: bond.most_freed)
-
-        // Otherwise the search might give up before it came to the matched ends that can't fit.
-        if stock.has_matched_ends {
-          search.check_that_pieces_fit(loose, bond.steps(stock), job.joint)
-        }
-
-        choose_bond_joints(loose, job, stock, edit rng)
+        choose_bond_joints(loose, job, stock, is_last_try: true, edit rng)
       }
     }
   }
 }
 
-// A search keeps earlier joints for as long as they work. So by first laying the bond as if its
-// ends weren't matched, this only moves joints if a piece between two of them would be shortened.
+// A search keeps earlier joints for as long as they work. So if the bond is first laid as though
+// its ends weren't matched, joints only move if a piece between two of them would be shortened.
 fn choose_bond_joints(
   take rows: List<List<Draft>>,
   job: Job,
   stock: Stock,
+  is_last_try: Bool,
   edit rng: Rng,
 ) -> List<List<Draft>> fails Defeat {
-  usual = search.choose_joints(rows, job, Stock { ..stock, has_matched_ends: false }, edit rng)
-  if stock.has_matched_ends { search.choose_joints(usual, job, stock, edit rng) } else { usual }
+  if not stock.has_matched_ends { return search.choose_joints(rows, job, stock, edit rng) }
+
+  unmatched = Stock { ..stock, has_matched_ends: false }
+  usual = search.choose_joints(rows, job, unmatched, edit rng) catch Defeat(defeat) {
+    if not is_last_try { fail defeat }
+
+    // Matched ends may defeat a lower row, and that's the one to name.
+    rows
+  }
+
+  search.choose_joints(usual, job, stock, edit rng)
 }

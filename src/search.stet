@@ -8,7 +8,7 @@ import ./draft {
 }
 import ./job { Job }
 import ./layout { Defeat }
-import ./measures { Coordinate, Distance }
+import ./measures { Coordinate }
 import ./mix
 import ./positions { Positions }
 import ./retreat { Patch, Place, Retreat }
@@ -44,7 +44,19 @@ pub fn choose_joints(
     :mix(_) => mix.steps(stock)
   }
 
-  check_that_pieces_fit(rows, steps, job.joint)
+  // A run that can't be divided even by itself is reported first, since no search would help.
+  for row, drafts in rows {
+    for draft in drafts {
+      if draft.runs.first_where(run => not run.stretch.can_divide(steps, draft.bans)) is some(run) {
+        fail Defeat {
+          row,
+          left: run.stretch.from + job.joint,
+          right: run.stretch.to,
+          reason: :nothing_fits,
+        }
+      }
+    }
+  }
 
   longest_step = steps.outer.last() else panic("a valid job has a unit")
   var retreat = Retreat(job.max_backups, longest_step + job.min_stagger), row = 0
@@ -81,22 +93,6 @@ pub fn choose_joints(
   }
 
   rows
-}
-
-// A run that can't be divided even by itself is reported first, since no search would help.
-pub fn check_that_pieces_fit(rows: [List<Draft>], steps: Steps, joint: Distance) fails Defeat {
-  for row, drafts in rows {
-    for draft in drafts {
-      if draft.runs.first_where(run => not run.stretch.can_divide(steps, draft.bans)) is some(run) {
-        fail Defeat {
-          row,
-          left: run.stretch.from + joint,
-          right: run.stretch.to,
-          reason: :nothing_fits,
-        }
-      }
-    }
-  }
 }
 
 fn joints_of(drafts: [Draft]) -> List<Coordinate> {

@@ -24,15 +24,8 @@ test "on small ragged walls, a bond agrees with trying every layout" {
   set_time_limit(120s)
   outcomes = List.filled_by(1000, seed => {
     var rng = random.new(seed)
-    (longest, width) = (rng.between(5, 8), rng.between(10, 48))
-    lengths: List<courses.Length> = [longest, longest - 2 * rng.below(2)]
-    bond = List.filled_by(rng.between(2, 3), row => BondRow {
-      lengths,
-      offset: row * rng.between(2, 3) - 3,
-    })
-
-    spans = List.filled_by(4, _ => (rng.between(0, 4), width + rng.below(4)))
-    var job = ragged_wall(spans, :bond(bond), (longest - 2, longest), edit rng)
+    (wall, spans) = bonded_wall(edit rng)
+    var job = wall
 
     // This wall has so few layouts that the default number of backups misses them.
     if seed == 67 {
@@ -45,6 +38,39 @@ test "on small ragged walls, a bond agrees with trying every layout" {
 
   expect 200 < outcomes.count(reason => reason is none) < 900
   for expected in Reason.all { expect outcomes.count(reason => reason == expected) > 20 }
+}
+
+test "on small ragged walls, a bond with matched ends agrees with trying every layout" {
+  set_time_limit(120s)
+  var changed = 0
+  outcomes = List.filled_by(1000, seed => {
+    var rng = random.new(seed)
+    (wall, spans) = bonded_wall(edit rng)
+    job = Job { ..wall, reuse: :matched_ends }
+    outcome = compare(job, spans, seed)
+    if outcome is none {
+      changed += Int(
+        lay(job, seed).rows.map(jobs.lengths) != lay(wall, seed).rows.map(jobs.lengths)
+      )
+    }
+
+    outcome
+  })
+
+  expect changed > 20
+  for expected in Reason.all { expect outcomes.count(reason => reason == expected) > 20 }
+}
+
+fn bonded_wall(edit rng: Rng) -> (Job, List<(Int, Int)>) {
+  (longest, width) = (rng.between(5, 8), rng.between(10, 48))
+  lengths: List<courses.Length> = [longest, longest - 2 * rng.below(2)]
+  bond = List.filled_by(rng.between(2, 3), row => BondRow {
+    lengths,
+    offset: row * rng.between(2, 3) - 3,
+  })
+
+  spans = List.filled_by(4, _ => (rng.between(0, 4), width + rng.below(4)))
+  (ragged_wall(spans, :bond(bond), (longest - 2, longest), edit rng), spans)
 }
 
 const wall_left = -1
@@ -82,13 +108,14 @@ fn compare(job: Job, spans: [(Int, Int)], seed: Int) -> Reason? {
 
   kept = List.filled_by(spans.size, row => kept_joints(job, row, spans[row], free_at_ends: 3))
   fillings = List.filled_by(spans.size, row => {
-    all_fillings(job, spans[row], kept[row]).filter(joints => is_clear_of(job, kept, row, joints))
+    all_fillings(job, spans[row], spans[row], kept[row])
+      .filter(joints => is_clear_of(job, kept, row, joints))
   })
 
   if fillings.find_where(ways => ways.is_empty()) is some(row) {
     defeat = defeat_of(job, seed)
     expect defeat.row == row and defeat.reason == :nothing_fits and is_within(defeat, spans[row])
-    ways_there = all_fillings(job, (defeat.left, defeat.right), [])
+    ways_there = all_fillings(job, spans[row], (defeat.left, defeat.right), [])
     expect not ways_there.any(joints => is_clear_of(job, kept, row, joints))
     return :nothing_fits
   }
@@ -170,14 +197,15 @@ fn may_lay(job: Job, length: Int, may_cut: Bool) -> Bool {
   unit_lengths(job).any(unit => length == unit or (may_cut and job.min_cut <= length < unit))
 }
 
-// Every way to fill a span that has all the kept joints, as lists of joints.
-fn all_fillings(job: Job, span: (Int, Int), kept: [Int]) -> List<List<Int>> {
-  (left, right) = span
+// Every way to fill part of a span that has all the kept joints, as lists of joints.
+fn all_fillings(job: Job, span: (Int, Int), part: (Int, Int), kept: [Int]) -> List<List<Int>> {
+  (left, right) = part
   var complete = List<List<Int>>(), partial: List<List<Int>> = [[]]
   while partial.pop() is some(joints) {
     start = if joints.last() is some(joint) { joint + job.joint } else { left }
     for end in start + 1..=(kept.first_where(x => x > start - job.joint) else right) {
-      may_cut = start == left or end == right or job.pattern is :bond(_)
+      may_cut =
+        start == span.0 or end == span.1 or (job.pattern is :bond(_) and job.reuse != :matched_ends)
       if not may_lay(job, end - start, may_cut) { continue }
       if end == right { complete.push(copy joints) } else { partial.push(joints + [end]) }
     }
