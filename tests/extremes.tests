@@ -1,6 +1,9 @@
-import courses { BondRow, Defeat, Distance, Invalid, Job, Length, Pattern, Point, Rect, Unit }
+import courses {
+  BondRow, Defeat, Distance, Invalid, Job, Length, Pattern, Point, Rect, Reuse, Unit,
+}
 import random
 import ./jobs { floor, lay }
+import ./sawing { check_cutting_list }
 import ../src/shapes { rect }
 
 const far = 1_000_000_000
@@ -15,6 +18,8 @@ test "a job with extreme numbers is laid or refused, and never panics" (
   gaps: (Distance, Distance, Distance),
   min_cut: Length,
   offset: Int?,
+  reuse: Reuse,
+  kerf: Distance,
 ) {
   pattern: Pattern = if offset is some(shift) {
     :bond([BondRow { lengths: [sizes.0] }, BondRow { lengths: [sizes.1], offset: shift }])
@@ -31,6 +36,8 @@ test "a job with extreme numbers is laid or refused, and never panics" (
     min_stagger: gaps.1,
     first_row_rip: gaps.2,
     min_cut,
+    reuse,
+    kerf,
     max_backups: 20,
   }
 
@@ -69,6 +76,12 @@ test "a valid job of the largest size is laid or defeated, and never panics" {
     _ = lay(Job { ..job, min_thickness }, seed) catch Defeat(_) {}
     if seed < 50 {
       _ = courses.lay_finding_rip(Job { ..job, min_thickness }, edit rng) catch Defeat(_) {}
+    }
+
+    for reuse in Reuse.all {
+      sawn = Job { ..job, reuse, kerf: [0, 1, far, rng.below(far)][rng.below(4)] }
+      layout = lay(sawn, seed) catch Defeat(_) { continue }
+      check_cutting_list(sawn, layout)
     }
 
     _ = lay(job, seed) catch Defeat(_) { continue }

@@ -1,7 +1,8 @@
-// Rows that have many corners, each at a level of its own, as they do when measures are fine. Each
-// test takes a few seconds at most, and only its time limit catches a slow search of a row's faces.
+// Rows that have many corners, each at a level of its own, as they do when measures are fine, and
+// jobs that have many offcuts. Each test takes a few seconds at most, and only its time limit
+// catches a slow search of a row's faces or of the opened units.
 
-import courses { Job, Point }
+import courses { BondRow, Count, Job, Point, Reuse }
 import random
 import ./jobs { brick_wall, lay, stone_wall }
 import ../src/shapes { points, rect }
@@ -64,4 +65,21 @@ test "a joint doesn't pay for the legs of the rest of its row" {
   openings = List.filled_by(20_000, i => rect(100 + i * 490, 30, 300 + i * 490, 90))
   wall = each(brick_wall(10_000_000, 65), stone_wall(10_000_000, 90))
   expect lay(Job { ..wall, openings, min_thickness: 20 }).rows[0].spans.size == 1
+}
+
+test "a tall wall's offcuts are shared out quickly" {
+  set_time_limit(120s)
+  reuse = each(Reuse.any_end, Reuse.matched_ends)
+  expect lay(Job { ..brick_wall(890, 7_500_000), reuse, kerf: 10 }).counts()
+    == [Count { unit: 215, whole: 350_000, cut: 50_000 }]
+}
+
+test "a piece doesn't pay for the units that lack its end, however many lengths there are" {
+  set_time_limit(60s)
+
+  // Every row ends with a piece of its own length, which needs a left end.
+  outline = points([(0, 0), (1600 * mm, 0), (1800 * mm, 100_000), (0, 100_000)])
+  pattern: courses.Pattern = :bond([BondRow { lengths: [1285 * mm] }])
+  job = Job { outline, pattern, row_height: 1, min_stagger: 0, min_cut: 1, reuse: :matched_ends }
+  expect lay(job).counts() == [Count { unit: 1285 * mm, whole: 100_000, cut: 100_000 }]
 }
