@@ -89,14 +89,19 @@ pub fn Layout.counts(self) -> List<Count> {
 
   claim every unit in @cutting_list { result.any(count => count.unit == unit.length) }
 
-  whole = @pieces().filter(piece => not piece.is_cut()).map(piece => piece.unit)
-  sawn = @cutting_list.map(unit => unit.length)
-  units = Set.of(whole).union(Set.of(sawn)).keys().sorted()
-  units.map(unit => Count {
-    unit,
-    whole: whole.count(length => length == unit),
-    cut: sawn.count(length => length == unit),
-  })
+  var whole = Map<Length, Int>(), sawn = Map<Length, Int>()
+  for row in @rows {
+    for span in row.spans {
+      for piece in span.pieces {
+        if not piece.is_cut() { whole.increment(piece.unit) }
+      }
+    }
+  }
+
+  for unit in @cutting_list { sawn.increment(unit.length) }
+
+  units = Set.of(whole.keys() + sawn.keys()).keys().sorted()
+  units.map(unit => Count { unit, whole: whole.get(unit) else 0, cut: sawn.get(unit) else 0 })
 }
 
 pub spec fn is_tally(count: Count, pieces: [Piece], cutting_list: [SawnUnit]) -> Bool {

@@ -10,11 +10,6 @@ pub type End = left | right | neither
 // A piece that has to be sawn, and the shortest unit that's long enough for it.
 pub data Need { piece: PieceId, length: Length, unit: Length, end: End }
 
-pub fn Need.by_itself(self) -> SawnUnit {
-  offset = if @end == :right { @unit - @length } else { 0 }
-  SawnUnit { length: @unit, cuts: [Cut { piece: @piece, offset }] }
-}
-
 // Takes the pieces longest first, each from the first opened unit that has room for it and any end
 // that it needs.
 pub fn pack(take needs: List<Need>, kerf: Distance, has_matched_ends: Bool) -> List<SawnUnit> {
