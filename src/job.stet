@@ -79,6 +79,8 @@ internal fn Job.validate(self) fails Invalid {
     outline.has_height(@outline) and cells.are_uncrossed(cells.sides(@outline))
   }
 
+  claim if succeeds { @first_row_rip < @row_height }
+
   // Corners that were listed out of order would otherwise leave part of the surface bare.
   if outline.crosses_itself(@outline) { fail :crossed_outline }
 

@@ -5,8 +5,8 @@ import ./bond
 import ./cells
 import ./cutting
 import ./draft {
-  Draft, are_gauged, are_planned, are_staggered, is_row_gauged, is_row_laid, is_row_planned,
-  row_has_joint,
+  Draft, are_gauged, are_planned, are_staggered, have_same_plan, is_row_gauged, is_row_laid,
+  is_row_planned, leaves_room, row_has_joint,
 }
 import ./gauge { Gauge }
 import ./job { Invalid, Job }
@@ -151,6 +151,24 @@ fn choose_bond_joints(
   is_last_try: Bool,
   edit rng: Rng,
 ) -> List<List<Draft>> fails Defeat {
+  proved require every drafts in rows {
+    every draft in drafts { draft.is_planned(stock) }
+  }
+
+  proved require every i in 1..rows.size { leaves_room(rows[i - 1], rows[i], job.min_stagger) }
+  claim if succeeds {
+    result.size == (old rows).size
+      and every i in 0..result.size { have_same_plan(result[i], (old rows)[i]) }
+  }
+
+  claim if succeeds {
+    every drafts in result { is_row_laid(drafts, stock) }
+  }
+
+  claim if succeeds {
+    every i in 1..result.size { are_staggered(result[i - 1], result[i], job.min_stagger) }
+  }
+
   if not stock.has_matched_ends { return search.choose_joints(rows, job, stock, edit rng) }
 
   unmatched = Stock { ..stock, has_matched_ends: false }

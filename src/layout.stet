@@ -89,19 +89,45 @@ pub fn Layout.counts(self) -> List<Count> {
 
   claim every unit in @cutting_list { result.any(count => count.unit == unit.length) }
 
-  var whole = Map<Length, Int>(), sawn = Map<Length, Int>()
-  for row in @rows {
-    for span in row.spans {
-      for piece in span.pieces {
-        if not piece.is_cut() { whole.increment(piece.unit) }
-      }
-    }
+  whole = tally_whole(@pieces())
+  sawn = tally_sawn(@cutting_list)
+  units = Set.of(whole.keys() + sawn.keys()).keys().sorted()
+  prove every unit: Length {
+    if whole.has(unit) { units.has(unit) }
   }
 
-  for unit in @cutting_list { sawn.increment(unit.length) }
-
-  units = Set.of(whole.keys() + sawn.keys()).keys().sorted()
+  prove every piece in laid { piece.is_cut() or units.has(piece.unit) }
+  prove every unit in sawn.keys() { units.has(unit) }
   units.map(unit => Count { unit, whole: whole.get(unit) else 0, cut: sawn.get(unit) else 0 })
+}
+
+fn tally_whole(pieces: [read Piece]) -> Map<Length, Int> {
+  claim every unit: Length {
+    (result.get(unit) else 0) == pieces.count(piece => piece.unit == unit and not piece.is_cut())
+  }
+
+  claim every _, count in result { count > 0 }
+  claim every piece in pieces { piece.is_cut() or result.has(piece.unit) }
+
+  var tally = Map<Length, Int>()
+  for piece in pieces {
+    if not piece.is_cut() { tally.increment(piece.unit) }
+  }
+
+  tally
+}
+
+fn tally_sawn(list: [SawnUnit]) -> Map<Length, Int> {
+  claim every length: Length {
+    (result.get(length) else 0) == list.count(unit => unit.length == length)
+  }
+
+  claim every _, count in result { count > 0 }
+  claim every unit in list { result.has(unit.length) }
+
+  var tally = Map<Length, Int>()
+  for unit in list { tally.increment(unit.length) }
+  tally
 }
 
 pub spec fn is_tally(count: Count, pieces: [Piece], cutting_list: [SawnUnit]) -> Bool {

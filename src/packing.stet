@@ -1,42 +1,116 @@
 // Shares units out among the pieces that have to be sawn.
 
-import ./layout { Cut, PieceId, SawnUnit }
+import ./job { Job }
+import ./layout { Cut, PieceId, Row, SawnUnit, Span }
 import ./measures { Distance, Length }
 import ./rooms { Rooms }
+import ./sawing { has_room, length_of, times_listed, unit_of }
 
 // The end of a unit that belongs at a piece's only joint.
 pub type End = left | right | neither
 
+pub fn end_for(span: Span, place: Size) -> End {
+  (is_first, is_last) = (place == 0, place == span.pieces.size - 1)
+  if is_first == is_last { :neither } else if is_first { :right } else { :left }
+}
+
 // A piece that has to be sawn, and the shortest unit that's long enough for it.
-pub data Need { piece: PieceId, length: Length, unit: Length, end: End }
+data Need { piece: PieceId, length: Length, unit: Length, end: End }
+
+fn Need.new(rows: [Row], id: PieceId) -> Need {
+  claim result.piece == id and result.describes(rows)
+
+  span = rows[id.row].spans[id.span]
+  piece = span.pieces[id.place]
+  Need { piece: id, length: piece.length(), unit: piece.unit, end: end_for(span, id.place) }
+}
+
+spec fn Need.describes(self, rows: [Row]) -> Bool {
+  @length == length_of(rows, @piece) and @unit == unit_of(rows, @piece)
+}
+
+// Every piece has a unit of the pattern that's long enough.
+pub spec fn have_units(rows: [Row], job: Job) -> Bool {
+  every id: PieceId {
+    if sawing.has_piece(rows, id) {
+      length_of(rows, id) <= unit_of(rows, id) and job.pattern.offers(unit_of(rows, id))
+    }
+  }
+}
+
+// A piece of full length keeps its unit, and a shortened one may have any that's longer than it.
+pub spec fn may_come_from(rows: [Row], id: PieceId, unit: Int) -> Bool {
+  if length_of(rows, id) < unit_of(rows, id) {
+    length_of(rows, id) < unit
+  } else {
+    unit == unit_of(rows, id)
+  }
+}
+
+pub spec fn is_packed(unit: SawnUnit, rows: [Row], job: Job) -> Bool {
+  has_room(unit, rows, job.kerf)
+    and job.pattern.offers(unit.length)
+    and every cut in unit.cuts { may_come_from(rows, cut.piece, unit.length) }
+}
 
 // Takes the pieces longest first, each from the first opened unit that has room for it and any end
 // that it needs.
-pub fn pack(take needs: List<Need>, kerf: Distance, has_matched_ends: Bool) -> List<SawnUnit> {
+pub fn pack(pieces: [PieceId], rows: [Row], job: Job) -> List<SawnUnit> {
+  proved require have_units(rows, job)
+  claim every id: PieceId {
+    times_listed(result, id) == pieces.count(piece => piece == id)
+  }
+
+  claim every unit in result { is_packed(unit, rows, job) }
+
+  var needs = pieces.map(id => Need(rows, id))
   needs.sort_by_int(need => -need.length)
 
   // For each end, the room in the units that still have it.
   var rooms = End.all.map(_ => Rooms(needs.size))
   var opened = List<Opened>()
-  for need in needs {
-    needed: End = if has_matched_ends { need.end } else { :neither }
+  for done, need in needs {
+    invariant every unit in opened { unit.is_sound(rows, job) }
+    invariant rooms.size == 3 and every end: End { are_rooms_of(rooms[Int(end)], opened, end) }
+    invariant every id: PieceId {
+      times_packed(opened, id) == needs[..done].count(each => each.piece == id)
+    }
+
+    needed: End = if job.reuse == :matched_ends { need.end } else { :neither }
 
     // A piece of full length isn't taken from the offcut of a longer unit.
     found = if need.length < need.unit { rooms[Int(needed)].first_with(need.length) } else { none }
     if found is some(index) {
-      opened[index].add(need, kerf)
+      opened[index].add(need, job.kerf)
     } else {
-      opened.push(Opened(need, kerf))
+      opened.push(Opened(need, job.kerf))
     }
 
     index = found else opened.size - 1
-    for end in End.all {
-      rooms[Int(end)].set(index, if opened[index].has_free(end) { opened[index].room } else { 0 })
-    }
+    rooms[Int(End.left)].set(index, opened[index].room_at(:left))
+    rooms[Int(End.right)].set(index, opened[index].room_at(:right))
+    rooms[Int(End.neither)].set(index, opened[index].room_at(:neither))
   }
 
   opened.sort_by(unit => unit.first_needed)
-  opened.map(unit => unit.sawn(kerf))
+  var list = List<SawnUnit>()
+  for done, unit in opened {
+    invariant every id: PieceId { times_listed(list, id) == times_packed(opened[..done], id) }
+
+    list.push(unit.sawn(job.kerf))
+  }
+
+  list
+}
+
+spec fn times_packed(opened: [Opened], id: PieceId) -> Int {
+  opened.sum(unit => unit.needs.count(each => each.piece == id))
+}
+
+spec fn are_rooms_of(rooms: Rooms, opened: [Opened], end: End) -> Bool {
+  every i: Size {
+    rooms.of(i) == if i < opened.size { opened[i].room_at(end) } else { 0 }
+  }
 }
 
 // A unit's pieces from left to right. They only get their offsets once they're all known.
@@ -48,6 +122,18 @@ type Opened {
   first_needed: PieceId,
 }
 
+spec fn taken_by(needs: [Need], kerf: Int) -> Int { needs.sum(need => need.length + kerf) }
+
+spec fn Opened.is_sound(self, rows: [Row], job: Job) -> Bool {
+  @needs.size > 0
+    and -job.kerf <= @room < @length
+    and @room == @length - taken_by(@needs, job.kerf)
+    and job.pattern.offers(@length)
+    and every need in @needs {
+      need.describes(rows) and may_come_from(rows, need.piece, @length)
+    }
+}
+
 fn Opened.new(need: Need, kerf: Distance) -> Opened {
   room = need.unit - need.length - kerf
   Opened { length: need.unit, needs: [need], room, first_needed: need.piece }
@@ -55,13 +141,31 @@ fn Opened.new(need: Need, kerf: Distance) -> Opened {
 
 fn Opened.has_free(self, end: End) -> Bool {
   match end {
-    :left => @needs[0].end != :left
-    :right => @needs[@needs.size - 1].end != :right
+    :left => @needs.first()?.end != :left
+    :right => @needs.last()?.end != :right
     :neither => true
   }
 }
 
+fn Opened.room_at(self, end: End) -> Int {
+  if @has_free(end) { @room } else { 0 }
+}
+
 fn Opened.add(edit self, need: Need, kerf: Distance) {
+  proved require need.length <= @room and need.length < need.unit
+  claim every id: PieceId {
+    @needs.count(each => each.piece == id)
+      == (old @needs).count(each => each.piece == id) + if need.piece == id { 1 } else { 0 }
+  }
+
+  claim every rows: List<Row> {
+    every job: Job {
+      if (old self).is_sound(rows, job) and need.describes(rows) and kerf == job.kerf {
+        @is_sound(rows, job)
+      }
+    }
+  }
+
   at = if need.end == :left and @has_free(:left) {
     0
   } else if @has_free(:right) {
@@ -76,11 +180,37 @@ fn Opened.add(edit self, need: Need, kerf: Distance) {
 }
 
 fn Opened.sawn(self, kerf: Distance) -> SawnUnit {
-  var cuts = List<Cut>(), offset = 0
+  claim every id: PieceId {
+    result.cuts.count(cut => cut.piece == id) == @needs.count(each => each.piece == id)
+  }
+
+  claim every rows: List<Row> {
+    every job: Job {
+      if @is_sound(rows, job) and kerf == job.kerf { is_packed(result, rows, job) }
+    }
+  }
+
+  var cuts = List<Cut>(), taken = 0
   for index, need in @needs {
-    if index == @needs.size - 1 and need.end == :right { offset = @length - need.length }
+    invariant cuts.size == index and taken == taken_by(@needs[..index], kerf)
+    invariant every id: PieceId {
+      cuts.count(cut => cut.piece == id) == @needs[..index].count(each => each.piece == id)
+    }
+
+    invariant every i, cut in cuts {
+      cut.piece == @needs[i].piece
+        and cut.offset
+          == if i == @needs.size - 1 and @needs[i].end == :right {
+            @length - @needs[i].length
+          } else {
+            taken_by(@needs[..i], kerf)
+          }
+    }
+
+    has_right_end = index == @needs.size - 1 and need.end == :right
+    offset = if has_right_end { @length - need.length } else { taken }
     cuts.push(Cut { piece: need.piece, offset })
-    offset += need.length + kerf
+    taken += need.length + kerf
   }
 
   SawnUnit { length: @length, cuts }

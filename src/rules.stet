@@ -5,9 +5,13 @@ import ./face { Face, cover, stay_inside }
 import ./job { Job, Pattern }
 import ./layout { Layout, Piece, Row, Span }
 import ./measures { Line, Point, Rect }
+import ./sawing
 
 pub spec fn are_kept(layout: Layout, job: Job) -> Bool {
-  rows = layout.rows
+  are_laid(layout.rows, job) and sawing.is_sound(layout, job)
+}
+
+pub spec fn are_laid(rows: [Row], job: Job) -> Bool {
   are_stacked(rows.map(row => row.bottom), job)
     and (every row in rows {
       row.top == row.bottom + job.row_height and holds_its_faces(row)
