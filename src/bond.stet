@@ -51,8 +51,16 @@ pub fn drafts(
     if succeeds and gauge.is_for(job) { are_gauged(result, bands, job) }
   }
 
+  allowed = steps(stock)
   var rows = List.filled_by(bands.size, row => bands[row].areas.map(area => {
-    draft_of(area, joints_in(area, bond[row % bond.size], origin, stock.joint), stock, gauge, freed)
+    draft_of(
+      area,
+      joints_in(area, bond[row % bond.size], origin, stock.joint),
+      stock,
+      allowed,
+      gauge,
+      freed,
+    )
   }))
 
   // Runs avoid the fixed joints above them as well as below, since those can't give way.
@@ -140,7 +148,15 @@ fn joints_in(area: Area, row: BondRow, origin: Coordinate, joint: Distance) -> L
   }
 }
 
-fn draft_of(area: Area, joints: [Int], stock: Stock, gauge: Gauge, freed: Size) -> Draft {
+fn draft_of(
+  area: Area,
+  joints: [Int],
+  stock: Stock,
+  allowed: Steps,
+  gauge: Gauge,
+  freed: Size,
+) -> Draft {
+  proved require allowed.come_from(stock)
   claim result.from == area.left - stock.joint and result.to == area.right
   claim result.is_planned(stock)
   claim every job: Job {
@@ -148,7 +164,6 @@ fn draft_of(area: Area, joints: [Int], stock: Stock, gauge: Gauge, freed: Size) 
   }
 
   stops: List<Int> = [area.left - stock.joint] + joints + [Int(area.right)]
-  allowed = stock.whole_or_cut_steps()
   slivers = forks.sliver_joints(area, stock)
   bans = bans_in(area, joints, stock.joint, gauge)
 
@@ -156,7 +171,7 @@ fn draft_of(area: Area, joints: [Int], stock: Stock, gauge: Gauge, freed: Size) 
 
   // A joint that leaves a bad piece is freed, and so is the joint on each side of it.
   for i in 1..stops.size - 1 {
-    fits = allowed.has(stops[i] - stops[i - 1]) and allowed.has(stops[i + 1] - stops[i])
+    fits = allowed.outer.has(stops[i] - stops[i - 1]) and allowed.outer.has(stops[i + 1] - stops[i])
     if not fits or slivers.has(stops[i]) or is_to_blame(stops, i, bans) {
       is_free[i - 1..=i + 1].fill(true)
     }
@@ -169,22 +184,18 @@ fn draft_of(area: Area, joints: [Int], stock: Stock, gauge: Gauge, freed: Size) 
     invariant if from == 0 {
       draft.fixed.is_empty() and draft.runs.is_empty()
     } else {
-      draft.is_planned(stock)
+      draft.is_planned_so_far(stock, area.right)
     }
 
     if to < stops.size - 1 and is_free[to] { continue }
     if from > 0 { draft.fixed.push(stops[from]) }
     draft.to = stops[to]
 
-    if to > from + 1
-        or not allowed.has(stops[to] - stops[from])
-        or bans.forbid(stops[from], stops[to]) {
-      stretch = Stretch(
-        stops[from],
-        stops[to],
-        starts_span: from == 0,
-        ends_span: to == stops.size - 1,
-      ).avoiding(slivers)
+    (starts_span, ends_span) = (from == 0, to == stops.size - 1)
+    step = stops[to] - stops[from]
+    fits = if starts_span or ends_span { allowed.outer.has(step) } else { allowed.inner.has(step) }
+    if to > from + 1 or not fits or bans.forbid(stops[from], stops[to]) {
+      stretch = Stretch(stops[from], stops[to], starts_span, ends_span).avoiding(slivers)
       draft.runs.push(Run {
         stretch,
         fixed_before: draft.fixed.size,

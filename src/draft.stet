@@ -34,7 +34,9 @@ pub fn Draft.joints(self) -> List<Coordinate> {
   proved require @is_in_order()
   claim every x: Coordinate { result.has(x) == @has_joint(x) }
   claim every stock: Stock {
-    if @is_laid(stock) { stock.fills(@from, result, @to) }
+    if @is_laid(stock) {
+      stock.fills(@from, result, @to) and stock.suits_all(@from, result, @to, @to)
+    }
   }
 
   claim every stock: Stock {
@@ -51,7 +53,9 @@ pub fn Draft.joints(self) -> List<Coordinate> {
 
     invariant every stock: Stock {
       if gap > 0 and @is_laid(stock) {
-        stock.fills(@from, joints, @stop(gap)) and @bans.allow_joints(@from, joints, @stop(gap))
+        stock.fills(@from, joints, @stop(gap))
+          and stock.suits_all(@from, joints, @stop(gap), @to)
+          and @bans.allow_joints(@from, joints, @stop(gap))
       }
     }
 
@@ -61,6 +65,7 @@ pub fn Draft.joints(self) -> List<Coordinate> {
         invariant every stock: Stock {
           if @is_laid(stock) {
             stock.fills(@from, joints, run.ends[i])
+              and stock.suits_all(@from, joints, run.ends[i], @to)
               and @bans.allow_joints(@from, joints, run.ends[i])
           }
         }
@@ -87,13 +92,20 @@ pub spec fn Draft.stop(self, index: Int) -> Int {
 }
 
 // Between each two stops there's either a run, or room for one piece.
-pub spec fn Draft.is_planned(self, stock: Stock) -> Bool {
+pub spec fn Draft.is_planned(self, stock: Stock) -> Bool { @is_planned_so_far(stock, @to) }
+
+// The same, while the draft may stop short of its span's end.
+pub spec fn Draft.is_planned_so_far(self, stock: Stock, span_end: Int) -> Bool {
   @is_in_order()
     and (every run in @runs {
-      run.stretch.from == @stop(run.fixed_before) and run.stretch.to == @stop(run.fixed_before + 1)
+      run.stretch.from == @stop(run.fixed_before)
+        and run.stretch.to == @stop(run.fixed_before + 1)
+        and (not run.stretch.starts_span or run.fixed_before == 0)
+        and (not run.stretch.ends_span or run.stretch.to == span_end)
     })
     and every gap in 0..=@fixed.size {
       (stock.supplies(@stop(gap + 1) - @stop(gap) - stock.joint)
+          and stock.suits(@from, @stop(gap), @stop(gap + 1), span_end)
           and not @bans.rule_out(@stop(gap), @stop(gap + 1)))
         or any run in @runs { run.fixed_before == gap }
     }

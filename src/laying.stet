@@ -96,6 +96,7 @@ fn fill_row(band: Band, drafts: [Draft], stock: Stock) -> Row {
       and every piece in span.pieces { stock.lengths.has(piece.unit) }
   }
 
+  claim every span in result.spans { not stock.has_matched_ends or rules.has_full_middles(span) }
   claim every openings: List<Rect> {
     if band.areas.all(area => rules.are_outside(area.faces, openings)) {
       every span in result.spans { rules.avoids_openings(span, openings) }

@@ -4,7 +4,10 @@ import ./job { Job }
 import ./layout { Cut, PieceId, Row, SawnUnit, Span }
 import ./measures { Distance, Length }
 import ./rooms { Rooms }
-import ./sawing { has_room, length_of, times_listed, unit_of }
+import ./sawing {
+  has_joint_on_left, has_joint_on_right, has_own_ends_at_joints, has_room, length_of, times_listed,
+  unit_of,
+}
 
 // The end of a unit that belongs at a piece's only joint.
 pub type End = left | right | neither
@@ -26,7 +29,11 @@ fn Need.new(rows: [Row], id: PieceId) -> Need {
 }
 
 spec fn Need.describes(self, rows: [Row]) -> Bool {
-  @length == length_of(rows, @piece) and @unit == unit_of(rows, @piece)
+  (on_left, on_right) = (has_joint_on_left(@piece), has_joint_on_right(rows, @piece))
+  @length == length_of(rows, @piece)
+    and @unit == unit_of(rows, @piece)
+    and (@end == :left) == (on_left and not on_right)
+    and (@end == :right) == (on_right and not on_left)
 }
 
 // Every piece has a unit of the pattern that's long enough.
@@ -34,6 +41,15 @@ pub spec fn have_units(rows: [Row], job: Job) -> Bool {
   every id: PieceId {
     if sawing.has_piece(rows, id) {
       length_of(rows, id) <= unit_of(rows, id) and job.pattern.offers(unit_of(rows, id))
+    }
+  }
+}
+
+// With matched ends, a piece that needs both of them is of full length.
+pub spec fn can_have_their_ends(rows: [Row], job: Job) -> Bool {
+  every id: PieceId {
+    if job.reuse == :matched_ends and has_joint_on_left(id) and has_joint_on_right(rows, id) {
+      length_of(rows, id) == unit_of(rows, id)
     }
   }
 }
@@ -50,13 +66,14 @@ pub spec fn may_come_from(rows: [Row], id: PieceId, unit: Int) -> Bool {
 pub spec fn is_packed(unit: SawnUnit, rows: [Row], job: Job) -> Bool {
   has_room(unit, rows, job.kerf)
     and job.pattern.offers(unit.length)
+    and (job.reuse != :matched_ends or has_own_ends_at_joints(unit, rows))
     and every cut in unit.cuts { may_come_from(rows, cut.piece, unit.length) }
 }
 
 // Takes the pieces longest first, each from the first opened unit that has room for it and any end
 // that it needs.
 pub fn pack(pieces: [PieceId], rows: [Row], job: Job) -> List<SawnUnit> {
-  proved require have_units(rows, job)
+  proved require have_units(rows, job) and can_have_their_ends(rows, job)
   claim every id: PieceId {
     times_listed(result, id) == pieces.count(piece => piece == id)
   }
@@ -124,11 +141,18 @@ type Opened {
 
 spec fn taken_by(needs: [Need], kerf: Int) -> Int { needs.sum(need => need.length + kerf) }
 
+spec fn are_at_their_ends(needs: [Need]) -> Bool {
+  every i, need in needs {
+    (need.end != :left or i == 0) and (need.end != :right or i == needs.size - 1)
+  }
+}
+
 spec fn Opened.is_sound(self, rows: [Row], job: Job) -> Bool {
   @needs.size > 0
     and -job.kerf <= @room < @length
     and @room == @length - taken_by(@needs, job.kerf)
     and job.pattern.offers(@length)
+    and (job.reuse != :matched_ends or are_at_their_ends(@needs))
     and every need in @needs {
       need.describes(rows) and may_come_from(rows, need.piece, @length)
     }
@@ -160,7 +184,10 @@ fn Opened.add(edit self, need: Need, kerf: Distance) {
 
   claim every rows: List<Row> {
     every job: Job {
-      if (old self).is_sound(rows, job) and need.describes(rows) and kerf == job.kerf {
+      if (old self).is_sound(rows, job)
+          and need.describes(rows)
+          and kerf == job.kerf
+          and (job.reuse != :matched_ends or (old self).has_free(need.end)) {
         @is_sound(rows, job)
       }
     }
@@ -186,7 +213,9 @@ fn Opened.sawn(self, kerf: Distance) -> SawnUnit {
 
   claim every rows: List<Row> {
     every job: Job {
-      if @is_sound(rows, job) and kerf == job.kerf { is_packed(result, rows, job) }
+      if @is_sound(rows, job) and can_have_their_ends(rows, job) and kerf == job.kerf {
+        is_packed(result, rows, job)
+      }
     }
   }
 

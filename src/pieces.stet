@@ -18,6 +18,11 @@ pub fn fill(band: Band, area: Area, joints: [Coordinate], stock: Stock) -> Span 
   claim result.pieces.size == joints.size + 1
   claim every i, joint in joints { result.pieces[i].right == joint }
   claim rules.has_fair_lengths(result, stock.min_cut)
+  claim if stock.has_matched_ends
+      and stock.suits_all(area.left - stock.joint, joints, area.right, area.right) {
+    rules.has_full_middles(result)
+  }
+
   claim if rules.lie_between(area.faces, band.bottom, band.top) {
     every piece in result.pieces { rules.lie_between(piece.faces, band.bottom, band.top) }
   }

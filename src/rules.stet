@@ -26,6 +26,7 @@ pub spec fn are_laid(rows: [Row], job: Job) -> Bool {
           and is_made_from(span, job.pattern)
           and has_fair_lengths(span, job.min_cut)
           and has_no_thin_leg(span, job)
+          and (job.reuse != :matched_ends or has_full_middles(span))
       }
     })
     and every i in 1..rows.size { is_staggered(rows[i - 1], rows[i], job.min_stagger) }
@@ -120,6 +121,13 @@ pub spec fn avoids_openings(span: Span, openings: [Rect]) -> Bool {
 pub spec fn has_fair_lengths(span: Span, min_cut: Int) -> Bool {
   every piece in span.pieces {
     piece.right - piece.left == piece.unit or min_cut <= piece.right - piece.left < piece.unit
+  }
+}
+
+// No piece between two joints is shortened.
+pub spec fn has_full_middles(span: Span) -> Bool {
+  every i in 1..span.pieces.size - 1 {
+    span.pieces[i].right - span.pieces[i].left == span.pieces[i].unit
   }
 }
 

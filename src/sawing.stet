@@ -9,6 +9,7 @@ pub spec fn is_sound(layout: Layout, job: Job) -> Bool {
       has_room(unit, layout.rows, job.kerf)
         and is_reported(unit, layout.rows)
         and (job.reuse != :no_reuse or unit.cuts.size == 1)
+        and (job.reuse != :matched_ends or has_own_ends_at_joints(unit, layout.rows))
     }
 }
 
@@ -57,4 +58,18 @@ pub spec fn has_room(unit: SawnUnit, rows: [Row], kerf: Int) -> Bool {
 
 pub spec fn is_reported(unit: SawnUnit, rows: [Row]) -> Bool {
   every cut in unit.cuts { unit_of(rows, cut.piece) == unit.length }
+}
+
+pub spec fn has_joint_on_left(id: PieceId) -> Bool { id.place > 0 }
+
+pub spec fn has_joint_on_right(rows: [Row], id: PieceId) -> Bool {
+  has_piece(rows, id) and id.place < rows[id.row].spans[id.span].pieces.size - 1
+}
+
+pub spec fn has_own_ends_at_joints(unit: SawnUnit, rows: [Row]) -> Bool {
+  every cut in unit.cuts {
+    (not has_joint_on_left(cut.piece) or cut.offset == 0)
+      and (not has_joint_on_right(rows, cut.piece)
+        or cut.offset + length_of(rows, cut.piece) == unit.length)
+  }
 }

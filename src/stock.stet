@@ -32,6 +32,24 @@ pub spec fn Stock.fills(self, from: Int, joints: [Coordinate], to: Int) -> Bool 
   }
 }
 
+// Whether a piece of this length has every end that it needs between two joints.
+pub spec fn Stock.suits_middle(self, length: Int) -> Bool {
+  not @has_matched_ends or any unit in @lengths { length == unit }
+}
+
+// The same, for the piece between two joints of the span whose imaginary joints are from and to.
+pub spec fn Stock.suits(self, from: Int, left: Int, right: Int, to: Int) -> Bool {
+  left == from or right == to or @suits_middle(right - left - @joint)
+}
+
+// Whether that holds of every piece that these joints leave, up to the one at end.
+pub spec fn Stock.suits_all(self, from: Int, joints: [Coordinate], end: Int, to: Int) -> Bool {
+  every i, left in joints {
+    right: Int = if i + 1 == joints.size { end } else { joints[i + 1] }
+    @suits(from, left, right, to)
+  }
+}
+
 pub proof fn joints_rise(stock: Stock, from: Int, joints: [Coordinate], to: Int) {
   require stock.fills(from, joints, to)
   claim from + stock.joint < to
@@ -43,7 +61,7 @@ pub proof fn joints_rise(stock: Stock, from: Int, joints: [Coordinate], to: Int)
 // A step is the distance from one joint to the next, which is a piece and a joint.
 pub fn Stock.whole_steps(self) -> Positions {
   claim every step: Int {
-    if result.holds(step) { @supplies(step - @joint) }
+    if result.holds(step) { @supplies(step - @joint) and @suits_middle(step - @joint) }
   }
 
   Positions.of(@lengths.map(length => Range { first: length, last: length })).shifted(@joint)

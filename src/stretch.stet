@@ -13,7 +13,9 @@ pub data Steps { outer: Positions, inner: Positions }
 
 pub spec fn Steps.come_from(self, stock: Stock) -> Bool {
   every step: Int {
-    if @outer.holds(step) or @inner.holds(step) { stock.supplies(step - stock.joint) }
+    (not @outer.holds(step) or stock.supplies(step - stock.joint))
+      and (not @inner.holds(step)
+        or (stock.supplies(step - stock.joint) and stock.suits_middle(step - stock.joint)))
   }
 }
 
@@ -33,7 +35,20 @@ pub spec fn Stretch.is_divided_by(self, ends: [Int], stock: Stock) -> Bool {
   ends.size > 0
     and ends[ends.size - 1] == @to
     and stock.supplies_all(@from, ends)
+    and @is_suited_by(ends, stock)
     and every i in 0..ends.size - 1 { @is_open_at(ends[i]) }
+}
+
+pub spec fn Stretch.is_suited_by(self, ends: [Int], stock: Stock) -> Bool {
+  every i, right in ends {
+    left = if i == 0 { @from } else { ends[i - 1] }
+    @is_outer(left, right) or stock.suits_middle(right - left - stock.joint)
+  }
+}
+
+// Whether the piece between these joints is the first or last of its span.
+spec fn Stretch.is_outer(self, left: Int, right: Int) -> Bool {
+  (@starts_span and left == @from) or (@ends_span and right == @to)
 }
 
 pub fn Stretch.new(
@@ -89,7 +104,9 @@ pub fn Stretch.divide(
   loop {
     invariant at == (ends.last() else @from) and every end in ends { @is_open_at(end) }
     invariant every stock: Stock {
-      if steps.come_from(stock) { stock.supplies_all(@from, ends) }
+      if steps.come_from(stock) {
+        stock.supplies_all(@from, ends) and @is_suited_by(ends, stock)
+      }
     }
 
     options = bans.allowed_after(at, @options_after(at, steps, finishing))
@@ -165,7 +182,9 @@ fn Stretch.options_after(self, at: Int, steps: Steps, finishing: Positions) -> P
   }
 
   claim every x: Int {
-    if result.holds(x) { steps.outer.holds(x - at) or steps.inner.holds(x - at) }
+    if result.holds(x) {
+      (steps.outer.holds(x - at) and @is_outer(at, x)) or steps.inner.holds(x - at)
+    }
   }
 
   onward = @steps_after(at, steps)
