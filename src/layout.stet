@@ -84,7 +84,7 @@ pub fn Layout.counts(self) -> List<Count> {
 
   // Whoever orders the totals gets a unit of the right length for every piece.
   claim every piece in laid {
-    piece.is_cut() or result.any(count => count.unit == piece.unit)
+    not is_whole(piece) or result.any(count => count.unit == piece.unit)
   }
 
   claim every unit in @cutting_list { result.any(count => count.unit == unit.length) }
@@ -97,13 +97,17 @@ pub fn Layout.counts(self) -> List<Count> {
   }
 
   prove every piece in laid { piece.is_cut() or units.has(piece.unit) }
-  prove every unit in sawn.keys() { units.has(unit) }
+  prove every unit: Length {
+    if sawn.has(unit) { units.has(unit) }
+  }
+
+  prove every unit in @cutting_list { units.has(unit.length) }
   units.map(unit => Count { unit, whole: whole.get(unit) else 0, cut: sawn.get(unit) else 0 })
 }
 
 fn tally_whole(pieces: [read Piece]) -> Map<Length, Int> {
   claim every unit: Length {
-    (result.get(unit) else 0) == pieces.count(piece => piece.unit == unit and not piece.is_cut())
+    (result.get(unit) else 0) == pieces.count(piece => piece.unit == unit and is_whole(piece))
   }
 
   claim every _, count in result { count > 0 }
@@ -130,8 +134,12 @@ fn tally_sawn(list: [SawnUnit]) -> Map<Length, Int> {
   tally
 }
 
+spec fn is_whole(piece: Piece) -> Bool {
+  piece.marks.size == 0 and piece.right - piece.left >= piece.unit
+}
+
 pub spec fn is_tally(count: Count, pieces: [Piece], cutting_list: [SawnUnit]) -> Bool {
-  count.whole == pieces.count(piece => piece.unit == count.unit and not piece.is_cut())
+  count.whole == pieces.count(piece => piece.unit == count.unit and is_whole(piece))
     and count.cut == cutting_list.count(unit => unit.length == count.unit)
 }
 
