@@ -17,7 +17,6 @@ pub fn plan(take rows: List<Row>, job: Job) -> Layout {
   claim rules.are_laid(result.rows, job)
   claim sawing.is_sound(result, job)
 
-  prove have_units(rows, job)
   plain = without_reuse(rows)
   if job.reuse == :no_reuse { return Layout { rows, cutting_list: plain } }
 
@@ -35,15 +34,10 @@ fn without_reuse(rows: [Row]) -> List<SawnUnit> {
 
   var list = List<SawnUnit>()
   for row_index, row in rows {
-    invariant every unit in list { is_alone(unit, rows) }
-    invariant is_listed_up_to(list, rows, row_index, 0, 0)
-
     for span_index, span in row.spans {
-      invariant every unit in list { is_alone(unit, rows) }
       invariant is_listed_up_to(list, rows, row_index, span_index, 0)
 
       for place, piece in span.pieces {
-        invariant every unit in list { is_alone(unit, rows) }
         invariant is_listed_up_to(list, rows, row_index, span_index, place)
 
         if not piece.is_cut() { continue }
@@ -100,10 +94,6 @@ proof fn is_in_no_earlier_unit(list: [SawnUnit], unit: Int, cut: Int) {
   claim every earlier in list[..unit] {
     every other in earlier.cuts { other.piece != list[unit].cuts[cut].piece }
   }
-
-  id = list[unit].cuts[cut].piece
-  prove times_listed(list, id) == times_listed(list[..unit], id) + times_listed(list[unit..], id)
-  prove times_listed(list[unit..], id) >= 1
 }
 
 fn take_from(edit rows: List<Row>, cut: Cut, unit: Length) {

@@ -222,9 +222,6 @@ fn Opened.sawn(self, kerf: Distance) -> SawnUnit {
   var cuts = List<Cut>(), taken = 0
   for index, need in @needs {
     invariant cuts.size == index and taken == taken_by(@needs[..index], kerf)
-    invariant every id: PieceId {
-      cuts.count(cut => cut.piece == id) == @needs[..index].count(each => each.piece == id)
-    }
 
     invariant every i, cut in cuts {
       cut.piece == @needs[i].piece

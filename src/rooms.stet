@@ -31,10 +31,7 @@ pub fn Rooms.set(edit self, unit: Size, room: Int) {
 
   var node = @leaves() + unit
   @nodes[node] = room
-  spec changed = @nodes
   while node > 1 {
-    invariant 1 <= node < @nodes.size and @nodes.size == changed.size
-    invariant every leaf in @nodes.size / 2..@nodes.size { @nodes[leaf] == changed[leaf] }
     invariant every other in 1..@nodes.size / 2 {
       other == node / 2 or is_most_below(@nodes, other)
     }
@@ -51,8 +48,6 @@ pub fn Rooms.first_with(self, room: Int) -> Size? {
 
   var node = 1
   while node < @leaves() {
-    invariant 1 <= node < @nodes.size and @nodes[node] >= room
-
     node = if @nodes[2 * node] >= room { 2 * node } else { 2 * node + 1 }
   }
 

@@ -70,8 +70,9 @@ pub fn choose_joints(
     below = if row == 0 { List<Coordinate>() } else { joints_of(rows[row - 1]) }
     blocked = Positions.closer_than(job.min_stagger, below)
     stuck = lay_row(edit rows[row], row, blocked, job, steps, latest_patch, edit rng) else {
-      // Without this step, the invariant about laid rows takes a long search.
+      // Without these steps, the invariants about laid rows take a long search.
       prove is_row_laid(rows[row], stock)
+      prove row == 0 or are_staggered(rows[row - 1], rows[row], job.min_stagger)
       row += 1
       continue
     }
