@@ -114,6 +114,12 @@ test "a ripped piece that's as long as a unit isn't taken from an offcut" {
   expect entries(layout) == ["300: 0.0.0 at 0, 0.2.0 at 185", "100: 0.1.0 at 0"]
 }
 
+test "nothing is sawn from a unit of weight 0" {
+  pattern: courses.Pattern = :mix([Unit { length: 100, weight: 0 }, Unit { length: 400 }])
+  layout = lay(Job { ..three_piers(), pattern, reuse: either_reuse() })
+  expect entries(layout) == ["400: 0.0.0 at 0, 0.1.0 at 185, 0.2.0 at 290"]
+}
+
 test "reuse saves planks on a hundred floors, and moves no joint" {
   (reuse, most) = each((Reuse.any_end, 6549), (Reuse.matched_ends, 6677))
   job = Job { ..laminate_floor(4000, 3840), kerf: 3 }

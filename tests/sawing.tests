@@ -40,6 +40,7 @@ pub fn check_cutting_list(job: Job, layout: Layout) {
 
     if unit.cuts is [only] {
       piece = layout.piece(only.piece)
+      expect unit_lengths(job).all(other => other < piece.length() or other >= unit.length)
       is_first_of_several = only.piece.place == 0 and has_joint_on_right(layout, only.piece)
       expect only.offset == if is_first_of_several { unit.length - piece.length() } else { 0 }
     }
