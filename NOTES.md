@@ -2,6 +2,7 @@
 
 ## Open questions
 - SPEC.md doesn't say what happens where an opening or a sloping edge takes only part of a row's height. Leaving that part bare would put holes in a wall, so the pieces there are notched, ripped or raked to fit.
+- With matched ends, does a piece that's alone in its span use up an end of its unit? Here it doesn't. It moves along to make way for pieces that need the ends, and the order is compared with first fit on that reading.
 
 ## Rules that must always hold
 1. Pieces and joints fill each span of each row exactly, with no gap and no overlap. The spans are all of the row that lies inside the outline and outside the openings.
@@ -28,8 +29,7 @@
 - A joint may hide a thin place that's no wider than itself, as under a weep hole. A mix puts a joint there. A bond only gives way for legs, so it's defeated unless one of its own joints is there.
 - Where rounding puts a sloping edge right on a joint or on the side of an opening, a leg is measured from that joint or side.
 - A shortened piece that shares no unit comes from the shortest that's long enough. It's sawn on the left if it's the first of several in its span, and otherwise on the right.
-- With any end, a piece still gets the unit's own end at its joint if no longer piece has taken that end.
-- A piece that needs neither end of a unit never keeps an end from one that does. It moves along to make way.
+- With any end, a piece still gets the unit's own end at its joint if no other piece has already taken that end.
 - A mix's unit of weight 0 isn't one of the pattern's lengths, so nothing is sawn from it.
 - A mix starts each span with a piece of random length, unless one piece covers the span.
 - A mix's weights only choose among the units that fit. Where the search keeps getting stuck, it favours the longest unit.

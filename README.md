@@ -1,5 +1,5 @@
 # courses
-A Stet package that lays rows of bricks, boards, stones or shingles. Give it an outline, openings, and a repeating bond or a random mix. It returns placed pieces, cut marks and counts by size, with the joints of adjoining rows kept apart. If it can't keep your limits, it fails and names the row.
+A Stet package that lays rows of bricks, boards, stones or shingles. Give it an outline, openings, and a repeating bond or a random mix. It returns placed pieces, cut marks, a cutting list and counts by size, with the joints of adjoining rows kept apart. If it can't keep your limits, it fails and names the row.
 
 Add it with `stet add PATH/TO/courses local/courses`.
 
@@ -45,6 +45,8 @@ Measures are whole numbers of any unit, such as millimetres or pixels, up to a b
 | `min_thickness` | The least height of a strip and the least width of a leg, as below (0 by default). |
 | `first_row_rip` | How much to take off the first row's height. Use it to avoid a thin last row, or a tiny piece at a gable's peak, or let `lay_finding_rip` find it. |
 | `max_backups` | How often the search may back up without getting further (1,000 by default). |
+| `reuse` | Whether several pieces may come from one unit, as below (`:no_reuse` by default). |
+| `kerf` | The width that the saw takes out between two pieces of one unit (0 by default). |
 
 A **bond** is `running_bond(215, joint: 10)`, `flemish_bond(215, 102)`, `english_bond(214, 102)`, or your own, such as `:bond([BondRow { lengths: [300] }, BondRow { lengths: [300], offset: 100 }])`. It carries on across openings. Where it would leave a sliver, nearby joints are dropped or moved.
 
@@ -57,6 +59,19 @@ Joints are chosen to leave no thin leg, and a bond gives way for one as it does 
 
 Nothing is measured from a sloping edge of the outline, even where rounding draws it level or upright. So a raked piece may taper to nothing, and a wall that's only just out of square can still leave a long, thin wedge.
 
+### Using the offcuts
+| `reuse` | Meaning |
+|-|-|
+| `:no_reuse` | Each cut piece has its own unit. |
+| `:any_end` | For brick and stone. Several pieces may come from one unit. |
+| `:matched_ends` | For tongue and groove. The same, but a piece has the unit's own end wherever it meets a joint, even one of no width. So the first of several in a span comes from a right end, and the last from a left end. |
+
+A piece takes its whole length, tip to tip, and the unit's whole height. Nothing is turned round, or taken from the waste of a rip, notch or rake. A piece that's as long as one of the pattern's units has such a unit to itself.
+
+The shortened pieces are taken longest first, in laying order among equals. Each comes from the first opened unit that has room for it and any end that it needs, or else from a new one, the shortest that's long enough. That isn't always the smallest possible order.
+
+Reuse moves no joint and defeats no job, with one exception. With matched ends, a piece between two joints can't be shortened. So a bond has to give way with whole units there, and is defeated if the joints that it may change aren't enough.
+
 ### Finding the first row's rip
 `courses.lay_finding_rip(job, edit rng)` returns a `layout`, and the `first_row_rip` that it used. If `lay` would lay the job, it returns that very layout. Otherwise it uses the smallest other rip with which it finds one, and if there's none, it fails with the defeat of the job's own rip.
 
@@ -68,7 +83,11 @@ A `Layout` has `rows`, a row has `spans` (its unbroken parts), and a span has `p
 - `faces`, whose `corners()` are the convex polygons to draw. A piece is notched, ripped or raked where an opening or the outline takes only part of its height.
 - `marks`, the lines to saw along. A whole piece has none.
 
-`layout.counts()` gives the whole and cut units of each length. Each cut piece uses up a unit.
+`layout.cutting_list` has a `SawnUnit` for each unit that's sawn, in the order in which they're first needed, going up the rows and along each from the left. It has the unit's `length`, and its `cuts` from left to right. A cut has:
+- `piece`, which names a `row`, a `span` and a `place` in that span, each from 0. `layout.piece(cut.piece)` returns it. Its `unit` and `marks` are those of this place in the list.
+- `offset`, how far from the unit's left end the piece begins. Pieces are at least `kerf` apart, and need none at the unit's ends.
+
+`layout.counts()` is the order. For each length, it gives the units that are laid `whole`, and those that are `cut`.
 
 `lay` fails with `Invalid` if the job makes no sense, and otherwise with a `Defeat`, which has the `row` (from 0), the `left` and `right` of the trouble, and a `reason`:
 
@@ -78,7 +97,7 @@ A `Layout` has `rows`, a row has `spans` (its unbroken parts), and a span has `p
 | `bond_too_close` | The bond's own joints are closer than `min_stagger`. |
 | `gave_up` | The search ran out of backups. There may be no layout, or another seed or a larger `max_backups` may find one. |
 
-A wall of a million bricks with 2,600 windows takes about 0.3 s and 200 MB, and about 10 s if all 65 rips are tried in vain. Two things are slow, and coarser measures help with both:
+A wall of a million bricks with 2,600 windows takes about 0.3 s and 200 MB, and about 10 s if all 65 rips are tried in vain. Reuse takes about half as long again. Two things are slow, and coarser measures help with both:
 - A mix of many unrelated lengths, with no cutting allowed. 4,000 such pieces in microns took 12 s.
 - A row with very many corners at different levels. Time and memory grow as the square of their number, and 4,000 took 4 s and 800 MB.
 
@@ -94,8 +113,11 @@ An outline of 50,000 corners takes about 4 s to check.
 - Joints in adjoining rows are at least `min_stagger` apart. The ends of a span don't count as joints, and it's only tested that a row is split just where there's a gap in it.
 - Every piece is made from one of the pattern's units. It's as long as that unit, or else shorter than that and at least `min_cut`.
 - No leg that's a rectangular face is narrower than `min_thickness`. Strips, and legs whose face a slope cuts, are only tested.
+- The cutting list has each piece that's shortened or marked exactly once, under the unit that it reports, and has no other piece and no empty entry. Without reuse, each entry has one piece.
+- An entry's pieces lie within its unit, from left to right, and at least `kerf` apart.
+- With matched ends, the list puts a piece at its unit's own end on each side where it meets a joint.
 
-`counts()` is proved to list each length that's used once, shortest first, with exactly how many of its pieces have marks and how many have none.
+`counts()` is proved to list each length that's needed once, shortest first, with exactly how many pieces are neither shortened nor marked, and how many entries the cutting list has.
 
 The proof about the outline goes by squares of one measure, and says whether each one's centre is in a face. It leaves out a square if a sloping edge passes through it halfway up, since slopes are rounded. It's about the shape that a face stores. The `corners()` that you draw are proved to lie on that shape's border, or less than one measure above or below it. They also stay within the face's `bounds`, which keeps them in their row and out of the openings.
 
@@ -103,12 +125,13 @@ The proof about the outline goes by squares of one measure, and says whether eac
 - That the drawn shapes cover the surface once and nothing else, even on shallow slopes and in sharp notches. They may stray from a sloping edge by half a measure along the row and one across it, and only overlap within that.
 - That no strip is under `min_thickness`, and nor is a leg whose face a slope cuts.
 - That a piece which a thin opening splits has no part under `min_cut`.
-- Which pieces have marks, and so count as cut, and where the marks lie.
-- That a piece comes from the shortest unit that's long enough.
+- Which pieces have marks, and that the marks lie where the cutting list puts the piece in its unit.
+- That a piece which shares no unit comes from the shortest that's long enough, and that one of a unit's full length shares none.
 
 **Only tested,** in other ways:
-- That a layout is found at all, and a defeat's row, place and reason. These are compared with trying every layout of 1,000 small mixed walls and 1,000 bonded ones. The search isn't exhaustive: one of those bonds needs more than the default `max_backups`, and `gave_up` may name a row that could have been laid.
+- That a layout is found at all, and a defeat's row, place and reason. These are compared with trying every layout of 1,000 small mixed walls, and of 1,000 bonded ones with and without matched ends. The search isn't exhaustive: one of those bonds needs more than the default `max_backups`, and `gave_up` may name a row that could have been laid.
 - That `min_thickness` defeats no job needlessly, and only changes a bond near a thin leg. 3,000 notched rows are compared with trying every joint.
+- The order of the cutting list, that it buys no more than the method above, and that reuse moves no joint needlessly. Random jobs are compared with a plain version of that method, and with the same jobs without reuse.
 - Which rip `lay_finding_rip` uses, and its defeat. These are compared with calling `lay` for each rip in turn.
 - Which jobs are refused as `Invalid`, that a bond and a mix's weights are followed, and that a seed repeats its layout.
 - That both calls end, and don't panic.
