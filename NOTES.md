@@ -1,8 +1,8 @@
 # Notes
 
 ## Open questions
+- With `start_with_offcuts`, how should a row begin if its offcut, or the longest unit, would break a limit? The ticket asks for that length without exception, but it can be under `min_cut`, put a joint too near another, or leave a sliver or a thin leg. Rules 3, 4 and 8 outrank it. So a row that can't use its offcut begins with the longest unit, and one that can't use that begins at a random length. A row also gives way if the search can't lay the rows above it otherwise (rule 13).
 - SPEC.md doesn't say what happens where an opening or a sloping edge takes only part of a row's height. Leaving that part bare would put holes in a wall, so the pieces there are notched, ripped or raked to fit.
-- With matched ends, does a piece that's alone in its span use up an end of its unit? Here it doesn't. It moves along to make way for pieces that need the ends, and the order is compared with first fit on that reading.
 
 ## Rules that must always hold
 1. Pieces and joints fill each span of each row exactly, with no gap and no overlap. The spans are all of the row that lies inside the outline and outside the openings.
@@ -17,6 +17,7 @@
 10. Only the drawn corners may stray from the outline, by no more than the rounding below. Drawn shapes overlap only within that rounding.
 11. With matched ends, no sawn end meets a joint.
 12. Reuse moves no joint and defeats no job, unless a bond with matched ends would have a shortened piece between two joints.
+13. A job that's laid without `start_with_offcuts` is also laid with it, given the same random numbers.
 
 ## Other rules
 - An outline may touch or retrace itself. A retraced edge bounds nothing, so pieces are laid straight across it. An inner loop that runs the other way is a hole. One that goes round any point more than once is refused as `crossed_outline`, and one that encloses nothing as `flat_outline`.
@@ -30,8 +31,10 @@
 - Where rounding puts a sloping edge right on a joint or on the side of an opening, a leg is measured from that joint or side.
 - A shortened piece that shares no unit comes from the shortest that's long enough. It's sawn on the left if it's the first of several in its span, and otherwise on the right.
 - With any end, a piece still gets the unit's own end at its joint if no other piece has already taken that end.
+- With matched ends, a piece that's alone in its span uses up neither end of its unit. It moves along to make way for pieces that need the ends.
 - A mix's unit of weight 0 isn't one of the pattern's lengths, so nothing is sawn from it.
-- A mix starts each span with a piece of random length, unless one piece covers the span.
+- A mix starts each span with a piece of random length, unless one piece covers the span. With `start_with_offcuts`, a row's first span of several pieces starts with the offcut of the row just below, or with the longest unit if there's none.
+- A job that's defeated with `start_with_offcuts` has the same defeat as without it.
 - A mix's weights only choose among the units that fit. Where the search keeps getting stuck, it favours the longest unit.
 - A bond may change a joint that would leave a sliver, a thin leg or an overlong piece, and the joint on each side. If that can't be laid, a second search, with its own `max_backups`, may also change the three joints at each end of every span.
 - With matched ends, a bond is first laid as it would be without them. Its joints are then kept for as long as they work, in a further search with its own `max_backups`.
