@@ -50,6 +50,8 @@ pub data Job {
   reuse: Reuse = :no_reuse,
   // The width that the saw takes out between two pieces of one unit.
   kerf: Distance = 0,
+  // Whether a mix starts each row with the offcut of the row below, where the limits allow it.
+  start_with_offcuts: Bool = false,
 }
 
 // A job that makes no sense. Each number is a position in one of the job's lists.

@@ -12,6 +12,7 @@ import ./measures { Coordinate }
 import ./mix
 import ./positions { Positions }
 import ./retreat { Patch, Place, Retreat }
+import ./starts
 import ./stock { Stock }
 import ./stretch { Steps }
 
@@ -69,7 +70,17 @@ pub fn choose_joints(
 
     below = if row == 0 { List<Coordinate>() } else { joints_of(rows[row - 1]) }
     blocked = Positions.closer_than(job.min_stagger, below)
-    stuck = lay_row(edit rows[row], row, blocked, job, steps, latest_patch, edit rng) else {
+    first_ends = starts.first_ends(rows, row, job, stock)
+    stuck = lay_row(
+      edit rows[row],
+      row,
+      blocked,
+      first_ends,
+      job,
+      steps,
+      latest_patch,
+      edit rng,
+    ) else {
       // Without these steps, the invariants about laid rows take a long search.
       prove is_row_laid(rows[row], stock)
       prove row == 0 or are_staggered(rows[row - 1], rows[row], job.min_stagger)
@@ -108,6 +119,7 @@ fn lay_row(
   edit drafts: List<Draft>,
   row: Size,
   blocked: Positions,
+  first_ends: [Int],
   job: Job,
   steps: Steps,
   patch: Patch?,
@@ -125,13 +137,14 @@ fn lay_row(
       invariant are_laid(draft.runs[..index], steps, draft.bans, blocked)
 
       stretch = run.stretch.avoiding(blocked)
+      wanted = if done == 0 and index == 0 { first_ends } else { first_ends[..0] }
       ends = stretch.divide(steps, draft.bans, run.ends, (at, options) => {
         is_flexible = patch?.is_flexible_at(row, at) == true
         match job.pattern {
           :bond(_) => bond.choose(run, at, options, is_flexible, edit rng)
           :mix(units) => mix.choose(units, job.joint, stretch, at, options, is_flexible, edit rng)
         }
-      })
+      }, first_ends: wanted)
 
       run.ends = ends else {
         left = max(stretch.furthest_joint(steps, draft.bans), stretch.from + job.joint)

@@ -81,8 +81,9 @@ pub fn Stretch.can_divide(self, steps: Steps, bans: Bans) -> Bool {
   not bans.allowed_after(@from, @options_after(@from, steps, @finishing(steps, bans))).is_empty()
 }
 
-// Returns the right ends of pieces that fill the stretch, or none if no pieces do. It keeps the
-// leading ends of an earlier attempt for as long as they still work.
+// Returns the right ends of pieces that fill the stretch, or none if no pieces do. It begins with
+// the first of first_ends that works, if any does. Apart from that, it keeps the leading ends of an
+// earlier attempt for as long as they still work.
 //
 // choose is given the latest joint and the options for the next, and returns one of those. The
 // options include the stretch's end if a single piece can reach it.
@@ -92,6 +93,7 @@ pub fn Stretch.divide(
   bans: Bans,
   earlier: [Int],
   choose: fn(Int, Positions) -> Int,
+  first_ends: [Int] = [],
 ) -> List<Int>? {
   claim every stock: Stock {
     if result is some(found) and steps.come_from(stock) { @is_divided_by(found, stock) }
@@ -112,7 +114,12 @@ pub fn Stretch.divide(
     options = bans.allowed_after(at, @options_after(at, steps, finishing))
     if options.is_empty() { return none }
 
-    if kept.first() is some(joint) and options.has(joint) {
+    if ends.is_empty()
+        and first_ends.first_where(end => options.has(end)) is some(wanted)
+        and kept.first() != wanted {
+      at = wanted
+      kept = kept[..0]
+    } else if kept.first() is some(joint) and options.has(joint) {
       at = joint
       kept = kept[1..]
     } else {

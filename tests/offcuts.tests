@@ -5,7 +5,7 @@ import ./measuring { joints }
 import ../src/shapes { rect }
 
 // Each entry reads "unit: row.span.place at offset, …".
-fn entries(layout: Layout) -> List<Text> {
+pub fn entries(layout: Layout) -> List<Text> {
   layout.cutting_list.map(unit => {
     cuts =
       unit.cuts.map(cut => "{cut.piece.row}.{cut.piece.span}.{cut.piece.place} at {cut.offset}")
@@ -13,7 +13,7 @@ fn entries(layout: Layout) -> List<Text> {
   })
 }
 
-fn either_reuse() -> Reuse { each(:any_end, :matched_ends) }
+pub fn either_reuse() -> Reuse { each(:any_end, :matched_ends) }
 
 test "without reuse, each cut piece has a unit of its own" {
   layout = lay(brick_wall(890, 140))
