@@ -129,7 +129,22 @@ fn find_joints(job: Job, bands: [Band], stock: Stock, edit rng: Rng) -> List<Lis
 
   gauge = Gauge(job)
   match job.pattern {
-    :mix(_) => search.choose_joints(mix.drafts(bands, stock, gauge), job, stock, edit rng)
+    :mix(_) => {
+      unused = copy rng
+      search.choose_joints(
+        mix.drafts(bands, stock, gauge),
+        job,
+        stock,
+        edit rng,
+      ) catch Defeat(defeat) {
+        if not job.start_with_offcuts or defeat.reason != :gave_up { fail defeat }
+
+        // Offcuts may lead to a dead end, so this repeats the very search that's made without them.
+        rng = unused
+        plain = Job { ..job, start_with_offcuts: false }
+        search.choose_joints(mix.drafts(bands, stock, gauge), plain, stock, edit rng)
+      }
+    }
     :bond(rows) => {
       origin = outline.bounds(job.outline).left
       strict = bond.drafts(bands, rows, origin, stock, gauge, job.min_stagger, freed: 0)

@@ -118,6 +118,17 @@ test "an offcut isn't used if it would leave a thin leg" (seed: u32) {
   expect rows_of(Job { ..job, min_thickness: 51 }, seed)[1][0] != 432
 }
 
+// After a row that starts with a whole plank, every joint that keeps the stagger leaves a sliver.
+fn dead_end(height: Int) -> Job {
+  Job { ..planks(3270, height), min_stagger: 600, min_cut: 200 }
+}
+
+test "row 0 doesn't start with a whole unit if no row could follow it" {
+  seed = each(0..20)
+  expect rows_of(dead_end(192), seed) == [[1285, 1285, 700]]
+  expect rows_of(dead_end(384), seed)[0][0] < 1285
+}
+
 test "a tall floor repeats three rows" {
   set_time_limit(120s)
   pattern: courses.Pattern = :mix([Unit { length: 1200 }])
