@@ -142,7 +142,8 @@ fn find_joints(job: Job, bands: [Band], stock: Stock, edit rng: Rng) -> List<Lis
         // Offcuts may lead to a dead end, so this repeats the very search that's made without them.
         rng = unused
         plain = Job { ..job, start_with_offcuts: false }
-        search.choose_joints(mix.drafts(bands, stock, gauge), plain, stock, edit rng)
+        usual = search.choose_joints(mix.drafts(bands, stock, gauge), plain, stock, edit rng)
+        search.work_in_offcuts(usual, job, stock, edit rng)
       }
     }
     :bond(rows) => {

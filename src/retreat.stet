@@ -26,6 +26,16 @@ pub data Patch {
   is_flexible: Bool,
 }
 
+pub fn Patch.whole_row(row: Size) -> Patch {
+  Patch {
+    first_row: row,
+    last_row: row,
+    left: -longest_run,
+    right: longest_run,
+    is_flexible: false,
+  }
+}
+
 pub fn Patch.is_flexible_at(self, row: Size, x: Int) -> Bool {
   @is_flexible and row <= @last_row and x < @right
 }

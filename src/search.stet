@@ -107,6 +107,57 @@ pub fn choose_joints(
   rows
 }
 
+// How to lay a row again, when the one above it is stuck.
+type Remedy =
+  // Draw its pieces again, but still try to start it with its offcut.
+  | redraw
+  // Draw its first piece at random too.
+  | drop_offcut
+  // Lay it clear of the usual row above, which can then be laid as well.
+  | rejoin
+
+// Rejoining comes last, since it may have to change lower rows too.
+table remedy_after(backups: Int) -> Remedy {
+  1..=8  => :redraw
+  9..=40 => :drop_offcut
+  else   => :rejoin
+}
+
+// Lays a mix with offcuts, given its usual layout without them. This can't be defeated, since it
+// can always back up to a row that rejoins that layout, and then never has to back up as far again.
+pub fn work_in_offcuts(
+  usual: [List<Draft>],
+  job: Job,
+  stock: Stock,
+  edit rng: Rng,
+) -> List<List<Draft>> {
+  steps = mix.steps(stock)
+  var rows = copy usual, row = 0, furthest = 0, backups = 0
+  var remedy: Remedy? = none
+  while row < rows.size {
+    var joints = if row == 0 { List<Coordinate>() } else { joints_of(rows[row - 1]) }
+    var first_ends = starts.first_ends(rows, row, job, stock)
+    if remedy == :redraw or remedy == :drop_offcut { take_up(edit rows[row], Patch.whole_row(row)) }
+    if remedy == :drop_offcut { first_ends.clear() }
+    if remedy == :rejoin { joints.append(joints_of(usual[row + 1])) }
+
+    blocked = Positions.closer_than(job.min_stagger, joints)
+    if lay_row(edit rows[row], row, blocked, first_ends, job, steps, none, edit rng) is none {
+      row += 1
+      remedy = none
+      if row > furthest { backups = 0 }
+      furthest = max(furthest, row)
+    } else {
+      if row == 0 { panic("row 0 can always be laid as usual") }
+      row -= 1
+      backups += 1
+      remedy = remedy_after(backups)
+    }
+  }
+
+  rows
+}
+
 fn joints_of(drafts: [Draft]) -> List<Coordinate> {
   proved require every draft in drafts { draft.is_in_order() }
   claim every x: Coordinate { result.has(x) == row_has_joint(drafts, x) }

@@ -1,7 +1,7 @@
 // Compares lay with trying every layout of a small wall. It's written from README.md and NOTES.md.
 // The search may miss a layout, so the walls come from fixed seeds.
 
-import courses { BondRow, Defeat, Job, Pattern, Reason, Unit }
+import courses { BondRow, Defeat, Job, Layout, Pattern, Reason, Unit }
 import random { Rng }
 import ./jobs { lay, unit_lengths }
 import ../src/shapes { rect }
@@ -59,6 +59,66 @@ test "on small ragged walls, a bond with matched ends agrees with trying every l
 
   expect changed > 20
   for expected in Reason.all { expect outcomes.count(reason => reason == expected) > 20 }
+}
+
+test "on small ragged walls, rows only give up their offcuts for a limit or a dead end" {
+  set_time_limit(120s)
+  var followed = 0, dead_ends = 0
+  for seed in 0..2000 {
+    var rng = random.new(seed)
+    units = List.filled_by(rng.between(1, 3), _ => Unit { length: rng.between(3, 9) })
+    spans = List.filled_by(5, _ => (rng.between(0, 4), rng.between(10, 22)))
+    wall = ragged_wall(spans, :mix(units), (1, 5), edit rng)
+    job = Job { ..wall, kerf: rng.below(3), start_with_offcuts: true }
+    if compare(job, spans, seed) is not none { continue }
+
+    fillings = spans.map(span => all_fillings(job, span, span, []))
+    var possible: List<List<Int>> = [[]], below = List<Int>(), gave_way = false
+    for row, joints in joints_by_row(job, lay(job, seed)) {
+      onward = possible.flat_map(other => well_started(job, spans, row, other, fillings[row]))
+      possible = Set.of(onward).keys()
+
+      best = well_started(job, spans, row, below, fillings[row])
+      if not best.has(joints) {
+        gave_way = true
+        expect first_impossible_row(job, [best] + fillings[row + 1..]) is not none
+      }
+
+      below = joints
+    }
+
+    expect gave_way == possible.is_empty()
+    if gave_way { dead_ends += 1 } else { followed += 1 }
+  }
+
+  expect followed > 1000 and dead_ends > 50
+}
+
+// Returns the ways to lay a row that are clear of the joints below, and have the best start.
+fn well_started(
+  job: Job,
+  spans: [(Int, Int)],
+  row: Int,
+  below: [Int],
+  ways: [List<Int>],
+) -> List<List<Int>> {
+  ((left, right), units) = (spans[row], unit_lengths(job).sorted())
+  var wanted: List<Int> = [right - left]
+  if row > 0 {
+    (start, end) = spans[row - 1]
+    last = end - (below.last().map(joint => joint + job.joint) else start)
+    unit = units.first_where(length => length >= last) else panic("a piece is too long")
+    wanted.push(unit - last - job.kerf)
+  }
+
+  wanted.push(units[units.size - 1])
+  clear = ways.filter(joints => clash(job, below, joints) is none)
+  for length in wanted {
+    started = clear.filter(joints => (joints.first() else right) - left == length)
+    if not started.is_empty() { return started }
+  }
+
+  clear
 }
 
 fn bonded_wall(edit rng: Rng) -> (Job, List<(Int, Int)>) {
@@ -128,13 +188,17 @@ fn compare(job: Job, spans: [(Int, Int)], seed: Int) -> Reason? {
 
   layout = lay(job, seed)
   expect layout.rows.size == spans.size
-  joints = layout.rows.map(row => row.spans[0].pieces[1..].map(piece => piece.left - job.joint))
+  joints = joints_by_row(job, layout)
   for row in 0..spans.size {
     expect fillings[row].has(joints[row])
     expect row == 0 or clash(job, joints[row - 1], joints[row]) is none
   }
 
   none
+}
+
+fn joints_by_row(job: Job, layout: Layout) -> List<List<Int>> {
+  layout.rows.map(row => row.spans[0].pieces[1..].map(piece => piece.left - job.joint))
 }
 
 fn defeat_of(job: Job, seed: Int) -> Defeat {

@@ -129,11 +129,42 @@ test "row 0 doesn't start with a whole unit if no row could follow it" {
   expect rows_of(dead_end(384), seed)[0][0] < 1285
 }
 
+fn repeating_floor(height: Int) -> Job {
+  Job { ..planks(3200, height), pattern: :mix([Unit { length: 1200 }]), kerf: 0 }
+}
+
+const repeat: List<List<Int>> = [[1200, 1200, 800], [400, 1200, 1200, 400], [800, 1200, 1200]]
+
+test "only rows near a dead end give way, however many there are" {
+  set_time_limit(120s)
+
+  // Every 30th row needs a joint between 950 and 1450, so the row below can't have one at 1200.
+  openings = List
+    .filled_by(300, i => (30 * i + 28) * 192)
+    .flat_map(y => [rect(0, y, 250, y + 192), rect(2150, y, 3200, y + 192)])
+  rows = rows_of(Job { ..repeating_floor(9000 * 192), openings, min_cut: 400 }, each(0..3))
+  for row in 0..27 { expect rows[row] == repeat[row % 3] }
+  expect rows[27][0] <= 1150
+
+  for row in 30..rows.size {
+    offcut = 1200 - rows[row - 1][rows[row - 1].size - 1]
+    last = (3200 - offcut) % 1200
+    if row % 30 < 27 and offcut >= 400 and not (0 < last < 400) { expect rows[row][0] == offcut }
+  }
+}
+
+test "every row below a dead end gives way if the stagger ties them together" {
+  openings = [rect(0, 21 * 192, 250, 22 * 192), rect(2150, 21 * 192, 3600, 22 * 192)]
+  outline = rect(0, 0, 3600, 22 * 192).corners()
+  job = Job { ..repeating_floor(1), outline, openings, min_cut: 400, min_stagger: 600 }
+  seed = each(0..10)
+  expect rows_of(Job { ..job, openings: [] }, seed)[20] == [1200, 1200, 1200]
+  expect rows_of(job, seed)[0] == [600, 1200, 1200, 600]
+}
+
 test "a tall floor repeats three rows" {
   set_time_limit(120s)
-  pattern: courses.Pattern = :mix([Unit { length: 1200 }])
-  layout = lay(Job { ..planks(3200, 17_280_000), pattern, kerf: 0, reuse: :matched_ends })
-  repeat: List<List<Int>> = [[1200, 1200, 800], [400, 1200, 1200, 400], [800, 1200, 1200]]
+  layout = lay(Job { ..repeating_floor(17_280_000), reuse: :matched_ends })
   for index, row in layout.rows { expect lengths(row) == repeat[index % 3] }
   expect layout.counts() == [Count { unit: 1200, whole: 180_000, cut: 60_000 }]
 }
