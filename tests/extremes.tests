@@ -20,6 +20,7 @@ test "a job with extreme numbers is laid or refused, and never panics" (
   offset: Int?,
   reuse: Reuse,
   kerf: Distance,
+  start_with_offcuts: Bool,
 ) {
   pattern: Pattern = if offset is some(shift) {
     :bond([BondRow { lengths: [sizes.0] }, BondRow { lengths: [sizes.1], offset: shift }])
@@ -38,6 +39,7 @@ test "a job with extreme numbers is laid or refused, and never panics" (
     min_cut,
     reuse,
     kerf,
+    start_with_offcuts,
     max_backups: 20,
   }
 
@@ -80,8 +82,10 @@ test "a valid job of the largest size is laid or defeated, and never panics" {
 
     for reuse in Reuse.all {
       sawn = Job { ..job, reuse, kerf: [0, 1, far, rng.below(far)][rng.below(4)] }
-      layout = lay(sawn, seed) catch Defeat(_) { continue }
-      check_cutting_list(sawn, layout)
+      for start_with_offcuts in [false, true] {
+        layout = lay(Job { ..sawn, start_with_offcuts }, seed) catch Defeat(_) { continue }
+        check_cutting_list(sawn, layout)
+      }
     }
 
     _ = lay(job, seed) catch Defeat(_) { continue }

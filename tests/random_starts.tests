@@ -1,9 +1,9 @@
-// Lays irregular jobs with start_with_offcuts, and compares each with the same job without it.
+// Lays random jobs with start_with_offcuts, and measures how their rows begin.
 
-import courses { Defeat, Job, Reuse }
+import courses { Defeat, Job, Reuse, Row, Unit }
 import random { Rng }
-import ./jobs { defeat_of, lay }
-import ./measuring { job_with_hole, measure_layout, random_job }
+import ./jobs { defeat_of, lay, lengths, stone_wall, unit_lengths }
+import ./measuring { job_with_hole, joints, measure_layout, random_job }
 import ./thin_parts { has_thin_part }
 
 // The limits are tight and the search is impatient, so that offcuts often lead to a dead end.
@@ -39,11 +39,83 @@ test "starting with offcuts keeps every rule, defeats no job and changes no bond
     } else {
       measure_layout(job, layout, edit rng)
       expect not has_thin_part(job, layout)
-      expect layout.rows.map(jobs.lengths)
-        == lay(Job { ..job, reuse: :no_reuse }, seed).rows.map(jobs.lengths)
+      expect layout.rows.map(lengths)
+        == lay(Job { ..job, reuse: :no_reuse }, seed).rows.map(lengths)
       mixes += 1
     }
   }
 
   expect mixes > 100 and bonds > 100 and given_up > 100
+}
+
+test "if no limit is in the way, every row of an irregular job starts with its offcut" {
+  set_time_limit(120s)
+  var offcuts = 0, whole_units = 0
+  for seed in 0..1000 {
+    var rng = random.new(seed)
+    job = Job { ..tight_job(edit rng), joint: 0, min_stagger: 0, min_cut: 1, min_thickness: 0 }
+    if job.pattern is :bond(_) { continue }
+
+    rows = lay(job, seed).rows
+    longest = unit_lengths(job).max() else panic("a mix has a unit")
+    for index, row in rows {
+      span = row.spans.first() else continue
+      if span.right - span.left <= longest {
+        expect span.pieces.size == 1
+      } else if index > 0 and offcut_of(job, rows[index - 1]) is some(offcut) {
+        expect span.pieces[0].length() == offcut
+        offcuts += 1
+      } else {
+        expect span.pieces[0].length() == longest
+        whole_units += 1
+      }
+    }
+  }
+
+  expect offcuts > 300 and whole_units > 300
+}
+
+test "a long row starts with the new offcut if the end of the row below is laid again" {
+  set_time_limit(120s)
+  job = Job {
+    ..stone_wall(10_000, 2000),
+    pattern: :mix([Unit { length: 150 }, Unit { length: 250 }, Unit { length: 400 }]),
+    min_stagger: 110,
+    min_cut: 20,
+    start_with_offcuts: true,
+  }
+
+  var used = 0
+  for seed in 0..100 {
+    rows = lay(job, seed).rows
+    for index in 1..rows.size {
+      offcut = offcut_of(job, rows[index - 1]) else continue
+      is_used = lengths(rows[index])[0] == offcut
+      expect is_used == can_start_with(job, offcut, rows[index - 1])
+      used += Int(is_used)
+    }
+  }
+
+  expect used > 100
+}
+
+fn offcut_of(job: Job, row: Row) -> Int? {
+  last = try lengths(row).last()
+  unit = try unit_lengths(job).filter(length => length >= last).min()
+  if unit > last + job.kerf { unit - last - job.kerf } else { none }
+}
+
+// Whether a row of a plain rectangle can begin with this length, and keep clear of the row below.
+fn can_start_with(job: Job, length: Int, below: Row) -> Bool {
+  (units, taken, width) = (unit_lengths(job), joints(below), below.spans[0].right)
+  var lefts: List<Int> = [length + job.joint], seen = Set<Int>()
+  while lefts.pop() is some(left) {
+    if left >= width or seen.has(left) { continue }
+    seen.add(left)
+    if taken.any(other => (left - other).abs() < job.min_stagger) { continue }
+    if units.any(unit => job.min_cut <= width - left <= unit) { return length >= job.min_cut }
+    lefts.extend(units.map(unit => left + unit + job.joint))
+  }
+
+  false
 }
