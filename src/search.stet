@@ -131,10 +131,22 @@ pub fn work_in_offcuts(
   stock: Stock,
   edit rng: Rng,
 ) -> List<List<Draft>> {
+  proved require every drafts in usual { is_row_laid(drafts, stock) }
+  proved require every i in 1..usual.size { leaves_room(usual[i - 1], usual[i], job.min_stagger) }
+  claim result.size == usual.size
+    and every i in 0..result.size { have_same_plan(result[i], usual[i]) }
+  claim every drafts in result { is_row_laid(drafts, stock) }
+  claim every i in 1..result.size { are_staggered(result[i - 1], result[i], job.min_stagger) }
+
   steps = mix.steps(stock)
   var rows = copy usual, row = 0, furthest = 0, backups = 0
   var remedy: Remedy? = none
   while row < rows.size {
+    invariant 0 <= row <= rows.size and rows.size == usual.size
+    invariant every i in 0..rows.size { have_same_plan(rows[i], usual[i]) }
+    invariant every i in 0..row { is_row_laid(rows[i], stock) }
+    invariant every i in 1..row { are_staggered(rows[i - 1], rows[i], job.min_stagger) }
+
     var joints = if row == 0 { List<Coordinate>() } else { joints_of(rows[row - 1]) }
     var first_ends = starts.first_ends(rows, row, job, stock)
     if remedy == :redraw or remedy == :drop_offcut { take_up(edit rows[row], Patch.whole_row(row)) }
@@ -143,6 +155,8 @@ pub fn work_in_offcuts(
 
     blocked = Positions.closer_than(job.min_stagger, joints)
     if lay_row(edit rows[row], row, blocked, first_ends, job, steps, none, edit rng) is none {
+      prove is_row_laid(rows[row], stock)
+      prove row == 0 or are_staggered(rows[row - 1], rows[row], job.min_stagger)
       row += 1
       remedy = none
       if row > furthest { backups = 0 }

@@ -30,6 +30,15 @@ fn last_length(span: Draft, joint: Distance) -> Int {
 }
 
 fn offcut_of(length: Int, stock: Stock, kerf: Distance) -> Int? {
+  // A fitter really has it: with the piece and the kerf, it makes up the shortest unit that serves.
+  claim if result is some(offcut) {
+    offcut > 0
+      and (any unit in stock.lengths { unit == length + kerf + offcut })
+      and every unit in stock.lengths { not length <= unit < length + kerf + offcut }
+  }
+
+  claim (result is none) == any unit in stock.lengths { length <= unit <= length + kerf }
+
   unit = stock.unit_for(length) else panic("no piece is longer than the longest unit")
   rest = unit - length - kerf
   if rest > 0 { rest } else { none }
