@@ -145,6 +145,7 @@ pub fn work_in_offcuts(
     invariant 0 <= row <= rows.size and rows.size == usual.size
     invariant every i in 0..rows.size { have_same_plan(rows[i], usual[i]) }
     invariant every i in 0..row { is_row_laid(rows[i], stock) }
+
     // Only the rows below are known to be staggered. Those above still have earlier joints.
     invariant every i in 1..row { are_staggered(rows[i - 1], rows[i], job.min_stagger) }
 

@@ -2,9 +2,10 @@
 
 import courses { Defeat, Job, Reuse, Row, Unit }
 import random { Rng }
-import ./jobs { defeat_of, lay, lengths, stone_wall, unit_lengths }
+import ./jobs { defeat_of, floor, lay, lengths, stone_wall, unit_lengths }
 import ./measuring { job_with_hole, joints, measure_layout, random_job }
 import ./thin_parts { has_thin_part }
+import ../src/shapes { rect }
 
 // The limits are tight and the search is impatient, so that offcuts often lead to a dead end.
 fn tight_job(edit rng: Rng) -> Job {
@@ -75,18 +76,29 @@ test "if no limit is in the way, every row of an irregular job starts with its o
   expect offcuts > 300 and whole_units > 300
 }
 
-test "a long row starts with the new offcut if the end of the row below is laid again" {
-  set_time_limit(120s)
-  job = Job {
+fn awkward_wall() -> Job {
+  Job {
     ..stone_wall(10_000, 2000),
     pattern: :mix([Unit { length: 150 }, Unit { length: 250 }, Unit { length: 400 }]),
     min_stagger: 110,
     min_cut: 20,
-    start_with_offcuts: true,
   }
+}
 
+// Every fourth row of the far room is often stuck, so the search changes the ends of the rows below
+// it, and doesn't take up their starts.
+fn two_rooms(width: Int) -> Job {
+  recesses = List.filled_by(5, i => rect(11_099, 800 * i + 600, width, 800 * i + 800))
+  Job { ..floor(width, 4000), openings: [rect(9000, 0, 9100, 4000)] + recesses, min_cut: 400 }
+}
+
+test "a long row starts with the new offcut if the end of the row below is laid again" {
+  set_time_limit(120s)
+  is_wall = each(true, false)
   var used = 0
-  for seed in 0..100 {
+  for seed in 0..200 {
+    plain = if is_wall { awkward_wall() } else { two_rooms(12_500 + 6 * seed) }
+    job = Job { ..plain, start_with_offcuts: true }
     rows = lay(job, seed).rows
     for index in 1..rows.size {
       offcut = offcut_of(job, rows[index - 1]) else continue
