@@ -1,7 +1,7 @@
 # Notes
 
 ## Open questions
-- With `start_with_offcuts`, how should a row begin if its offcut, or the longest unit, would break a limit? The ticket asks for that length without exception, but it can be under `min_cut`, put a joint too near another, or leave a sliver or a thin leg. Rules 3, 4 and 8 outrank it. So a row that can't use its offcut begins with the longest unit, and one that can't use that begins at a random length. A row also gives way if the search can't lay the rows above it otherwise (rule 13).
+- With `start_with_offcuts`, how should a row begin if its offcut, or the longest unit, would break a limit? The ticket asks for that length without exception, but it can be under `min_cut`, put a joint too near another, or leave a sliver or a thin leg. Rules 3, 4 and 8 outrank it. So a row that can't use its offcut begins with the longest unit, and one that can't use that begins at a random length. A row also gives way if the search can't lay the rows above it otherwise (rule 13). The clash is common: with planks of 1285 and limits of 300, on floors from 3 to 5.5 m wide, about one row in four starts with its offcut.
 - SPEC.md doesn't say what happens where an opening or a sloping edge takes only part of a row's height. Leaving that part bare would put holes in a wall, so the pieces there are notched, ripped or raked to fit.
 
 ## Rules that must always hold
@@ -33,7 +33,7 @@
 - With any end, a piece still gets the unit's own end at its joint if no other piece has already taken that end.
 - With matched ends, a piece that's alone in its span uses up neither end of its unit. It moves along to make way for pieces that need the ends.
 - A mix's unit of weight 0 isn't one of the pattern's lengths, so nothing is sawn from it.
-- A mix starts each span with a piece of random length, unless one piece covers the span. With `start_with_offcuts`, a row's first span of several pieces starts with the offcut of the row just below, or with the longest unit if there's none.
+- A mix starts each span with a piece of random length, unless one piece covers the span. With `start_with_offcuts`, a row's first span of several pieces starts with the offcut of the row just below, or with the longest unit if there's none, as far as the limits allow.
 - A job that's defeated with `start_with_offcuts` has the same defeat as without it.
 - A mix's weights only choose among the units that fit. Where the search keeps getting stuck, it favours the longest unit.
 - A bond may change a joint that would leave a sliver, a thin leg or an overlong piece, and the joint on each side. If that can't be laid, a second search, with its own `max_backups`, may also change the three joints at each end of every span.

@@ -47,6 +47,7 @@ Measures are whole numbers of any unit, such as millimetres or pixels, up to a b
 | `max_backups` | How often the search may back up without getting further (1,000 by default). |
 | `reuse` | Whether several pieces may come from one unit, as below (`:no_reuse` by default). |
 | `kerf` | The width that the saw takes out between two pieces of one unit (0 by default). |
+| `start_with_offcuts` | Whether a mix starts each row with the offcut of the row below it, as below (false by default). |
 
 A **bond** is `running_bond(215, joint: 10)`, `flemish_bond(215, 102)`, `english_bond(214, 102)`, or your own, such as `:bond([BondRow { lengths: [300] }, BondRow { lengths: [300], offset: 100 }])`. It carries on across openings. Where it would leave a sliver, nearby joints are dropped or moved.
 
@@ -71,6 +72,23 @@ A piece takes its whole length, tip to tip, and the unit's whole height. Nothing
 The shortened pieces are taken longest first, in laying order among equals. Each comes from the first opened unit that has room for it and any end that it needs, or else from a new one, the shortest that's long enough. That isn't always the smallest possible order.
 
 Reuse moves no joint and defeats no job, with one exception. With matched ends, a piece between two joints can't be shortened. So a bond has to give way with whole units there, and is defeated if the joints that it may change aren't enough.
+
+### Starting rows with offcuts
+A mix usually starts its rows at random lengths. With `start_with_offcuts`, it starts each with the rest of the unit that ended the row below, as a floor fitter does. That works for both ways of laying and any `reuse`. A bond ignores it.
+
+A row's **offcut** is left by the last piece of its last span. It's the mix's shortest unit that's long enough for that piece, less the piece from tip to tip, less the `kerf`. There's none if that comes to 0 or less, or if the row has no pieces.
+
+A row's first piece is the first of these with which its span can be laid within your limits:
+1. One piece that covers the span.
+2. The offcut of the row just below. One that isn't used there isn't passed further up.
+3. The full length of the longest unit, as in row 0.
+4. A random length.
+
+So planks of 1285 with a kerf of 3, on a floor 3420 wide, go 1285, 1285, 850, then 432, 1285, 1285, 418, then 864, 1285, 1271. But an offcut is passed over if it's under `min_cut`, or would break `min_stagger`, or leave a sliver or a thin leg. On a floor that's nearly a whole number of planks wide, that's every one.
+
+A row also gives up its offcut or its whole unit if the search can't lay the rows above it otherwise. A job that's laid without this choice is also laid with it, given the same random numbers.
+
+The other pieces and the later spans are chosen as usual. So is the cutting list, which only takes two pieces from one unit if `reuse` allows it, and now and then pairs them differently.
 
 ### Finding the first row's rip
 `courses.lay_finding_rip(job, edit rng)` returns a `layout`, and the `first_row_rip` that it used. If `lay` would lay the job, it returns that very layout. Otherwise it uses the smallest other rip with which it finds one, and if there's none, it fails with the defeat of the job's own rip.
@@ -119,6 +137,8 @@ An outline of 50,000 corners takes about 4 s to check.
 
 `counts()` is proved to list each length that's needed once, shortest first, with exactly how many pieces are neither shortened nor marked, and how many entries the cutting list has.
 
+With `start_with_offcuts`, all of that still holds. Given a piece's length, its offcut is proved to be just what the shortest unit that's long enough leaves after the kerf. Finding that piece, and starting the next row with the offcut, are only tested.
+
 The proof about the outline goes by squares of one measure, and says whether each one's centre is in a face. It leaves out a square if a sloping edge passes through it halfway up, since slopes are rounded. It's about the shape that a face stores. The `corners()` that you draw are proved to lie on that shape's border, or less than one measure above or below it. They also stay within the face's `bounds`, which keeps them in their row and out of the openings.
 
 **Only tested,** by measuring the drawn shapes of random jobs:
@@ -132,6 +152,7 @@ The proof about the outline goes by squares of one measure, and says whether eac
 - That a layout is found at all, and a defeat's row, place and reason. These are compared with trying every layout of 1,000 small mixed walls, and of 1,000 bonded ones with and without matched ends. The search isn't exhaustive: one of those bonds needs more than the default `max_backups`, and `gave_up` may name a row that could have been laid.
 - That `min_thickness` defeats no job needlessly, and only changes a bond near a thin leg. 3,000 notched rows are compared with trying every joint.
 - The order of the cutting list, that it buys no more than the method above, and that reuse moves no joint needlessly. Random jobs are compared with a plain version of that method, and with the same jobs without reuse.
+- How rows begin with `start_with_offcuts`, and that it defeats no job and changes no bond. 2,000 small walls are compared with trying every layout, and 2,000 irregular jobs with the same jobs without it. On other jobs, a row below a dead end may give up an offcut that it could have kept.
 - Which rip `lay_finding_rip` uses, and its defeat. These are compared with calling `lay` for each rip in turn.
 - Which jobs are refused as `Invalid`, that a bond and a mix's weights are followed, and that a seed repeats its layout.
 - That both calls end, and don't panic.
