@@ -82,6 +82,7 @@ pub fn choose_joints(
       edit rng,
     ) else {
       // Without these steps, the invariants about laid rows take a long search.
+      prove every draft in rows[row] { draft.is_planned(stock) }
       prove is_row_laid(rows[row], stock)
       prove row == 0 or are_staggered(rows[row - 1], rows[row], job.min_stagger)
       row += 1
