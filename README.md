@@ -88,7 +88,7 @@ So planks of 1285 with a kerf of 3, on a floor 3420 wide, go 1285, 1285, 850, th
 
 A row also gives up its offcut or its whole unit if the search can't lay the rows above it otherwise. A job that's laid without this choice is also laid with it, given the same random numbers.
 
-The other pieces and the later spans are chosen as usual. So is the cutting list, which only takes two pieces from one unit if `reuse` allows it, and now and then pairs them differently.
+The other pieces and the later spans are chosen as usual. So is the cutting list, which only takes two pieces from one unit if `reuse` allows it. It may pair a row's first piece with another piece than the one that ended the row below. That's rare with units of one length, and common with several.
 
 ### Finding the first row's rip
 `courses.lay_finding_rip(job, edit rng)` returns a `layout`, and the `first_row_rip` that it used. If `lay` would lay the job, it returns that very layout. Otherwise it uses the smallest other rip with which it finds one, and if there's none, it fails with the defeat of the job's own rip.
@@ -123,27 +123,28 @@ An outline of 50,000 corners takes about 4 s to check.
 
 ## What's proved
 **Proved** of every layout that `lay` returns, and of every one from `lay_finding_rip` for the rip that it reports:
-- The rows start at the outline's lowest point, less the rip. They have the job's height and bed joint, and go on until none of the outline is left.
+- The rows start at the outline's lowest point, less the rip. They have the job's height and bed joint, and go on until the outline's top is in a row or in the bed joint above it.
 - Each span's pieces run from its left end to its right, with exactly one joint between each two.
 - Every piece has faces all the way from one end to the other, and they stay between its ends and inside its row.
 - No part of a row is left bare if it's inside the outline, outside the openings and not in line with one of that row's joints. No face reaches outside the outline.
 - No face enters an opening.
-- Joints in adjoining rows are at least `min_stagger` apart. The ends of a span don't count as joints, and it's only tested that a row is split just where there's a gap in it.
+- Joints in adjoining rows are at least `min_stagger` apart. The ends of a span don't count as joints.
 - Every piece is made from one of the pattern's units. It's as long as that unit, or else shorter than that and at least `min_cut`.
-- No leg that's a rectangular face is narrower than `min_thickness`. Strips, and legs whose face a slope cuts, are only tested.
-- The cutting list has each piece that's shortened or marked exactly once, under the unit that it reports, and has no other piece and no empty entry. Without reuse, each entry has one piece.
+- No leg is narrower than `min_thickness`, if the leg is a rectangle. Strips, and legs that a slope cuts, are only tested.
+- The cutting list has each shortened or marked piece exactly once, in an entry as long as the piece's `unit`. It has no other piece and no empty entry. Without reuse, each entry has one piece.
 - An entry's pieces lie within its unit, from left to right, and at least `kerf` apart.
 - With matched ends, the list puts a piece at its unit's own end on each side where it meets a joint.
+- `counts()` lists each length that's needed once, shortest first. `whole` is the number of its pieces that are neither shortened nor marked, and `cut` is the number of its entries in the cutting list.
 
-`counts()` is proved to list each length that's needed once, shortest first, with exactly how many pieces are neither shortened nor marked, and how many entries the cutting list has.
+All of that holds with `start_with_offcuts` too. The sum for an offcut's length is also proved. It's only tested that the right piece and units go into that sum, and that the next row starts with the offcut.
 
-With `start_with_offcuts`, all of that still holds. Given a piece's length, its offcut is proved to be just what the shortest unit that's long enough leaves after the kerf. Finding that piece, and starting the next row with the offcut, are only tested.
-
-The proof about the outline goes by squares of one measure, and says whether each one's centre is in a face. It leaves out a square if a sloping edge passes through it halfway up, since slopes are rounded. It's about the shape that a face stores. The `corners()` that you draw are proved to lie on that shape's border, or less than one measure above or below it. They also stay within the face's `bounds`, which keeps them in their row and out of the openings.
+These proofs have two limits:
+- They take a row's spans as they come. It's only tested that a row is split just where it has a gap, and that no two spans cover the same place. The rules on stagger and matched ends rely on the first, and a right order relies on the second.
+- Slopes are rounded. So "bare" and "outside the outline" are judged at the centre of each square of one measure, leaving out the squares that a sloping edge crosses halfway up. They're judged on the shape that a face stores, and not on the `corners()` that you draw. Each of those corners is proved to be less than one measure above or below that shape's border, and to stay in its row and out of the openings.
 
 **Only tested,** by measuring the drawn shapes of random jobs:
 - That the drawn shapes cover the surface once and nothing else, even on shallow slopes and in sharp notches. They may stray from a sloping edge by half a measure along the row and one across it, and only overlap within that.
-- That no strip is under `min_thickness`, and nor is a leg whose face a slope cuts.
+- That no strip is under `min_thickness`, and nor is a leg that a slope cuts.
 - That a piece which a thin opening splits has no part under `min_cut`.
 - Which pieces have marks, and that the marks lie where the cutting list puts the piece in its unit.
 - That a piece which shares no unit comes from the shortest that's long enough, and that one of a unit's full length shares none.
@@ -154,5 +155,6 @@ The proof about the outline goes by squares of one measure, and says whether eac
 - The order of the cutting list, that it buys no more than the method above, and that reuse moves no joint needlessly. Random jobs are compared with a plain version of that method, and with the same jobs without reuse.
 - How rows begin with `start_with_offcuts`, and that it defeats no job and changes no bond. 2,000 small walls are compared with trying every layout, and 2,000 irregular jobs with the same jobs without it. On other jobs, a row below a dead end may give up an offcut that it could have kept.
 - Which rip `lay_finding_rip` uses, and its defeat. These are compared with calling `lay` for each rip in turn.
-- Which jobs are refused as `Invalid`, that a bond and a mix's weights are followed, and that a seed repeats its layout.
+- That a bond is followed. Nothing is proved about how far it strays for a sliver, and a third lap with a large `min_stagger` can stray right across a floor. REVIEWS.md has that bug.
+- Which jobs are refused as `Invalid`, that a mix's weights are followed, and that a seed repeats its layout.
 - That both calls end, and don't panic.
