@@ -54,3 +54,33 @@ I tried each of these, and left it as it is.
 3. **May matched ends defeat a plain floor?** Planks of 1285 in a half lap, with limits of 300, are `nothing_fits` on 179 of those 900 widths, such as 8400. All are laid without reuse. The ticket allowed such defeats, but may not have expected one floor in five.
 4. **May a row give up a start that it could have kept?** It did on 5 of the 6,000 stepped floors. On (0, 0), (411, 0), (411, 40), (366, 40), (366, 300), (0, 300), with planks of 120, rows 20 high, limits of 40 and seed 5591, row 0 starts with 55, though a whole plank works. README.md names this gap.
 5. **Should `lay_finding_rip` stop sooner when no rip helps?** Shingles of 80 and 87, with joints of 6, no bed joint, rows 125 high, a stagger of 38, a least cut of 75 and `start_with_offcuts`, on (0, 0), (85520, 0), (60787, 2349), (24733, 2349), give up in 0.4 s by `lay`, and in 66 s by this call. README.md warns that each try can take as long as `lay`.
+
+## 2027-01-08, third review
+I read the spec, the code and the last review, and then called the package from another project with:
+- 4,000 walls, each written in six other ways: with holes in place of openings, with both, with the corners reversed, with needless corners, with repeated and outlying openings, and with a repeated bond or units of weight 0. The pieces' ends, the marks, the cutting lists and the defeats never differed.
+- 6,000 facades and floors, among them round and diagonal ones and ones with columns or partitions, changing one of eight arguments at a time. A looser limit never defeated a job, and no call took over 0.3 s.
+- 3,000 facades at four sizes, of 2 to 360 windows, and 1,500 tight mixes timed with and without `start_with_offcuts`. No call took over 0.5 s.
+- 6,000 house walls and gables in brick bonds, looking for the last review's bug. No joint changed more than five bricks along the wall from a sliver or an overlong piece.
+- Holes that are repeated, nested or overlapping, lopsided weights, weep holes, arches and the demo. Nothing panicked.
+
+### Bug, not yet fixed
+1. **Where two holes overlap, pieces are laid inside them, with no warning.**
+   - *Input:* a mix of one unit of 1200, `row_height` 200, `min_stagger` 300, `min_cut` 200 and `random.new(1)`. The floor is 6000 by 1400, with two holes that are made as README.md says. One goes from x = 1000 to 3000, and the other from 2400 to 4400:
+
+         (0, 0),
+         (1000, 0), (1000, 400), (1000, 1000), (3000, 1000), (3000, 400), (1000, 400), (1000, 0),
+         (2400, 0), (2400, 400), (2400, 1000), (4400, 1000), (4400, 400), (2400, 400), (2400, 0),
+         (6000, 0), (6000, 1400), (0, 1400)
+
+   - *Right answer:* `crossed_outline`, since NOTES.md refuses an outline that "goes round any point more than once". That's what it gives if the second hole is 1 taller. Or else rows 2 to 4 should be clear from 1000 to 4400, as they are if the holes are given as openings, since "an inner loop that runs the other way is a hole".
+   - *What it did:* both calls succeed. Rows 2 to 4 each have a plank from 2400 to 3000, inside both holes, and the order includes those three. A bond does the same.
+   - *Also:* if the first hole is given twice and the second left out, the hole is floored over altogether. The rows are exactly those of a floor with no hole. A hole inside another is floored too.
+   - It takes holes whose edges don't pass through each other, as with a duplicate, or two windows with the same sill and head.
+
+### For the owner to decide
+I tried each of these, and left it as it is.
+1. **Should a mix's weights apply to the first piece of a span?** Take 600 with weight 99 and 1800 with weight 1, on a floor 4000 by 3840, with rows 192 high, no stagger, a least cut of 150 and seed 1. It orders 18 units of 1800 among 126, and lays none of them whole. Over 100 seeds they're 17% of the order, and still 16% at a million to one. NOTES.md says that a span starts at a random length, but someone who gives a scarce size a low weight won't expect to buy one for nearly every row.
+2. **Should a row of rooms off a corridor be laid?** Take a mix of 1200 alone on 29,900 by 4800, with rows 192 high, a stagger of 400 and a least cut of 300. Add 11 partitions, from (2500i − 100, 0) to (2500i, 2880) for i from 1 to 11. It's `gave_up` for all of 100 seeds, and for all of 5 with 100 times the backups. Upside down, it's laid for all 100, so a layout exists. With six rooms, 44 seeds give up. NOTES.md says that the search needn't be exhaustive, but here neither of README.md's remedies helped.
+3. **Should a weep hole count as a joint?** One of a row's full height splits the span, and a span's ends aren't joints, so nothing is staggered from it. Take a mix of 215, 290 and 365 on 4000 by 290, with rows 65 high, joints of 10, a stagger of 55, a least cut of 50, and an opening from (900, 75) to (910, 140). In 61 of 100 seeds, a joint just above or below is nearer to it than 55. With seed 60, one is 1 away.
+4. **Should README.md still say to build an arch from several openings?** With `min_thickness`, their steps are measured as strips and legs. A brick arch 1000 wide, made of 8, 16 or 32 steps, defeats every rip at a least thickness of 20. The same arch is laid if it's part of the outline.
+5. **Should a slope of 1 in 4000 switch `min_thickness` off?** With rows 192 high and a least thickness of 50, a floor 4000 by 3845 is refused for its last row of 5, and `lay_finding_rip` cures that with a rip of 45. Raise one top corner by 1, and both calls return a last row that's 5 to 6 high all the way along, with no rip. README.md names this gap.
