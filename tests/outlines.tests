@@ -1,4 +1,4 @@
-import courses { Invalid, Job, Point }
+import courses { Invalid, Job, Point, Rect }
 import random
 import ./jobs { brick_wall, floor, lay, lengths }
 import ../src/shapes { points, rect, twice_area }
@@ -15,6 +15,42 @@ test "an inner loop is a hole if it runs the other way, and is refused if it doe
   expect lay(Job { ..floor(1, 1), outline: outer + inner }) fails Invalid.crossed_outline
   expect lay(Job { ..floor(1, 1), outline: outer + inner.reversed() }).rows.map(lengths)
     == [[900], [300, 300], [900]]
+}
+
+// The outline goes straight up to each hole from the floor's near edge, and back the same way.
+fn floor_with_holes(holes: [Rect]) -> Job {
+  detours = holes.flat_map(hole => {
+    Rect { left, bottom, .. } = hole
+    points([(left, 0), (left, bottom)]) + hole.corners().reversed() + points([(left, 0)])
+  })
+
+  outline = points([(0, 0)]) + detours + points([(6000, 0), (6000, 1400), (0, 1400)])
+  Job { ..floor(1, 1), outline, min_cut: 200 }
+}
+
+test "holes that overlap are refused, even if no edges cross" {
+  first = rect(1000, 400, 3000, 1000)
+  second = each(rect(2400, 400, 4400, 1000), first, rect(1000, 600, 2000, 800))
+  job = floor_with_holes([first, second])
+  expect lay(job) fails Invalid.crossed_outline
+
+  var rng = random.new(1)
+  expect courses.lay_finding_rip(job, edit rng) fails Invalid.crossed_outline
+}
+
+test "holes that only touch are both left clear" {
+  job = floor_with_holes([rect(1000, 400, 3000, 1000), rect(3000, 400, 4400, 1000)])
+  for row in lay(job).rows[2..=4] {
+    expect row.spans.map(span => (span.left, span.right)) == [(0, 1000), (4400, 6000)]
+  }
+}
+
+test "two parts that meet at a corner are only laid if they run the same way" {
+  (before, after) = (points([(0, 0), (1000, 0), (1000, 400)]), points([(1000, 400), (0, 400)]))
+  part = points([(2000, 400), (2000, 800), (1000, 800)])
+  job = Job { ..floor(1, 1), outline: before + part + after, min_cut: 200 }
+  expect lay(job).rows.map(lengths) == [[1000], [1000], [1000], [1000]]
+  expect lay(Job { ..job, outline: before + part.reversed() + after }) fails Invalid.crossed_outline
 }
 
 // The outline goes from the foot of the wall to the hole, round it, and back the same way.
