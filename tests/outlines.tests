@@ -45,6 +45,35 @@ test "holes that only touch are both left clear" {
   }
 }
 
+test "nothing is laid in any hole, and holes are only refused if they overlap" {
+  var laid = 0, refused = 0
+  for seed in 0..1000 {
+    var rng = random.new(seed)
+
+    // With one sill, no hole is in the way of the edge that leads to another.
+    holes = List.filled_by(rng.between(2, 4), _ => {
+      left = 400 * rng.between(1, 10)
+      rect(left, 400, left + 400 * rng.between(1, 3), 200 * rng.between(4, 5))
+    })
+
+    layout = lay(floor_with_holes(holes), seed) catch Invalid.crossed_outline {
+      expect holes.any(hole => holes.count(other => overlap(hole, other)) > 1)
+      refused += 1
+      continue
+    }
+
+    faces = layout.pieces().flat_map(piece => piece.faces)
+    expect not faces.any(face => holes.any(hole => overlap(face.bounds, hole)))
+    laid += 1
+  }
+
+  expect laid > 200 and refused > 200
+}
+
+fn overlap(a: Rect, b: Rect) -> Bool {
+  max(a.left, b.left) < min(a.right, b.right) and max(a.bottom, b.bottom) < min(a.top, b.top)
+}
+
 test "two parts that meet at a corner are only laid if they run the same way" {
   (before, after) = (points([(0, 0), (1000, 0), (1000, 400)]), points([(1000, 400), (0, 400)]))
   part = points([(2000, 400), (2000, 800), (1000, 800)])
@@ -80,7 +109,7 @@ test "the first corner may be repeated at the end" {
 }
 
 // With so few places for corners, edges often touch, overlap or pass through a corner.
-test "a scribble is either refused, or laid over all the area that it goes round" {
+test "a scribble is either refused, or laid over just the area that it goes round" {
   set_time_limit(120s)
   var laid = 0
   for seed in 0..20_000 {
@@ -90,8 +119,8 @@ test "a scribble is either refused, or laid over all the area that it goes round
     layout = lay(Job { ..floor(1, 1), outline, min_cut: 1 }) catch Invalid(_) { continue }
     covered = layout.pieces().sum(piece => piece.faces.sum(face => twice_area(face.corners())))
 
-    // Lobes that meet at a corner and run opposite ways are both laid, but their areas cancel.
-    expect covered > 0 and covered >= twice_area(outline).abs()
+    // A hole counts against the outline's area, so anything that's laid in one is too much.
+    expect covered > 0 and covered == twice_area(outline).abs()
     laid += 1
   }
 
