@@ -6,7 +6,7 @@
 
 ## Rules that must always hold
 1. Pieces and joints fill each span of each row exactly, with no gap and no overlap. The spans are all of the row that lies inside the outline and outside the openings.
-2. Nothing is laid in an opening.
+2. Nothing is laid in an opening, or in a hole of the outline.
 3. A joint is at least the required distance from every joint in the rows above and below it.
 4. No piece is cut shorter than the minimum, and none is longer than the unit that it comes from.
 5. A job that can't be laid within these limits fails and names the row. No limit is relaxed.
@@ -20,7 +20,7 @@
 13. A job that's laid without `start_with_offcuts` is also laid with it, given the same random numbers.
 
 ## Other rules
-- An outline may touch or retrace itself. A retraced edge bounds nothing, so pieces are laid straight across it. An inner loop that runs the other way is a hole. One that goes round any point more than once is refused as `crossed_outline`, and one that encloses nothing as `flat_outline`.
+- An outline may touch or retrace itself. A retraced edge bounds nothing, so pieces are laid straight across it. An inner loop that runs the other way is a hole. An outline that goes round any place twice, or round some places one way and others the other way, is refused as `crossed_outline`, and one that encloses nothing as `flat_outline`.
 - Rows start at the outline's lowest point. An edge that falls in a bed joint gets no row of its own, and a row that's all opening has no spans.
 - The ends of a span aren't joints, and no gap is left there.
 - Joints in adjoining rows are kept apart even if an opening lies between them.

@@ -86,8 +86,9 @@ internal fn Job.validate(self) fails Invalid {
   // Corners that were listed out of order would otherwise leave part of the surface bare.
   if outline.crosses_itself(@outline) { fail :crossed_outline }
 
-  // So would a second lap, which needn't pass through any edge of the first.
-  laps = outline.most_laps(@outline)
+  // So would a second lap, which needn't pass through any edge of the first. Where two holes
+  // overlap, there's a lap the other way, and that place would be laid.
+  laps = outline.count_laps(@outline)
   if laps > 1 { fail :crossed_outline }
   if laps == 0 { fail :flat_outline }
 

@@ -48,13 +48,13 @@ fn straddles(edge: Line, line: Line) -> Bool {
   turn(line, edge.from) * turn(line, edge.to) < 0
 }
 
-// Returns the most times that the outline goes round any point, in either direction. No two of its
-// edges may pass through each other.
-pub fn most_laps(corners: [Point]) -> Int {
+// Returns the most times that the outline goes round any point one way, plus the most that it goes
+// round any the other way. No two of its edges may pass through each other.
+pub fn count_laps(corners: [Point]) -> Int {
   claim result == 0 or has_height(corners)
 
   lines = edges(corners)
-  var levels = corners.map(corner => corner.y), most = 0
+  var levels = corners.map(corner => corner.y), least = 0, most = 0
   levels.sort()
   levels.dedup()
   for index in 1..levels.size {
@@ -65,11 +65,14 @@ pub fn most_laps(corners: [Point]) -> Int {
     // Edges that lie on each other have no point between them, so they count together.
     for i in 1..passing.size {
       laps += (passing[i - 1].to.y - passing[i - 1].from.y).sign()
-      if lies_left_of(passing[i - 1], passing[i], bottom, top) { most = max(most, laps.abs()) }
+      if lies_left_of(passing[i - 1], passing[i], bottom, top) {
+        least = min(least, laps)
+        most = max(most, laps)
+      }
     }
   }
 
-  most
+  most - least
 }
 
 pub spec fn has_height(corners: [Point]) -> Bool {

@@ -30,8 +30,8 @@ test "a bow tie crosses itself, even at the largest size" {
 test "laps are counted exactly, even round the thinnest triangle of the largest size" {
   far = 1_000_000_000
   thin = points([(-far, -far), (far, far - 1), (far - 1, far - 2)])
-  expect most_laps(thin) == 1 and most_laps(thin + thin) == 2
-  expect most_laps(thin + thin.reversed()) == 0
+  expect count_laps(thin) == 1 and count_laps(thin + thin) == 2
+  expect count_laps(thin + thin.reversed()) == 0
 }
 
 // Counts the sides that pass to the left of a point, less those that pass it going the other way.
@@ -53,11 +53,12 @@ test "the laps of a scribble are those found by trying points all over it" {
     lines = sides(corners)
     laps = List.filled_by(
       400,
-      i => laps_round(lines, 0.013 + F64(i % 20) / 10.0, 0.057 + F64(i / 20) / 10.0).abs(),
+      i => laps_round(lines, 0.013 + F64(i % 20) / 10.0, 0.057 + F64(i / 20) / 10.0),
     )
-    expect laps.max() == most_laps(corners)
-    seen.add(most_laps(corners))
+    sorted = (laps + [0]).sorted()
+    expect sorted[sorted.size - 1] - sorted[0] == count_laps(corners)
+    seen.add(count_laps(corners))
   }
 
-  expect seen.keys().sorted() == [0, 1, 2]
+  expect seen.keys().sorted() == [0, 1, 2, 3]
 }
