@@ -36,7 +36,7 @@ Measures are whole numbers of any unit, such as millimetres or pixels, up to a b
 | Field | Meaning |
 |-|-|
 | `outline` | The corners of a polygon that doesn't cross itself, go round any place twice, or go round some places one way and others the other way. For a hole, go to it, round it the other way, and back along the same edge. Holes may touch, but not overlap. |
-| `openings` | Rectangles to leave clear. They may overlap, or reach past the outline. Build an arch from several. |
+| `openings` | Rectangles to leave clear. They may overlap, or reach past the outline. Make an arch part of the outline instead, or a hole in it. If it's built from openings, `min_thickness` measures their steps, which may defeat every rip. |
 | `row_height` | The height of a unit, or the part of a shingle that shows. |
 | `joint`, `bed_joint` | The gap between pieces (0 by default), and between rows (the same by default). |
 | `pattern` | A bond or a mix, as below. |

@@ -1,4 +1,4 @@
-import courses { Defeat, Invalid, Job, RippedLayout }
+import courses { Defeat, Invalid, Job, Point, RippedLayout }
 import random
 import ./jobs { brick_wall, defeat_of, heights, laminate_floor, lay }
 import ./measuring { measure_layout, random_job }
@@ -37,6 +37,31 @@ test "a rip makes a gable's peak long enough" {
   expect found.layout.rows[8].spans.flat_map(
     span => span.pieces.map(piece => (piece.left, piece.right))
   ) == [(975, 1025)]
+}
+
+fn arched_wall() -> Job {
+  near_side = points([(1000, 0), (1000, 1600), (1038, 1791), (1146, 1954), (1309, 2062)])
+  far_side = near_side.reversed().map(corner => Point { ..corner, x: 3000 - corner.x })
+  arch = near_side + points([(1500, 2100)]) + far_side
+  outline = points([(0, 0)]) + arch + points([(3000, 0), (3000, 2390), (0, 2390)])
+  Job { ..brick_wall(1, 1), outline, min_thickness: 20 }
+}
+
+test "an arch is laid as part of the outline" {
+  found = find(arched_wall())
+  expect not has_thin_part(arched_wall(), found.layout)
+  expect found.layout.rows[0].spans.map(span => (span.left, span.right))
+    == [(0, 1000), (2000, 3000)]
+}
+
+test "the steps of an arch that's made of openings are measured, and defeat every rip" {
+  openings = List.filled_by(16, i => {
+    half = 500 - 31 * i
+    rect(1500 - half, 0, 1500 + half, 1600 + (500 * 500 - half * half).isqrt())
+  })
+
+  job = Job { ..brick_wall(3000, 2390), openings, min_thickness: 20 }
+  expect find(job) fails Defeat { reason: :nothing_fits, .. }
 }
 
 test "the rip may be smaller than the job's own, or as deep as a row allows" {
