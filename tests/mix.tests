@@ -1,5 +1,5 @@
 import courses { Defeat, Invalid, Job, Unit }
-import ./jobs { floor, lay, lengths, stone_wall }
+import ./jobs { floor, laminate_floor, lay, lengths, stone_wall }
 import ../src/shapes { points, rect }
 
 test "only the planks at the ends of a row are cut" {
@@ -26,6 +26,28 @@ test "units are chosen by their weights" {
   laid = layout.pieces()
   expect 72 <= 100 * laid.count(piece => piece.unit == 200) / laid.size <= 78
   expect not laid.any(piece => piece.unit == 250)
+}
+
+fn short_and_long(short_weight: u32) -> Job {
+  Job {
+    ..laminate_floor(4000, 3840),
+    pattern: :mix([Unit { length: 600, weight: short_weight }, Unit { length: 1800 }]),
+    min_stagger: 0,
+    min_cut: 150,
+  }
+}
+
+test "a long plank begins rows as often as its weight says" {
+  (short_weight, least, most) = each((99, 5, 40), (1, 900, 1100))
+  rows = List.filled_by(100, i => lay(short_and_long(u32(short_weight)), i + 1).rows).join([])
+  expect least <= rows.count(row => lengths(row)[0] > 600) <= most
+}
+
+test "a scarce plank still covers a span, and starts row 0 if rows start with offcuts" (seed: u32) {
+  job = short_and_long(99)
+  expect lengths(lay(Job { ..job, start_with_offcuts: true }, seed).rows[0])[0] == 1800
+  expect lay(Job { ..job, outline: rect(0, 0, 1000, 192).corners() }, seed).rows.map(lengths)
+    == [[1000]]
 }
 
 test "a pier that's narrower than the minimum cut defeats its first row" {
