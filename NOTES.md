@@ -35,7 +35,7 @@
 - A mix's unit of weight 0 isn't one of the pattern's lengths, so nothing is sawn from it.
 - A mix starts each span with a piece of random length, unless one piece covers the span. With `start_with_offcuts`, a row's first span of several pieces starts with the offcut of the row just below, or with the longest unit if there's none, as far as the limits allow.
 - A job that's defeated with `start_with_offcuts` has the same defeat as without it.
-- A mix's weights only choose among the units that fit. Where the search keeps getting stuck, it favours the longest unit.
+- A mix's weights only choose among the units that fit, and those of two units of one length add up. Where the search keeps getting stuck, it sets them aside: it starts a span at any length that fits, and goes on with the longest unit.
 - A bond may change a joint that would leave a sliver, a thin leg or an overlong piece, and the joint on each side. If that can't be laid, a second search, with its own `max_backups`, may also change the three joints at each end of every span.
 - With matched ends, a bond is first laid as it would be without them. Its joints are then kept for as long as they work, in a further search with its own `max_backups`.
 - For a bond, `nothing_fits` means that no pieces fit between the joints that it has to keep, and clear of those that it keeps in the rows above and below. So a smaller `min_stagger` may cure it.

@@ -53,6 +53,8 @@ A **bond** is `running_bond(215, joint: 10)`, `flemish_bond(215, 102)`, `english
 
 A **mix** is `:mix([Unit { length: 180 }, Unit { length: 290, weight: 2 }])`. Only the first and last piece of a span are shortened. For planks of one length, use a mix of one unit.
 
+Each unit's chance follows its `weight`, among the units that fit. That includes a span's first piece, which has a random length, and counts as the shortest unit that's long enough. But a weight doesn't ration a scarce unit. That's still used where one piece of it covers a span, where `start_with_offcuts` calls for it, where nothing else fits, and where the search keeps getting stuck.
+
 ### Strips and legs
 A **strip** is a part of a piece that lies between two level edges and is lower than `row_height`, as under a sill. A **leg** lies between two upright edges and is narrower than its piece, as beside a notch. Either may be exactly `min_thickness`, and no less.
 

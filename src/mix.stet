@@ -6,7 +6,8 @@ import ./draft { Draft, Run, are_gauged, are_planned }
 import ./forks
 import ./gauge { Gauge, stop_thin_legs }
 import ./job { Job, Unit }
-import ./positions { Positions }
+import ./measures { Length }
+import ./positions { Positions, Range }
 import ./stock { Stock }
 import ./stretch { Steps, Stretch }
 import ./surface { Area, Band }
@@ -46,7 +47,7 @@ fn draft_of(area: Area, stock: Stock, gauge: Gauge) -> Draft {
 // Chooses the joint that follows the one at `at`.
 pub fn choose(
   units: [Unit],
-  joint: Int,
+  stock: Stock,
   stretch: Stretch,
   at: Int,
   options: Positions,
@@ -55,23 +56,45 @@ pub fn choose(
 ) -> Int {
   claim options.holds(result)
 
-  // If rows began with a whole unit wherever they could, every second row of planks would match.
   if at == stretch.from {
-    return if options.has(stretch.to) { stretch.to } else { options.pick(edit rng) }
+    if options.has(stretch.to) { return stretch.to }
+
+    // The rows above may only fit if this one begins with a scarce unit.
+    if is_flexible or stock.lengths.size == 1 { return options.pick(edit rng) }
+
+    // If rows began with a whole unit wherever they could, every second row of planks would match.
+    length = draw(units, edit rng, unit => not ends_of(unit, at, options, stock).is_empty())
+    return ends_of(length, at, options, stock).pick(edit rng)
   }
 
   // The longest unit leaves the most room for the joints of the next row.
   if is_flexible and options.last() is some(furthest) { return furthest }
 
-  // Each unit that fits takes over with its share of the weight so far. One that would run past the
-  // end is cut there.
-  var chosen: Int? = none, total = 0
+  // A unit that would run past the end is cut there.
+  left = at + stock.joint
+  min(left + draw(units, edit rng, unit => options.has(min(left + unit, stretch.to))), stretch.to)
+}
+
+// Returns the length of one of the units that fit, chosen by their weights.
+fn draw(units: [Unit], edit rng: Rng, fits: pure fn(Length) -> Bool) -> Length {
+  claim fits(result)
+
+  // Each unit that fits takes over with its share of the weight so far.
+  var chosen: Length? = none, total = 0
   for unit in units {
-    next = min(at + joint + unit.length, stretch.to)
-    if unit.weight == 0 or not options.has(next) { continue }
+    if unit.weight == 0 or not fits(unit.length) { continue }
     total += unit.weight
-    if rng.below(total) < unit.weight { chosen = next }
+    if rng.below(total) < unit.weight { chosen = unit.length }
   }
 
-  chosen else panic("every option after the first joint is reached by some unit")
+  chosen else panic("every option is reached by some unit")
+}
+
+// Returns the options after the joint at `at` for which this is the shortest unit that's long
+// enough.
+fn ends_of(unit: Length, at: Int, options: Positions, stock: Stock) -> Positions {
+  shorter = stock.lengths[..stock.lengths.partition_point(length => length < unit)]
+  left = at + stock.joint
+  too_short: Int = shorter.last() else 0
+  Positions.of([Range { first: left + too_short + 1, last: left + unit }]).intersection(options)
 }

@@ -77,6 +77,7 @@ pub fn choose_joints(
       blocked,
       first_ends,
       job,
+      stock,
       steps,
       latest_patch,
       edit rng,
@@ -157,7 +158,8 @@ pub fn work_in_offcuts(
     if remedy == :rejoin { joints.append(joints_of(usual[row + 1])) }
 
     blocked = Positions.closer_than(job.min_stagger, joints)
-    if lay_row(edit rows[row], row, blocked, first_ends, job, steps, none, edit rng) is none {
+    if lay_row(edit rows[row], row, blocked, first_ends, job, stock, steps, none, edit rng)
+        is none {
       prove is_row_laid(rows[row], stock)
       prove row == 0 or are_staggered(rows[row - 1], rows[row], job.min_stagger)
       row += 1
@@ -189,6 +191,7 @@ fn lay_row(
   blocked: Positions,
   first_ends: [Int],
   job: Job,
+  stock: Stock,
   steps: Steps,
   patch: Patch?,
   edit rng: Rng,
@@ -210,7 +213,7 @@ fn lay_row(
         is_flexible = patch?.is_flexible_at(row, at) == true
         match job.pattern {
           :bond(_) => bond.choose(run, at, options, is_flexible, edit rng)
-          :mix(units) => mix.choose(units, job.joint, stretch, at, options, is_flexible, edit rng)
+          :mix(units) => mix.choose(units, stock, stretch, at, options, is_flexible, edit rng)
         }
       }, first_ends: wanted)
 

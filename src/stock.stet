@@ -4,6 +4,7 @@ import ./measures { Coordinate, Distance, Length }
 import ./positions { Positions, Range }
 
 pub data Stock {
+  // These go from the shortest to the longest.
   lengths: List<Length>,
   joint: Distance,
   min_cut: Length,

@@ -50,6 +50,18 @@ test "a scarce plank still covers a span, and starts row 0 if rows start with of
     == [[1000]]
 }
 
+test "a scarce plank begins a row if the row above couldn't be laid otherwise" {
+  job = Job {
+    ..short_and_long(u32.max_value()),
+    outline: rect(0, 0, 3600, 384).corners(),
+    openings: [rect(0, 0, 1500, 192)],
+    min_stagger: 1200,
+    min_cut: 500,
+  }
+
+  expect lengths(lay(job, each(0..10)).rows[0])[0] > 600
+}
+
 test "a pier that's narrower than the minimum cut defeats its first row" {
   job = Job { ..stone_wall(3000, 1000), openings: [rect(79, 300, 900, 800)] }
   expect lay(job) fails Defeat { row: 3, left: 0, right: 79, reason: :nothing_fits }

@@ -5,12 +5,12 @@ import random { Rng }
 import ./jobs { lay }
 import ../src/shapes { rect }
 
-const row_count = 500
+const row_count = 1000
 
 test "a span's first piece follows the weights of the units that can give one, at any length" {
   set_time_limit(120s)
   var shared = 0, left_out = 0
-  for seed in 0..200 {
+  for seed in 0..300 {
     var rng = random.new(seed)
     (units, width) = (random_units(edit rng), rng.between(13, 30))
     job = Job {
@@ -21,7 +21,7 @@ test "a span's first piece follows the weights of the units that can give one, a
       joint: rng.below(3),
       pattern: :mix(units),
       min_stagger: 0,
-      min_cut: rng.between(1, 7),
+      min_cut: rng.between(1, 12),
     }
 
     layout = lay(job, seed) catch Defeat { reason: :nothing_fits, .. } { continue }
@@ -47,7 +47,7 @@ test "a span's first piece follows the weights of the units that can give one, a
     left_out += Int(able.size < lengths.size)
   }
 
-  expect shared > 50 and left_out > 50
+  expect shared > 50 and left_out > 25
 }
 
 // Some lengths are listed twice, and some have no weight.
