@@ -1,6 +1,7 @@
 // With planks of one length, a corridor's first row has to suit the last row of every room at once.
 
-import courses { Job }
+import courses { Defeat, Job, Point, Rect, Unit }
+import random { Rng }
 import ./jobs { floor, lay }
 import ../src/shapes { rect }
 
@@ -30,4 +31,54 @@ test "rooms on both sides of a corridor are laid" {
 test "forty rooms below a corridor are laid" {
   set_time_limit(100s)
   for seed in 1..=100 { expect lay(rooms_below_corridor(40), seed).rows.size == 25 }
+}
+
+// The rooms differ in width and depth, and hang from y = 0. The corridor's last row is above that.
+fn random_rooms(edit rng: Rng) -> Job {
+  (bottom, length) = (-192 * rng.between(8, 20), rng.between(900, 1400))
+  var walls = List<Rect>(), right = rng.between(1500, 5000)
+  for _ in 0..rng.between(5, 20) {
+    walls.push(rect(right, bottom, right + 100, -rng.below(400)))
+    right += rng.between(1500, 5000)
+  }
+
+  Job {
+    outline: rect(0, bottom, right, 192).corners(),
+    openings: walls,
+    row_height: 192,
+    pattern: :mix([Unit { length }]),
+    min_stagger: rng.between(length / 5, length / 3),
+    min_cut: rng.between(100, length / 4),
+    start_with_offcuts: rng.chance(0.2),
+  }
+}
+
+test "a floor that's laid upside down is also laid as it is, and with its rooms on both sides" {
+  set_time_limit(120s)
+  var laid = 0
+  for seed in 0..200 {
+    var rng = random.new(seed)
+    below = random_rooms(edit rng)
+    above = Job {
+      ..below,
+      outline: below.outline.map(corner => Point { ..corner, y: 192 - corner.y }),
+      openings: below.openings.map(wall => Rect {
+        ..wall,
+        bottom: 192 - wall.top,
+        top: 192 - wall.bottom,
+      }),
+    }
+
+    both = Job {
+      ..below,
+      outline: below.outline[..2] + above.outline[..2].reversed(),
+      openings: below.openings + above.openings,
+    }
+
+    rows = (lay(above, seed) catch Defeat(_) { continue }).rows.size
+    expect lay(below, seed).rows.size == rows and lay(both, seed).rows.size == 2 * rows - 1
+    laid += 1
+  }
+
+  expect laid > 180
 }
