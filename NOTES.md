@@ -40,6 +40,6 @@
 - With matched ends, a bond is first laid as it would be without them. Its joints are then kept for as long as they work, in a further search with its own `max_backups`.
 - For a bond, `nothing_fits` means that no pieces fit between the joints that it has to keep, and clear of those that it keeps in the rows above and below. So a smaller `min_stagger` may cure it.
 - `bond_too_close` and then `nothing_fits` are looked for in all rows before the search begins, so a defeat may name a row above one that the search couldn't have laid either.
-- The search needn't be exhaustive, so long as `gave_up` is told apart from the certain reasons.
+- The search needn't be exhaustive, so long as `gave_up` is told apart from the certain reasons. But it has to lay an ordinary plank floor with the default backups, whichever sides of a corridor its rooms are on.
 - `lay_finding_rip` tries each rip with the same random numbers, so `lay` repeats its layout from the same seed and the rip that it reports.
 - The slow jobs that README.md names are acceptable.

@@ -29,6 +29,9 @@ pub data Run {
   ends: List<Int> = [],
 }
 
+// Whether two spans share some columns, counting their imaginary joints.
+pub fn Draft.overlaps(self, other: Draft) -> Bool { @from < other.to and other.from < @to }
+
 // Returns the joints from left to right.
 pub fn Draft.joints(self) -> List<Coordinate> {
   proved require @is_in_order()

@@ -82,6 +82,12 @@ pub fn Retreat.back_up(edit self, stuck: Place, edit rng: Rng) -> Patch fails De
   }
 }
 
+// Whether the latest backup may lay rows from the top down. That can change a lot, so it waits
+// until patches have had no effect, and then takes turns with them.
+pub fn Retreat.may_turn_round(self) -> Bool {
+  @backups_since_furthest > 16 and @backups_since_furthest % 2 == 1
+}
+
 // Luby's sequence goes 1, 1, 2, 1, 1, 2, 4, and so on. It gives equal effort to backups of each
 // depth, since there's no telling which depth is needed.
 fn luby(count: Int) -> Int {

@@ -92,6 +92,12 @@ pub fn choose_joints(
 
     patch = retreat.back_up(stuck, edit rng)
     latest_patch = patch
+    if retreat.may_turn_round() and job.pattern is :mix(_) and joins_spans(rows, stuck) {
+      take_up(edit rows[row], patch)
+      row = lay_downward(edit rows, row, job, stock, steps, patch.is_flexible, edit rng)
+      continue
+    }
+
     for index in patch.first_row..row + 1 {
       invariant rows.size == (old rows).size
       invariant every i in 0..rows.size { have_same_plan(rows[i], (old rows)[i]) }
@@ -107,6 +113,75 @@ pub fn choose_joints(
   }
 
   rows
+}
+
+// Whether the span that's stuck lies over several, as where a corridor passes the ends of rooms.
+fn joins_spans(rows: [List<Draft>], stuck: Place) -> Bool {
+  below = rows.get(stuck.row - 1) else return false
+  rows[stuck.row].any(span => {
+    span.to == stuck.right and below.count(other => other.overlaps(span)) > 1
+  })
+}
+
+// How often laying downward may go back to the row above, in the course of one backup.
+const most_redraws = 20
+
+// Rooms that were laid one by one will hardly ever all suit the same row of a corridor. So this
+// lays the top row first, and fits each lower row to the one above, until one also suits the row
+// below it. It returns the lowest row that it reached. The search has to go on from there, and
+// mend whatever didn't fit.
+fn lay_downward(
+  edit rows: List<List<Draft>>,
+  top: Size,
+  job: Job,
+  stock: Stock,
+  steps: Steps,
+  is_flexible: Bool,
+  edit rng: Rng,
+) -> Size {
+  patch = Patch { ..Patch.whole_row(top), is_flexible }
+  var row: Size = top, lowest: Size = top, redraws = 0
+  loop {
+    lowest = min(lowest, row)
+    above = if row == top { List<Coordinate>() } else { joints_of(rows[row + 1]) }
+    below = if row == 0 { List<Coordinate>() } else { joints_of(rows[row - 1]) }
+    near_above = Positions.closer_than(job.min_stagger, above)
+    near_both = Positions.closer_than(job.min_stagger, above + below)
+
+    var suits_below = true, dead_ends = List<Draft>()
+    for index in 0..rows[row].size {
+      edit span = rows[row][index..=index]
+      if lay_row(edit span, row, near_both, [], job, stock, steps, patch, edit rng) is none {
+        continue
+      }
+
+      if lay_row(edit span, row, near_above, [], job, stock, steps, patch, edit rng) is none {
+        suits_below = false
+      } else {
+        dead_ends.push(span[0])
+      }
+    }
+
+    if row < top and not dead_ends.is_empty() and redraws < most_redraws {
+      redraws += 1
+      row += 1
+      take_up_over(edit rows[row], dead_ends)
+    } else if row > 0 and not suits_below {
+      row -= 1
+    } else {
+      return lowest
+    }
+  }
+}
+
+fn take_up_over(edit drafts: List<Draft>, below: [Draft]) {
+  claim have_same_plan(drafts, old drafts)
+
+  for edit draft in drafts {
+    if below.any(other => other.overlaps(draft)) {
+      for edit run in draft.runs { run.ends.clear() }
+    }
+  }
 }
 
 // How to lay a row again, when the one above it is stuck.
@@ -186,7 +261,7 @@ fn joints_of(drafts: [Draft]) -> List<Coordinate> {
 
 // Returns where it got stuck, or none if the whole row was laid.
 fn lay_row(
-  edit drafts: List<Draft>,
+  edit drafts: [Draft],
   row: Size,
   blocked: Positions,
   first_ends: [Int],

@@ -33,6 +33,20 @@ test "forty rooms below a corridor are laid" {
   for seed in 1..=100 { expect lay(rooms_below_corridor(40), seed).rows.size == 25 }
 }
 
+test "rooms are laid even if few of the corridor's rows could suit them all" {
+  set_time_limit(100s)
+  expect lay(Job { ..rooms_below_corridor(12), min_stagger: 500 }, each(0..10)).rows.size == 25
+}
+
+test "rooms between one corridor and the next are laid" {
+  var job = Job { ..rooms_below_corridor(12), outline: rect(0, 0, 29_900, 5 * 4800).corners() }
+  job.openings = job.openings.flat_map(wall => {
+    List.filled_by(5, i => rect(wall.left, 4800 * i, wall.right, 4800 * i + 2880))
+  })
+
+  expect lay(job, each(0..10)).rows.size == 125
+}
+
 // The rooms differ in width and depth, and hang from y = 0. The corridor's last row is above that.
 fn random_rooms(edit rng: Rng) -> Job {
   (bottom, length) = (-192 * rng.between(8, 20), rng.between(900, 1400))
