@@ -1,7 +1,8 @@
 // How far a bond strays for a sliver. It's written from README.md.
 
-import courses { Job, Layout, Row }
-import ./jobs { laminate_floor, lay }
+import courses { BondRow, Job, Layout, Row }
+import random { Rng }
+import ./jobs { laminate_floor, lay, unit_lengths }
 import ../src/shapes { rect }
 
 fn third_lap(width: Int) -> Job {
@@ -52,7 +53,7 @@ fn joints_of(row: Row) -> List<Int> {
 // The outline has to begin at x = 0.
 fn bond_joints(job: Job, row: Int, left: Int, right: Int) -> List<Int> {
   :bond(bond) = job.pattern else panic("the job has no bond")
-  courses.BondRow { lengths, offset } = bond[row % bond.size]
+  BondRow { lengths, offset } = bond[row % bond.size]
   period = lengths.sum(length => length + job.joint)
   var joints = List<Int>(), x = offset.floor_mod(period) - period - job.joint
   while x < right {
@@ -63,4 +64,107 @@ fn bond_joints(job: Job, row: Int, left: Int, right: Int) -> List<Int> {
   }
 
   joints
+}
+
+test "if moving each row's nearest joint would do, any bond is laid, and only changes nearby" {
+  set_time_limit(120s)
+  var cured = 0
+  for seed in 0..3000 {
+    var rng = random.new(seed)
+    (job, spans) = random_wall(edit rng)
+    walls = walls_with_slivers(job, spans)
+    if walls.is_empty() or not can_move_nearest(job, spans, walls) { continue }
+
+    changed = changed_joints(job, lay(job, seed))
+    expect changed.all(x => walls.any(wall => (x - wall).abs() <= 2 * longest(job)))
+    cured += 1
+  }
+
+  expect cured > 1000
+}
+
+// Each row has one span. Some walls have a window at one end, and the rows below it go further.
+fn random_wall(edit rng: Rng) -> (Job, List<(Int, Int)>) {
+  (length, joint, laps) = (rng.between(10, 20), rng.below(2), rng.between(2, 5))
+  (lap, shift) = ((length + joint) / laps, rng.below(length))
+  lengths: List<courses.Length> = if rng.chance(0.7) {
+    [length]
+  } else {
+    [length, 2 * length + joint]
+  }
+
+  direction = if rng.chance(0.5) { 1 } else { -1 }
+  width = rng.between(length, 8 * lengths[lengths.size - 1])
+  (sill, depth) = (rng.between(1, 20), rng.between(1, width / 2))
+  window = if rng.chance(0.5) {
+    rect(0, sill, depth, 99)
+  } else {
+    rect(width - depth, sill, width, 99)
+  }
+
+  beside: (Int, Int) = if window.left == 0 { (depth, width) } else { (0, width - depth) }
+  job = Job {
+    outline: rect(0, 0, width, 12).corners(),
+    openings: [window],
+    row_height: 1,
+    bed_joint: 0,
+    joint,
+    pattern: :bond(List.filled_by(laps, row => BondRow {
+      lengths,
+      offset: shift + direction * row * lap,
+    })),
+    min_stagger: rng.between(lap / 2, lap),
+    min_cut: rng.between(2, length / 2),
+    reuse: if rng.chance(0.2) { :matched_ends } else { :no_reuse },
+  }
+
+  (job, List.filled_by(12, row => if row < sill { (0, width) } else { beside }))
+}
+
+fn longest(job: Job) -> Int { unit_lengths(job).max() else panic("a bond has a unit") }
+
+fn walls_with_slivers(job: Job, spans: [(Int, Int)]) -> List<Int> {
+  var walls = List<Int>()
+  for row, (left, right) in spans {
+    pieces = pieces_of(job, (left, right), bond_joints(job, row, left, right))
+    if not may_cut(job, pieces[0]) { walls.push_unique(left) }
+    if not may_cut(job, pieces[pieces.size - 1]) { walls.push_unique(right) }
+  }
+
+  walls
+}
+
+fn pieces_of(job: Job, span: (Int, Int), joints: [Int]) -> List<Int> {
+  stops = [span.0 - job.joint] + joints + [span.1]
+  List.filled_by(joints.size + 1, i => stops[i + 1] - stops[i] - job.joint)
+}
+
+fn may_cut(job: Job, length: Int) -> Bool { job.min_cut <= length <= longest(job) }
+
+// Tries every place for the joint of each row that's nearest to each of the walls.
+fn can_move_nearest(job: Job, spans: [(Int, Int)], walls: [Int]) -> Bool {
+  (units, reach) = (unit_lengths(job), longest(job))
+  var possible: List<List<Int>> = [[]]
+  for row, span in spans {
+    usual = bond_joints(job, row, span.0, span.1)
+    var ways: List<List<Int>> = [[]]
+    for index, joint in usual {
+      is_nearest = walls.any(wall => usual.find_min_by(x => (x - wall).abs()) == index)
+      ways = ways.flat_map(way => {
+        start = way.last().map(x => x + job.joint) else span.0
+        List
+          .filled_by(reach - job.min_cut + 1, i => start + job.min_cut + i)
+          .filter(x => is_nearest or x == joint)
+          .filter(x => index == 0 or job.reuse != :matched_ends or units.has(x - start))
+          .map(x => way + [x])
+      })
+    }
+
+    ways.retain(way => may_cut(job, pieces_of(job, span, way)[way.size]))
+    possible = ways.filter(way => possible.any(below => {
+      way.all(x => below.all(other => (x - other).abs() >= job.min_stagger))
+    }))
+  }
+
+  not possible.is_empty()
 }
