@@ -18,6 +18,7 @@
 11. With matched ends, no sawn end meets a joint.
 12. Reuse moves no joint and defeats no job, unless a bond with matched ends would have a shortened piece between two joints.
 13. A job that's laid without `start_with_offcuts` is also laid with it, given the same random numbers.
+14. A sliver changes a bond only nearby, unless the search can't lay it that way.
 
 ## Other rules
 - An outline may touch or retrace itself. A retraced edge bounds nothing, so pieces are laid straight across it. An inner loop that runs the other way is a hole. An outline that goes round any place twice, or round some places one way and others the other way, is refused as `crossed_outline`, and one that encloses nothing as `flat_outline`.
@@ -36,9 +37,15 @@
 - A mix starts each span with a piece of random length, unless one piece covers the span. With `start_with_offcuts`, a row's first span of several pieces starts with the offcut of the row just below, or with the longest unit if there's none, as far as the limits allow.
 - A job that's defeated with `start_with_offcuts` has the same defeat as without it.
 - A mix's weights only choose among the units that fit, and those of two units of one length add up. Where the search keeps getting stuck, it sets them aside: it starts a span at any length that fits, and goes on with the longest unit.
-- A bond may change a joint that would leave a sliver, a thin leg or an overlong piece, and the joint on each side. If that can't be laid, a second search, with its own `max_backups`, may also change the three joints at each end of every span.
+- A bond gives way for a flaw, which is a sliver, a thin leg or an overlong piece. A change is near a flaw if it's within two of the longest units along the row, measured from the span's end or else from the joint at fault. That takes in the rows around the flaw, for at least as far up and down, and for at least one repeat of the bond.
+- A bond takes the first of these searches that lays it with every change near a flaw. Each has its own `max_backups`, but the second never backs up. They may change:
+  1. The joints at fault, and the joint on each side.
+  2. Those, and the three joints at each end of every span.
+  3. The joint of each span that's nearest to a flaw.
+  4. Every joint that's near a flaw.
+- If none does, the bond takes the first search's layout if there was one, or else repeats the second with backups. That last resort applies to the whole job, and a defeat is its defeat.
 - With matched ends, a bond is first laid as it would be without them. Its joints are then kept for as long as they work, in a further search with its own `max_backups`.
-- For a bond, `nothing_fits` means that no pieces fit between the joints that it has to keep, and clear of those that it keeps in the rows above and below. So a smaller `min_stagger` may cure it.
+- For a bond, `nothing_fits` means that no pieces fit between the joints that its last resort has to keep, and clear of those that it keeps in the rows above and below. So a smaller `min_stagger` may cure it.
 - `bond_too_close` and then `nothing_fits` are looked for in all rows before the search begins, so a defeat may name a row above one that the search couldn't have laid either.
 - The search needn't be exhaustive, so long as `gave_up` is told apart from the certain reasons. But it has to lay an ordinary plank floor with the default backups, whichever sides of a corridor its rooms are on.
 - `lay_finding_rip` tries each rip with the same random numbers, so `lay` repeats its layout from the same seed and the rip that it reports.

@@ -49,7 +49,7 @@ Measures are whole numbers of any unit, such as millimetres or pixels, up to a b
 | `kerf` | The width that the saw takes out between two pieces of one unit (0 by default). |
 | `start_with_offcuts` | Whether a mix starts each row with the offcut of the row below it, as below (false by default). |
 
-A **bond** is `running_bond(215, joint: 10)`, `flemish_bond(215, 102)`, `english_bond(214, 102)`, or your own, such as `:bond([BondRow { lengths: [300] }, BondRow { lengths: [300], offset: 100 }])`. It carries on across openings. Where it would leave a sliver, nearby joints are dropped or moved.
+A **bond** is `running_bond(215, joint: 10)`, `flemish_bond(215, 102)`, `english_bond(214, 102)`, or your own, such as `:bond([BondRow { lengths: [300] }, BondRow { lengths: [300], offset: 100 }])`. It carries on across openings. Where it would leave a sliver, nearby joints are dropped, moved or added, in that row and those around it. If it's enough to move the nearest joint of each row, no joint changes more than two of the longest units from the wall or opening that has the sliver. If the search can't stay that near, then as a last resort it may change the three joints at each end of every span, even far from any sliver. Matched ends often need that.
 
 A **mix** is `:mix([Unit { length: 180 }, Unit { length: 290, weight: 2 }])`. Only the first and last piece of a span are shortened. For planks of one length, use a mix of one unit.
 
@@ -157,6 +157,7 @@ These proofs have two limits:
 - The order of the cutting list, that it buys no more than the method above, and that reuse moves no joint needlessly. Random jobs are compared with a plain version of that method, and with the same jobs without reuse.
 - How rows begin with `start_with_offcuts`, and that it defeats no job and changes no bond. 2,000 small walls are compared with trying every layout, and 2,000 irregular jobs with the same jobs without it. On other jobs, a row below a dead end may give up an offcut that it could have kept.
 - Which rip `lay_finding_rip` uses, and its defeat. These are compared with calling `lay` for each rip in turn.
-- That a bond is followed. Nothing is proved about how far it strays for a sliver, and a third lap with a large `min_stagger` can stray right across a floor. REVIEWS.md has that bug.
+- That a bond is followed, and only changes near a sliver. 3,000 walls with upright ends are compared with trying every place for each row's nearest joints.
+- That a plank floor is laid whichever sides of a corridor its rooms are on. A stagger of over a third of the plank may still be given up, though it has a layout.
 - Which jobs are refused as `Invalid`, that a mix's weights are followed, and that a seed repeats its layout.
 - That both calls end, and don't panic.

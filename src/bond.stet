@@ -7,6 +7,7 @@ import ./draft {
   Draft, Run, are_gauged, are_planned, is_row_gauged, is_row_planned, leaves_room, row_has_fixed,
   row_is_open_at,
 }
+import ./flaws { Flaws }
 import ./forks
 import ./gauge { Gauge, stop_thin_legs }
 import ./job { BondRow, Job }
@@ -20,7 +21,18 @@ import ./surface { Area, Band }
 
 // In trials on random gables, freeing more joints than this at each end laid almost no more of
 // them.
-pub const most_freed = 3
+const most_freed = 3
+
+// Which of the bond's joints are left to the search.
+pub type Leeway =
+  // Those that leave a bad piece, and the joint on each side of them.
+  | own_row
+  // In each span around a flaw, the joint that's nearest to it.
+  | nearest(Flaws)
+  // All those that are near a flaw.
+  | nearby(Flaws)
+  // Those of own_row, and a few at each end of every span.
+  | span_ends
 
 // Unless its ends are matched, any piece of a run may be cut, as when a mason shares out a sliver
 // between two bricks.
@@ -31,8 +43,7 @@ pub fn steps(stock: Stock) -> Steps {
   Steps { outer: stock.whole_or_cut_steps(), inner }
 }
 
-// The offsets of the bond's rows are measured from origin. At each end of each span, `freed` joints
-// are left to the search even if they leave no bad piece.
+// The offsets of the bond's rows are measured from origin.
 pub fn drafts(
   bands: [Band],
   bond: [BondRow],
@@ -40,7 +51,7 @@ pub fn drafts(
   stock: Stock,
   gauge: Gauge,
   min_stagger: Distance,
-  freed: Size,
+  leeway: Leeway,
 ) -> List<List<Draft>> fails Defeat {
   claim if succeeds { are_planned(result, bands, stock) }
   claim if succeeds {
@@ -59,7 +70,8 @@ pub fn drafts(
       stock,
       allowed,
       gauge,
-      freed,
+      row,
+      leeway,
     )
   }))
 
@@ -82,7 +94,32 @@ pub fn drafts(
     keep_clear(edit rows[row - 1], Positions.closer_than(min_stagger, fixed[row]))
   }
 
+  if leeway is :nearest(_) { make_way(edit rows, stock, min_stagger) }
   rows
+}
+
+// Going down the rows, this closes the places where a joint would leave nowhere for one above it.
+// So the search can go up a wall, moving one joint in each row, and never has to back up.
+fn make_way(edit rows: List<List<Draft>>, stock: Stock, min_stagger: Distance) {
+  // Matched ends mustn't close any more places, or they could move a joint needlessly.
+  allowed = steps(Stock { ..stock, has_matched_ends: false })
+  for row in reverse 0..rows.size {
+    var detours = List<Range>(), needed = List<Range>()
+    for draft in rows[row] {
+      for run in draft.runs {
+        places = run.stretch.places(run.preferred.size, allowed, draft.bans)
+        usable = Positions.of(places.flat_map(joint => joint.ranges))
+        if usable.is_empty() { continue }
+
+        whole = Positions.of([Range { first: run.stretch.from, last: run.stretch.to }])
+        detours.extend(whole.without(usable).ranges)
+        needed.append(places.filter_map(joint => joint.close_to_all(min_stagger)))
+      }
+    }
+
+    keep_clear(edit rows[row], Positions.of(detours))
+    if row > 0 { keep_clear(edit rows[row - 1], Positions.of(needed)) }
+  }
 }
 
 // Returns a joint of above that's less than this distance from one of below, if there is one.
@@ -154,7 +191,8 @@ fn draft_of(
   stock: Stock,
   allowed: Steps,
   gauge: Gauge,
-  freed: Size,
+  row: Size,
+  leeway: Leeway,
 ) -> Draft {
   proved require allowed.come_from(stock)
   claim result.from == area.left - stock.joint and result.to == area.right
@@ -167,17 +205,27 @@ fn draft_of(
   slivers = forks.sliver_joints(area, stock)
   bans = bans_in(area, joints, stock.joint, gauge)
 
-  var is_free = List.filled_by(stops.size, i => min(i, stops.size - 1 - i) <= freed)
+  var is_free = List.filled(stops.size, false), flaws = List<Int>()
+  if not allowed.outer.has(stops[1] - stops[0]) { flaws.push(area.left) }
+  if not allowed.outer.has(area.right - stops[joints.size]) { flaws.push(area.right) }
 
-  // A joint that leaves a bad piece is freed, and so is the joint on each side of it.
   for i in 1..stops.size - 1 {
     fits = allowed.outer.has(stops[i] - stops[i - 1]) and allowed.outer.has(stops[i + 1] - stops[i])
-    if not fits or slivers.has(stops[i]) or is_to_blame(stops, i, bans) {
+    is_flawed = slivers.has(stops[i]) or is_to_blame(stops, i, bans)
+    if is_flawed { flaws.push(stops[i]) }
+    if (is_flawed or not fits) and leeway is :own_row | :span_ends {
       is_free[i - 1..=i + 1].fill(true)
+    }
+
+    is_free[i] = match leeway {
+      :own_row => is_free[i]
+      :nearest(all) => all.is_nearest(row, joints, i - 1)
+      :nearby(all) => all.is_near(row, stops[i])
+      :span_ends => is_free[i] or min(i, stops.size - 1 - i) <= most_freed
     }
   }
 
-  var draft = Draft { from: stops[0], to: stops[0], bans }, from = 0
+  var draft = Draft { from: stops[0], to: stops[0], bans, flaws }, from = 0
   for to in 1..stops.size {
     invariant 0 <= from < to and (to < stops.size or from == to - 1)
     invariant draft.from == stops[0] and draft.to == stops[from]

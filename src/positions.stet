@@ -46,6 +46,13 @@ pub fn Positions.closer_than(distance: Int, centres: [Coordinate]) -> Positions 
   Positions.of(centres.map(x => Range { first: x - distance + 1, last: x + distance - 1 }))
 }
 
+// Returns the positions that are less than this distance from each of these, or none for an empty
+// set.
+pub fn Positions.close_to_all(self, distance: Int) -> Range? {
+  (lowest, highest) = (try @ranges.first(), try @ranges.last())
+  Range { first: highest.last - distance + 1, last: lowest.first + distance - 1 }
+}
+
 // No range starts after this position.
 spec fn Positions.starts_by(self, position: Int) -> Bool {
   every range in @ranges { range.first <= position }

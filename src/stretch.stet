@@ -137,21 +137,41 @@ pub fn Stretch.furthest_joint(self, steps: Steps, bans: Bans) -> Int {
   @reachable(steps, bans).last() else @from
 }
 
+// Returns where each joint can be, from left to right, if the stretch is to have this many. It only
+// applies the bans to the first piece and the last.
+pub fn Stretch.places(self, count: Size, steps: Steps, bans: Bans) -> List<Positions> {
+  from_start = @landings(count, steps, bans)
+  from_end = @mirrored().landings(count, steps, bans.mirrored(@from, @to))
+  List.filled_by(count, i => from_start[i].intersection(from_end[count - 1 - i].negated()))
+}
+
+// Where each of the first few pieces can end.
+fn Stretch.landings(self, count: Size, steps: Steps, bans: Bans) -> List<Positions> {
+  var next = bans.allowed_after(@from, @steps_after(@from, steps).shifted(@from))
+  List.filled_by(count, _ => {
+    ends = next.intersection(@open)
+    next = ends.stepped(steps.inner)
+    ends
+  })
+}
+
 // The joints from which the end can be reached, found by walking back from it.
 fn Stretch.finishing(self, steps: Steps, bans: Bans) -> Positions {
   claim every x: Int {
     if result.holds(x) { @is_open_at(x) }
   }
 
-  mirror = Stretch {
+  @mirrored().reachable(steps, bans.mirrored(@from, @to)).negated()
+}
+
+fn Stretch.mirrored(self) -> Stretch {
+  Stretch {
     from: -@to,
     to: -@from,
     starts_span: @ends_span,
     ends_span: @starts_span,
     open: @open.negated(),
   }
-
-  mirror.reachable(steps, bans.mirrored(@from, @to)).negated()
 }
 
 // The joints that pieces can get to from the start.

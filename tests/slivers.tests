@@ -1,6 +1,6 @@
 // How far a bond strays for a sliver. It's written from README.md.
 
-import courses { BondRow, Job, Layout, Row }
+import courses { BondRow, Job, Layout, Point, Rect, Row }
 import random { Rng }
 import ./jobs { laminate_floor, lay, unit_lengths }
 import ../src/shapes { rect }
@@ -75,8 +75,9 @@ test "if moving each row's nearest joint would do, any bond is laid, and only ch
     walls = walls_with_slivers(job, spans)
     if walls.is_empty() or not can_move_nearest(job, spans, walls) { continue }
 
-    changed = changed_joints(job, lay(job, seed))
-    expect changed.all(x => walls.any(wall => (x - wall).abs() <= 2 * longest(job)))
+    fine = in_hundredths(job)
+    changed = changed_joints(fine, lay(fine, seed))
+    expect changed.all(x => walls.any(wall => (x - 100 * wall).abs() <= 2 * longest(fine)))
     cured += 1
   }
 
@@ -119,6 +120,23 @@ fn random_wall(edit rng: Rng) -> (Job, List<(Int, Int)>) {
   }
 
   (job, List.filled_by(12, row => if row < sill { (0, width) } else { beside }))
+}
+
+// In finer measures, a search is less likely to hit on a layout by luck.
+fn in_hundredths(job: Job) -> Job {
+  :bond(bond) = job.pattern else panic("the job has no bond")
+  Job {
+    ..job,
+    outline: job.outline.map(corner => Point { ..corner, x: 100 * corner.x }),
+    openings: job.openings.map(gap => Rect { ..gap, left: 100 * gap.left, right: 100 * gap.right }),
+    pattern: :bond(bond.map(row => BondRow {
+      lengths: row.lengths.map(length => 100 * length),
+      offset: 100 * row.offset,
+    })),
+    joint: 100 * job.joint,
+    min_stagger: 100 * job.min_stagger,
+    min_cut: 100 * job.min_cut,
+  }
 }
 
 fn longest(job: Job) -> Int { unit_lengths(job).max() else panic("a bond has a unit") }
