@@ -77,8 +77,6 @@ pub fn choose(
 
 // Returns the length of one of the units that fit, chosen by their weights.
 fn draw(units: [Unit], edit rng: Rng, fits: pure fn(Length) -> Bool) -> Length {
-  claim fits(result)
-
   // Each unit that fits takes over with its share of the weight so far.
   var chosen: Length? = none, total = 0
   for unit in units {

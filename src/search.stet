@@ -139,9 +139,21 @@ fn lay_downward(
   is_flexible: Bool,
   edit rng: Rng,
 ) -> Size {
+  proved require top < rows.size and every drafts in rows {
+    every draft in drafts { draft.is_in_order() }
+  }
+
+  claim result <= top and rows.size == (old rows).size
+  claim every i in 0..rows.size { have_same_plan(rows[i], (old rows)[i]) }
+  claim every i in 0..result { identical(rows[i], (old rows)[i]) }
+
   patch = Patch { ..Patch.whole_row(top), is_flexible }
   var row: Size = top, lowest: Size = top, redraws = 0
   loop {
+    invariant row <= top and lowest <= top and rows.size == (old rows).size
+    invariant every i in 0..rows.size { have_same_plan(rows[i], (old rows)[i]) }
+    invariant every i in 0..lowest { identical(rows[i], (old rows)[i]) }
+
     lowest = min(lowest, row)
     above = if row == top { List<Coordinate>() } else { joints_of(rows[row + 1]) }
     below = if row == 0 { List<Coordinate>() } else { joints_of(rows[row - 1]) }
