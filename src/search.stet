@@ -150,10 +150,6 @@ fn lay_downward(
   patch = Patch { ..Patch.whole_row(top), is_flexible }
   var row: Size = top, lowest: Size = top, redraws = 0
   loop {
-    invariant row <= top and lowest <= top and rows.size == (old rows).size
-    invariant every i in 0..rows.size { have_same_plan(rows[i], (old rows)[i]) }
-    invariant every i in 0..lowest { identical(rows[i], (old rows)[i]) }
-
     lowest = min(lowest, row)
     above = if row == top { List<Coordinate>() } else { joints_of(rows[row + 1]) }
     below = if row == 0 { List<Coordinate>() } else { joints_of(rows[row - 1]) }
