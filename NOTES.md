@@ -1,8 +1,7 @@
 # Notes
 
 ## Open questions
-- With `start_with_offcuts`, how should a row begin if its offcut, or the longest unit, would break a limit? The ticket asks for that length without exception, but it can be under `min_cut`, put a joint too near another, or leave a sliver or a thin leg. Rules 3, 4 and 8 outrank it. So a row that can't use its offcut begins with the longest unit, and one that can't use that begins at a random length. A row also gives way if the search can't lay the rows above it otherwise (rule 13). The clash is common: with planks of 1285 and limits of 300, on floors from 3 to 5.5 m wide, about one row in four starts with its offcut.
-- SPEC.md doesn't say what happens where an opening or a sloping edge takes only part of a row's height. Leaving that part bare would put holes in a wall, so the pieces there are notched, ripped or raked to fit.
+- May a span's first piece ignore the weights where the search keeps getting stuck? The ticket says that it must follow them, but also that jobs are given up no more often. Some rows can only be laid if the row below begins with a scarce unit, and always following the weights gave up about a tenth more of some tight walls. So they're set aside there, as they are for the other pieces.
 
 ## Rules that must always hold
 1. Pieces and joints fill each span of each row exactly, with no gap and no overlap. The spans are all of the row that lies inside the outline and outside the openings.
@@ -23,6 +22,7 @@
 ## Other rules
 - An outline may touch or retrace itself. A retraced edge bounds nothing, so pieces are laid straight across it. An inner loop that runs the other way is a hole. An outline that goes round any place twice, or round some places one way and others the other way, is refused as `crossed_outline`, and one that encloses nothing as `flat_outline`.
 - Rows start at the outline's lowest point. An edge that falls in a bed joint gets no row of its own, and a row that's all opening has no spans.
+- Where an opening or a sloping edge takes only part of a row's height, the pieces are notched, ripped or raked to fit, and nothing is left bare.
 - The ends of a span aren't joints, and no gap is left there.
 - Joints in adjoining rows are kept apart even if an opening lies between them.
 - `min_cut` is a length along the row, from tip to tip. A shorter unit may be laid at its full length, even if it's ripped, notched or raked.
@@ -34,7 +34,7 @@
 - With any end, a piece still gets the unit's own end at its joint if no other piece has already taken that end.
 - With matched ends, a piece that's alone in its span uses up neither end of its unit. It moves along to make way for pieces that need the ends.
 - A mix's unit of weight 0 isn't one of the pattern's lengths, so nothing is sawn from it.
-- A mix starts each span with a piece of random length, unless one piece covers the span. With `start_with_offcuts`, a row's first span of several pieces starts with the offcut of the row just below, or with the longest unit if there's none, as far as the limits allow.
+- A mix starts each span with a piece of random length, from a unit that's chosen by weight, unless one piece covers the span. With `start_with_offcuts`, a row's first span of several pieces starts with the offcut of the row just below, or with the longest unit if there's none, as far as the limits allow. Rules 3, 4, 8 and 13 outrank both.
 - A job that's defeated with `start_with_offcuts` has the same defeat as without it.
 - A mix's weights only choose among the units that fit, and those of two units of one length add up. Where the search keeps getting stuck, it sets them aside: it starts a span at any length that fits, and goes on with the longest unit.
 - A bond gives way for a flaw, which is a sliver, a thin leg or an overlong piece. A change is near a flaw if it's within two of the longest units along the row, measured from the span's end or else from the joint at fault. That takes in the rows around the flaw, for at least as far up and down, and for at least one repeat of the bond.

@@ -60,7 +60,9 @@ A **strip** is a part of a piece that lies between two level edges and is lower 
 
 Joints are chosen to leave no thin leg, and a bond gives way for one as it does for a sliver. A thin strip, or a leg that no joints can cure, defeats its row as `nothing_fits`.
 
-Nothing is measured from a sloping edge of the outline, even where rounding draws it level or upright. So a raked piece may taper to nothing, and a wall that's only just out of square can still leave a long, thin wedge.
+Nothing is measured from a sloping edge of the outline, even where rounding draws it level or upright. So a raked piece may taper to nothing, and a wall that's only just out of square can still leave a long, thin wedge, however slight its slope.
+
+A weep hole is an opening like any other. If it's as high as its row, it ends a span, so no joint is staggered from it.
 
 ### Using the offcuts
 | `reuse` | Meaning |
@@ -73,7 +75,7 @@ A piece takes its whole length, tip to tip, and the unit's whole height. Nothing
 
 The shortened pieces are taken longest first, in laying order among equals. Each comes from the first opened unit that has room for it and any end that it needs, or else from a new one, the shortest that's long enough. That isn't always the smallest possible order.
 
-Reuse moves no joint and defeats no job, with one exception. With matched ends, a piece between two joints can't be shortened. So a bond has to give way with whole units there, and is defeated if the joints that it may change aren't enough.
+Reuse moves no joint and defeats no job, with one exception. With matched ends, a piece between two joints can't be shortened. So a bond has to give way with whole units there, and is defeated if the joints that it may change aren't enough. That can happen on a plain floor. With planks of 1285 in a half lap and limits of 300, it does for one width in five.
 
 ### Starting rows with offcuts
 A mix usually starts its rows at random lengths. With `start_with_offcuts`, it starts each with the rest of the unit that ended the row below, as a floor fitter does. That works for both ways of laying and any `reuse`. A bond ignores it.
@@ -86,16 +88,16 @@ A row's first piece is the first of these with which its span can be laid within
 3. The full length of the longest unit, as in row 0.
 4. A random length.
 
-So planks of 1285 with a kerf of 3, on a floor 3420 wide, go 1285, 1285, 850, then 432, 1285, 1285, 418, then 864, 1285, 1271. But an offcut is passed over if it's under `min_cut`, or would break `min_stagger`, or leave a sliver or a thin leg. On a floor that's nearly a whole number of planks wide, that's every one.
+So planks of 1285 with a kerf of 3, on a floor 3420 wide, go 1285, 1285, 850, then 432, 1285, 1285, 418, then 864, 1285, 1271. But an offcut is passed over if it's under `min_cut`, or would break `min_stagger`, or leave a sliver or a thin leg. On a floor that's nearly a whole number of planks wide, that's every one. So it is in a mix whose lengths are less than `min_cut` apart, unless the shortest leaves enough, since a longer unit is never opened for the sake of its offcut.
 
-A row also gives up its offcut or its whole unit if the search can't lay the rows above it otherwise. A job that's laid without this choice is also laid with it, given the same random numbers.
+A row also gives up its offcut or its whole unit if the search can't lay the rows above it otherwise. Below such a dead end, it may give up one that it could have kept. A job that's laid without this choice is also laid with it, given the same random numbers.
 
 The other pieces and the later spans are chosen as usual. So is the cutting list, which only takes two pieces from one unit if `reuse` allows it. It may pair a row's first piece with another piece than the one that ended the row below. That's rare with units of one length, and common with several.
 
 ### Finding the first row's rip
 `courses.lay_finding_rip(job, edit rng)` returns a `layout`, and the `first_row_rip` that it used. If `lay` would lay the job, it returns that very layout. Otherwise it uses the smallest other rip with which it finds one, and if there's none, it fails with the defeat of the job's own rip.
 
-It tries every rip from 0 to `row_height` − 1. If `row_height` is over 256, it only tries `i × row_height / 256`, rounded down, for i from 0 to 255, so it may miss a rip between those. Each try can take as long as a call of `lay`.
+It tries every rip from 0 to `row_height` − 1. If `row_height` is over 256, it only tries `i × row_height / 256`, rounded down, for i from 0 to 255, so it may miss a rip between those. Each try can take as long as a call of `lay`, so a job that no rip helps may take up to 256 times as long to fail.
 
 ## The result
 A `Layout` has `rows`, a row has `spans` (its unbroken parts), and a span has `pieces`. `layout.pieces()` lists them all. A piece has:
@@ -117,7 +119,7 @@ A `Layout` has `rows`, a row has `spans` (its unbroken parts), and a span has `p
 | `bond_too_close` | The bond's own joints are closer than `min_stagger`. |
 | `gave_up` | The search ran out of backups. There may be no layout, or another seed or a larger `max_backups` may find one. |
 
-A wall of a million bricks with 2,600 windows takes about 0.3 s and 200 MB, and about 10 s if all 65 rips are tried in vain. Reuse takes about half as long again. Two things are slow, and coarser measures help with both:
+A wall of a million bricks with 2,600 windows takes about 0.3 s and 200 MB, and about 10 s if all 65 rips are tried in vain. Reuse takes about half as long again. If its slivers need the joints of other rows to move, or defeat it, it takes two or three times as long. Two things are slow, and coarser measures help with both:
 - A mix of many unrelated lengths, with no cutting allowed. 4,000 such pieces in microns took 12 s.
 - A row with very many corners at different levels. Time and memory grow as the square of their number, and 4,000 took 4 s and 800 MB.
 
@@ -159,5 +161,6 @@ These proofs have two limits:
 - Which rip `lay_finding_rip` uses, and its defeat. These are compared with calling `lay` for each rip in turn.
 - That a bond is followed, and only changes near a sliver. 3,000 walls with upright ends are compared with trying every place for each row's nearest joints.
 - That a plank floor is laid whichever sides of a corridor its rooms are on. A stagger of over a third of the plank may still be given up, though it has a layout.
-- Which jobs are refused as `Invalid`, that a mix's weights are followed, and that a seed repeats its layout.
+- That nothing is laid where two holes overlap, since such an outline is refused.
+- Which other jobs are refused as `Invalid`, that a mix's weights are followed, and that a seed repeats its layout.
 - That both calls end, and don't panic.

@@ -29,7 +29,7 @@ I read the spec, the code and the claims, and then called the package from anoth
 - 6,000 stepped floors with `start_with_offcuts`, against an exact search, and 14,000 long jobs, up to 300 m, for time.
 - Bonds on plain rectangles from 3 to 12 m wide, empty and doubled outlines, and measures of a billion. Nothing panicked.
 
-### Bug, not yet fixed
+### Bug, since fixed
 1. **One sliver at a wall scrambles a third-lap bond across the whole floor.**
    - *Input:* a rectangle from (0, 0) to (9000, 3840), `running_bond(1285, joint: 0, rows: 3)`, `row_height` 192, `min_stagger` and `min_cut` 300, and `random.new(1)`. The bond's only fault is a sliver of 5 at the right wall, in every third row.
    - *Right answer:* the bond, changed near the right wall, since README.md says that for a sliver "nearby joints are dropped or moved". Moving just the last joint of each row keeps every limit. These three rows repeat, and take 160 planks:
@@ -48,7 +48,7 @@ I read the spec, the code and the claims, and then called the package from anoth
    - NOTES.md does let a second search change three joints at each end of every span, and this stays within that. I count it because README.md promises less change, and nobody who asked for this bond would accept the floor.
 
 ### For the owner to decide
-I tried each of these, and left it as it is.
+I tried each of these, and left it as it is. (The owner has since settled that they all stand.)
 1. **Should the cutting list keep a row's first piece with the piece whose offcut it is?** With planks of one length it nearly always does. With a mix of two to four lengths, it didn't for a third to two thirds of the rows that start with their offcut. Take a mix of 600, 900 and 1200 on a floor 4300 by 3840, with rows 192 high, a stagger of 200, a least cut of 100, a kerf of 3, matched ends and seed 1. Row 3 starts with the 197 that row 2 leaves, but the list saws it from the unit that ends row 14. So whoever saws by the list still has to label and find pieces. The ticket asked for the list to be made as before. README.md said "now and then", which I've corrected.
 2. **Should an offcut come from a longer unit, if the shortest leaves too little?** With that mix and limits of 300, none of 9,000 rows started with an offcut, since each is under `min_cut`. This adds to the first open question in NOTES.md.
 3. **May matched ends defeat a plain floor?** Planks of 1285 in a half lap, with limits of 300, are `nothing_fits` on 179 of those 900 widths, such as 8400. All are laid without reuse. The ticket allowed such defeats, but may not have expected one floor in five.
@@ -63,7 +63,7 @@ I read the spec, the code and the last review, and then called the package from 
 - 6,000 house walls and gables in brick bonds, looking for the last review's bug. No joint changed more than five bricks along the wall from a sliver or an overlong piece.
 - Holes that are repeated, nested or overlapping, lopsided weights, weep holes, arches and the demo. Nothing panicked.
 
-### Bug, not yet fixed
+### Bug, since fixed
 1. **Where two holes overlap, pieces are laid inside them, with no warning.**
    - *Input:* a mix of one unit of 1200, `row_height` 200, `min_stagger` 300, `min_cut` 200 and `random.new(1)`. The floor is 6000 by 1400, with two holes that are made as README.md says. One goes from x = 1000 to 3000, and the other from 2400 to 4400:
 
@@ -78,7 +78,7 @@ I read the spec, the code and the last review, and then called the package from 
    - It takes holes whose edges don't pass through each other, as with a duplicate, or two windows with the same sill and head.
 
 ### For the owner to decide
-I tried each of these, and left it as it is.
+I tried each of these, and left it as it is. (The owner has since had 1, 2 and 4 fixed, and settled that the others stand.)
 1. **Should a mix's weights apply to the first piece of a span?** Take 600 with weight 99 and 1800 with weight 1, on a floor 4000 by 3840, with rows 192 high, no stagger, a least cut of 150 and seed 1. It orders 18 units of 1800 among 126, and lays none of them whole. Over 100 seeds they're 17% of the order, and still 16% at a million to one. NOTES.md says that a span starts at a random length, but someone who gives a scarce size a low weight won't expect to buy one for nearly every row.
 2. **Should a row of rooms off a corridor be laid?** Take a mix of 1200 alone on 29,900 by 4800, with rows 192 high, a stagger of 400 and a least cut of 300. Add 11 partitions, from (2500i − 100, 0) to (2500i, 2880) for i from 1 to 11. It's `gave_up` for all of 100 seeds, and for all of 5 with 100 times the backups. Upside down, it's laid for all 100, so a layout exists. With six rooms, 44 seeds give up. NOTES.md says that the search needn't be exhaustive, but here neither of README.md's remedies helped.
 3. **Should a weep hole count as a joint?** One of a row's full height splits the span, and a span's ends aren't joints, so nothing is staggered from it. Take a mix of 215, 290 and 365 on 4000 by 290, with rows 65 high, joints of 10, a stagger of 55, a least cut of 50, and an opening from (900, 75) to (910, 140). In 61 of 100 seeds, a joint just above or below is nearer to it than 55. With seed 60, one is 1 away.
