@@ -88,7 +88,7 @@ A row's first piece is the first of these with which its span can be laid within
 3. The full length of the longest unit, as in row 0.
 4. A random length.
 
-So planks of 1285 with a kerf of 3, on a floor 3420 wide, go 1285, 1285, 850, then 432, 1285, 1285, 418, then 864, 1285, 1271. But an offcut is passed over if it's under `min_cut`, or would break `min_stagger`, or leave a sliver or a thin leg. On a floor that's nearly a whole number of planks wide, that's every one. So it is in a mix whose lengths are less than `min_cut` apart, unless the shortest leaves enough, since a longer unit is never opened for the sake of its offcut.
+So planks of 1285 with a kerf of 3, on a floor 3420 wide, go 1285, 1285, 850, then 432, 1285, 1285, 418, then 864, 1285, 1271. But an offcut is passed over if it's under `min_cut`, or would break `min_stagger`, or leave a sliver or a thin leg. On a floor that's nearly a whole number of planks wide, that's every one. It's nearly every one in a mix whose lengths are no more than `min_cut` apart, since a longer unit is never opened for the sake of its offcut.
 
 A row also gives up its offcut or its whole unit if the search can't lay the rows above it otherwise. Below such a dead end, it may give up one that it could have kept. A job that's laid without this choice is also laid with it, given the same random numbers.
 
