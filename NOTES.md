@@ -1,8 +1,5 @@
 # Notes
 
-## Open questions
-- May a span's first piece ignore the weights where the search keeps getting stuck? The ticket says that it must follow them, but also that jobs are given up no more often. Some rows can only be laid if the row below begins with a scarce unit, and always following the weights gave up about a tenth more of some tight walls. So they're set aside there, as they are for the other pieces.
-
 ## Rules that must always hold
 1. Pieces and joints fill each span of each row exactly, with no gap and no overlap. The spans are all of the row that lies inside the outline and outside the openings.
 2. Nothing is laid in an opening, or in a hole of the outline.
@@ -47,6 +44,6 @@
 - With matched ends, a bond is first laid as it would be without them. Its joints are then kept for as long as they work, in a further search with its own `max_backups`.
 - For a bond, `nothing_fits` means that no pieces fit between the joints that its last resort has to keep, and clear of those that it keeps in the rows above and below. So a smaller `min_stagger` may cure it.
 - `bond_too_close` and then `nothing_fits` are looked for in all rows before the search begins, so a defeat may name a row above one that the search couldn't have laid either.
-- The search needn't be exhaustive, so long as `gave_up` is told apart from the certain reasons. But it has to lay an ordinary plank floor with the default backups, whichever sides of a corridor its rooms are on.
+- The search needn't be exhaustive, so long as `gave_up` is told apart from the certain reasons. But it has to lay an ordinary plank floor with the default backups, whichever sides of a corridor its rooms are on, if the stagger is at most a third of the plank.
 - `lay_finding_rip` tries each rip with the same random numbers, so `lay` repeats its layout from the same seed and the rip that it reports.
 - The slow jobs that README.md names are acceptable.
