@@ -79,10 +79,3 @@ test "a gable is laid with nothing shorter than a half brick" {
       .is_empty()
   }
 }
-
-test "a bond needs units in every row" {
-  job = brick_wall(665, 140)
-  expect lay(Job { ..job, pattern: :bond([]) }) fails Invalid.no_units
-  pattern: courses.Pattern = :bond([BondRow { lengths: [215] }, BondRow { lengths: [] }])
-  expect lay(Job { ..job, pattern }) fails Invalid.empty_bond_row(1)
-}

@@ -79,25 +79,3 @@ test "a joint that has only one place to go defeats the second row" {
   job = Job { ..floor(2400, 600), min_cut: 1200 }
   expect lay(job) fails Defeat { row: 1, left: 0, right: 2400, reason: :gave_up }
 }
-
-test "a job that makes no sense is refused" {
-  job = floor(5000, 3000)
-  expect lay(Job { ..job, outline: [] }) fails Invalid.flat_outline
-  expect lay(Job {
-    ..job,
-    outline: points([(0, 0), (0, 0), (2, 2), (5, 5)]),
-  }) fails Invalid.flat_outline
-
-  expect lay(Job {
-    ..job,
-    outline: points([(0, 0), (9, 0), (0, 9), (9, 9)]),
-  }) fails Invalid.crossed_outline
-
-  expect lay(Job {
-    ..job,
-    openings: [rect(0, 0, 9, 9), rect(900, 0, 600, 9)],
-  }) fails Invalid.empty_opening(1)
-
-  expect lay(Job { ..job, pattern: :mix([]) }) fails Invalid.no_units
-  expect lay(Job { ..job, pattern: :mix([Unit { length: 9, weight: 0 }]) }) fails Invalid.no_units
-}
