@@ -1,5 +1,5 @@
-import courses { BondRow, Defeat, Invalid, Job }
-import ./jobs { brick_wall, lay, lengths }
+import courses { BondRow, Count, Defeat, Invalid, Job }
+import ./jobs { brick_wall, lay, lengths, message_of }
 import ../src/shapes { points, rect }
 
 test "a running bond that fits is laid exactly, wherever the wall stands" {
@@ -47,10 +47,49 @@ test "the usual bonds can be laid to any width, and only change near its ends" {
   }
 }
 
+fn stacked_wall() -> Job {
+  Job { ..brick_wall(665, 140), pattern: courses.running_bond(215, joint: 10, rows: 1) }
+}
+
 test "a stack bond is only laid if no stagger is asked for" {
-  job = Job { ..brick_wall(665, 140), pattern: courses.running_bond(215, joint: 10, rows: 1) }
+  job = stacked_wall()
   expect lay(job) fails Defeat { row: 1, left: 215, right: 225, reason: :bond_too_close }
   expect lay(Job { ..job, min_stagger: 0 }).rows.map(lengths) == [[215, 215, 215], [215, 215, 215]]
+}
+
+test "a bond's clash is named before a lower row that nothing fits" {
+  job = Job { ..stacked_wall(), openings: [rect(30, 0, 100, 65)] }
+  expect message_of(() => { _ = lay(job) })
+    == "couldn't lay row 1 between x = 215 and 225: "
+      + "the bond's own joints are closer than min_stagger"
+  expect message_of(() => { _ = lay(Job { ..job, min_stagger: 0 }) })
+    == "couldn't lay row 0 between x = 0 and 30: "
+      + "no pieces that the pattern allows fit within the limits"
+}
+
+test "joints are kept apart across an opening" {
+  job = Job { ..stacked_wall(), openings: [rect(0, 60, 665, 80)] }
+  expect lay(job) fails Defeat { row: 1, left: 215, right: 225, reason: :bond_too_close }
+}
+
+test "no joint is kept apart from a weep hole that's as high as its row" {
+  weep_holes = [rect(215, 75, 225, 140), rect(440, 75, 450, 140)]
+  layout = lay(Job { ..stacked_wall(), openings: weep_holes })
+  expect layout.counts() == [Count { unit: 215, whole: 6, cut: 0 }]
+  expect layout.rows[1].spans.size == 3
+}
+
+test "a unit that's shorter than the minimum cut may be ripped at its full length" {
+  three = lay(ripped_flemish_row(552))
+  expect three.rows.map(lengths) == [[215, 102, 215]]
+  expect three.counts()
+    == [Count { unit: 102, whole: 0, cut: 1 }, Count { unit: 215, whole: 0, cut: 2 }]
+  expect lay(ripped_flemish_row(102)).counts() == [Count { unit: 102, whole: 0, cut: 1 }]
+  expect lay(ripped_flemish_row(101)) fails Defeat { row: 0, reason: :nothing_fits, .. }
+}
+
+fn ripped_flemish_row(width: Int) -> Job {
+  Job { ..brick_wall(width, 55), pattern: courses.flemish_bond(215, 102), min_cut: 150 }
 }
 
 test "a bond whose rows drift is laid for as far as it keeps the stagger" {

@@ -2,18 +2,8 @@
 
 import courses { Defeat, Job, Point, Rect, Unit }
 import random { Rng }
-import ./jobs { floor, lay }
+import ./jobs { lay, rooms_below_corridor }
 import ../src/shapes { rect }
-
-fn rooms_below_corridor(count: Int) -> Job {
-  Job {
-    ..floor(2500 * count - 100, 4800),
-    openings: List.filled_by(count - 1, i => rect(2500 * i + 2400, 0, 2500 * i + 2500, 2880)),
-    row_height: 192,
-    min_stagger: 400,
-    min_cut: 300,
-  }
-}
 
 test "twelve rooms below a corridor are laid" {
   set_time_limit(100s)

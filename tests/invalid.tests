@@ -1,7 +1,8 @@
 // Jobs that make no sense. outlines.tests has more on loops and holes.
 
 import courses { BondRow, Invalid, Job, Unit }
-import ./jobs { brick_wall, floor, lay }
+import random
+import ./jobs { brick_wall, floor, lay, message_of }
 import ../src/shapes { points, rect }
 
 test "a job that makes no sense is refused" {
@@ -31,4 +32,30 @@ test "a bond needs units in every row" {
   expect lay(Job { ..job, pattern: :bond([]) }) fails Invalid.no_units
   pattern: courses.Pattern = :bond([BondRow { lengths: [215] }, BondRow { lengths: [] }])
   expect lay(Job { ..job, pattern }) fails Invalid.empty_bond_row(1)
+}
+
+test "a job with several mistakes is refused for the first, by both calls" {
+  var job = Job {
+    ..brick_wall(1, 1),
+    outline: points([(0, 0), (665, 0), (0, 140), (665, 140)]),
+    openings: [rect(300, 0, 300, 65)],
+    pattern: :bond([BondRow { lengths: [] }]),
+    first_row_rip: 65,
+  }
+
+  check_refusal(job, "the outline crosses itself, or goes round more than once")
+  job.outline = rect(0, 0, 665, 140).corners()
+  check_refusal(job, "opening 0 needs left < right and bottom < top")
+  job.openings = []
+  check_refusal(job, "row 0 of the bond has no units")
+  job.pattern = courses.running_bond(215, joint: 10, rows: 0)
+  check_refusal(job, "the pattern has no units to lay")
+  job.pattern = courses.running_bond(215, joint: 10)
+  check_refusal(job, "first_row_rip has to be less than row_height")
+}
+
+fn check_refusal(job: Job, message: Str) {
+  var rng = random.new(1)
+  expect message_of(() => { _ = lay(job) }) == message
+  expect message_of(() => { _ = courses.lay_finding_rip(job, edit rng) }) == message
 }

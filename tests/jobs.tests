@@ -31,6 +31,16 @@ pub fn bonded_floor(width: Int, height: Int) -> Job {
   }
 }
 
+pub fn rooms_below_corridor(count: Int) -> Job {
+  Job {
+    ..floor(2500 * count - 100, 4800),
+    openings: List.filled_by(count - 1, i => rect(2500 * i + 2400, 0, 2500 * i + 2500, 2880)),
+    row_height: 192,
+    min_stagger: 400,
+    min_cut: 300,
+  }
+}
+
 pub fn stone_wall(width: Int, height: Int) -> Job {
   Job {
     outline: rect(0, 0, width, height).corners(),
@@ -78,4 +88,9 @@ pub fn heights(row: Row) -> List<Int> {
 pub fn defeat_of(call: fn() fails Invalid | Defeat) -> Defeat? {
   call() catch Defeat(defeat) { return defeat }
   none
+}
+
+pub fn message_of(call: fn() fails Invalid | Defeat) -> Text {
+  call() catch failure { return "{failure}" }
+  panic("the call didn't fail")
 }

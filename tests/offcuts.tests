@@ -72,6 +72,18 @@ test "with matched ends, a bond is defeated if the joints that it may change are
   expect lay(Job { ..job, reuse: :matched_ends }) fails Defeat { row: 0, reason: :nothing_fits, .. }
 }
 
+test "matched ends may defeat a plain floor" {
+  job = Job { ..laminate_floor(8400, 3840), pattern: courses.running_bond(1285, joint: 0) }
+  expect lengths(lay(Job { ..job, reuse: :any_end }).rows[1])
+    == [642, 1285, 1285, 1285, 1285, 1285, 1033, 300]
+  expect lay(Job { ..job, reuse: :matched_ends }) fails Defeat {
+    row: 1,
+    left: 4497,
+    right: 8400,
+    reason: :nothing_fits,
+  }
+}
+
 test "a ripped plank of full length has an entry to itself" {
   (reuse, cut) = each((Reuse.no_reuse, 7), (Reuse.any_end, 5), (Reuse.matched_ends, 6))
   var rng = random.new(1)
