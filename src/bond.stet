@@ -102,7 +102,7 @@ pub fn drafts(
 // So the search can go up a wall, moving one joint in each row, and never has to back up.
 fn make_way(edit rows: List<List<Draft>>, stock: Stock, min_stagger: Distance) {
   // Matched ends mustn't close any more places, or they could move a joint needlessly.
-  allowed = steps(Stock { ..stock, has_matched_ends: false })
+  allowed = steps(stock.unmatched())
   for row in reverse 0..rows.size {
     var detours = List<Range>(), needed = List<Range>()
     for draft in rows[row] {

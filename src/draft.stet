@@ -153,6 +153,14 @@ pub spec fn is_row_gauged(row: [Draft], band: Band, job: Job) -> Bool {
     and every i, draft in row { stop_thin_legs(draft.bans.list, band.areas[i], job) }
 }
 
+// The bands' joints have all been chosen, within the job's limits.
+pub spec fn are_settled(rows: [List<Draft>], bands: [Band], job: Job, stock: Stock) -> Bool {
+  are_planned(rows, bands, stock)
+    and are_gauged(rows, bands, job)
+    and (every row in rows { is_row_laid(row, stock) })
+    and every i in 1..rows.size { are_staggered(rows[i - 1], rows[i], job.min_stagger) }
+}
+
 pub spec fn is_row_laid(row: [Draft], stock: Stock) -> Bool {
   every draft in row { draft.is_laid(stock) }
 }
