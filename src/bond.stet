@@ -1,38 +1,37 @@
-// A bond fixes nearly every joint. Only those near a piece that it can't supply, such as a sliver
-// beside a door, are left for the search to move, drop or add to.
+// A bond fixes most of its joints, and leaves the rest for the search to move, drop or add to. A
+// leeway says which. They're usually those near a flaw, such as a sliver beside a door, but
+// span_ends also frees some that are far from any.
 
 import random { Rng }
-import ./bans { Bans }
 import ./draft {
   Draft, Run, are_gauged, are_planned, is_row_gauged, is_row_planned, leaves_room, row_has_fixed,
   row_is_open_at,
 }
 import ./flaws { Flaws }
-import ./forks
-import ./gauge { Gauge, stop_thin_legs }
-import ./job { BondRow, Job }
+import ./job { Job }
 import ./layout { Defeat }
 import ./measures { Coordinate, Distance }
 import ./positions { Positions, Range }
 import ./rules
 import ./stock { Stock }
 import ./stretch { Steps, Stretch }
-import ./surface { Area, Band }
+import ./surface { Band }
+import ./survey { Survey, are_surveyed }
 
 // In trials on random gables, freeing more joints than this at each end laid almost no more of
 // them.
 const most_freed = 3
 
-// Which of the bond's joints are left to the search.
+// Which of the bond's joints are left to the search, in the order in which they're tried.
 pub type Leeway =
   // Those that leave a bad piece, and the joint on each side of them.
   | own_row
-  // In each span around a flaw, the joint that's nearest to it.
-  | nearest(Flaws)
-  // All those that are near a flaw.
-  | nearby(Flaws)
   // Those of own_row, and a few at each end of every span.
   | span_ends
+  // In each span around a flaw, the joint that's nearest to it.
+  | nearest
+  // All those that are near a flaw.
+  | nearby
 
 // Unless its ends are matched, any piece of a run may be cut, as when a mason shares out a sliver
 // between two bricks.
@@ -43,36 +42,29 @@ pub fn steps(stock: Stock) -> Steps {
   Steps { outer: stock.whole_or_cut_steps(), inner }
 }
 
-// The offsets of the bond's rows are measured from origin.
+// Fails if the joints that stay fixed are too close to each other.
 pub fn drafts(
-  bands: [Band],
-  bond: [BondRow],
-  origin: Coordinate,
-  stock: Stock,
-  gauge: Gauge,
-  min_stagger: Distance,
+  surveys: [List<Survey>],
+  flaws: Flaws,
   leeway: Leeway,
+  stock: Stock,
+  min_stagger: Distance,
 ) -> List<List<Draft>> fails Defeat {
-  claim if succeeds { are_planned(result, bands, stock) }
   claim if succeeds {
     every i in 1..result.size { leaves_room(result[i - 1], result[i], min_stagger) }
   }
 
-  claim every job: Job {
-    if succeeds and gauge.is_for(job) { are_gauged(result, bands, job) }
+  claim every bands: List<Band> {
+    every job: Job {
+      if succeeds and are_surveyed(surveys, bands, job, stock) {
+        are_planned(result, bands, stock) and are_gauged(result, bands, job)
+      }
+    }
   }
 
   allowed = steps(stock)
-  var rows = List.filled_by(bands.size, row => bands[row].areas.map(area => {
-    draft_of(
-      area,
-      joints_in(area, bond[row % bond.size], origin, stock.joint),
-      stock,
-      allowed,
-      gauge,
-      row,
-      leeway,
-    )
+  var rows = List.filled_by(surveys.size, row => surveys[row].map(span => {
+    draft_of(span, free_joints(span, row, flaws, leeway), stock, allowed)
   }))
 
   // Runs avoid the fixed joints above them as well as below, since those can't give way.
@@ -94,7 +86,7 @@ pub fn drafts(
     keep_clear(edit rows[row - 1], Positions.closer_than(min_stagger, fixed[row]))
   }
 
-  if leeway is :nearest(_) { make_way(edit rows, stock, min_stagger) }
+  if leeway is :nearest { make_way(edit rows, stock, min_stagger) }
   rows
 }
 
@@ -170,72 +162,47 @@ spec fn are_clear(runs: [Run], blocked: Positions) -> Bool {
   }
 }
 
-// Returns the bond's joints that have some of the area on each side.
-fn joints_in(area: Area, row: BondRow, origin: Coordinate, joint: Distance) -> List<Int> {
-  period = row.lengths.sum(length => length + joint)
-  var left: Int = area.left - (area.left - origin - row.offset.floor_mod(period)).floor_mod(period)
-  var joints = List<Int>()
-  loop {
-    for length in row.lengths {
-      right = left + length
-      left = right + joint
-      if left >= area.right { return joints }
-      if right > area.left { joints.push(right) }
-    }
+// Says of each of a span's joints whether it's left to the search.
+fn free_joints(span: Survey, row: Size, flaws: Flaws, leeway: Leeway) -> List<Bool> {
+  joints = span.joints()
+  match leeway {
+    :own_row => around_flaws(span, at_each_end: 0)
+    :span_ends => around_flaws(span, at_each_end: most_freed)
+    :nearest => List.filled_by(joints.size, i => flaws.is_nearest(row, joints, i))
+    :nearby => joints.map(joint => flaws.is_near(row, joint))
   }
 }
 
-fn draft_of(
-  area: Area,
-  joints: [Int],
-  stock: Stock,
-  allowed: Steps,
-  gauge: Gauge,
-  row: Size,
-  leeway: Leeway,
-) -> Draft {
+// Frees the joints at fault, the one on each side of those, and this many at each end of the span.
+fn around_flaws(span: Survey, at_each_end: Size) -> List<Bool> {
+  count = span.joints().size
+  var is_free = List.filled_by(count, i => i < at_each_end or i >= count - at_each_end)
+  for flaw in span.flaws {
+    is_free[max(flaw.joint - 1, 0)..min(flaw.joint + 2, count)].fill(true)
+  }
+
+  is_free
+}
+
+// Fixes the joints that aren't free. Between each two, there's either one good piece or a run.
+fn draft_of(span: Survey, is_free: [Bool], stock: Stock, allowed: Steps) -> Draft {
   proved require allowed.come_from(stock)
-  claim result.from == area.left - stock.joint and result.to == area.right
+  claim result.from == span.stops[0] and result.to == span.stops[span.stops.size - 1]
   claim result.is_planned(stock)
-  claim every job: Job {
-    if gauge.is_for(job) { stop_thin_legs(result.bans.list, area, job) }
-  }
+  claim identical(result.bans, span.bans)
 
-  stops: List<Int> = [area.left - stock.joint] + joints + [Int(area.right)]
-  slivers = forks.sliver_joints(area, stock)
-  bans = bans_in(area, joints, stock.joint, gauge)
-
-  var is_free = List.filled(stops.size, false), flaws = List<Int>()
-  if not allowed.outer.has(stops[1] - stops[0]) { flaws.push(area.left) }
-  if not allowed.outer.has(area.right - stops[joints.size]) { flaws.push(area.right) }
-
-  for i in 1..stops.size - 1 {
-    fits = allowed.outer.has(stops[i] - stops[i - 1]) and allowed.outer.has(stops[i + 1] - stops[i])
-    is_flawed = slivers.has(stops[i]) or is_to_blame(stops, i, bans)
-    if is_flawed { flaws.push(stops[i]) }
-    if (is_flawed or not fits) and leeway is :own_row | :span_ends {
-      is_free[i - 1..=i + 1].fill(true)
-    }
-
-    is_free[i] = match leeway {
-      :own_row => is_free[i]
-      :nearest(all) => all.is_nearest(row, joints, i - 1)
-      :nearby(all) => all.is_near(row, stops[i])
-      :span_ends => is_free[i] or min(i, stops.size - 1 - i) <= most_freed
-    }
-  }
-
-  var draft = Draft { from: stops[0], to: stops[0], bans, flaws }, from = 0
+  Survey { stops, slivers, bans, .. } = span
+  var draft = Draft { from: stops[0], to: stops[0], bans }, from = 0
   for to in 1..stops.size {
     invariant 0 <= from < to and (to < stops.size or from == to - 1)
     invariant draft.from == stops[0] and draft.to == stops[from]
     invariant if from == 0 {
       draft.fixed.is_empty() and draft.runs.is_empty()
     } else {
-      draft.is_planned_so_far(stock, area.right)
+      draft.is_planned_so_far(stock, stops[stops.size - 1])
     }
 
-    if to < stops.size - 1 and is_free[to] { continue }
+    if to < stops.size - 1 and is_free[to - 1] { continue }
     if from > 0 { draft.fixed.push(stops[from]) }
     draft.to = stops[to]
 
@@ -255,31 +222,6 @@ fn draft_of(
   }
 
   draft
-}
-
-// A bond doesn't give way for a thin strip, so only its own joints may hide one.
-fn bans_in(area: Area, joints: [Int], joint: Distance, gauge: Gauge) -> Bans {
-  claim every job: Job {
-    if gauge.is_for(job) { stop_thin_legs(result.list, area, job) }
-  }
-
-  strips = gauge.thin_strips(area)
-  var bans = gauge.bans_on_thin_legs(area) + gauge.bans_on_entering(area, strips)
-  if not strips.is_empty() {
-    hidden = Positions.of(joints.map(x => Range { first: x, last: x + joint - 1 }))
-    bans.append(gauge.bans_on_passing(area, strips.without(hidden)))
-  }
-
-  Bans.of(bans)
-}
-
-// Whether a piece beside this stop is banned, and would be however far away its other end was.
-fn is_to_blame(stops: [Int], index: Int, bans: Bans) -> Bool {
-  if bans.is_empty() { return false }
-
-  (first, joint, last) = (stops[0], stops[index], stops[stops.size - 1])
-  bans.between(stops[index - 1], stops[index + 1])
-    .any(ban => ban.forbids(first, joint) or ban.forbids(joint, last))
 }
 
 // Chooses the joint that follows the one at `at`. It keeps to the bond if it can, and otherwise

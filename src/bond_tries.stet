@@ -13,6 +13,7 @@ import ./outline
 import ./search
 import ./stock { Stock }
 import ./surface { Band }
+import ./survey
 
 // Gives a bond more and more leeway, until it's laid with every change near one of its flaws.
 pub fn find_joints(
@@ -27,8 +28,9 @@ pub fn find_joints(
   claim if succeeds { are_settled(result, bands, job, stock) }
 
   origin = outline.bounds(job.outline).left
-  strict = bond.drafts(bands, pattern, origin, stock, gauge, job.min_stagger, :own_row)
-  flaws = Flaws.of(strict, pattern.size, job, stock)
+  surveys = survey.set_out(bands, pattern, origin, stock, gauge)
+  flaws = Flaws.of(surveys, pattern.size, job, stock)
+  strict = bond.drafts(surveys, flaws, :own_row, stock, job.min_stagger)
   unused = copy rng
   var first: Attempt? = none, is_curable = true
   {
@@ -42,18 +44,14 @@ pub fn find_joints(
   // Until it backs up, a search only changes the joints that it has to. So the widest leeway is
   // tried next, but without backups, which would change the bond at random.
   hasty = Job { ..job, max_backups: 0 }
-  leeways: List<Leeway> = if is_curable {
-    [:span_ends, :nearest(flaws), :nearby(flaws)]
-  } else {
-    []
-  }
+  leeways: List<Leeway> = if is_curable { [:span_ends, :nearest, :nearby] } else { [] }
 
   for leeway in leeways {
     // Each gets the same random numbers, however many were used in matching the ends.
     var numbers = copy unused
     limits = if leeway is :span_ends { hasty } else { job }
     attempt = {
-      rows = bond.drafts(bands, pattern, origin, stock, gauge, job.min_stagger, leeway)
+      rows = bond.drafts(surveys, flaws, leeway, stock, job.min_stagger)
       choose_bond_joints(rows, limits, stock, flaws, is_last_try: false, edit numbers)
     } catch Defeat(_) {
       continue
@@ -68,7 +66,7 @@ pub fn find_joints(
   if take first is some(attempt) { return attempt.rows }
 
   // As a last resort, the bond may change at the far end of a span, as matched ends often need.
-  loose = bond.drafts(bands, pattern, origin, stock, gauge, job.min_stagger, :span_ends)
+  loose = bond.drafts(surveys, flaws, :span_ends, stock, job.min_stagger)
   choose_bond_joints(loose, job, stock, flaws, is_last_try: true, edit rng).rows
 }
 

@@ -17,8 +17,6 @@ pub data Draft {
   fixed: List<Coordinate> = [],
   runs: List<Run> = [],
   bans: Bans = Bans.of([]),
-  // Where a bond would leave a bad piece: at an end of the span, or else at one of its joints.
-  flaws: List<Int> = [],
 }
 
 pub data Run {

@@ -3,6 +3,7 @@
 import ./draft { Draft }
 import ./job { Job }
 import ./stock { Stock }
+import ./survey { Survey }
 
 // The rows are taken in tiers. A tier is at least as high as the reach, and holds a whole repeat of
 // the bond, so a straight wall that has a sliver has one in every tier.
@@ -15,15 +16,17 @@ pub type Flaws {
   by_tier: List<List<Int>>,
 }
 
-pub fn Flaws.of(rows: [List<Draft>], rows_in_repeat: Size, job: Job, stock: Stock) -> Flaws {
+pub fn Flaws.of(rows: [List<Survey>], rows_in_repeat: Size, job: Job, stock: Stock) -> Flaws {
   reach = 2 * (stock.lengths.max() else panic("a valid job has a unit"))
   pitch = job.row_height + (job.bed_joint else job.joint)
   rows_in_tier = max(reach.ceil_div(pitch), rows_in_repeat)
   by_tier = List.filled_by(rows.size.ceil_div(rows_in_tier), tier => {
     around = rows[max(tier - 1, 0) * rows_in_tier..min((tier + 2) * rows_in_tier, rows.size)]
     var found = Set<Int>()
-    for drafts in around {
-      for draft in drafts { found.extend(draft.flaws) }
+    for spans in around {
+      for span in spans {
+        for flaw in span.flaws { found.add(flaw.x) }
+      }
     }
 
     found.keys().sorted()
