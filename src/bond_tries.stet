@@ -3,7 +3,7 @@
 
 import random { Rng }
 import ./bond { Leeway }
-import ./draft { Draft, are_settled, are_staggered, have_same_plan, is_row_laid, leaves_room }
+import ./draft { Draft, are_settled }
 import ./flaws { Flaws }
 import ./gauge { Gauge }
 import ./job { BondRow, Job }
@@ -13,9 +13,10 @@ import ./outline
 import ./search
 import ./stock { Stock }
 import ./surface { Band }
-import ./survey
+import ./survey { Survey, are_surveyed }
 
-// Gives a bond more and more leeway, until it's laid with every change near one of its flaws.
+// Tries each leeway in turn, until one lays the bond with every change near a flaw. If none does,
+// it takes the first one's layout, and if there wasn't one, that of the last resort.
 pub fn find_joints(
   pattern: [BondRow],
   job: Job,
@@ -30,100 +31,107 @@ pub fn find_joints(
   origin = outline.bounds(job.outline).left
   surveys = survey.set_out(bands, pattern, origin, stock, gauge)
   flaws = Flaws.of(surveys, pattern.size, job, stock)
-  strict = bond.drafts(surveys, flaws, :own_row, stock, job.min_stagger)
   unused = copy rng
-  var first: Attempt? = none, is_curable = true
-  {
-    attempt = choose_bond_joints(strict, job, stock, flaws, is_last_try: false, edit rng)
-    if attempt.stays_near { return attempt.rows }
-    first = attempt
-  } catch Defeat(defeat) {
-    is_curable = can_fill(bands[defeat.row], stock, gauge)
-  }
 
-  // Until it backs up, a search only changes the joints that it has to. So the widest leeway is
-  // tried next, but without backups, which would change the bond at random.
-  hasty = Job { ..job, max_backups: 0 }
-  leeways: List<Leeway> = if is_curable { [:span_ends, :nearest, :nearby] } else { [] }
+  first = attempt(:own_row, surveys, flaws, job, stock, edit rng)
+  if first is :defeated(defeat) and defeat.reason == :bond_too_close { fail defeat }
 
-  for leeway in leeways {
-    // Each gets the same random numbers, however many were used in matching the ends.
-    var numbers = copy unused
-    limits = if leeway is :span_ends { hasty } else { job }
-    attempt = {
-      rows = bond.drafts(surveys, flaws, leeway, stock, job.min_stagger)
-      choose_bond_joints(rows, limits, stock, flaws, is_last_try: false, edit numbers)
-    } catch Defeat(_) {
-      continue
-    }
-
-    if attempt.stays_near {
-      rng = numbers
-      return attempt.rows
+  if is_worth_more_leeway(first, bands, stock, gauge) {
+    for leeway in [Leeway.span_ends, :nearest, :nearby] {
+      // Each gets the same random numbers, however many were used in matching the ends.
+      var numbers = copy unused
+      if attempt(leeway, surveys, flaws, job, stock, edit numbers) is :stayed_near(rows) {
+        rng = numbers
+        return rows
+      }
     }
   }
 
-  if take first is some(attempt) { return attempt.rows }
-
-  // As a last resort, the bond may change at the far end of a span, as matched ends often need.
-  loose = bond.drafts(surveys, flaws, :span_ends, stock, job.min_stagger)
-  choose_bond_joints(loose, job, stock, flaws, is_last_try: true, edit rng).rows
+  match take first {
+    :stayed_near(rows) | :strayed(rows) => rows
+    :defeated(_) => last_resort(surveys, flaws, job, stock, edit rng)
+  }
 }
 
-// Whether a bond could fill each span if any joint might move. If not, no leeway is worth trying.
+// A layout stays near if every joint that it changes is near a flaw.
+type Outcome = stayed_near(List<List<Draft>>) | strayed(List<List<Draft>>) | defeated(Defeat)
+
+// A search keeps earlier joints for as long as they work. So if the bond is first laid as though
+// its ends weren't matched, joints only move if a piece between two of them would be shortened.
+fn attempt(
+  leeway: Leeway,
+  surveys: [List<Survey>],
+  flaws: Flaws,
+  job: Job,
+  stock: Stock,
+  edit rng: Rng,
+) -> Outcome {
+  claim if result is :stayed_near(rows) | :strayed(rows) { settles(rows, surveys, job, stock) }
+
+  // Until it backs up, a search only changes the joints that it has to. So the widest leeway can be
+  // tried early, but without backups, which would change the bond at random.
+  max_backups: Size = if leeway == :span_ends { 0 } else { job.max_backups }
+  {
+    var rows = bond.drafts(surveys, flaws, leeway, stock, job.min_stagger), is_near = true
+    if stock.has_matched_ends {
+      rows = search.choose_joints(rows, job, stock.unmatched(), max_backups, edit rng)
+
+      // Where that strays, the job takes another leeway without matched ends, so it must with them.
+      is_near = flaws.account_for(rows)
+    }
+
+    rows = search.choose_joints(rows, job, stock, max_backups, edit rng)
+    if is_near and flaws.account_for(rows) { :stayed_near(rows) } else { :strayed(rows) }
+  } catch Defeat(defeat) {
+    :defeated(defeat)
+  }
+}
+
+// The bond may change at the far end of a span, as matched ends often need.
+fn last_resort(
+  surveys: [List<Survey>],
+  flaws: Flaws,
+  job: Job,
+  stock: Stock,
+  edit rng: Rng,
+) -> List<List<Draft>> fails Defeat {
+  claim if succeeds { settles(result, surveys, job, stock) }
+
+  var rows = bond.drafts(surveys, flaws, :span_ends, stock, job.min_stagger)
+  if stock.has_matched_ends {
+    // If this is defeated, matched ends may defeat a lower row, and that's the one to name.
+    rows = search.choose_joints(
+      copy rows,
+      job,
+      stock.unmatched(),
+      job.max_backups,
+      edit rng,
+    ) catch Defeat(_) {
+      rows
+    }
+  }
+
+  search.choose_joints(rows, job, stock, job.max_backups, edit rng)
+}
+
+spec fn settles(rows: [List<Draft>], surveys: [List<Survey>], job: Job, stock: Stock) -> Bool {
+  every bands: List<Band> {
+    if are_surveyed(surveys, bands, job, stock) { are_settled(rows, bands, job, stock) }
+  }
+}
+
+fn is_worth_more_leeway(first: Outcome, bands: [Band], stock: Stock, gauge: Gauge) -> Bool {
+  match first {
+    :stayed_near(_) => false
+    :strayed(_) => true
+    :defeated(defeat) => can_fill(bands[defeat.row], stock, gauge)
+  }
+}
+
+// Whether a bond could fill each span if all of its joints were free, which is more than any leeway
+// allows. A mix's drafts serve for that, since they fix no joint, and the steps are still a bond's.
 fn can_fill(band: Band, stock: Stock, gauge: Gauge) -> Bool {
   steps = bond.steps(stock)
   spans = mix.drafts([band], stock, gauge)[0]
   spans.all(span => span.runs.all(run => run.stretch.can_divide(steps, span.bans)))
-}
-
-// A bond's joints, and whether it has only changed near its flaws.
-data Attempt { rows: List<List<Draft>>, stays_near: Bool }
-
-// A search keeps earlier joints for as long as they work. So if the bond is first laid as though
-// its ends weren't matched, joints only move if a piece between two of them would be shortened.
-fn choose_bond_joints(
-  take rows: List<List<Draft>>,
-  job: Job,
-  stock: Stock,
-  flaws: Flaws,
-  is_last_try: Bool,
-  edit rng: Rng,
-) -> Attempt fails Defeat {
-  proved require every drafts in rows {
-    every draft in drafts { draft.is_planned(stock) }
-  }
-
-  proved require every i in 1..rows.size { leaves_room(rows[i - 1], rows[i], job.min_stagger) }
-  claim if succeeds {
-    result.rows.size == (old rows).size
-      and every i in 0..result.rows.size { have_same_plan(result.rows[i], (old rows)[i]) }
-  }
-
-  claim if succeeds {
-    every drafts in result.rows { is_row_laid(drafts, stock) }
-  }
-
-  claim if succeeds {
-    every i in 1..result.rows.size {
-      are_staggered(result.rows[i - 1], result.rows[i], job.min_stagger)
-    }
-  }
-
-  var was_near = true
-  if stock.has_matched_ends {
-    unmatched = stock.unmatched()
-    {
-      rows = search.choose_joints(copy rows, job, unmatched, edit rng)
-
-      // Where that strays, the job takes another leeway without matched ends, so it must with them.
-      was_near = flaws.account_for(rows)
-    } catch Defeat(defeat) {
-      // On the last try, matched ends may defeat a lower row, and that's the one to name.
-      if not is_last_try { fail defeat }
-    }
-  }
-
-  laid = search.choose_joints(rows, job, stock, edit rng)
-  Attempt { stays_near: was_near and flaws.account_for(laid), rows: laid }
 }

@@ -23,13 +23,14 @@ pub fn find_joints(
 
   unused = copy rng
   drafts = mix.drafts(bands, stock, gauge)
-  search.choose_joints(drafts, job, stock, edit rng) catch Defeat(defeat) {
+  search.choose_joints(drafts, job, stock, job.max_backups, edit rng) catch Defeat(defeat) {
     if not job.start_with_offcuts or defeat.reason != :gave_up { fail defeat }
 
     // Offcuts mustn't defeat a job, so this repeats the very search that's made without them.
     rng = unused
     plain = Job { ..job, start_with_offcuts: false }
-    usual = search.choose_joints(mix.drafts(bands, stock, gauge), plain, stock, edit rng)
+    usual =
+      search.choose_joints(mix.drafts(bands, stock, gauge), plain, stock, job.max_backups, edit rng)
     search.work_in_offcuts(usual, job, stock, edit rng)
   }
 }

@@ -20,6 +20,7 @@ pub fn choose_joints(
   take rows: List<List<Draft>>,
   job: Job,
   stock: Stock,
+  max_backups: Size,
   edit rng: Rng,
 ) -> List<List<Draft>> fails Defeat {
   proved require every drafts in rows {
@@ -60,7 +61,7 @@ pub fn choose_joints(
   }
 
   longest_step = steps.outer.last() else panic("a valid job has a unit")
-  var retreat = Retreat(job.max_backups, longest_step + job.min_stagger), row = 0
+  var retreat = Retreat(max_backups, longest_step + job.min_stagger), row = 0
   var latest_patch: Patch? = none
   while row < rows.size {
     invariant 0 <= row <= rows.size and rows.size == (old rows).size
