@@ -83,6 +83,23 @@ pub fn Draft.joints(self) -> List<Coordinate> {
   joints
 }
 
+pub fn joints_of(drafts: [Draft]) -> List<Coordinate> {
+  proved require every draft in drafts { draft.is_in_order() }
+  claim every x: Coordinate { result.has(x) == row_has_joint(drafts, x) }
+
+  drafts.flat_map(draft => draft.joints())
+}
+
+pub fn joints_below(rows: [List<Draft>], row: Size) -> List<Coordinate> {
+  proved require row < rows.size
+  proved require row == 0 or every draft in rows[row - 1] { draft.is_in_order() }
+  claim every x: Coordinate {
+    result.has(x) == (row > 0 and row_has_joint(rows[row - 1], x))
+  }
+
+  if row == 0 { [] } else { joints_of(rows[row - 1]) }
+}
+
 pub spec fn Draft.is_in_order(self) -> Bool {
   every j, run in @runs {
     run.fixed_before <= @fixed.size and every i in 0..j { @runs[i].fixed_before < run.fixed_before }

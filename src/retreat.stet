@@ -4,6 +4,7 @@
 // hundreds of choices back. So the search takes up what's near the place where it got stuck.
 
 import random { Rng }
+import ./fitter { Flexibility }
 import ./layout { Defeat }
 import ./measures
 
@@ -21,8 +22,7 @@ pub data Patch {
   last_row: Size,
   left: Int,
   right: Int,
-  // Whether the pattern should set aside its usual preferences here, since they've already failed.
-  // The job's limits hold either way.
+  // Whether the pattern should set aside its usual preferences here.
   is_flexible: Bool,
 }
 
@@ -36,8 +36,8 @@ pub fn Patch.whole_row(row: Size) -> Patch {
   }
 }
 
-pub fn Patch.is_flexible_at(self, row: Size, x: Int) -> Bool {
-  @is_flexible and row <= @last_row and x < @right
+pub fn Patch.flexibility_in(self, row: Size) -> Flexibility {
+  if @is_flexible and row <= @last_row { :left_of(@right) } else { :nowhere }
 }
 
 pub type Retreat {

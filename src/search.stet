@@ -1,20 +1,17 @@
 // Chooses the joints of every run, from the lowest row up, and backs up when a run can't be laid.
 
 import random { Rng }
-import ./bans { Bans }
-import ./bond
 import ./draft {
-  Draft, Run, are_staggered, have_same_plan, is_row_laid, leaves_room, row_has_joint,
+  Draft, are_staggered, have_same_plan, is_row_laid, joints_below, joints_of, leaves_room,
 }
+import ./fitter { Fitter, Flexibility }
 import ./job { Job }
 import ./layout { Defeat }
-import ./measures { Coordinate }
-import ./mix
+import ./measures { Coordinate, Distance }
 import ./positions { Positions }
 import ./retreat { Patch, Place, Retreat }
 import ./starts
 import ./stock { Stock }
-import ./stretch { Steps }
 
 pub fn choose_joints(
   take rows: List<List<Draft>>,
@@ -41,10 +38,8 @@ pub fn choose_joints(
     every i in 1..result.size { are_staggered(result[i - 1], result[i], job.min_stagger) }
   }
 
-  steps = match job.pattern {
-    :bond(_) => bond.steps(stock)
-    :mix(_) => mix.steps(stock)
-  }
+  fitter = Fitter(job.pattern, stock)
+  steps = fitter.steps
 
   // A run that can't be divided even by itself is reported first, since no search would help.
   for row, drafts in rows {
@@ -69,20 +64,10 @@ pub fn choose_joints(
     invariant every i in 0..row { is_row_laid(rows[i], stock) }
     invariant every i in 1..row { are_staggered(rows[i - 1], rows[i], job.min_stagger) }
 
-    below = if row == 0 { List<Coordinate>() } else { joints_of(rows[row - 1]) }
-    blocked = Positions.closer_than(job.min_stagger, below)
+    blocked = Positions.closer_than(job.min_stagger, joints_below(rows, row))
     first_ends = starts.first_ends(rows, row, job, stock)
-    stuck = lay_row(
-      edit rows[row],
-      row,
-      blocked,
-      first_ends,
-      job,
-      stock,
-      steps,
-      latest_patch,
-      edit rng,
-    ) else {
+    flexibility = latest_patch?.flexibility_in(row) else :nowhere
+    snag = fitter.lay_row(edit rows[row], blocked, first_ends, flexibility, edit rng) else {
       // Without these steps, the invariants about laid rows take a long search.
       prove every draft in rows[row] { draft.is_planned(stock) }
       prove is_row_laid(rows[row], stock)
@@ -91,11 +76,12 @@ pub fn choose_joints(
       continue
     }
 
+    stuck = Place { row, left: snag.left, right: snag.right }
     patch = retreat.back_up(stuck, edit rng)
     latest_patch = patch
     if retreat.may_turn_round() and job.pattern is :mix(_) and joins_spans(rows, stuck) {
       take_up(edit rows[row], patch)
-      row = lay_downward(edit rows, row, job, stock, steps, patch.is_flexible, edit rng)
+      row = lay_downward(edit rows, row, fitter, job.min_stagger, patch.is_flexible, edit rng)
       continue
     }
 
@@ -134,9 +120,8 @@ const most_redraws = 20
 fn lay_downward(
   edit rows: List<List<Draft>>,
   top: Size,
-  job: Job,
-  stock: Stock,
-  steps: Steps,
+  fitter: Fitter,
+  min_stagger: Distance,
   is_flexible: Bool,
   edit rng: Rng,
 ) -> Size {
@@ -148,26 +133,22 @@ fn lay_downward(
   claim every i in 0..rows.size { have_same_plan(rows[i], (old rows)[i]) }
   claim every i in 0..result { identical(rows[i], (old rows)[i]) }
 
-  patch = Patch { ..Patch.whole_row(top), is_flexible }
+  flexibility: Flexibility = if is_flexible { :everywhere } else { :nowhere }
   var row: Size = top, lowest: Size = top, redraws = 0
   loop {
     lowest = min(lowest, row)
     above = if row == top { List<Coordinate>() } else { joints_of(rows[row + 1]) }
-    below = if row == 0 { List<Coordinate>() } else { joints_of(rows[row - 1]) }
-    near_above = Positions.closer_than(job.min_stagger, above)
-    near_both = Positions.closer_than(job.min_stagger, above + below)
+    near_above = Positions.closer_than(min_stagger, above)
+    near_both = Positions.closer_than(min_stagger, above + joints_below(rows, row))
 
     var suits_below = true, dead_ends = List<Draft>()
-    for index in 0..rows[row].size {
-      edit span = rows[row][index..=index]
-      if lay_row(edit span, row, near_both, [], job, stock, steps, patch, edit rng) is none {
-        continue
-      }
+    for edit span in rows[row] {
+      if fitter.lay_span(edit span, near_both, [], flexibility, edit rng) is none { continue }
 
-      if lay_row(edit span, row, near_above, [], job, stock, steps, patch, edit rng) is none {
+      if fitter.lay_span(edit span, near_above, [], flexibility, edit rng) is none {
         suits_below = false
       } else {
-        dead_ends.push(span[0])
+        dead_ends.push(span)
       }
     }
 
@@ -224,7 +205,7 @@ pub fn work_in_offcuts(
   claim every drafts in result { is_row_laid(drafts, stock) }
   claim every i in 1..result.size { are_staggered(result[i - 1], result[i], job.min_stagger) }
 
-  steps = mix.steps(stock)
+  fitter = Fitter(job.pattern, stock)
   var rows = copy usual, row = 0, furthest = 0, backups = 0
   var remedy: Remedy? = none
   while row < rows.size {
@@ -235,15 +216,14 @@ pub fn work_in_offcuts(
     // Only the rows below are known to be staggered. Those above still have earlier joints.
     invariant every i in 1..row { are_staggered(rows[i - 1], rows[i], job.min_stagger) }
 
-    var joints = if row == 0 { List<Coordinate>() } else { joints_of(rows[row - 1]) }
+    var joints = joints_below(rows, row)
     var first_ends = starts.first_ends(rows, row, job, stock)
     if remedy == :redraw or remedy == :drop_offcut { take_up(edit rows[row], Patch.whole_row(row)) }
     if remedy == :drop_offcut { first_ends.clear() }
     if remedy == :rejoin { joints.append(joints_of(usual[row + 1])) }
 
     blocked = Positions.closer_than(job.min_stagger, joints)
-    if lay_row(edit rows[row], row, blocked, first_ends, job, stock, steps, none, edit rng)
-        is none {
+    if fitter.lay_row(edit rows[row], blocked, first_ends, :nowhere, edit rng) is none {
       prove is_row_laid(rows[row], stock)
       prove row == 0 or are_staggered(rows[row - 1], rows[row], job.min_stagger)
       row += 1
@@ -259,66 +239,6 @@ pub fn work_in_offcuts(
   }
 
   rows
-}
-
-fn joints_of(drafts: [Draft]) -> List<Coordinate> {
-  proved require every draft in drafts { draft.is_in_order() }
-  claim every x: Coordinate { result.has(x) == row_has_joint(drafts, x) }
-
-  drafts.flat_map(draft => draft.joints())
-}
-
-// Returns where it got stuck, or none if the whole row was laid.
-fn lay_row(
-  edit drafts: [Draft],
-  row: Size,
-  blocked: Positions,
-  first_ends: [Int],
-  job: Job,
-  stock: Stock,
-  steps: Steps,
-  patch: Patch?,
-  edit rng: Rng,
-) -> Place? {
-  claim have_same_plan(drafts, old drafts)
-  claim if result is none {
-    every draft in drafts { are_laid(draft.runs, steps, draft.bans, blocked) }
-  }
-
-  for done, edit draft in drafts {
-    invariant every i in 0..done { are_laid(drafts[i].runs, steps, drafts[i].bans, blocked) }
-
-    for index, edit run in draft.runs {
-      invariant are_laid(draft.runs[..index], steps, draft.bans, blocked)
-
-      stretch = run.stretch.avoiding(blocked)
-      wanted = if done == 0 and index == 0 { first_ends } else { first_ends[..0] }
-      ends = stretch.divide(steps, draft.bans, run.ends, (at, options) => {
-        is_flexible = patch?.is_flexible_at(row, at) == true
-        match job.pattern {
-          :bond(_) => bond.choose(run, at, options, is_flexible, edit rng)
-          :mix(units) => mix.choose(units, stock, stretch, at, options, is_flexible, edit rng)
-        }
-      }, first_ends: wanted)
-
-      run.ends = ends else {
-        left = max(stretch.furthest_joint(steps, draft.bans), stretch.from + job.joint)
-        return Place { row, left, right: stretch.to }
-      }
-    }
-  }
-
-  none
-}
-
-spec fn are_laid(runs: [Run], steps: Steps, bans: Bans, blocked: Positions) -> Bool {
-  every run in runs {
-    bans.allow_ends(run.stretch.from, run.ends)
-      and (every i in 0..run.ends.size - 1 { not blocked.holds(run.ends[i]) })
-      and every stock: Stock {
-        if steps.come_from(stock) { run.stretch.is_divided_by(run.ends, stock) }
-      }
-  }
 }
 
 // A run keeps its pieces to the left of the patch, so that a long row gets further each time.
