@@ -32,6 +32,13 @@ pub data Run {
 // Whether two spans share some columns, counting their imaginary joints.
 pub fn Draft.overlaps(self, other: Draft) -> Bool { @from < other.to and other.from < @to }
 
+// Forgets the joints that the search has chosen.
+pub fn Draft.take_up(edit self) {
+  claim @has_plan_of(old self)
+
+  for edit run in @runs { run.ends.clear() }
+}
+
 // Returns the joints from left to right.
 pub fn Draft.joints(self) -> List<Coordinate> {
   proved require @is_in_order()

@@ -7,6 +7,7 @@ import ./gauge { Gauge }
 import ./job { Job }
 import ./layout { Defeat }
 import ./mix
+import ./offcuts { work_in_offcuts }
 import ./search
 import ./stock { Stock }
 import ./surface { Band }
@@ -31,6 +32,6 @@ pub fn find_joints(
     plain = Job { ..job, start_with_offcuts: false }
     usual =
       search.choose_joints(mix.drafts(bands, stock, gauge), plain, stock, job.max_backups, edit rng)
-    search.work_in_offcuts(usual, job, stock, edit rng)
+    work_in_offcuts(usual, job, stock, edit rng)
   }
 }

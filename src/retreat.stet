@@ -26,16 +26,6 @@ pub data Patch {
   is_flexible: Bool,
 }
 
-pub fn Patch.whole_row(row: Size) -> Patch {
-  Patch {
-    first_row: row,
-    last_row: row,
-    left: -longest_run,
-    right: longest_run,
-    is_flexible: false,
-  }
-}
-
 pub fn Patch.flexibility_in(self, row: Size) -> Flexibility {
   if @is_flexible and row <= @last_row { :left_of(@right) } else { :nowhere }
 }
