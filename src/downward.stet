@@ -6,8 +6,8 @@ import random { Rng }
 import ./draft { Draft, have_same_plan, joints_below, joints_of }
 import ./fitter { Fitter, Flexibility }
 import ./measures { Coordinate, Distance }
+import ./positions { Positions }
 import ./retreat { Place }
-import ./positions
 
 // Whether the span that's stuck lies over several, as where a corridor passes the ends of rooms.
 pub fn joins_spans(rows: [List<Draft>], stuck: Place) -> Bool {
@@ -17,7 +17,9 @@ pub fn joins_spans(rows: [List<Draft>], stuck: Place) -> Bool {
   })
 }
 
-// How often laying downward may go back to the row above, in the course of one backup.
+// How often laying downward may go back to the row above, in the course of one backup. There has to
+// be a limit, since a room may have no layout at all. In trials on tight floors, a quarter of this
+// laid slightly fewer of them, and four times as many only took longer. Seeds depend on it.
 const most_redraws = 20
 
 // Lays the top row first, and fits each lower row to the one above, until one also suits the row
@@ -44,8 +46,8 @@ pub fn lay_downward(
   loop {
     lowest = min(lowest, row)
     above = if row == top { List<Coordinate>() } else { joints_of(rows[row + 1]) }
-    near_above = positions.Positions.closer_than(min_stagger, above)
-    near_both = positions.Positions.closer_than(min_stagger, above + joints_below(rows, row))
+    near_above = Positions.closer_than(min_stagger, above)
+    near_both = Positions.closer_than(min_stagger, above + joints_below(rows, row))
 
     var suits_below = true, dead_ends = List<Draft>()
     for edit span in rows[row] {

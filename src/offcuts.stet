@@ -19,11 +19,17 @@ type Remedy =
   // Lay it clear of the usual row above, which can then be laid as well.
   | rejoin
 
+// How many backups each of the first two remedies gets at one dead end. Redrawing gets few, since
+// it changes nothing if the offcut settles every joint, as it does with planks of one length. A
+// random first piece has far more places to try. Any numbers would lay the job, but seeds depend on
+// these.
+const redraw_tries = 8
+const drop_offcut_tries = 32
+
 // Rejoining comes last, since it may have to change lower rows too.
-table remedy_after(backups: Int) -> Remedy {
-  1..=8  => :redraw
-  9..=40 => :drop_offcut
-  else   => :rejoin
+fn remedy_after(backups: Int) -> Remedy {
+  if backups <= redraw_tries { return :redraw }
+  if backups <= redraw_tries + drop_offcut_tries { :drop_offcut } else { :rejoin }
 }
 
 // Lays a mix with offcuts, given its usual layout without them. This can't be defeated, since it

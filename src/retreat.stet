@@ -72,10 +72,14 @@ pub fn Retreat.back_up(edit self, stuck: Place, edit rng: Rng) -> Patch fails De
   }
 }
 
+// After this many, a place that stays stuck has had a patch 8 rows deep, since Luby's sequence
+// first gets there on the 15th backup. Seeds depend on this number.
+const backups_before_turning = 16
+
 // Whether the latest backup may lay rows from the top down. That can change a lot, so it waits
 // until patches have had no effect, and then takes turns with them.
 pub fn Retreat.may_turn_round(self) -> Bool {
-  @backups_since_furthest > 16 and @backups_since_furthest % 2 == 1
+  @backups_since_furthest > backups_before_turning and @backups_since_furthest % 2 == 1
 }
 
 // Luby's sequence goes 1, 1, 2, 1, 1, 2, 4, and so on. It gives equal effort to backups of each
