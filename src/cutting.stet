@@ -1,15 +1,14 @@
 // Decides which unit each cut piece comes from, and where in it.
 
 import ./cells
+import ./ends { end_for }
 import ./job { Job }
 import ./layout { Cut, Layout, Piece, PieceId, Row, SawnUnit, Span }
 import ./marks { Blank }
 import ./measures { Length }
-import ./packing { end_for, have_units, is_packed, may_come_from }
+import ./packing { is_packed }
 import ./rules
-import ./sawing {
-  has_room, is_cut, is_reported, length_of, lists_each_cut_piece_once, times_listed, unit_of,
-}
+import ./sawing { is_cut, is_reported, length_of, lists_each_cut_piece_once, times_listed, unit_of }
 
 // Each piece of the rows begins with a unit of its own.
 pub fn plan(take rows: List<Row>, job: Job) -> Layout {
@@ -42,7 +41,7 @@ fn without_reuse(rows: [Row]) -> List<SawnUnit> {
 
         if not piece.is_cut() { continue }
         id = PieceId { row: row_index, span: span_index, place }
-        offset = if end_for(span, place) == :right { piece.unit - piece.length() } else { 0 }
+        offset = end_for(place, span.pieces.size).offset(piece.length(), piece.unit)
         list.push(SawnUnit { length: piece.unit, cuts: [Cut { piece: id, offset }] })
       }
     }

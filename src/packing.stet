@@ -1,20 +1,13 @@
 // Shares units out among the pieces that have to be sawn.
 
+import ./ends { End, end_for }
 import ./job { Job }
-import ./layout { Cut, PieceId, Row, SawnUnit, Span }
+import ./layout { Cut, PieceId, Row, SawnUnit }
 import ./measures { Distance, Length }
 import ./rooms { Rooms }
 import ./sawing {
   has_joint_on_left, has_joint_on_right, has_own_ends_at_joints, has_room, length_of, times_listed,
   unit_of,
-}
-
-// The end of a unit that belongs at a piece's only joint.
-pub type End = left | right | neither
-
-pub fn end_for(span: Span, place: Size) -> End {
-  (is_first, is_last) = (place == 0, place == span.pieces.size - 1)
-  if is_first == is_last { :neither } else if is_first { :right } else { :left }
 }
 
 // A piece that has to be sawn, and the shortest unit that's long enough for it.
@@ -25,7 +18,8 @@ fn Need.new(rows: [Row], id: PieceId) -> Need {
 
   span = rows[id.row].spans[id.span]
   piece = span.pieces[id.place]
-  Need { piece: id, length: piece.length(), unit: piece.unit, end: end_for(span, id.place) }
+  end = end_for(id.place, span.pieces.size)
+  Need { piece: id, length: piece.length(), unit: piece.unit, end }
 }
 
 spec fn Need.describes(self, rows: [Row]) -> Bool {

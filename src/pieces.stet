@@ -1,6 +1,7 @@
 // Turns an area and its joints into pieces.
 
 import ./bans { Bans }
+import ./ends { End, end_for }
 import ./face { Face, cover }
 import ./gauge
 import ./job { Job }
@@ -53,6 +54,7 @@ pub fn fill(band: Band, area: Area, joints: [Coordinate], stock: Stock) -> Span 
   }
 
   proof joints_rise(stock, area.left - stock.joint, joints, area.right)
+  count = joints.size + 1
   var pieces = List<Piece>(), left = area.left, sweep = Sweep(area.faces)
   for done, joint in joints {
     invariant pieces.size == done and sweep.is_ready_at(left, area.faces)
@@ -69,12 +71,12 @@ pub fn fill(band: Band, area: Area, joints: [Coordinate], stock: Stock) -> Span 
     }
 
     nearby = sweep.advance(area.faces, left, joint)
-    pieces.push(piece_between(band, area, nearby, left, joint, stock))
+    pieces.push(piece_between(band, area, nearby, left, joint, end_for(done, count), stock))
     left = joint + stock.joint
   }
 
   nearby = sweep.advance(area.faces, left, area.right)
-  pieces.push(piece_between(band, area, nearby, left, area.right, stock))
+  pieces.push(piece_between(band, area, nearby, left, area.right, end_for(count - 1, count), stock))
   Span { left: area.left, right: area.right, pieces }
 }
 
@@ -84,6 +86,7 @@ fn piece_between(
   nearby: [Face],
   left: Coordinate,
   right: Coordinate,
+  end: End,
   stock: Stock,
 ) -> Piece {
   proved require stock.supplies(right - left) and are_found(nearby, area.faces, left, right)
@@ -99,9 +102,7 @@ fn piece_between(
 
   unit = stock.unit_for(right - left) else panic("no step is longer than the longest unit")
   faces = faces_between(nearby, left, right)
-
-  // The sawn end goes against the end of the span, so that the unit's own end meets the joint.
-  start: Int = if left == area.left and right < area.right { right - unit } else { left }
+  start: Int = left - end.offset(right - left, unit)
   blank = Blank { left: start, bottom: band.bottom, right: start + unit, top: band.top }
   Piece { left, right, unit, faces, marks: marks.find(faces, blank) }
 }
