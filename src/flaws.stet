@@ -17,9 +17,8 @@ pub type Flaws {
 }
 
 pub fn Flaws.of(rows: [List<Survey>], rows_in_repeat: Size, job: Job, stock: Stock) -> Flaws {
-  reach = 2 * (stock.lengths.max() else panic("a valid job has a unit"))
-  pitch = job.row_height + (job.bed_joint else job.joint)
-  rows_in_tier = max(reach.ceil_div(pitch), rows_in_repeat)
+  reach = 2 * stock.longest()
+  rows_in_tier = max(reach.ceil_div(job.pitch()), rows_in_repeat)
   by_tier = List.filled_by(rows.size.ceil_div(rows_in_tier), tier => {
     around = rows[max(tier - 1, 0) * rows_in_tier..min((tier + 2) * rows_in_tier, rows.size)]
     var found = Set<Int>()

@@ -54,6 +54,9 @@ pub data Job {
   start_with_offcuts: Bool = false,
 }
 
+// The distance from the bottom of one row to the bottom of the next.
+internal fn Job.pitch(self) -> Int { @row_height + (@bed_joint else @joint) }
+
 // A job that makes no sense. Each number is a position in one of the job's lists.
 pub type Invalid =
   | flat_outline

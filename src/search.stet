@@ -41,7 +41,7 @@ pub fn choose_joints(
   fitter = Fitter(job.pattern, stock)
   if first_misfit(rows, fitter.steps, job.joint) is some(defeat) { fail defeat }
 
-  longest_step = fitter.steps.outer.last() else panic("a valid job has a unit")
+  longest_step = stock.longest() + stock.joint
   var retreat = Retreat(max_backups, longest_step + job.min_stagger), row = 0
   var latest_patch: Patch? = none
   while row < rows.size {

@@ -12,7 +12,7 @@ pub fn first_ends(rows: [List<Draft>], row: Size, job: Job, stock: Stock) -> Lis
 
   span = rows[row].first() else return []
   left = span.from + stock.joint
-  longest = stock.lengths.max() else panic("a valid job has a unit")
+  longest = stock.longest()
   if row > 0
       and rows[row - 1].last() is some(below)
       and offcut_of(last_length(below, stock.joint), stock, job.kerf) is some(offcut) {

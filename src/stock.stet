@@ -59,6 +59,8 @@ pub proof fn joints_rise(stock: Stock, from: Int, joints: [Coordinate], to: Int)
   if joints.last() is some(last) { joints_rise(stock, from, joints[..joints.size - 1], last) }
 }
 
+pub fn Stock.longest(self) -> Length { @lengths.last() else panic("a valid job has a unit") }
+
 pub fn Stock.unmatched(self) -> Stock { Stock { ..self, has_matched_ends: false } }
 
 // A step is the distance from one joint to the next, which is a piece and a joint.

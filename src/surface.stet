@@ -56,7 +56,7 @@ pub fn bands(job: Job) -> List<Band> {
 
   bounds = outline.bounds(job.outline)
   edges = outline.edges(job.outline)
-  pitch = job.row_height + (job.bed_joint else job.joint)
+  pitch = job.pitch()
   var found = List<Band>(), bottom: Int = bounds.bottom - job.first_row_rip
   while bottom < bounds.top {
     invariant (found.first()?.bottom else bottom) == bounds.bottom - job.first_row_rip
