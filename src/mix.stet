@@ -58,13 +58,7 @@ pub fn choose(
 
   if at == stretch.from {
     if options.has(stretch.to) { return stretch.to }
-
-    // The rows above may only fit if this one begins with a scarce unit.
-    if is_flexible or stock.lengths.size == 1 { return options.pick(edit rng) }
-
-    // If rows began with a whole unit wherever they could, every second row of planks would match.
-    length = draw(units, edit rng, unit => not ends_of(unit, at, options, stock).is_empty())
-    return ends_of(length, at, options, stock).pick(edit rng)
+    return choose_first(units, stock, at, options, is_flexible, edit rng)
   }
 
   // The longest unit leaves the most room for the joints of the next row.
@@ -73,6 +67,28 @@ pub fn choose(
   // A unit that would run past the end is cut there.
   left = at + stock.joint
   min(left + draw(units, edit rng, unit => options.has(min(left + unit, stretch.to))), stretch.to)
+}
+
+// A span's first piece has a random length. If rows began with a whole unit wherever they could,
+// every second row of planks would match.
+fn choose_first(
+  units: [Unit],
+  stock: Stock,
+  at: Int,
+  options: Positions,
+  is_flexible: Bool,
+  edit rng: Rng,
+) -> Int {
+  claim options.holds(result)
+
+  // The weights are set aside, since the rows above may only fit if this begins with a scarce unit.
+  if is_flexible { return options.pick(edit rng) }
+
+  // Drawing the only length would still use up random numbers, and so change every seed's layout.
+  if stock.lengths.size == 1 { return options.pick(edit rng) }
+
+  length = draw(units, edit rng, unit => not ends_of(unit, at, options, stock).is_empty())
+  ends_of(length, at, options, stock).pick(edit rng)
 }
 
 // Returns the length of one of the units that fit, chosen by their weights.
