@@ -25,7 +25,8 @@ pub type Reuse =
   | matched_ends
 
 pub data Job {
-  // The corners of a polygon, in either direction.
+  // The corners of a polygon, in either direction. For a hole, go to it, round it the other way,
+  // and back along the same edge. Holes may touch, but not overlap.
   outline: List<Point>,
   // These may overlap each other, or reach past the outline.
   openings: List<Rect> = [],

@@ -4,7 +4,7 @@ import ./ends { End, end_for }
 import ./job { Job }
 import ./layout { Cut, PieceId, Row, SawnUnit }
 import ./measures { Distance, Length }
-import ./rooms { Rooms }
+import ./space_tree { SpaceTree }
 import ./sawing {
   has_joint_on_left, has_joint_on_right, has_own_ends_at_joints, has_room, length_of, times_listed,
   unit_of,
@@ -77,12 +77,12 @@ pub fn pack(pieces: [PieceId], rows: [Row], job: Job) -> List<SawnUnit> {
   var needs = pieces.map(id => Need(rows, id))
   needs.sort_by_int(need => -need.length)
 
-  // For each end, the room in the units that still have it.
-  var rooms = End.all.map(_ => Rooms(needs.size))
+  // For each end, the space in the units that still have it.
+  var spaces = End.all.map(_ => SpaceTree(needs.size))
   var opened = List<Opened>()
   for done, need in needs {
     invariant every unit in opened { unit.is_sound(rows, job) }
-    invariant rooms.size == 3 and every end: End { are_rooms_of(rooms[Int(end)], opened, end) }
+    invariant spaces.size == 3 and every end: End { are_spaces_of(spaces[Int(end)], opened, end) }
     invariant every id: PieceId {
       times_packed(opened, id) == needs[..done].count(each => each.piece == id)
     }
@@ -90,7 +90,7 @@ pub fn pack(pieces: [PieceId], rows: [Row], job: Job) -> List<SawnUnit> {
     needed: End = if job.reuse == :matched_ends { need.end } else { :neither }
 
     // A piece of full length isn't taken from the offcut of a longer unit.
-    found = if need.length < need.unit { rooms[Int(needed)].first_with(need.length) } else { none }
+    found = if need.length < need.unit { spaces[Int(needed)].first_with(need.length) } else { none }
     if found is some(index) {
       opened[index].add(need, job.kerf)
     } else {
@@ -98,9 +98,9 @@ pub fn pack(pieces: [PieceId], rows: [Row], job: Job) -> List<SawnUnit> {
     }
 
     index = found else opened.size - 1
-    rooms[Int(End.left)].set(index, opened[index].room_at(:left))
-    rooms[Int(End.right)].set(index, opened[index].room_at(:right))
-    rooms[Int(End.neither)].set(index, opened[index].room_at(:neither))
+    spaces[Int(End.left)].set(index, opened[index].space_at(:left))
+    spaces[Int(End.right)].set(index, opened[index].space_at(:right))
+    spaces[Int(End.neither)].set(index, opened[index].space_at(:neither))
   }
 
   opened.sort_by(unit => unit.first_needed)
@@ -118,9 +118,9 @@ spec fn times_packed(opened: [Opened], id: PieceId) -> Int {
   opened.sum(unit => unit.needs.count(each => each.piece == id))
 }
 
-spec fn are_rooms_of(rooms: Rooms, opened: [Opened], end: End) -> Bool {
+spec fn are_spaces_of(spaces: SpaceTree, opened: [Opened], end: End) -> Bool {
   every i: Size {
-    rooms.of(i) == if i < opened.size { opened[i].room_at(end) } else { 0 }
+    spaces.of(i) == if i < opened.size { opened[i].space_at(end) } else { 0 }
   }
 }
 
@@ -129,7 +129,7 @@ type Opened {
   length: Length,
   needs: List<Need>,
   // The longest piece that could be added. It's negative if the last kerf runs off the end.
-  room: Int,
+  space: Int,
   first_needed: PieceId,
 }
 
@@ -143,8 +143,8 @@ spec fn are_at_their_ends(needs: [Need]) -> Bool {
 
 spec fn Opened.is_sound(self, rows: [Row], job: Job) -> Bool {
   @needs.size > 0
-    and -job.kerf <= @room < @length
-    and @room == @length - taken_by(@needs, job.kerf)
+    and -job.kerf <= @space < @length
+    and @space == @length - taken_by(@needs, job.kerf)
     and job.pattern.offers(@length)
     and (job.reuse != :matched_ends or are_at_their_ends(@needs))
     and every need in @needs {
@@ -153,8 +153,8 @@ spec fn Opened.is_sound(self, rows: [Row], job: Job) -> Bool {
 }
 
 fn Opened.new(need: Need, kerf: Distance) -> Opened {
-  room = need.unit - need.length - kerf
-  Opened { length: need.unit, needs: [need], room, first_needed: need.piece }
+  space = need.unit - need.length - kerf
+  Opened { length: need.unit, needs: [need], space, first_needed: need.piece }
 }
 
 fn Opened.has_free(self, end: End) -> Bool {
@@ -165,12 +165,12 @@ fn Opened.has_free(self, end: End) -> Bool {
   }
 }
 
-fn Opened.room_at(self, end: End) -> Int {
-  if @has_free(end) { @room } else { 0 }
+fn Opened.space_at(self, end: End) -> Int {
+  if @has_free(end) { @space } else { 0 }
 }
 
 fn Opened.add(edit self, need: Need, kerf: Distance) {
-  proved require need.length <= @room and need.length < need.unit
+  proved require need.length <= @space and need.length < need.unit
   claim every id: PieceId {
     @needs.count(each => each.piece == id)
       == (old @needs).count(each => each.piece == id) + if need.piece == id { 1 } else { 0 }
@@ -196,7 +196,7 @@ fn Opened.add(edit self, need: Need, kerf: Distance) {
   }
 
   @needs.insert(at, need)
-  @room -= need.length + kerf
+  @space -= need.length + kerf
   if need.piece < @first_needed { @first_needed = need.piece }
 }
 

@@ -82,7 +82,8 @@ pub fn Stock.whole_or_cut_steps(self) -> Positions {
   Positions.of(pieces).shifted(@joint)
 }
 
-// A piece comes from the shortest unit that's long enough.
+// Returns the shortest unit that's long enough for a piece. The piece begins with that one, but
+// reuse may then take it from a longer unit that's already opened.
 pub fn Stock.unit_for(self, length: Int) -> Length? {
   claim (result is none) == every unit in @lengths { unit < length }
   claim if result is some(chosen) {

@@ -1,55 +1,0 @@
-// Finds the first unit that has room for a piece. A job can open far too many units to look through
-// for each piece.
-
-// A binary tree, whose root is node 1 and whose leaves are the units. Each node has the most room
-// that's in any unit below it.
-pub type Rooms { nodes: List<Int> }
-  claim @nodes.size >= 2 and @nodes.size % 2 == 0
-  claim every node in 1..@nodes.size / 2 { is_most_below(@nodes, node) }
-
-spec fn is_most_below(nodes: [Int], node: Int) -> Bool {
-  nodes.get(node) == max(nodes.get(2 * node) else 0, nodes.get(2 * node + 1) else 0)
-}
-
-pub spec fn Rooms.of(self, unit: Size) -> Int { @nodes.get(@nodes.size / 2 + unit) else 0 }
-
-// None of the units has any room yet.
-pub fn Rooms.new(count: Size) -> Rooms {
-  claim every unit: Size { result.of(unit) == 0 }
-
-  var leaves = 1
-  while leaves < count { leaves *= 2 }
-  Rooms { nodes: List.filled(2 * leaves, 0) }
-}
-
-fn Rooms.leaves(self) -> Int { @nodes.size / 2 }
-
-pub fn Rooms.set(edit self, unit: Size, room: Int) {
-  claim every other: Size {
-    @of(other) == if other == unit { room } else { (old self).of(other) }
-  }
-
-  var node = @leaves() + unit
-  @nodes[node] = room
-  while node > 1 {
-    invariant every other in 1..@nodes.size / 2 {
-      other == node / 2 or is_most_below(@nodes, other)
-    }
-
-    node /= 2
-    @nodes[node] = max(@nodes[2 * node], @nodes[2 * node + 1])
-  }
-}
-
-pub fn Rooms.first_with(self, room: Int) -> Size? {
-  claim if result is some(unit) { @of(unit) >= room }
-
-  if @nodes[1] < room { return none }
-
-  var node = 1
-  while node < @leaves() {
-    node = if @nodes[2 * node] >= room { 2 * node } else { 2 * node + 1 }
-  }
-
-  node - @leaves()
-}
