@@ -4,8 +4,8 @@
 
 import random { Rng }
 import ./draft {
-  Draft, Run, are_gauged, are_planned, is_row_gauged, is_row_planned, leaves_room, row_has_fixed,
-  row_is_open_at,
+  Draft, Run, are_gauged, are_planned, is_row_gauged, is_row_planned, is_row_ready, leaves_room,
+  row_has_fixed, row_is_open_at,
 }
 import ./flaws { Flaws }
 import ./job { Job }
@@ -50,6 +50,10 @@ pub fn drafts(
   stock: Stock,
   min_stagger: Distance,
 ) -> List<List<Draft>> fails Defeat {
+  claim if succeeds {
+    every row in result { is_row_ready(row, stock) }
+  }
+
   claim if succeeds {
     every i in 1..result.size { leaves_room(result[i - 1], result[i], min_stagger) }
   }
@@ -135,6 +139,10 @@ fn keep_clear(edit row: List<Draft>, blocked: Positions) {
   claim every x: Coordinate { row_has_fixed(row, x) == row_has_fixed(old row, x) }
   claim every x: Coordinate {
     if row_is_open_at(row, x) { row_is_open_at(old row, x) and not blocked.holds(x) }
+  }
+
+  claim every stock: Stock {
+    if is_row_ready(old row, stock) { is_row_ready(row, stock) }
   }
 
   claim every band: Band {

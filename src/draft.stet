@@ -152,6 +152,10 @@ pub spec fn Run.has_joint(self, x: Int) -> Bool {
   any i in 0..@ends.size - 1 { @ends[i] == x }
 }
 
+pub spec fn is_row_ready(row: [Draft], stock: Stock) -> Bool {
+  every draft in row { draft.is_planned(stock) }
+}
+
 // There's a draft for each area, and it's ready for the search.
 pub spec fn are_planned(rows: [List<Draft>], bands: [Band], stock: Stock) -> Bool {
   rows.size == bands.size and every i, row in rows { is_row_planned(row, bands[i], stock) }

@@ -2,7 +2,9 @@
 
 import random { Rng }
 import ./downward { joins_spans, lay_downward }
-import ./draft { Draft, are_staggered, have_same_plan, is_row_laid, joints_below, leaves_room }
+import ./draft {
+  Draft, are_staggered, have_same_plan, is_row_laid, is_row_ready, joints_below, leaves_room,
+}
 import ./fitter { Fitter }
 import ./job { Job }
 import ./layout { Defeat }
@@ -20,10 +22,7 @@ pub fn choose_joints(
   max_backups: Size,
   edit rng: Rng,
 ) -> List<List<Draft>> fails Defeat {
-  proved require every drafts in rows {
-    every draft in drafts { draft.is_planned(stock) }
-  }
-
+  proved require every drafts in rows { is_row_ready(drafts, stock) }
   proved require every i in 1..rows.size { leaves_room(rows[i - 1], rows[i], job.min_stagger) }
   claim if succeeds {
     result.size == (old rows).size
