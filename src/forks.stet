@@ -11,6 +11,9 @@ import ./surface { Area }
 data Link { lower: Size, upper: Size, x: Int }
 
 pub fn sliver_joints(area: Area, stock: Stock) -> Positions {
+  // Most spans are a single face, and this spares them the work below.
+  if area.faces.size == 1 { return Positions.of([]) }
+
   seams = surface.seams(area.faces)
   ends = short_cuts(
     area.faces.map(face => Int(face.bounds.left)),

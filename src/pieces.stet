@@ -56,6 +56,7 @@ pub fn fill(band: Band, area: Area, joints: [Coordinate], stock: Stock) -> Span 
   proof joints_rise(stock, area.left - stock.joint, joints, area.right)
   count = joints.size + 1
   var pieces = List<Piece>(), left = area.left, sweep = Sweep(area.faces)
+  pieces.reserve(count)
   for done, joint in joints {
     invariant pieces.size == done and sweep.is_ready_at(left, area.faces)
     invariant every piece in pieces { keeps_its_part(piece, area) }
