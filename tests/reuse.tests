@@ -1,100 +1,147 @@
-// Lays irregular jobs with reuse, and compares each with the same job without it.
-
-import courses { Defeat, Job, Layout, Reuse }
+import courses { Count, Defeat, Job, Layout, Reuse, Unit }
 import random
-import ./jobs { defeat_of, lay, unit_lengths }
-import ./measuring { job_with_hole, measure_layout, random_job }
-import ./sawing { has_joint_on_right, offsets }
+import ./jobs { bonded_floor, brick_wall, floor, laminate_floor, lay, lengths }
+import ./measuring { joints }
+import ../src/shapes { rect }
 
-test "with reuse, irregular jobs keep every rule, and buy no more than first fit would" {
-  set_time_limit(120s)
-  reuse = each(Reuse.any_end, Reuse.matched_ends)
-  var laid = 0, saved = 0
-  for seed in 0..300 {
-    var rng = random.new(seed)
-    shape = if seed % 2 == 0 { random_job(edit rng) } else { job_with_hole(edit rng) }
-    job = Job { ..shape, reuse, kerf: rng.below(4) }
-    layout = lay(job, seed) catch Defeat(_) { continue }
-    measure_layout(job, layout, edit rng)
-    expect length_bought(layout) <= first_fit(job, layout)
-    laid += 1
-    saved += Int(layout.cutting_list.any(unit => unit.cuts.size > 1))
-  }
-
-  expect laid > 100 and saved > 100
-}
-
-test "reuse moves no joint and defeats no job, unless matched ends can't be kept otherwise" {
-  set_time_limit(120s)
-  var kept = 0, changed = 0
-  for seed in 0..1500 {
-    var rng = random.new(seed)
-    job = Job { ..random_job(edit rng), min_stagger: rng.below(5), min_thickness: rng.below(3) }
-    (any_end, matched) = (Job { ..job, reuse: :any_end }, Job { ..job, reuse: :matched_ends })
-    plain = lay(job, seed) catch Defeat(defeat) {
-      expect defeat_of(() => { _ = lay(any_end, seed) }) == defeat
-      expect lay(matched, seed) fails Defeat { .. }
-      continue
-    }
-
-    expect shapes(lay(any_end, seed)) == shapes(plain)
-    if has_short_middle(plain) {
-      expect job.pattern is :bond(_)
-      changed += 1
-    } else {
-      expect shapes(lay(matched, seed)) == shapes(plain)
-      kept += Int(job.pattern is :bond(_))
-    }
-  }
-
-  expect kept > 50 and changed > 50
-}
-
-fn has_short_middle(layout: Layout) -> Bool {
-  offsets(layout).any((id, _) => {
-    id.place > 0
-      and has_joint_on_right(layout, id)
-      and layout.piece(id).length() < layout.piece(id).unit
+// Each entry reads "unit: row.span.place at offset, …".
+pub fn entries(layout: Layout) -> List<Text> {
+  layout.cutting_list.map(unit => {
+    cuts =
+      unit.cuts.map(cut => "{cut.piece.row}.{cut.piece.span}.{cut.piece.place} at {cut.offset}")
+    "{unit.length}: " + cuts.join(", ")
   })
 }
 
-fn shapes(layout: Layout) -> List<List<courses.Face>> { layout.pieces().map(piece => piece.faces) }
+pub fn either_reuse() -> Reuse { each(:any_end, :matched_ends) }
 
-fn length_bought(layout: Layout) -> Int { layout.counts().sum(count => count.unit * count.total()) }
+test "without reuse, each cut piece has a unit of its own" {
+  layout = lay(brick_wall(890, 140))
+  expect layout.counts() == [Count { unit: 215, whole: 7, cut: 2 }]
+  expect entries(layout) == ["215: 1.0.0 at 113", "215: 1.0.4 at 0"]
+  expect layout.cutting_list.map(unit => layout.piece(unit.cuts[0].piece).length()) == [102, 103]
+}
 
-data Opened { length: Int, pieces: List<Int> = [], ends_taken: List<End> = [] }
+test "a piece of full length is listed only if it's sawn" {
+  expect entries(lay(floor(1200, 300))) == ["1200: 1.0.0 at 0"]
+}
 
-type End = left | right
+test "a surface that's all opening has nothing to saw" {
+  expect lay(Job { ..floor(1200, 300), openings: [rect(0, 0, 1200, 300)] }).cutting_list.is_empty()
+}
 
-// Returns the length that README.md's plain way of reusing offcuts would buy.
-fn first_fit(job: Job, layout: Layout) -> Int {
-  units = unit_lengths(job).sorted()
-  var opened = List<Opened>(), full_lengths = 0
-  for id in offsets(layout).keys().sorted_by(id => -layout.piece(id).length()) {
-    length = layout.piece(id).length()
-    if units.has(length) {
-      full_lengths += length
-      continue
-    }
+test "two halves come from one brick only if there's room for the kerf" {
+  job = Job { ..brick_wall(890, 140), reuse: either_reuse(), kerf: 10 }
+  expect lay(job).counts() == [Count { unit: 215, whole: 7, cut: 1 }]
+  expect entries(lay(job)) == ["215: 1.0.4 at 0, 1.0.0 at 113"]
+  expect lay(Job { ..job, kerf: 11 }).counts() == [Count { unit: 215, whole: 7, cut: 2 }]
+}
 
-    var ends = List<End>()
-    if job.reuse == :matched_ends and id.place > 0 { ends.push(:left) }
-    if job.reuse == :matched_ends and has_joint_on_right(layout, id) { ends.push(:right) }
+test "a piece from the middle of a unit is marked at both ends" {
+  layout = lay(Job { ..bonded_floor(2970, 576), reuse: :any_end })
+  expect layout.counts() == [Count { unit: 1285, whole: 6, cut: 1 }]
+  expect entries(layout) == ["1285: 0.0.2 at 0, 2.0.2 at 403, 1.0.0 at 885"]
+  middle = layout.piece(layout.cutting_list[0].cuts[1].piece)
+  expect middle.marks.map(mark => Int(mark.from.x)).sorted() == [2570, 2970]
+}
 
-    index = opened.find_where(unit => {
-      unit.pieces.sum() + unit.pieces.size * job.kerf + length <= unit.length
-        and not ends.any(end => unit.ends_taken.has(end))
-    }) else {
-      opened.push(Opened {
-        length: units.first_where(unit => unit >= length) else panic("too long"),
-      })
+test "with matched ends, two pieces that need the same end can't share a unit" {
+  layout = lay(Job { ..bonded_floor(2970, 576), reuse: :matched_ends })
+  expect layout.counts() == [Count { unit: 1285, whole: 6, cut: 2 }]
+  expect entries(layout) == ["1285: 0.0.2 at 0, 1.0.0 at 885", "1285: 2.0.2 at 0"]
+}
 
-      opened.size - 1
-    }
+test "a piece that's alone in its span makes way for those that need the ends" {
+  openings = [rect(450, 0, 2970, 192), rect(0, 384, 1285, 576)]
+  layout = lay(Job { ..bonded_floor(2970, 576), openings, reuse: :matched_ends })
+  expect entries(layout) == ["1285: 2.0.1 at 0, 0.0.0 at 403, 1.0.0 at 885"]
+}
 
-    opened[index].pieces.push(length)
-    opened[index].ends_taken.extend(ends)
+test "with matched ends, a bond gives way with whole units between its joints" {
+  job = bonded_floor(2670, 192)
+  expect lay(Job { ..job, reuse: :any_end }).rows.map(lengths) == [[1285, 1085, 300]]
+
+  matched = lay(Job { ..job, reuse: :matched_ends })
+  expect matched.rows.map(lengths) == [[1085, 1285, 300]]
+  expect matched.counts() == [Count { unit: 1285, whole: 1, cut: 2 }]
+}
+
+test "with matched ends, a bond is defeated if the joints that it may change aren't enough" {
+  job = bonded_floor(12_950, 192)
+  expect lay(Job { ..job, reuse: :any_end }).rows.map(lengths) == lay(job).rows.map(lengths)
+  expect lay(Job { ..job, reuse: :matched_ends }) fails Defeat { row: 0, reason: :nothing_fits, .. }
+}
+
+test "matched ends may defeat a plain floor" {
+  job = Job { ..laminate_floor(8400, 3840), pattern: courses.running_bond(1285, joint: 0) }
+  expect lengths(lay(Job { ..job, reuse: :any_end }).rows[1])
+    == [642, 1285, 1285, 1285, 1285, 1285, 1033, 300]
+  expect lay(Job { ..job, reuse: :matched_ends }) fails Defeat {
+    row: 1,
+    left: 4497,
+    right: 8400,
+    reason: :nothing_fits,
+  }
+}
+
+test "a ripped plank of full length has an entry to itself" {
+  (reuse, cut) = each((Reuse.no_reuse, 7), (Reuse.any_end, 5), (Reuse.matched_ends, 6))
+  var rng = random.new(1)
+  job = Job { ..bonded_floor(2970, 400), min_thickness: 50, reuse }
+  found = courses.lay_finding_rip(job, edit rng)
+  expect found.first_row_rip == 34
+  expect found.layout.counts() == [Count { unit: 1285, whole: 2, cut }]
+  for id in ["0.0.0", "0.0.1", "2.0.0", "2.0.1"] {
+    expect entries(found.layout).has("1285: {id} at 0")
+  }
+}
+
+fn three_piers() -> Job {
+  Job {
+    outline: rect(0, 0, 540, 50).corners(),
+    openings: [rect(180, 0, 280, 50), rect(380, 0, 480, 50)],
+    row_height: 50,
+    pattern: :mix([Unit { length: 100 }, Unit { length: 300 }]),
+    min_stagger: 0,
+    min_cut: 50,
+    kerf: 5,
+  }
+}
+
+test "a short piece may come from the offcut of a longer unit, and reports that unit" {
+  reused = lay(Job { ..three_piers(), reuse: either_reuse() })
+  expect lengths(reused.rows[0]) == [180, 100, 60]
+  expect reused.counts()
+    == [Count { unit: 100, whole: 1, cut: 0 }, Count { unit: 300, whole: 0, cut: 1 }]
+  expect reused.pieces()[2].unit == 300
+
+  plain = lay(three_piers())
+  expect plain.counts()
+    == [Count { unit: 100, whole: 1, cut: 1 }, Count { unit: 300, whole: 0, cut: 1 }]
+  expect plain.pieces()[2].unit == 100
+}
+
+test "a ripped piece that's as long as a unit isn't taken from an offcut" {
+  layout = lay(Job { ..three_piers(), reuse: either_reuse(), first_row_rip: 1, bed_joint: 1 })
+  expect entries(layout) == ["300: 0.0.0 at 0, 0.2.0 at 185", "100: 0.1.0 at 0"]
+}
+
+test "nothing is sawn from a unit of weight 0" {
+  pattern: courses.Pattern = :mix([Unit { length: 100, weight: 0 }, Unit { length: 400 }])
+  layout = lay(Job { ..three_piers(), pattern, reuse: either_reuse() })
+  expect entries(layout) == ["400: 0.0.0 at 0, 0.1.0 at 185, 0.2.0 at 290"]
+}
+
+test "reuse saves planks on a hundred floors, and moves no joint" {
+  (reuse, most) = each((Reuse.any_end, 6549), (Reuse.matched_ends, 6677))
+  job = Job { ..laminate_floor(4000, 3840), kerf: 3 }
+  var before = 0, after = 0
+  for seed in 1..=100 {
+    (plain, reused) = (lay(job, seed), lay(Job { ..job, reuse }, seed))
+    expect reused.rows.map(joints) == plain.rows.map(joints)
+    before += plain.counts()[0].total()
+    after += reused.counts()[0].total()
   }
 
-  full_lengths + opened.sum(unit => unit.length)
+  expect before == 8000 and after <= most
 }

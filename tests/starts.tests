@@ -1,7 +1,7 @@
 import courses { Count, Job, Reuse, Unit }
 import random
 import ./jobs { brick_wall, laminate_floor, lay, lengths }
-import ./offcuts { either_reuse, entries }
+import ./reuse { either_reuse, entries }
 import ../src/shapes { rect }
 
 fn planks(width: Int, height: Int) -> Job {
