@@ -1,5 +1,5 @@
 import courses { Defeat, Job, Unit }
-import ./jobs { lay, stone_wall }
+import ./helpers/jobs { lay, stone_wall }
 import ../src/shapes { rect }
 
 // Two short stones side by side leave nowhere for a joint above them, and a long row is almost sure

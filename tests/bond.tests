@@ -1,5 +1,6 @@
-import courses { BondRow, Count, Defeat, Invalid, Job }
-import ./jobs { brick_wall, lay, lengths, message_of }
+import courses { Count, Defeat, Job }
+import ./helpers/jobs { brick_wall, lay, message_of }
+import ./helpers/reading { lengths }
 import ../src/shapes { points, rect }
 
 test "a running bond that fits is laid exactly, wherever the wall stands" {

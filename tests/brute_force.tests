@@ -3,7 +3,8 @@
 
 import courses { BondRow, Defeat, Job, Layout, Pattern, Reason, Unit }
 import random { Rng }
-import ./jobs { lay, unit_lengths }
+import ./helpers/jobs { lay, unit_lengths }
+import ./helpers/reading { lengths }
 import ../src/shapes { rect }
 
 test "on small ragged walls, the search agrees with trying every layout" {
@@ -49,9 +50,7 @@ test "on small ragged walls, a bond with matched ends agrees with trying every l
     job = Job { ..wall, reuse: :matched_ends }
     outcome = compare(job, spans, seed)
     if outcome is none {
-      changed += Int(
-        lay(job, seed).rows.map(jobs.lengths) != lay(wall, seed).rows.map(jobs.lengths)
-      )
+      changed += Int(lay(job, seed).rows.map(lengths) != lay(wall, seed).rows.map(lengths))
     }
 
     outcome

@@ -2,7 +2,7 @@
 
 import courses { Defeat, Job, Point, Rect, Unit }
 import random { Rng }
-import ./jobs { lay, rooms_below_corridor }
+import ./helpers/jobs { lay, rooms_below_corridor }
 import ../src/shapes { rect }
 
 test "twelve rooms below a corridor are laid" {

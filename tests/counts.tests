@@ -1,5 +1,5 @@
 import courses { Count, Job }
-import ./jobs { brick_wall, floor, lay }
+import ./helpers/jobs { brick_wall, floor, lay }
 import ../src/shapes { rect }
 
 test "a cut piece is counted under the shortest unit that it can come from" {

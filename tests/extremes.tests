@@ -2,8 +2,8 @@ import courses {
   BondRow, Defeat, Distance, Invalid, Job, Length, Pattern, Point, Rect, Reuse, Unit,
 }
 import random
-import ./jobs { floor, lay }
-import ./sawing { check_cutting_list }
+import ./helpers/jobs { floor, lay }
+import ./helpers/sawing { check_cutting_list }
 import ../src/shapes { rect }
 
 const far = 1_000_000_000

@@ -2,7 +2,7 @@
 
 import courses { BondRow, Invalid, Job, Unit }
 import random
-import ./jobs { brick_wall, floor, lay, message_of }
+import ./helpers/jobs { brick_wall, floor, lay, message_of }
 import ../src/shapes { points, rect }
 
 test "a job that makes no sense is refused" {

@@ -1,5 +1,5 @@
 import courses { Job, Piece }
-import ./jobs { brick_wall, floor, lay }
+import ./helpers/jobs { brick_wall, floor, lay }
 import ../src/shapes { points, rect }
 
 fn marks(piece: Piece) -> List<Text> {

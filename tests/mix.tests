@@ -1,6 +1,7 @@
-import courses { Defeat, Invalid, Job, Unit }
-import ./jobs { floor, laminate_floor, lay, lengths, stone_wall }
-import ../src/shapes { points, rect }
+import courses { Defeat, Job, Unit }
+import ./helpers/jobs { floor, laminate_floor, lay, stone_wall }
+import ./helpers/reading { lengths }
+import ../src/shapes { rect }
 
 test "only the planks at the ends of a row are cut" {
   for row in lay(floor(5000, 3000), each(0..5)).rows {

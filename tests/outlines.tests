@@ -1,6 +1,7 @@
 import courses { Invalid, Job, Point, Rect }
 import random
-import ./jobs { brick_wall, floor, lay, lengths }
+import ./helpers/jobs { brick_wall, floor, lay }
+import ./helpers/reading { lengths }
 import ../src/shapes { points, rect, twice_area }
 
 test "an outline that goes round more than once is refused" {

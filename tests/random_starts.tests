@@ -2,8 +2,10 @@
 
 import courses { Defeat, Job, Reuse, Row, Unit }
 import random { Rng }
-import ./jobs { defeat_of, floor, lay, lengths, stone_wall, unit_lengths }
-import ./measuring { job_with_hole, joints, measure_layout, random_job }
+import ./helpers/jobs { defeat_of, floor, lay, stone_wall, unit_lengths }
+import ./helpers/random_jobs { job_with_hole, random_job }
+import ./helpers/reading { joints, lengths }
+import ./measuring { measure_layout }
 import ./thin_parts { has_thin_part }
 import ../src/shapes { rect }
 

@@ -1,19 +1,8 @@
-import courses { Count, Defeat, Job, Layout, Reuse, Unit }
+import courses { Count, Defeat, Job, Reuse, Unit }
 import random
-import ./jobs { bonded_floor, brick_wall, floor, laminate_floor, lay, lengths }
-import ./measuring { joints }
+import ./helpers/jobs { bonded_floor, brick_wall, either_reuse, floor, laminate_floor, lay }
+import ./helpers/reading { entries, joints, lengths }
 import ../src/shapes { rect }
-
-// Each entry reads "unit: row.span.place at offset, …".
-pub fn entries(layout: Layout) -> List<Text> {
-  layout.cutting_list.map(unit => {
-    cuts =
-      unit.cuts.map(cut => "{cut.piece.row}.{cut.piece.span}.{cut.piece.place} at {cut.offset}")
-    "{unit.length}: " + cuts.join(", ")
-  })
-}
-
-pub fn either_reuse() -> Reuse { each(:any_end, :matched_ends) }
 
 test "without reuse, each cut piece has a unit of its own" {
   layout = lay(brick_wall(890, 140))

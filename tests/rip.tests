@@ -1,7 +1,9 @@
 import courses { Defeat, Invalid, Job, Point, RippedLayout }
 import random
-import ./jobs { brick_wall, defeat_of, heights, laminate_floor, lay }
-import ./measuring { measure_layout, random_job }
+import ./helpers/jobs { brick_wall, defeat_of, laminate_floor, lay }
+import ./helpers/random_jobs { random_job }
+import ./helpers/reading { heights }
+import ./measuring { measure_layout }
 import ./thin_parts { has_thin_part }
 import ../src/shapes { points, rect }
 

@@ -3,8 +3,10 @@
 
 import courses { Defeat, Job, Layout, Point, Unit }
 import random { Rng }
-import ./jobs { brick_wall, laminate_floor, lay, lengths }
-import ./measuring { encloses, jagged_job, job_with_hole, joints }
+import ./helpers/jobs { brick_wall, laminate_floor, lay }
+import ./helpers/random_jobs { jagged_job, job_with_hole }
+import ./helpers/reading { joints, lengths }
+import ./measuring { encloses }
 import ../src/shapes { points, sides }
 
 test "planks follow the wall of a room that's out of square" {

@@ -2,7 +2,8 @@
 // well, so the tests are there to catch a change in how the searches use their random numbers.
 
 import courses { Count, Job, Unit }
-import ./jobs { laminate_floor, lay, lengths, rooms_below_corridor, stone_wall }
+import ./helpers/jobs { laminate_floor, lay, rooms_below_corridor, stone_wall }
+import ./helpers/reading { lengths }
 
 test "a seed keeps its layout for a mix of one length" {
   expect lay(laminate_floor(4000, 384)).rows.map(lengths)

@@ -2,7 +2,7 @@
 
 import courses { BondRow, Job, Layout, Point, Rect, Row }
 import random { Rng }
-import ./jobs { laminate_floor, lay, unit_lengths }
+import ./helpers/jobs { laminate_floor, lay, unit_lengths }
 import ../src/shapes { rect }
 
 fn third_lap(width: Int) -> Job {

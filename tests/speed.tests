@@ -4,7 +4,7 @@
 
 import courses { BondRow, Count, Job, Point, Reuse }
 import random
-import ./jobs { brick_wall, lay, stone_wall }
+import ./helpers/jobs { brick_wall, lay, stone_wall }
 import ../src/shapes { points, rect }
 
 const mm = 1000

@@ -1,7 +1,7 @@
-import courses { Count, Job, Reuse, Unit }
+import courses { Count, Job, Unit }
 import random
-import ./jobs { brick_wall, laminate_floor, lay, lengths }
-import ./reuse { either_reuse, entries }
+import ./helpers/jobs { brick_wall, either_reuse, laminate_floor, lay }
+import ./helpers/reading { entries, lengths }
 import ../src/shapes { rect }
 
 fn planks(width: Int, height: Int) -> Job {

@@ -1,5 +1,6 @@
 import courses { Defeat, Job }
-import ./jobs { brick_wall, heights, laminate_floor, lay, lengths, stone_wall }
+import ./helpers/jobs { brick_wall, laminate_floor, lay, stone_wall }
+import ./helpers/reading { heights, lengths }
 import ../src/shapes { points, rect }
 
 fn bricks(openings: [courses.Rect]) -> Job {

@@ -3,8 +3,9 @@
 
 import courses { BondRow, Defeat, Job, Layout, Pattern, Piece, Point, Row, Span, Unit }
 import random { Rng }
-import ./jobs { lay, unit_lengths }
-import ./measuring { border_of, jagged_job, job_with_hole, measure_layout, random_job }
+import ./helpers/jobs { lay, unit_lengths }
+import ./helpers/random_jobs { jagged_job, job_with_hole, random_job }
+import ./measuring { border_of, measure_layout }
 import ./rounding { is_near_slope }
 import ../src/shapes { rect, sides }
 

@@ -2,7 +2,7 @@
 
 import courses { Defeat, Job, Unit }
 import random { Rng }
-import ./jobs { lay }
+import ./helpers/jobs { lay }
 import ../src/shapes { rect }
 
 const row_count = 1000

@@ -1,8 +1,8 @@
-// Jobs that several tests start from, and ways to read a layout.
+// Jobs that several tests start from, and ways to lay them.
 
-import courses { BondRow, Defeat, Invalid, Job, Layout, Row, Unit }
+import courses { BondRow, Defeat, Invalid, Job, Layout, Reuse, Unit }
 import random
-import ../src/shapes { rect }
+import ../../src/shapes { rect }
 
 pub fn floor(width: Int, height: Int) -> Job {
   Job {
@@ -63,6 +63,8 @@ pub fn brick_wall(width: Int, height: Int) -> Job {
   }
 }
 
+pub fn either_reuse() -> Reuse { each(:any_end, :matched_ends) }
+
 pub fn unit_lengths(job: Job) -> List<courses.Length> {
   match job.pattern {
     :bond(rows) => rows.flat_map(row => row.lengths)
@@ -73,16 +75,6 @@ pub fn unit_lengths(job: Job) -> List<courses.Length> {
 pub fn lay(job: Job, seed: Int = 1) -> Layout {
   var rng = random.new(seed)
   courses.lay(job, edit rng)
-}
-
-pub fn lengths(row: Row) -> List<Int> {
-  row.spans.flat_map(span => span.pieces.map(piece => piece.length()))
-}
-
-// Returns the heights of a row's faces, each once.
-pub fn heights(row: Row) -> List<Int> {
-  faces = row.spans.flat_map(span => span.pieces.flat_map(piece => piece.faces))
-  Set.of(faces.map(face => face.bounds.top - face.bounds.bottom)).keys()
 }
 
 pub fn defeat_of(call: fn() fails Invalid | Defeat) -> Defeat? {
