@@ -2,10 +2,10 @@
 
 import courses { Defeat, Job, Layout, Reuse }
 import random
+import ./helpers/geometry { measure_layout }
 import ./helpers/jobs { defeat_of, lay, unit_lengths }
 import ./helpers/random_jobs { job_with_hole, random_job }
 import ./helpers/sawing { has_joint_on_right, offsets }
-import ./measuring { measure_layout }
 
 test "with reuse, irregular jobs keep every rule, and buy no more than first fit would" {
   set_time_limit(120s)

@@ -2,11 +2,11 @@
 
 import courses { Defeat, Job, Reuse, Row, Unit }
 import random { Rng }
+import ./helpers/geometry { measure_layout }
 import ./helpers/jobs { defeat_of, floor, lay, stone_wall, unit_lengths }
 import ./helpers/random_jobs { job_with_hole, random_job }
 import ./helpers/reading { joints, lengths }
-import ./measuring { measure_layout }
-import ./thin_parts { has_thin_part }
+import ./helpers/strips_and_legs { has_thin_part }
 import ../src/shapes { rect }
 
 // The limits are tight and the search is impatient, so that offcuts often lead to a dead end.

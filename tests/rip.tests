@@ -1,10 +1,10 @@
 import courses { Defeat, Invalid, Job, Point, RippedLayout }
 import random
+import ./helpers/geometry { measure_layout }
 import ./helpers/jobs { brick_wall, defeat_of, laminate_floor, lay }
 import ./helpers/random_jobs { random_job }
 import ./helpers/reading { heights }
-import ./measuring { measure_layout }
-import ./thin_parts { has_thin_part }
+import ./helpers/strips_and_legs { has_thin_part }
 import ../src/shapes { points, rect }
 
 fn find(job: Job, seed: Int = 1) -> RippedLayout {

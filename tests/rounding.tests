@@ -4,9 +4,9 @@
 import courses { Defeat, Job, Layout, Point, Unit }
 import random { Rng }
 import ./helpers/jobs { brick_wall, laminate_floor, lay }
+import ./helpers/probing { encloses, is_near_slope }
 import ./helpers/random_jobs { jagged_job, job_with_hole }
 import ./helpers/reading { joints, lengths }
-import ./measuring { encloses }
 import ../src/shapes { points, sides }
 
 test "planks follow the wall of a room that's out of square" {
@@ -130,20 +130,4 @@ fn faces_over(layout: Layout, x: F64, y: F64) -> Int {
 fn is_in_joint(job: Job, layout: Layout, x: F64, y: F64) -> Bool {
   row = layout.rows.first_where(each => F64(each.bottom) < y < F64(each.top)) else return true
   joints(row).any(right => F64(right - job.joint) < x < F64(right))
-}
-
-// Whether a sloping edge comes within half a measure of the point along the row, and one across it.
-pub fn is_near_slope(job: Job, x: F64, y: F64) -> Bool {
-  sides(job.outline).any(((a, b)) => {
-    if a.x == b.x or a.y == b.y { return false }
-    (along, across) = (part_within(a.x, b.x, x, 0.5), part_within(a.y, b.y, y, 1.0))
-    max(max(along.0, across.0), 0.0) <= min(min(along.1, across.1), 1.0)
-  })
-}
-
-// Returns the fractions of the way from `from` to `to` between which it's that close to the centre.
-fn part_within(from: Int, to: Int, centre: F64, distance: F64) -> (F64, F64) {
-  first = (centre - distance - F64(from)) / F64(to - from)
-  second = (centre + distance - F64(from)) / F64(to - from)
-  (min(first, second), max(first, second))
 }

@@ -1,0 +1,166 @@
+// Measures the shapes that a caller would draw. It's written from SPEC.md, and uses none of the
+// package's geometry.
+
+import courses { Count, Job, Layout, Piece, Point, Rect, Row }
+import random { Rng }
+import ./jobs { unit_lengths }
+import ./probing { encloses }
+import ./reading { joints }
+import ./sawing { check_cutting_list, offsets }
+import ../../src/shapes { rect, sides, twice_area }
+
+pub fn measure_layout(job: Job, layout: Layout, edit rng: Rng) {
+  for index in 1..layout.rows.size {
+    (below, above) = (joints(layout.rows[index - 1]), joints(layout.rows[index]))
+    expect below.all(a => above.all(b => (a - b).abs() >= job.min_stagger))
+    expect layout.rows[index].bottom - layout.rows[index - 1].top == (job.bed_joint else job.joint)
+  }
+
+  for row in layout.rows {
+    expect row.top - row.bottom == job.row_height
+    expect spans_are_apart(row)
+  }
+
+  measure_all_marks(layout)
+  check_cutting_list(job, layout)
+
+  for piece in layout.pieces() {
+    expect part_lengths(piece).all(length => length >= job.min_cut or length == piece.unit)
+    expect piece.is_cut() != is_whole(job, piece)
+  }
+
+  for _ in 0..200 {
+    probe(job, layout, 130.0 * rng.float() - 65.0, 70.0 * rng.float() - 35.0)
+  }
+
+  if job.reuse == :no_reuse {
+    expect layout.counts().sum(count => count.total()) == layout.pieces().size
+    expect layout.counts() == recount(job, layout)
+  }
+}
+
+fn is_whole(job: Job, piece: Piece) -> Bool {
+  piece.faces.sum(face => twice_area(face.corners())) == 2 * piece.unit * job.row_height
+}
+
+// Counts each piece under the shortest unit that it can be cut from.
+fn recount(job: Job, layout: Layout) -> List<Count> {
+  var counts = unit_lengths(job).sorted().map(unit => Count { unit, whole: 0, cut: 0 })
+  for piece in layout.pieces() {
+    edit count =
+      counts.first_where(each => each.unit >= piece.length()) else panic("a piece is too long")
+    if is_whole(job, piece) { count.whole += 1 } else { count.cut += 1 }
+  }
+
+  counts.filter(count => count.whole + count.cut > 0)
+}
+
+pub fn measure_all_marks(layout: Layout) {
+  for id, offset in offsets(layout) {
+    (row, piece) = (layout.rows[id.row], layout.piece(id))
+    left = piece.left - offset
+    measure_marks(piece, rect(left, row.bottom, left + piece.unit, row.top))
+  }
+}
+
+// The piece lies within its unit, and is marked wherever its border isn't the unit's, with the
+// piece on the left of each mark.
+fn measure_marks(piece: Piece, unit: Rect) {
+  border = border_of(piece)
+  expect border.all(((a, _)) => unit.left <= a.x <= unit.right and unit.bottom <= a.y <= unit.top)
+
+  (uncut, drawn) = (Set.of(steps_along(sides(unit.corners()))), Set.of(border))
+  to_saw = drawn.filter(((a, b)) => {
+    is_seam = drawn.has((b, a))
+    not is_seam and not uncut.has((a, b))
+  })
+
+  expect piece.marks.all(mark => mark.from != mark.to)
+  marked = steps_along(piece.marks.map(mark => (mark.from, mark.to)))
+  expect Set.of(marked) == to_saw and marked.size == to_saw.size
+}
+
+pub fn border_of(piece: Piece) -> List<(Point, Point)> {
+  piece.faces.flat_map(face => steps_along(sides(face.corners())))
+}
+
+// Breaks lines at each whole point on them, so that they can be compared however they're divided.
+fn steps_along(lines: [(Point, Point)]) -> List<(Point, Point)> {
+  lines.flat_map(((a, b)) => {
+    count = (b.x - a.x).gcd(b.y - a.y)
+    stops = List.filled_by(count + 1, i => Point {
+      x: a.x + (b.x - a.x) * i / count,
+      y: a.y + (b.y - a.y) * i / count,
+    })
+
+    List.filled_by(count, i => (stops[i], stops[i + 1]))
+  })
+}
+
+// A point of the surface is in one piece or in a joint, and no piece has any other point.
+fn probe(job: Job, layout: Layout, x: F64, y: F64) {
+  bed_joint = job.bed_joint else job.joint
+  row = layout.rows.first_where(each => F64(each.bottom) < y < F64(each.top + bed_joint)) else {
+    expect not encloses(job.outline, x, y)
+    return
+  }
+
+  covering = row.spans.sum(span => span.pieces.sum(piece => {
+    piece.faces.count(face => encloses(face.corners(), x, y))
+  }))
+
+  in_joint = y > F64(row.top) or joints(row).any(right => F64(right - job.joint) < x < F64(right))
+
+  expect covering <= 1
+  if job.openings.any(opening => encloses(opening.corners(), x, y)) {
+    expect covering == 0
+  } else if sides(job.outline).all(((a, b)) => distance(a, b, x, y) > rounding) {
+    expect if encloses(job.outline, x, y) { covering == 1 or in_joint } else { covering == 0 }
+  }
+}
+
+// A sloping edge is rounded by up to half a unit along the row, and by up to one across it.
+const rounding = (0.5 * 0.5 + 1.0).sqrt()
+
+fn distance(a: Point, b: Point, x: F64, y: F64) -> F64 {
+  (run, rise) = (F64(b.x - a.x), F64(b.y - a.y))
+  (dx, dy) = (x - F64(a.x), y - F64(a.y))
+  along = ((dx * run + dy * rise) / (run * run + rise * rise)).clamp(0.0, 1.0)
+  (dx - along * run).hypot(dy - along * rise)
+}
+
+// Returns, for each face, the length of the connected part of the piece that it's in.
+fn part_lengths(piece: Piece) -> List<Int> {
+  polygons = piece.faces.map(face => face.corners())
+  expect polygons.size > 0 and polygons.all(polygon => twice_area(polygon) > 0)
+  polygons.map(start => {
+    var part: List<List<Point>> = [start]
+    for _ in polygons {
+      part = polygons.filter(other => part.any(member => member == other or touch(member, other)))
+    }
+
+    xs = part.flat_map(polygon => polygon.map(corner => corner.x)).sorted()
+    xs[xs.size - 1] - xs[0]
+  })
+}
+
+// A span that was split in two would hide a joint from the stagger.
+fn spans_are_apart(row: Row) -> Bool {
+  var borders = Set<(Point, Point)>()
+  for span in row.spans {
+    border = span.pieces.flat_map(border_of)
+    if border.any(((a, b)) => (a.x == b.x or a.y == b.y) and borders.has((b, a))) { return false }
+    borders.extend(border)
+  }
+
+  true
+}
+
+fn touch(first: [Point], second: [Point]) -> Bool {
+  sides(first).any(((a, b)) => sides(second).any(((c, d)) => {
+    a.y == b.y
+      and b.y == c.y
+      and c.y == d.y
+      and max(min(a.x, b.x), min(c.x, d.x)) < min(max(a.x, b.x), max(c.x, d.x))
+  }))
+}
