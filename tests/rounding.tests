@@ -4,9 +4,9 @@
 import courses { Defeat, Job, Layout, Point, Unit }
 import random { Rng }
 import ./helpers/jobs { brick_wall, laminate_floor, lay }
-import ./helpers/probing { encloses, is_near_slope }
+import ./helpers/probing { encloses, faces_over, is_near_slope, probe }
 import ./helpers/random_jobs { jagged_job, job_with_hole }
-import ./helpers/reading { joints, lengths }
+import ./helpers/reading { lengths }
 import ../src/shapes { points, sides }
 
 test "planks follow the wall of a room that's out of square" {
@@ -104,30 +104,4 @@ fn measure(job: Job, layout: Layout) {
       for (dx, dy) in diagonals { probe(job, layout, x + 0.5013 * dx, y + 1.0007 * dy) }
     }
   }
-}
-
-// Beyond the rounding, a point is drawn once if it's on the surface and in no joint, and is never
-// drawn if it's off the surface.
-fn probe(job: Job, layout: Layout, x: F64, y: F64) {
-  covering = faces_over(layout, x, y)
-  if job.openings.any(opening => encloses(opening.corners(), x, y)) {
-    expect covering == 0
-  } else if not is_near_slope(job, x, y) {
-    expect covering == Int(encloses(job.outline, x, y))
-      or (covering == 0 and is_in_joint(job, layout, x, y))
-  }
-}
-
-fn faces_over(layout: Layout, x: F64, y: F64) -> Int {
-  layout.pieces().sum(piece => piece.faces.count(face => {
-    box = face.bounds
-    F64(box.left) <= x <= F64(box.right)
-      and F64(box.bottom) <= y <= F64(box.top)
-      and encloses(face.corners(), x, y)
-  }))
-}
-
-fn is_in_joint(job: Job, layout: Layout, x: F64, y: F64) -> Bool {
-  row = layout.rows.first_where(each => F64(each.bottom) < y < F64(each.top)) else return true
-  joints(row).any(right => F64(right - job.joint) < x < F64(right))
 }

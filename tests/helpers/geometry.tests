@@ -4,7 +4,7 @@
 import courses { Count, Job, Layout, Piece, Point, Rect, Row }
 import random { Rng }
 import ./jobs { unit_lengths }
-import ./probing { encloses }
+import ./probing { faces_over, probe }
 import ./reading { joints }
 import ./sawing { check_cutting_list, offsets }
 import ../../src/shapes { rect, sides, twice_area }
@@ -30,7 +30,11 @@ pub fn measure_layout(job: Job, layout: Layout, edit rng: Rng) {
   }
 
   for _ in 0..200 {
-    probe(job, layout, 130.0 * rng.float() - 65.0, 70.0 * rng.float() - 35.0)
+    (x, y) = (130.0 * rng.float() - 65.0, 70.0 * rng.float() - 35.0)
+    probe(job, layout, x, y)
+
+    // These jobs have no sharp notch, so their shapes don't overlap even within the rounding.
+    expect faces_over(layout, x, y) <= 1
   }
 
   if job.reuse == :no_reuse {
@@ -95,38 +99,6 @@ fn steps_along(lines: [(Point, Point)]) -> List<(Point, Point)> {
 
     List.filled_by(count, i => (stops[i], stops[i + 1]))
   })
-}
-
-// A point of the surface is in one piece or in a joint, and no piece has any other point.
-fn probe(job: Job, layout: Layout, x: F64, y: F64) {
-  bed_joint = job.bed_joint else job.joint
-  row = layout.rows.first_where(each => F64(each.bottom) < y < F64(each.top + bed_joint)) else {
-    expect not encloses(job.outline, x, y)
-    return
-  }
-
-  covering = row.spans.sum(span => span.pieces.sum(piece => {
-    piece.faces.count(face => encloses(face.corners(), x, y))
-  }))
-
-  in_joint = y > F64(row.top) or joints(row).any(right => F64(right - job.joint) < x < F64(right))
-
-  expect covering <= 1
-  if job.openings.any(opening => encloses(opening.corners(), x, y)) {
-    expect covering == 0
-  } else if sides(job.outline).all(((a, b)) => distance(a, b, x, y) > rounding) {
-    expect if encloses(job.outline, x, y) { covering == 1 or in_joint } else { covering == 0 }
-  }
-}
-
-// A sloping edge is rounded by up to half a unit along the row, and by up to one across it.
-const rounding = (0.5 * 0.5 + 1.0).sqrt()
-
-fn distance(a: Point, b: Point, x: F64, y: F64) -> F64 {
-  (run, rise) = (F64(b.x - a.x), F64(b.y - a.y))
-  (dx, dy) = (x - F64(a.x), y - F64(a.y))
-  along = ((dx * run + dy * rise) / (run * run + rise * rise)).clamp(0.0, 1.0)
-  (dx - along * run).hypot(dy - along * rise)
 }
 
 // Returns, for each face, the length of the connected part of the piece that it's in.

@@ -1,7 +1,36 @@
-// Looks at single points of a job. It uses none of the package's geometry.
+// Checks what's drawn at single points. It uses none of the package's geometry.
 
-import courses { Job, Point }
+import courses { Job, Layout, Point }
+import ./reading { joints }
 import ../../src/shapes { sides }
+
+// Nothing is drawn in an opening. Beyond the rounding of a slope, a point is drawn once if it's on
+// the surface and in no joint, and is never drawn if it's off the surface.
+pub fn probe(job: Job, layout: Layout, x: F64, y: F64) {
+  (is_inside, bed_joint) = (encloses(job.outline, x, y), job.bed_joint else job.joint)
+  expect not is_inside or layout.rows.any(row => F64(row.bottom) < y < F64(row.top + bed_joint))
+
+  covering = faces_over(layout, x, y)
+  if job.openings.any(opening => encloses(opening.corners(), x, y)) {
+    expect covering == 0
+  } else if not is_near_slope(job, x, y) {
+    expect covering == Int(is_inside) or (covering == 0 and is_in_joint(job, layout, x, y))
+  }
+}
+
+pub fn faces_over(layout: Layout, x: F64, y: F64) -> Int {
+  layout.pieces().sum(piece => piece.faces.count(face => {
+    box = face.bounds
+    F64(box.left) <= x <= F64(box.right)
+      and F64(box.bottom) <= y <= F64(box.top)
+      and encloses(face.corners(), x, y)
+  }))
+}
+
+fn is_in_joint(job: Job, layout: Layout, x: F64, y: F64) -> Bool {
+  row = layout.rows.first_where(each => F64(each.bottom) < y < F64(each.top)) else return true
+  joints(row).any(right => F64(right - job.joint) < x < F64(right))
+}
 
 pub fn encloses(polygon: [Point], x: F64, y: F64) -> Bool {
   crossings = sides(polygon).count(((a, b)) => {
