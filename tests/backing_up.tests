@@ -1,16 +1,6 @@
 import courses { Defeat, Job, Unit }
-import ./helpers/jobs { lay, stone_wall }
+import ./helpers/jobs { awkward_wall, lay }
 import ../src/shapes { rect }
-
-// Two short stones side by side leave nowhere for a joint above them, and a long row is almost sure
-// to have such a pair.
-fn awkward_wall(width: Int) -> Job {
-  Job {
-    ..stone_wall(width, 1000),
-    pattern: :mix([Unit { length: 150 }, Unit { length: 250 }, Unit { length: 400 }]),
-    min_stagger: 100,
-  }
-}
 
 test "a long row is mended wherever it would block the next" {
   (job, seed) = (awkward_wall(30_000), each(0..5))

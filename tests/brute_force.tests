@@ -1,10 +1,10 @@
 // Compares lay with trying every layout of a small wall. It's written from README.md and NOTES.md.
 // The search may miss a layout, so the walls come from fixed seeds.
 
-import courses { BondRow, Defeat, Job, Layout, Pattern, Reason, Unit }
+import courses { BondRow, Defeat, Job, Pattern, Reason, Unit }
 import random { Rng }
-import ./helpers/jobs { lay, unit_lengths }
-import ./helpers/reading { lengths }
+import ./helpers/jobs { defeat_of, lay, unit_lengths }
+import ./helpers/reading { joints_of, lengths }
 import ../src/shapes { rect }
 
 test "on small ragged walls, the search agrees with trying every layout" {
@@ -73,7 +73,7 @@ test "on small ragged walls, rows only give up their offcuts for a limit or a de
 
     fillings = spans.map(span => all_fillings(job, span, span, []))
     var possible: List<List<Int>> = [[]], below = List<Int>(), gave_way = false
-    for row, joints in joints_by_row(job, lay(job, seed)) {
+    for row, joints in lay(job, seed).rows.map(joints_of) {
       onward = possible.flat_map(other => well_started(job, spans, row, other, fillings[row]))
       possible = Set.of(onward).keys()
 
@@ -159,9 +159,9 @@ fn ragged_wall(spans: [(Int, Int)], pattern: Pattern, min_cuts: (Int, Int), edit
 
 // Returns why the wall can't be laid, or none if it can.
 fn compare(job: Job, spans: [(Int, Int)], seed: Int) -> Reason? {
+  found = defeat_of(() => { _ = lay(job, seed) })
   if first_clash(job, spans) is some((row, joint)) {
-    expect defeat_of(job, seed)
-      == Defeat { row, left: joint, right: joint + job.joint, reason: :bond_too_close }
+    expect found == Defeat { row, left: joint, right: joint + job.joint, reason: :bond_too_close }
     return :bond_too_close
   }
 
@@ -172,7 +172,7 @@ fn compare(job: Job, spans: [(Int, Int)], seed: Int) -> Reason? {
   })
 
   if fillings.find_where(ways => ways.is_empty()) is some(row) {
-    defeat = defeat_of(job, seed)
+    defeat = found else panic("the wall from seed {seed} was laid, though it has no layout")
     expect defeat.row == row and defeat.reason == :nothing_fits and is_within(defeat, spans[row])
     ways_there = all_fillings(job, spans[row], (defeat.left, defeat.right), [])
     expect not ways_there.any(joints => is_clear_of(job, kept, row, joints))
@@ -180,29 +180,20 @@ fn compare(job: Job, spans: [(Int, Int)], seed: Int) -> Reason? {
   }
 
   if first_impossible_row(job, fillings) is some(row) {
-    defeat = defeat_of(job, seed)
+    defeat = found else panic("the wall from seed {seed} was laid, though it has no layout")
     expect defeat.row == row and defeat.reason == :gave_up and is_within(defeat, spans[row])
     return :gave_up
   }
 
   layout = lay(job, seed)
   expect layout.rows.size == spans.size
-  joints = joints_by_row(job, layout)
+  joints = layout.rows.map(joints_of)
   for row in 0..spans.size {
     expect fillings[row].has(joints[row])
     expect row == 0 or clash(job, joints[row - 1], joints[row]) is none
   }
 
   none
-}
-
-fn joints_by_row(job: Job, layout: Layout) -> List<List<Int>> {
-  layout.rows.map(row => row.spans[0].pieces[1..].map(piece => piece.left - job.joint))
-}
-
-fn defeat_of(job: Job, seed: Int) -> Defeat {
-  _ = lay(job, seed) catch Defeat(defeat) { return defeat }
-  panic("the wall from seed {seed} was laid, though it has no layout")
 }
 
 fn is_within(defeat: Defeat, span: (Int, Int)) -> Bool {

@@ -1,11 +1,11 @@
 // Lays random jobs with start_with_offcuts, and measures how their rows begin.
 
-import courses { Defeat, Job, Reuse, Row, Unit }
+import courses { Defeat, Job, Reuse, Row }
 import random { Rng }
 import ./helpers/geometry { measure_layout }
-import ./helpers/jobs { defeat_of, floor, lay, stone_wall, unit_lengths }
+import ./helpers/jobs { awkward_wall, defeat_of, floor, lay, unit_lengths }
 import ./helpers/random_jobs { job_with_hole, random_job }
-import ./helpers/reading { joints, lengths }
+import ./helpers/reading { joints_of, lengths }
 import ./helpers/strips_and_legs { has_thin_part }
 import ../src/shapes { rect }
 
@@ -78,15 +78,6 @@ test "if no limit is in the way, every row of an irregular job starts with its o
   expect offcuts > 300 and whole_units > 300
 }
 
-fn awkward_wall() -> Job {
-  Job {
-    ..stone_wall(10_000, 2000),
-    pattern: :mix([Unit { length: 150 }, Unit { length: 250 }, Unit { length: 400 }]),
-    min_stagger: 110,
-    min_cut: 20,
-  }
-}
-
 // Every fourth row of the far room is often stuck, so the search changes the ends of the rows below
 // it, and doesn't take up their starts.
 fn two_rooms(width: Int) -> Job {
@@ -97,9 +88,10 @@ fn two_rooms(width: Int) -> Job {
 test "a long row starts with the new offcut if the end of the row below is laid again" {
   set_time_limit(120s)
   is_wall = each(true, false)
+  wall = Job { ..awkward_wall(10_000, 2000), min_stagger: 110, min_cut: 20 }
   var used = 0
   for seed in 0..200 {
-    plain = if is_wall { awkward_wall() } else { two_rooms(12_500 + 6 * seed) }
+    plain = if is_wall { wall } else { two_rooms(12_500 + 6 * seed) }
     job = Job { ..plain, start_with_offcuts: true }
     rows = lay(job, seed).rows
     for index in 1..rows.size {
@@ -121,12 +113,12 @@ fn offcut_of(job: Job, row: Row) -> Int? {
 
 // Whether a row of a plain rectangle can begin with this length, and keep clear of the row below.
 fn can_start_with(job: Job, length: Int, below: Row) -> Bool {
-  (units, taken, width) = (unit_lengths(job), joints(below), below.spans[0].right)
+  (units, taken, width) = (unit_lengths(job), joints_of(below), below.spans[0].right)
   var lefts: List<Int> = [length + job.joint], seen = Set<Int>()
   while lefts.pop() is some(left) {
     if left >= width or seen.has(left) { continue }
     seen.add(left)
-    if taken.any(other => (left - other).abs() < job.min_stagger) { continue }
+    if taken.any(other => (left - job.joint - other).abs() < job.min_stagger) { continue }
     if units.any(unit => job.min_cut <= width - left <= unit) { return length >= job.min_cut }
     lefts.extend(units.map(unit => left + unit + job.joint))
   }

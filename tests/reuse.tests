@@ -1,7 +1,7 @@
 import courses { Count, Defeat, Job, Reuse, Unit }
 import random
 import ./helpers/jobs { bonded_floor, brick_wall, either_reuse, floor, laminate_floor, lay }
-import ./helpers/reading { entries, joints, lengths }
+import ./helpers/reading { entries, joints_of, lengths }
 import ../src/shapes { rect }
 
 test "without reuse, each cut piece has a unit of its own" {
@@ -127,7 +127,7 @@ test "reuse saves planks on a hundred floors, and moves no joint" {
   var before = 0, after = 0
   for seed in 1..=100 {
     (plain, reused) = (lay(job, seed), lay(Job { ..job, reuse }, seed))
-    expect reused.rows.map(joints) == plain.rows.map(joints)
+    expect reused.rows.map(joints_of) == plain.rows.map(joints_of)
     before += plain.counts()[0].total()
     after += reused.counts()[0].total()
   }

@@ -1,8 +1,9 @@
 // How far a bond strays for a sliver. It's written from README.md.
 
-import courses { BondRow, Job, Layout, Point, Rect, Row }
+import courses { BondRow, Job, Layout, Point, Rect }
 import random { Rng }
 import ./helpers/jobs { laminate_floor, lay, unit_lengths }
+import ./helpers/reading { joints_of }
 import ../src/shapes { rect }
 
 fn third_lap(width: Int) -> Job {
@@ -44,10 +45,6 @@ fn changed_joints(job: Job, layout: Layout) -> List<Int> {
   }
 
   changed
-}
-
-fn joints_of(row: Row) -> List<Int> {
-  row.spans.flat_map(span => span.pieces[..span.pieces.size - 1].map(piece => Int(piece.right)))
 }
 
 // The outline has to begin at x = 0.

@@ -5,13 +5,13 @@ import courses { Count, Job, Layout, Piece, Point, Rect, Row }
 import random { Rng }
 import ./jobs { unit_lengths }
 import ./probing { faces_over, probe }
-import ./reading { joints }
+import ./reading { joints_of }
 import ./sawing { check_cutting_list, offsets }
 import ../../src/shapes { rect, sides, twice_area }
 
 pub fn measure_layout(job: Job, layout: Layout, edit rng: Rng) {
   for index in 1..layout.rows.size {
-    (below, above) = (joints(layout.rows[index - 1]), joints(layout.rows[index]))
+    (below, above) = (joints_of(layout.rows[index - 1]), joints_of(layout.rows[index]))
     expect below.all(a => above.all(b => (a - b).abs() >= job.min_stagger))
     expect layout.rows[index].bottom - layout.rows[index - 1].top == (job.bed_joint else job.joint)
   }

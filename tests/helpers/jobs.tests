@@ -52,6 +52,16 @@ pub fn stone_wall(width: Int, height: Int) -> Job {
   }
 }
 
+// Two short stones side by side leave nowhere for a joint above them, and a long row is almost sure
+// to have such a pair.
+pub fn awkward_wall(width: Int, height: Int = 1000) -> Job {
+  Job {
+    ..stone_wall(width, height),
+    pattern: :mix([Unit { length: 150 }, Unit { length: 250 }, Unit { length: 400 }]),
+    min_stagger: 100,
+  }
+}
+
 pub fn brick_wall(width: Int, height: Int) -> Job {
   Job {
     outline: rect(0, 0, width, height).corners(),

@@ -1,7 +1,7 @@
 // Checks what's drawn at single points. It uses none of the package's geometry.
 
 import courses { Job, Layout, Point }
-import ./reading { joints }
+import ./reading { joints_of }
 import ../../src/shapes { sides }
 
 // Nothing is drawn in an opening. Beyond the rounding of a slope, a point is drawn once if it's on
@@ -29,7 +29,7 @@ pub fn faces_over(layout: Layout, x: F64, y: F64) -> Int {
 
 fn is_in_joint(job: Job, layout: Layout, x: F64, y: F64) -> Bool {
   row = layout.rows.first_where(each => F64(each.bottom) < y < F64(each.top)) else return true
-  joints(row).any(right => F64(right - job.joint) < x < F64(right))
+  joints_of(row).any(left => F64(left) < x < F64(left + job.joint))
 }
 
 pub fn encloses(polygon: [Point], x: F64, y: F64) -> Bool {

@@ -12,8 +12,9 @@ pub fn heights(row: Row) -> List<Int> {
   Set.of(faces.map(face => face.bounds.top - face.bounds.bottom)).keys()
 }
 
-pub fn joints(row: Row) -> List<Int> {
-  row.spans.flat_map(span => span.pieces[1..].map(piece => Int(piece.left)))
+// Returns the left side of each joint, where the piece before it ends.
+pub fn joints_of(row: Row) -> List<Int> {
+  row.spans.flat_map(span => span.pieces[..span.pieces.size - 1].map(piece => Int(piece.right)))
 }
 
 // Each entry reads "unit: row.span.place at offset, …".
