@@ -4,6 +4,7 @@
 import courses { BondRow, Defeat, Job, Pattern, Reason, Unit }
 import random { Rng }
 import ./helpers/jobs { defeat_of, lay, unit_lengths }
+import ./helpers/patterns { bond_joints, may_lay, pieces_of }
 import ./helpers/reading { joints_of, lengths }
 import ../src/shapes { rect }
 
@@ -223,32 +224,17 @@ fn first_clash(job: Job, spans: [(Int, Int)]) -> (Int, Int)? {
 
 // Returns the joints that the pattern doesn't allow to change.
 fn kept_joints(job: Job, row: Int, span: (Int, Int), free_at_ends: Int) -> List<Int> {
-  :bond(bond) = job.pattern else return []
-  BondRow { lengths, offset } = bond[row % bond.size]
-  period = lengths.sum(length => length + job.joint)
+  if job.pattern is :mix(_) { return [] }
 
-  var stops: List<Int> = [span.0 - job.joint], x = wall_left + offset - period - job.joint
-  while x < span.1 {
-    for length in lengths {
-      x += job.joint + length
-      if span.0 < x < span.1 - job.joint { stops.push(x) }
-    }
-  }
-
-  stops.push(span.1)
-  pieces = List.filled_by(stops.size - 1, i => stops[i + 1] - stops[i] - job.joint)
-
+  joints = bond_joints(job, row, span.0, span.1)
+  pieces = pieces_of(job, span, joints)
   var kept = List<Int>()
   for i in 1 + free_at_ends..pieces.size - free_at_ends {
     nearby = pieces[max(i - 2, 0)..min(i + 2, pieces.size)]
-    if nearby.all(length => may_lay(job, length, may_cut: true)) { kept.push(stops[i]) }
+    if nearby.all(length => may_lay(job, length, may_cut: true)) { kept.push(joints[i - 1]) }
   }
 
   kept
-}
-
-fn may_lay(job: Job, length: Int, may_cut: Bool) -> Bool {
-  unit_lengths(job).any(unit => length == unit or (may_cut and job.min_cut <= length < unit))
 }
 
 // Every way to fill part of a span that has all the kept joints, as lists of joints.

@@ -3,6 +3,7 @@
 import courses { BondRow, Job, Layout, Point, Rect }
 import random { Rng }
 import ./helpers/jobs { laminate_floor, lay, unit_lengths }
+import ./helpers/patterns { bond_joints, may_lay, pieces_of }
 import ./helpers/reading { joints_of }
 import ../src/shapes { rect }
 
@@ -45,22 +46,6 @@ fn changed_joints(job: Job, layout: Layout) -> List<Int> {
   }
 
   changed
-}
-
-// The outline has to begin at x = 0.
-fn bond_joints(job: Job, row: Int, left: Int, right: Int) -> List<Int> {
-  :bond(bond) = job.pattern else panic("the job has no bond")
-  BondRow { lengths, offset } = bond[row % bond.size]
-  period = lengths.sum(length => length + job.joint)
-  var joints = List<Int>(), x = offset.floor_mod(period) - period - job.joint
-  while x < right {
-    for length in lengths {
-      x += job.joint + length
-      if left < x < right - job.joint { joints.push(x) }
-    }
-  }
-
-  joints
 }
 
 test "if moving each row's nearest joint would do, any bond is laid, and only changes nearby" {
@@ -142,19 +127,12 @@ fn walls_with_slivers(job: Job, spans: [(Int, Int)]) -> List<Int> {
   var walls = List<Int>()
   for row, (left, right) in spans {
     pieces = pieces_of(job, (left, right), bond_joints(job, row, left, right))
-    if not may_cut(job, pieces[0]) { walls.push_unique(left) }
-    if not may_cut(job, pieces[pieces.size - 1]) { walls.push_unique(right) }
+    if not may_lay(job, pieces[0], may_cut: true) { walls.push_unique(left) }
+    if not may_lay(job, pieces[pieces.size - 1], may_cut: true) { walls.push_unique(right) }
   }
 
   walls
 }
-
-fn pieces_of(job: Job, span: (Int, Int), joints: [Int]) -> List<Int> {
-  stops = [span.0 - job.joint] + joints + [span.1]
-  List.filled_by(joints.size + 1, i => stops[i + 1] - stops[i] - job.joint)
-}
-
-fn may_cut(job: Job, length: Int) -> Bool { job.min_cut <= length <= longest(job) }
 
 // Tries every place for the joint of each row that's nearest to each of the walls.
 fn can_move_nearest(job: Job, spans: [(Int, Int)], walls: [Int]) -> Bool {
@@ -175,7 +153,7 @@ fn can_move_nearest(job: Job, spans: [(Int, Int)], walls: [Int]) -> Bool {
       })
     }
 
-    ways.retain(way => may_cut(job, pieces_of(job, span, way)[way.size]))
+    ways.retain(way => may_lay(job, pieces_of(job, span, way)[way.size], may_cut: true))
     possible = ways.filter(way => possible.any(below => {
       way.all(x => below.all(other => (x - other).abs() >= job.min_stagger))
     }))

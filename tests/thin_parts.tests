@@ -4,7 +4,8 @@
 import courses { BondRow, Defeat, Job, Layout, Pattern, Unit }
 import random { Rng }
 import ./helpers/geometry { measure_layout }
-import ./helpers/jobs { lay, unit_lengths }
+import ./helpers/jobs { lay }
+import ./helpers/patterns { may_lay }
 import ./helpers/random_jobs { jagged_job, job_with_hole, random_job }
 import ./helpers/strips_and_legs { has_thin_part, thin_parts }
 import ../src/shapes { rect }
@@ -109,9 +110,7 @@ fn can_fill(job: Job, width: Int) -> Bool {
   for right in 1..=width {
     fits = lefts.any(left => {
       may_cut = left == 0 or right == width or job.pattern is :bond(_)
-      unit_lengths(job)
-          .any(unit => right - left == unit or (may_cut and job.min_cut <= right - left < unit))
-        and is_sound(job, left, right)
+      may_lay(job, right - left, may_cut) and is_sound(job, left, right)
     })
 
     if fits { lefts.push(right + job.joint) }

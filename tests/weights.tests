@@ -2,7 +2,8 @@
 
 import courses { Defeat, Job, Unit }
 import random { Rng }
-import ./helpers/jobs { lay }
+import ./helpers/jobs { lay, unit_lengths }
+import ./helpers/patterns { may_lay }
 import ../src/shapes { rect }
 
 const row_count = 1000
@@ -26,7 +27,7 @@ test "a span's first piece follows the weights of the units that can give one, a
 
     layout = lay(job, seed) catch Defeat { reason: :nothing_fits, .. } { continue }
     firsts = layout.rows.flat_map(row => row.spans.map(span => span.pieces[0].length()))
-    lengths = Set.of(units.filter(unit => unit.weight > 0).map(unit => Int(unit.length))).keys()
+    lengths = Set.of(unit_lengths(job).map(length => Int(length))).keys()
     fitting = List.filled_by(12, i => i + 1).filter(first => can_begin(job, lengths, width, first))
     able = Set.of(fitting.map(first => owner(lengths, first)))
     total = units.filter(unit => able.has(unit.length)).sum(unit => Int(unit.weight))
@@ -70,9 +71,6 @@ fn can_begin(job: Job, lengths: [Int], width: Int, first: Int) -> Bool {
     }
   }
 
-  may_end(job, lengths, first) and lefts.any(left => may_end(job, lengths, width - left))
-}
-
-fn may_end(job: Job, lengths: [Int], piece: Int) -> Bool {
-  lengths.any(length => piece == length or job.min_cut <= piece < length)
+  may_lay(job, first, may_cut: true)
+    and lefts.any(left => may_lay(job, width - left, may_cut: true))
 }

@@ -78,7 +78,7 @@ pub fn either_reuse() -> Reuse { each(:any_end, :matched_ends) }
 pub fn unit_lengths(job: Job) -> List<courses.Length> {
   match job.pattern {
     :bond(rows) => rows.flat_map(row => row.lengths)
-    :mix(units) => units.map(unit => unit.length)
+    :mix(units) => units.filter(unit => unit.weight > 0).map(unit => unit.length)
   }
 }
 
