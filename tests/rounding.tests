@@ -1,4 +1,4 @@
-// Measures how far the drawn shapes stray from sloping edges. NOTES.md allows half a measure along
+// Measures how far the drawn shapes stray from sloping edges. README.md allows half a measure along
 // the row, and one across it.
 
 import courses { Defeat, Job, Layout, Point, Unit }
