@@ -42,7 +42,7 @@ pub fn steps(stock: Stock) -> Steps {
   Steps { outer: stock.whole_or_cut_steps(), inner }
 }
 
-// Fails if the joints that stay fixed are too close to each other.
+// Fails if the joints that stay fixed are too close to each other, or cut a sliver off a fork.
 pub fn drafts(
   surveys: [List<Survey>],
   flaws: Flaws,
@@ -90,8 +90,27 @@ pub fn drafts(
     keep_clear(edit rows[row - 1], Positions.closer_than(min_stagger, fixed[row]))
   }
 
+  if leeway is :nearest | :nearby
+      and first_kept_sliver(surveys, rows, stock.joint) is some(defeat) {
+    fail defeat
+  }
+
   if leeway is :nearest { make_way(edit rows, stock, min_stagger) }
   rows
+}
+
+// A joint that's wider than two of the longest units isn't near even its own flaw, so a leeway that
+// goes by nearness may leave it fixed.
+fn first_kept_sliver(surveys: [List<Survey>], rows: [List<Draft>], joint: Distance) -> Defeat? {
+  for row, spans in surveys {
+    for index, span in spans {
+      if span.slivers.is_empty() { continue }
+      kept = rows[row][index].fixed.first_where(x => span.slivers.has(x)) else continue
+      return Defeat { row, left: kept, right: kept + joint, reason: :nothing_fits }
+    }
+  }
+
+  none
 }
 
 // Going down the rows, this closes the places where a joint would leave nowhere for one above it.

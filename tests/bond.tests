@@ -1,4 +1,4 @@
-import courses { Count, Defeat, Job }
+import courses { BondRow, Count, Defeat, Job }
 import ./helpers/jobs { brick_wall, lay, message_of }
 import ./helpers/reading { lengths }
 import ../src/shapes { points, rect }
@@ -110,6 +110,18 @@ test "a sliver that can't be shared out within the stagger defeats the job" {
 test "a span that's too long for one brick and too short for two defeats its row" {
   job = Job { ..brick_wall(220, 140), min_cut: 110 }
   expect lay(job) fails Defeat { row: 0, left: 0, right: 220, reason: :nothing_fits }
+}
+
+test "a bond cuts no sliver off a fork, even if its joints are wider than two units" {
+  // The bond's joint at 450 would leave a scrap of 10 above the slot.
+  job = Job {
+    ..brick_wall(780, 65),
+    openings: [rect(300, 30, 440, 65), rect(300, 30, 600, 40)],
+    pattern: :bond([BondRow { lengths: [100] }]),
+    joint: 250,
+  }
+
+  expect lay(job).rows.map(lengths) == [[100, 90, 90]]
 }
 
 test "a gable is laid with nothing shorter than a half brick" {
