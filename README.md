@@ -146,7 +146,7 @@ The shortened pieces are taken longest first, in laying order among equals. Each
 Reuse moves no joint and defeats no job, with one exception. With matched ends, a piece between two joints can't be shortened. So a bond has to give way with whole units there, which often takes its last resort, and is defeated if the joints that it may change aren't enough. That can happen on a plain floor. With planks of 1285 in a half lap and limits of 300, it does for one width in five.
 
 ### Starting rows with offcuts
-A mix usually starts its rows at random lengths. If you set `start_with_offcuts`, it starts each with the rest of the unit that ended the row below, as a floor fitter does. That works for both ways of laying and any `reuse`. A bond ignores it.
+A mix usually starts its rows at random lengths. If you set `start_with_offcuts`, it starts each with the rest of the unit that ended the row below, as a floor fitter does. That works for `lay` and `lay_finding_rip`, with any `reuse`. A bond ignores it.
 
 A row's **offcut** is left by the last piece of its last span. It's the mix's shortest unit that's long enough for that piece, less the piece from tip to tip, less the `kerf`. There's none if that comes to 0 or less, or if the row has no pieces.
 
