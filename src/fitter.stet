@@ -54,8 +54,6 @@ pub fn Fitter.lay_row(
   }
 
   for done, edit draft in drafts {
-    invariant every i in 0..done { are_laid(drafts[i].runs, @steps, drafts[i].bans, blocked) }
-
     wanted = if done == 0 { first_ends } else { first_ends[..0] }
     if @lay_span(edit draft, blocked, wanted, flexibility, edit rng) is some(snag) { return snag }
   }

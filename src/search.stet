@@ -47,6 +47,8 @@ pub fn choose_joints(
     invariant 0 <= row <= rows.size and rows.size == (old rows).size
     invariant every i in 0..rows.size { have_same_plan(rows[i], (old rows)[i]) }
     invariant every i in 0..row { is_row_laid(rows[i], stock) }
+
+    // Only the rows below are known to be staggered, since a backup may have changed any other.
     invariant every i in 1..row { are_staggered(rows[i - 1], rows[i], job.min_stagger) }
 
     blocked = Positions.closer_than(job.min_stagger, joints_below(rows, row))
@@ -70,16 +72,7 @@ pub fn choose_joints(
       continue
     }
 
-    for index in patch.first_row..row + 1 {
-      invariant rows.size == (old rows).size
-      invariant every i in 0..rows.size { have_same_plan(rows[i], (old rows)[i]) }
-      invariant every i in 0..patch.first_row { is_row_laid(rows[i], stock) }
-      invariant every i in 1..patch.first_row {
-        are_staggered(rows[i - 1], rows[i], job.min_stagger)
-      }
-
-      take_up(edit rows[index], patch)
-    }
+    for index in patch.first_row..row + 1 { take_up(edit rows[index], patch) }
 
     row = patch.first_row
   }
