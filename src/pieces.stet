@@ -97,6 +97,10 @@ fn piece_between(
     and rules.reach_across(result.faces, left, right)
   claim keeps_its_part(result, area)
   claim are_cut_from(result.faces, area.faces, left, right)
+  claim every openings: List<Rect> {
+    if rules.are_outside(area.faces, openings) { rules.are_outside(result.faces, openings) }
+  }
+
   claim if rules.lie_between(area.faces, band.bottom, band.top) {
     rules.lie_between(result.faces, band.bottom, band.top)
   }
