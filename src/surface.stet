@@ -235,6 +235,11 @@ fn connected_areas(faces: [Face]) -> List<Area> {
     any area in result { area.faces.has(face) }
   }
 
+  // Most rows are a single face, and this spares them the work below.
+  if faces is [only] {
+    return [Area { left: only.bounds.left, right: only.bounds.right, faces }]
+  }
+
   groups = groups_of(faces)
   var areas = Map<Size, Area>()
   for index, face in faces {
